@@ -1,0 +1,17 @@
+# Notes
+
+## Open questions about the spec
+1. **Which format is the "documented format"?** SPEC.md names none. We take NMEA 0183 sentences mixed with u-blox UBX blocks. GGA is the position report, GST the accuracy report, and GSA the satellite report, which has no timestamp.
+2. **Does a lost report count as a loss of precision?** We say yes. Nobody knows how good that instant was, so it restarts the run. A bad cable can therefore keep a long run from finishing.
+3. **Is any worsening a loss of precision?** We say no: only a fix outside the caller's limits is.
+4. **What is movement measured from?** We measure from the run's first fix, so that slow creep adds up. Two fixes on opposite sides of the first can be up to twice the limit apart.
+5. **What happens if the pole stays put after its point?** We give one point for each run, so there is no second one until the run restarts.
+6. **How long is long enough, and what are the limits?** The caller chooses. The defaults are ours, and the owner should check them against the crews' tolerances.
+
+## Rules that must always hold
+1. **No borrowing.** A fix's position, quality rating, accuracy and satellite report all come from one instant, whatever was lost on the line.
+2. **Only sound sentences count.** Noise, a sentence with a bad checksum and the contents of a binary block never get into a fix. They never cost me a sound sentence, and it doesn't matter how the port splits the bytes.
+3. **Restart.** Any loss of precision, or movement beyond the limit, restarts the steady run. Nothing from before a restart gets into my point.
+4. **Long enough.** I get a point as soon as the pole has been steady for the whole hold time, never sooner, and once for each run.
+5. **Exact count.** A point is the average of exactly as many fixes as it states, including across midnight.
+6. **No crash.** Nothing that arrives on the line can crash or hang my field program.
