@@ -1,0 +1,113 @@
+// Finds the sound text sentences in a stream that also holds binary blocks and noise.
+
+must not panic
+
+// NMEA 0183 allows 82 bytes in all, but receivers exceed that to print more decimal places.
+const max_body_size = 250
+
+// The largest UBX message, raw measurements of 255 signals, is just under this. Sentences wait
+// behind a block's header until its checksum can be tested, so a false header mustn't ask for more.
+const max_payload_size = 8192
+
+const block_sync: [u8; 2] = [0xB5, 0x62]
+const block_header_size = 6  // The sync bytes, a class, an id and the payload's size.
+
+// What some bytes begin with. The numbers are sizes in bytes.
+type Frame = sentence(Size) | block(Size) | noise | undecided
+
+// Holds the bytes at the end of the stream that may be the start of a sentence or a block.
+pub type Framer { undecided: List<u8> = [] }
+
+pub fn Framer.new() -> Framer { Framer {} }
+
+// Calls `visit` with each sound sentence's body, which is what lies between its `$` and its `*`.
+pub fn Framer.push(edit self, bytes: [u8], visit: fn([u8])) {
+  @undecided.extend(bytes)
+  used = read_frames(@undecided, false, visit)
+  @undecided.remove_range(0, used)
+}
+
+// Ends the stream, and visits the sentences that were waiting behind a block that never ended.
+pub fn Framer.finish(edit self, visit: fn([u8])) {
+  _ = read_frames(@undecided, true, visit)
+  @undecided.clear()
+}
+
+// Returns how many of the bytes it has dealt with.
+fn read_frames(bytes: [u8], is_at_end: Bool, visit: fn([u8])) -> Size {
+  claim result <= bytes.size
+
+  var at = 0
+  while at < bytes.size {
+    decreases bytes.size - at
+
+    match first_frame(bytes[at..]) {
+      :sentence(size) => {
+        visit(bytes[at + 1..at + size - 3])
+        at += size
+      }
+
+      :block(size) => at += size
+      :undecided if not is_at_end => break
+
+      // Only one byte is dropped, since a real frame may begin inside a broken one.
+      :noise | :undecided => at += 1
+    }
+  }
+
+  at
+}
+
+fn first_frame(bytes: [u8]) -> Frame {
+  require bytes.size > 0
+  claim if result is :sentence(size) { 4 <= size <= bytes.size }
+  claim if result is :block(size) { 1 <= size <= bytes.size }
+
+  if bytes[0] == '$' { return first_sentence(bytes) }
+  if bytes[0] == block_sync[0] { first_block(bytes) } else { :noise }
+}
+
+// A sentence is `$`, a body, `*`, and two hex digits that give the XOR of the body's bytes. Its
+// line ending isn't needed, and is dropped as noise.
+fn first_sentence(bytes: [u8]) -> Frame {
+  claim if result is :sentence(size) { 4 <= size <= bytes.size }
+  claim result is not :block(_)
+
+  var checksum: u8 = 0
+  for at in 1..bytes.size {
+    byte = bytes[at]
+    if byte == '*' {
+      digits = bytes.slice(at + 1, at + 3) else return :undecided
+      return if digits.parse_digits(16) == Int(checksum) { :sentence(at + 3) } else { :noise }
+    }
+
+    if byte == '$' or byte is not ' '..='~' or at > max_body_size { return :noise }
+    checksum ^= byte
+  }
+
+  :undecided
+}
+
+// A UBX block is a header, a payload, and a checksum of all that follows the sync bytes.
+fn first_block(bytes: [u8]) -> Frame {
+  claim if result is :block(size) { 1 <= size <= bytes.size }
+  claim result is not :sentence(_)
+
+  if bytes.size >= 2 and bytes[1] != block_sync[1] { return :noise }
+  payload_size = bytes.le16(4) else return :undecided
+  if payload_size > max_payload_size { return :noise }
+
+  end = block_header_size + Int(payload_size)
+  if bytes.size < end + 2 { return :undecided }
+  if fletcher(bytes[2..end]) == (bytes[end], bytes[end + 1]) { :block(end + 2) } else { :noise }
+}
+
+fn fletcher(bytes: [u8]) -> (u8, u8) {
+  var sum: u8 = 0, sum_of_sums: u8 = 0
+  for byte in bytes {
+    sum = sum +% byte
+    sum_of_sums = sum_of_sums +% sum
+  }
+
+  (sum, sum_of_sums)
+}

@@ -1,0 +1,96 @@
+import ./wire { block, sentence }
+
+// Pushes the bytes in chunks, and returns the bodies that were found without ending the stream.
+fn push_all(edit framer: Framer, bytes: [u8], chunk_size: Int) -> List<Text> {
+  var bodies = List<Text>()
+  for chunk in bytes.chunks(chunk_size) {
+    framer.push(chunk, body => bodies.push(body.utf8_lossy()))
+    expect framer.undecided.size < 8200
+  }
+
+  bodies
+}
+
+fn bodies_in(bytes: [u8], chunk_size: Int = 1) -> List<Text> {
+  var framer = Framer.new()
+  var bodies = push_all(edit framer, bytes, chunk_size)
+  framer.finish(body => bodies.push(body.utf8_lossy()))
+  expect framer.undecided.is_empty()
+  bodies
+}
+
+test "a sentence needs its checksum, in either case, but no line ending" {
+  body = "GPGSA,A,3,04,05,,09,12,,,24,,,,,2.5,1.3,2.1"
+  expect bodies_in("${body}*39\r\n") == [body]
+  expect bodies_in("$J*4A$J*4a") == ["J", "J"]
+  expect bodies_in(each("$J*4B", "$J*4", "$J\r\n", "J*4A", "$AB*+3", "$J\n*40")).is_empty()
+}
+
+test "no flipped bit gets a different sentence through" {
+  var bytes = sentence("GNGST,120000.00,9,,,,0.010,0.010,0.014")
+  at = each(0..bytes.size - 4)
+  bytes[at] ^= u8(1) << each(0..8)
+  expect bodies_in(bytes).is_empty()
+}
+
+test "a sentence that's cut off doesn't cost the next one" {
+  first = sentence("FIRST")
+  expect bodies_in(concat([first[..each(0..9)], sentence("NEXT")])) == ["NEXT"]
+}
+
+test "a body may have 250 bytes" {
+  expect bodies_in(sentence("A".repeat(250))).size == 1
+  expect bodies_in(sentence("A".repeat(251))).is_empty()
+}
+
+test "a block from u-blox's manual is recognized" {
+  expect first_frame([0xB5, 0x62, 0x0A, 0x04, 0x00, 0x00, 0x0E, 0x34]) == :block(8)
+  expect first_frame([0xB5, 0x62, 0x0A, 0x04, 0x00, 0x00, 0x0E, 0x35]) == :noise
+}
+
+test "a sentence inside a block isn't read, even in the largest block" {
+  var payload = sentence("INSIDE")
+  payload.grow_to(each(20, 8192), 0)
+  expect bodies_in(concat([block(payload), sentence("AFTER")])) == ["AFTER"]
+}
+
+test "sentences behind a false header come out once its checksum has failed" {
+  var framer = Framer.new()
+  header = block(List.filled(40, u8(0)))[..6].list()
+  expect push_all(edit framer, concat([header, sentence("A"), sentence("B")]), 1).is_empty()
+  expect push_all(edit framer, List.filled(40, u8(0)), 1) == ["A", "B"]
+}
+
+test "a header that's cut off by a sentence holds nothing up" {
+  var framer = Framer.new()
+  header = block([])[..each(1..6)].list()
+  expect push_all(edit framer, concat([header, sentence("GNGGA")]), 1) == ["GNGGA"]
+}
+
+type Piece = sound(u8) | cut_sentence(u8) | binary(List<u8>) | false_header(u8) | noise(List<u8>)
+
+test "every sound sentence is found, however the stream is split" (pieces: List<Piece>, split: u8) {
+  var stream = List<u8>(), sent = List<Text>()
+  for piece in pieces {
+    stream.append(match piece {
+      :sound(number) => {
+        sent.push("GNTXT,{number}")
+        sentence("GNTXT,{number}")
+      }
+
+      :cut_sentence(size) => concat([sentence("GNTXT,cut")[..size % 13], "\n"])
+      :binary(payload) => block(concat([payload, sentence("INSIDE")]))
+      :false_header(size) => [0xB5, 0x62, 0x01, 0x07, size, 0]
+
+      // Noise that happens to spell a sentence is one, so this kind has no `*`.
+      :noise(bytes) => bytes.filter(byte => byte != '*')
+    })
+  }
+
+  expect bodies_in(stream, Int(split) + 1) == sent
+}
+
+test "any bytes give the same sentences whole as one by one" (bytes: List<u8>) {
+  stream = concat([bytes, sentence("A"), bytes])
+  expect bodies_in(stream, stream.size) == bodies_in(stream, 1)
+}

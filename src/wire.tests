@@ -1,0 +1,21 @@
+// Writes what a receiver would send, for the other tests.
+
+pub fn sentence(body: Str) -> List<u8> {
+  var checksum: u8 = 0
+  for byte in body.bytes { checksum ^= byte }
+  concat(["${body}*{Int(checksum).hex(2).upper_ascii()}\r\n"])
+}
+
+pub fn block(payload: [u8]) -> List<u8> {
+  var bytes: List<u8> = [0xB5, 0x62, 0x04, 0x02]
+  bytes.put_le16(u16(payload.size))
+  bytes.extend(payload)
+
+  var first = 0, second = 0
+  for byte in bytes[2..] {
+    first += byte
+    second += first
+  }
+
+  bytes + [u8(first % 256), u8(second % 256)]
+}
