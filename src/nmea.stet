@@ -1,0 +1,157 @@
+// Reads the fields of NMEA 0183 sentences.
+
+must not panic
+
+import ./daytime { TimeOfDay }
+import ./reports { Accuracy, Altitude, Dilution, Latitude, Longitude, Millimeters, Place }
+import ./reports { Position, Quality, Satellites, degree }
+
+// The sentences that carry the time of a fix. ZDA isn't one, since some receivers put the time of
+// sending in it.
+pub type Timed = gga | gst | rmc | gll | gns
+
+// What a timed sentence adds to its instant. It's none if the receiver left it blank, or wrote
+// something impossible.
+pub type Content = position(Position?) | accuracy(Accuracy?) | time_only
+
+pub data Stamped { kind: Timed, time: TimeOfDay, content: Content }
+
+// A sentence that's `clockless` should have had a time, but has none that can be read.
+pub type Sentence = stamped(Stamped) | satellites(Satellites) | clockless
+
+// Returns none for a sentence that says nothing about a fix.
+pub fn read(body: [u8]) -> Sentence? {
+  fields = body.split(',').list()
+  address = try fields.first()
+
+  // A maker's own sentences begin with P, so Garmin's PGRMC isn't an RMC.
+  if address.size != 5 or address[0] == 'P' { return none }
+
+  match try address[2..].utf8() {
+    "GGA" => stamp(:gga, fields.get(1), :position(read_position(fields)))
+    "GST" => stamp(:gst, fields.get(1), :accuracy(read_accuracy(fields)))
+    "RMC" => stamp(:rmc, fields.get(1), :time_only)
+    "GLL" => stamp(:gll, fields.get(5), :time_only)
+    "GNS" => stamp(:gns, fields.get(1), :time_only)
+    "GSA" => :satellites(try read_satellites(fields))
+    else => none
+  }
+}
+
+fn stamp(kind: Timed, time_field: [u8]?, content: Content) -> Sentence {
+  time = read_time(time_field else "") else return :clockless
+  :stamped(Stamped { kind, time, content })
+}
+
+// Reads hhmmss, with any decimal places.
+fn read_time(field: [u8]) -> TimeOfDay? {
+  if field.find_or_end('.') != 6 { return none }
+  hours = try field[..2].parse_digits_max(10, 23)
+  minutes = try field[2..4].parse_digits_max(10, 59)
+  ms = (try read_billionths(field[4..])) / thousandth
+  minute_ms = if hours == 23 and minutes == 59 { 61_000 } else { 60_000 }
+  if ms >= minute_ms { return none }
+  (hours * 60 + minutes) * 60_000 + ms
+}
+
+// The XOR checksum misses one error in 256, and the loss of a pair of commas. So this and the other
+// reports have to have just the right number of fields.
+fn read_position(fields: [[u8]]) -> Position? {
+  if fields.size != 15 or fields[10] != "M" { return none }
+
+  place = Place {
+    latitude_ndeg: try Latitude.of(try read_angle(fields[2], fields[3], "N", "S")),
+    longitude_ndeg: try Longitude.of(try read_angle(fields[4], fields[5], "E", "W")),
+    altitude_mm: try read_altitude(fields[9]),
+  }
+
+  Position {
+    place,
+    quality: try quality_of(try fields[6].parse_digits(10)),
+    satellites_used: try u8.of(try fields[7].parse_digits(10)),
+  }
+}
+
+// Code 0 says that there's no position. The codes aren't in order of quality.
+table quality_of(code: Int) -> Quality? {
+  1 or 3 => :autonomous
+  2 or 9 => :differential
+  4      => :rtk_fixed
+  5      => :rtk_float
+  6..=8  => :unmeasured
+  else   => none
+}
+
+// Reads degrees followed by two digits of whole minutes, as in 4807.038, to the nearest nanodegree.
+fn read_angle(field: [u8], hemisphere: [u8], positive: [u8], negative: [u8]) -> Int? {
+  minutes_at = field.find_or_end('.') - 2
+  if minutes_at < 1 { return none }
+  degrees = try field[..minutes_at].parse_digits_max(10, 180)
+  nanominutes = try read_billionths(field[minutes_at..])
+  if nanominutes >= 60 * billion { return none }
+
+  angle = degrees * degree + (nanominutes + 30) / 60
+  if hemisphere == positive { angle } else if hemisphere == negative { -angle } else { none }
+}
+
+fn read_altitude(field: [u8]) -> Altitude? {
+  is_negative = field.starts_with("-")
+  digits = if is_negative or field.starts_with("+") { field[1..] } else { field }
+  millimeters = ((try read_billionths(digits)) + thousandth / 2) / thousandth
+  Altitude.of(if is_negative { -millimeters } else { millimeters })
+}
+
+fn read_accuracy(fields: [[u8]]) -> Accuracy? {
+  if fields.size != 9 { return none }
+
+  Accuracy {
+    north_mm: try read_error(fields[6]),
+    east_mm: try read_error(fields[7]),
+    up_mm: try read_error(fields[8]),
+  }
+}
+
+// No measurement is perfect, so a zero means that the receiver has no estimate.
+fn read_error(field: [u8]) -> Millimeters? {
+  Millimeters.of((try read_billionths(field)).ceil_div(thousandth))
+}
+
+fn read_satellites(fields: [[u8]]) -> Satellites? {
+  // NMEA 4.10 adds a last field, which names the constellation.
+  if fields.size is not 18 | 19 { return none }
+
+  // Some receivers send an empty report, with filler figures, for a constellation that's unused.
+  if fields[3..15].all(satellite => satellite.is_empty()) { return none }
+
+  Satellites {
+    is_3d: fields[2] == "3",
+    pdop: try read_dilution(fields[15]),
+    hdop: try read_dilution(fields[16]),
+    vdop: try read_dilution(fields[17]),
+  }
+}
+
+fn read_dilution(field: [u8]) -> Dilution? {
+  Dilution.of((try read_billionths(field)).ceil_div(billion / 100))
+}
+
+const billion = 1_000_000_000
+const thousandth = billion / 1000
+
+const place_values: [Int; 9] = [
+  100_000_000, 10_000_000, 1_000_000, 100_000, 10_000, 1000, 100, 10, 1,
+]
+
+// Reads an unsigned decimal number below a million. Places after the ninth are dropped.
+fn read_billionths(field: [u8]) -> Size? {
+  (whole, after_point) = field.cut('.')
+  var billionths = (try whole.parse_digits_max(10, 999_999)) * billion
+  for place, byte in after_point else "" {
+    invariant 0 <= billionths <= (1_000_000 + min(place, 9)) * billion
+
+    digit = try byte.to_digit(10)
+    if place < place_values.size { billionths += digit * place_values[place] }
+  }
+
+  billionths
+}

@@ -1,0 +1,134 @@
+const gga = "GNGGA,123519.20,4807.0381234,N,01131.0000006,W,4,12,0.9,545.412,M,46.9,M,1.0,0000"
+const gst = "GNGST,123519.20,12,0.02,0.01,44.1,0.011,0.0121,1.5"
+const gsa = "GNGSA,A,3,04,05,,09,12,,,24,,,,,2.5,1.3,2.1"
+
+fn with_field(body: Str, index: Int, value: Str) -> Text {
+  var fields: List<Str> = body.split(',').list()
+  fields[index] = value
+  fields.join(",")
+}
+
+fn content_of(body: Str) -> Content? {
+  if read(body) is some(:stamped(stamped)) { stamped.content } else { none }
+}
+
+test "GGA gives a time and a position" {
+  place = Place {
+    latitude_ndeg: 48_117_302_057,
+    longitude_ndeg: -11_516_666_677,
+    altitude_mm: 545_412,
+  }
+
+  position = Position { place, quality: :rtk_fixed, satellites_used: 12 }
+  expect read(gga)
+    == :stamped(Stamped { kind: :gga, time: 45_319_200, content: :position(position) })
+}
+
+test "a blank or impossible field leaves GGA with its time, but no position" {
+  (index, value) = each(
+    (2, ""),
+    (2, "9000.0001"),
+    (2, "4860.0"),
+    (2, "-4807.0"),
+    (2, "4807.0.1"),
+    (3, "E"),
+    (3, ""),
+    (4, "18000.0001"),
+    (5, "N"),
+    (6, "0"),
+    (6, ""),
+    (6, "10"),
+    (7, ""),
+    (7, "256"),
+    (9, ""),
+    (9, "nan"),
+    (9, "1e3"),
+    (9, "100000.001"),
+    (10, "F"),
+    (14, "0000,"),
+  )
+
+  expect content_of(with_field(gga, index, value)) == :position(none)
+}
+
+test "GST's errors are rounded up" {
+  expect content_of(gst) == :accuracy(Accuracy { north_mm: 11, east_mm: 13, up_mm: 1500 })
+}
+
+test "a blank, zero or impossible error isn't taken for a small one" {
+  value = each("", "0.000", "-0.01", "99999999999999999999", "0.01,0.01")
+  expect content_of(with_field(gst, each(6..9), value)) == :accuracy(none)
+}
+
+test "GSA is read with or without its constellation" {
+  satellites = Satellites { is_3d: true, pdop: 250, hdop: 130, vdop: 210 }
+  expect read(gsa + each("", ",1")) == :satellites(satellites)
+  expect read(with_field(gsa, 2, "2")) == :satellites(Satellites { ..satellites, is_3d: false })
+}
+
+test "a GSA with no satellites or no figures is passed over" {
+  expect read("GNGSA,A,1,,,,,,,,,,,,,99.99,99.99,99.99,4") is none
+  expect read(with_field(gsa, each(15..18), "")) is none
+}
+
+test "RMC, GLL and GNS give only their time" {
+  (kind, body) = each(
+    (Timed.rmc, "GPRMC,000001,A,4807.038,N,01131.000,E,022.4,084.4,230394,003.1,W"),
+    (Timed.gll, "GPGLL,4916.45,N,12311.12,W,000001,A"),
+    (Timed.gns, "GNGNS,000001.00,4332.69262,S,17235.48549,E,RR,13,0.9,25.63,11.24,,"),
+  )
+
+  expect read(body) == :stamped(Stamped { kind, time: 1000, content: :time_only })
+}
+
+test "a timed sentence with no time is clockless" {
+  expect read(each("GNGGA,,,,,,0,00,99.99,,,,,,", "GNGST", "GNRMC,250000,V")) == :clockless
+}
+
+test "other sentences are passed over" {
+  expect read(each("", "PGRMC,123519", "GNZDA,123519.45,08,01,2027,,", "GPGSV,1,1,00")) is none
+}
+
+test read_time {
+  "000000"      => some(0)
+  "235959.9999" => some(86_399_999)
+  "235960.5"    => some(86_400_500)
+  "235961"      => none
+  "120060"      => none
+  "126000"      => none
+  "240000"      => none
+  "12000.00"    => none
+  "1200000"     => none
+}
+
+test read_angle {
+  "9000.0", "S", "N", "S"           => some(-90_000_000_000)
+  "18000", "E", "E", "W"            => some(180_000_000_000)
+  "0030.0", "S", "N", "S"           => some(-500_000_000)
+  "0059.99999999999", "N", "N", "S" => some(1_000_000_000)
+  "30.0", "N", "N", "S"             => none
+}
+
+test read_altitude {
+  "-0.25"   => some(-250)
+  "+12"     => some(12_000)
+  "1.00049" => some(1000)
+  "-1.0005" => some(-1001)
+  "--1"     => none
+}
+
+test quality_of {
+  1 => some(:autonomous)
+  2 => some(:differential)
+  3 => some(:autonomous)
+  5 => some(:rtk_float)
+  6 => some(:unmeasured)
+  8 => some(:unmeasured)
+  9 => some(:differential)
+}
+
+test "any latitude that's written to eight places reads back" (latitude: Latitude) {
+  minutes = latitude.abs() % degree * 6
+  field = "{(latitude.abs() / degree).zero_pad(2)}{(minutes / 100_000_000).zero_pad(2)}.{(minutes % 100_000_000).zero_pad(8)}"
+  expect read_angle(field, if latitude < 0 { "S" } else { "N" }, "N", "S") == latitude
+}
