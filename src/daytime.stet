@@ -18,3 +18,16 @@ pub fn elapsed_ms(from: TimeOfDay, to: TimeOfDay) -> Int {
   midnight = if from >= day_ms { day_ms + 1000 } else { day_ms }
   midnight - from + to
 }
+
+// The time from one of the receiver's instants to the next, in milliseconds.
+pub type Interval = Int where 1 <= it <= 60_000
+
+// Whether `to` is the instant right after `from`. Timestamps are rounded, so it may be up to half
+// an interval late.
+pub fn is_next(from: TimeOfDay, to: TimeOfDay, interval_ms: Interval) -> Bool {
+  // There's no room for an instant between them.
+  claim if result { from != to and elapsed_ms(from, to) < 2 * interval_ms }
+  claim if elapsed_ms(from, to) == interval_ms { result }
+
+  0 < elapsed_ms(from, to) <= interval_ms + interval_ms / 2
+}

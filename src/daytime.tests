@@ -6,3 +6,11 @@ test elapsed_ms {
   86_400_900, 100        => 200
   5000, 4000             => 86_399_000
 }
+
+test is_next {
+  86_399_800, 0, 200 => true
+  1000, 1300, 200    => true
+  1000, 1301, 200    => false
+  1000, 1000, 200    => false
+  1200, 1000, 200    => false
+}

@@ -1,6 +1,8 @@
 // What a receiver reports about one instant. Angles and lengths are whole numbers, so that sums of
 // them are exact.
 
+import ./daytime { TimeOfDay }
+
 // Nanodegrees in one degree. A nanodegree of latitude is about 0.11 mm.
 pub const degree = 1_000_000_000
 
@@ -35,3 +37,6 @@ pub data Accuracy { north_mm: Millimeters, east_mm: Millimeters, up_mm: Millimet
 // What a GSA sentence reports: whether the satellites in use gave a height, and how well they are
 // spread over the sky.
 pub data Satellites { is_3d: Bool, pdop: Dilution, hdop: Dilution, vdop: Dilution }
+
+// All three reports about one instant.
+pub data Fix { time_ms: TimeOfDay, position: Position, accuracy: Accuracy, satellites: Satellites }
