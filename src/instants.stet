@@ -7,7 +7,7 @@
 must not panic
 
 import ./daytime { Interval, TimeOfDay, is_next }
-import ./nmea { Sentence, Stamped, Timed }
+import ./nmea { Content, Sentence, Stamped, Timed }
 import ./reports { Accuracy, Fix, Position, Satellites }
 
 // What an instant lacks to be a fix. A report is lacking if it was lost, blank or impossible, or if
@@ -69,6 +69,27 @@ pub type Grouper {
   opener: Timed?,  // The sentence that the receiver begins each instant with, if that's known.
   open: Instant? = none,
   waiting: Satellites? = none,  // The satellite reports since the last timed sentence.
+  heard: ProofOnly<List<Sentence>> = proof_only([]),
+}
+  claim if @open is some(instant) { is_backed_by(instant, @heard) }
+
+// Whether one of the sentences gave this content together with this time.
+spec fn was_said(heard: [Sentence], time: TimeOfDay?, content: Content) -> Bool {
+  any sentence in heard {
+    sentence is :stamped(stamped) and time == stamped.time and content == stamped.content
+  }
+}
+
+spec fn is_backed_by(instant: Instant, heard: [Sentence]) -> Bool {
+  (if instant.position is :filled(position) { was_said(heard, instant.time, :position(position)) })
+    and (if instant.accuracy is :filled(accuracy) {
+      was_said(heard, instant.time, :accuracy(accuracy))
+    })
+}
+
+spec fn is_coherent(fix: Fix, heard: [Sentence]) -> Bool {
+  was_said(heard, fix.time_ms, :position(fix.position))
+    and was_said(heard, fix.time_ms, :accuracy(fix.accuracy))
 }
 
 pub fn Grouper.new(interval_ms: Interval, opener: Timed?) -> Grouper {
@@ -77,6 +98,35 @@ pub fn Grouper.new(interval_ms: Interval, opener: Timed?) -> Grouper {
 
 // Takes the next sentence, and returns what became of the instant that it ends, if it ends one.
 pub fn Grouper.add(edit self, sentence: Sentence) -> Outcome? {
+  claim @heard == old @heard + [sentence]
+
+  // **No borrowing.** A fix's position, quality rating and accuracy all came with the fix's time.
+  claim if result is some(:fix(fix)) { is_coherent(fix, @heard) }
+
+  // A satellite report stops waiting at the next timed sentence, and never joins a later instant.
+  claim if sentence is not :satellites(_) { @waiting is none }
+  claim if result is not none { @open?.satellites is none }
+
+  // It joins the open instant just when that sentence vouches for it.
+  claim if old @open is some(before) {
+    after = if result is some(:fix(fix)) { some(fix.satellites) } else { @open?.satellites }
+    if result is not some(:incomplete(_)) {
+      if sentence is :stamped(stamped)
+          and (old self).vouches_for_waiting(stamped)
+          and old @waiting is some(report) {
+        after == worst_of(before.satellites, report)
+      } else {
+        after == before.satellites
+      }
+    }
+  }
+
+  // An instant that has all three reports is never passed over.
+  claim if old @open is some(before) and before.outcome() is :fix(_) {
+    if sentence is :stamped(stamped) and before.time != stamped.time { result is some(:fix(_)) }
+  }
+
+  @heard = proof_only(@heard + [sentence])
   match sentence {
     :stamped(stamped) => @add_stamped(stamped)
     :satellites(satellites) => {
@@ -94,11 +144,17 @@ pub fn Grouper.add(edit self, sentence: Sentence) -> Outcome? {
 
 // Ends the open instant. Nothing can now show whose the waiting reports are, so they're dropped.
 pub fn Grouper.finish(edit self) -> Outcome? {
+  claim if result is some(:fix(fix)) { is_coherent(fix, @heard) }
+  claim if old @open is some(instant) { result == instant.outcome() } else { result is none }
+  claim @open is none and @waiting is none
+
   @waiting = none
   (try @open.take()).outcome()
 }
 
 fn Grouper.add_stamped(edit self, stamped: Stamped) -> Outcome? {
+  proved require was_said(@heard, stamped.time, stamped.content)
+
   is_vouched_for = @vouches_for_waiting(stamped)
   waiting = @waiting.take()
   if edit @open is some(instant) {
