@@ -1,3 +1,79 @@
-// Turns the bytes from a survey receiver into position fixes and averaged points.
+// Turns the bytes from a survey receiver into position fixes and averaged points. The caller keeps
+// the serial port, and pushes what it reads into an Assembler.
 
-pub module
+// A panic would abort the field program.
+must not panic
+
+import ./src/daytime { Interval }
+import ./src/frames { Framer }
+import ./src/instants { Grouper, Lack, Outcome }
+import ./src/nmea { Sentence, Timed }
+import ./src/reports { Fix }
+
+// How the receiver has been set up.
+pub data Receiver {
+  // The time between its instants. It has to send GGA, GST and GSA for every one.
+  interval_ms: Interval = 1000,
+
+  // The sentence that it begins each instant with. This is only needed if its GSA comes after the
+  // instant's last timed sentence.
+  opener: Timed? = none,
+}
+
+pub data Settings { receiver: Receiver = Receiver {} }
+
+// Returns the settings for a receiver that reports once a second.
+export fn default_settings() -> Settings { Settings {} }
+
+// Each instant gives a `fix` or is `incomplete`.
+pub type Event = fix(Fix) | incomplete(Lack)
+
+// Reads one receiver's stream.
+pub type Assembler { framer: Framer, grouper: Grouper }
+
+export fn Assembler.new(settings: Settings) -> Assembler {
+  receiver = settings.receiver
+  Assembler { framer: Framer.new(), grouper: Grouper.new(receiver.interval_ms, receiver.opener) }
+}
+
+// Takes the next bytes from the receiver, split anywhere, and returns what they led to, in order.
+// An instant's events come when the next instant begins.
+export fn Assembler.push(edit self, bytes: [u8]) -> List<Event> {
+  claim terminates
+
+  var sentences = List<Sentence>()
+  @framer.push(bytes, body => read_into(edit sentences, body))
+  @assemble(sentences)
+}
+
+// Ends the stream, and returns its last events. Call it when the port closes. The assembler is then
+// as good as new.
+export fn Assembler.finish(edit self) -> List<Event> {
+  claim terminates
+
+  var sentences = List<Sentence>()
+  @framer.finish(body => read_into(edit sentences, body))
+  var events = @assemble(sentences)
+  if @grouper.finish() is some(outcome) { @report(outcome, edit events) }
+  events
+}
+
+fn read_into(edit sentences: List<Sentence>, body: [u8]) {
+  if nmea.read(body) is some(sentence) { sentences.push(sentence) }
+}
+
+fn Assembler.assemble(edit self, sentences: [Sentence]) -> List<Event> {
+  var events = List<Event>()
+  for sentence in sentences {
+    if @grouper.add(sentence) is some(outcome) { @report(outcome, edit events) }
+  }
+
+  events
+}
+
+fn Assembler.report(edit self, outcome: Outcome, edit events: List<Event>) {
+  match outcome {
+    :fix(fix) => events.push(:fix(fix))
+    :incomplete(lack) => events.push(:incomplete(lack))
+  }
+}

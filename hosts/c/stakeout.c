@@ -1,0 +1,119 @@
+// A small field program. It reads a receiver's bytes from standard input, which may be a serial
+// port, and prints a line for each event.
+#define _POSIX_C_SOURCE 200809L
+#include <errno.h>
+#include <inttypes.h>
+#include <stdio.h>
+#include <stdlib.h>
+#include <string.h>
+#include <unistd.h>
+
+#include "survey.h"
+
+static const char *const timed_names[] = {
+  [survey_Timed_gga] = "GGA", [survey_Timed_gst] = "GST", [survey_Timed_rmc] = "RMC",
+  [survey_Timed_gll] = "GLL", [survey_Timed_gns] = "GNS",
+};
+
+static const char *const quality_names[] = {
+  [survey_Quality_unmeasured] = "unmeasured",
+  [survey_Quality_autonomous] = "autonomous",
+  [survey_Quality_differential] = "differential",
+  [survey_Quality_rtk_float] = "RTK float",
+  [survey_Quality_rtk_fixed] = "RTK fixed",
+};
+
+static const char *const lack_names[] = {
+  [survey_Lack_time] = "time",
+  [survey_Lack_position] = "position",
+  [survey_Lack_accuracy] = "accuracy",
+  [survey_Lack_satellites] = "satellite report",
+};
+
+static void print_time(int64_t time_ms) {
+  // A leap second belongs to the day's last minute.
+  int minute = time_ms >= 86400000 ? 1439 : (int)(time_ms / 60000);
+  printf("%02d:%02d:%06.3f", minute / 60, minute % 60, (time_ms - minute * 60000) / 1e3);
+}
+
+static void print_place(const survey_Place *place) {
+  printf("%.9f %.9f %.3f m", place->latitude_ndeg / 1e9, place->longitude_ndeg / 1e9,
+         place->altitude_mm / 1e3);
+}
+
+static void print_fix(const survey_Fix *fix) {
+  printf("fix ");
+  print_time(fix->time_ms);
+  printf(" ");
+  print_place(&fix->position.place);
+  printf(", %s, %d satellites, error N %" PRId64 " E %" PRId64 " U %" PRId64 " mm\n",
+         quality_names[fix->position.quality], fix->position.satellites_used,
+         fix->accuracy.north_mm, fix->accuracy.east_mm, fix->accuracy.up_mm);
+}
+
+static void print_and_drop(survey_EventList events) {
+  for (size_t i = 0; i < events.size; i++) {
+    const survey_Event *event = &events.data[i];
+    switch (event->kind) {
+      case survey_Event_fix: print_fix(&event->fix); break;
+      case survey_Event_incomplete: printf("incomplete: no %s\n", lack_names[event->incomplete]); break;
+    }
+  }
+  survey_drop_EventList(&events);
+  fflush(stdout);
+}
+
+static _Noreturn void exit_with_usage(void) {
+  fputs("usage: stakeout [-i INTERVAL_MS] [-o GGA|GST|RMC|GLL|GNS] < PORT\n", stderr);
+  exit(2);
+}
+
+static int64_t parse_number(const char *text) {
+  char *end;
+  errno = 0;
+  long long number = strtoll(text, &end, 10);
+  if (errno || end == text || *end) exit_with_usage();
+  return number;
+}
+
+static survey_TimedOrNone parse_opener(const char *name) {
+  for (survey_Timed kind = 0; kind < sizeof timed_names / sizeof *timed_names; kind++) {
+    if (strcmp(name, timed_names[kind]) == 0) return (survey_TimedOrNone){.is_some = true, .value = kind};
+  }
+  exit_with_usage();
+}
+
+static survey_Settings parse_settings(int argc, char **argv) {
+  survey_Settings settings = survey_default_settings();
+  for (int option; (option = getopt(argc, argv, "i:o:")) != -1;) {
+    switch (option) {
+      case 'i': settings.receiver.interval_ms = parse_number(optarg); break;
+      case 'o': settings.receiver.opener = parse_opener(optarg); break;
+      default: exit_with_usage();
+    }
+  }
+  if (optind < argc) exit_with_usage();
+  return settings;
+}
+
+int main(int argc, char **argv) {
+  survey_Settings settings = parse_settings(argc, argv);
+
+  // Without `try_`, a setting that's out of range would abort the program.
+  survey_Assembler assembler;
+  if (survey_try_Assembler_new(NULL, &settings, &assembler) != survey_RETURNED) {
+    fprintf(stderr, "stakeout: a setting was refused: %s\n", survey_stopped());
+    return 2;
+  }
+
+  uint8_t bytes[4096];
+  ssize_t size;
+  while ((size = read(STDIN_FILENO, bytes, sizeof bytes)) > 0) {
+    print_and_drop(survey_Assembler_push(&assembler, (survey_Bytes){bytes, (size_t)size}));
+  }
+  if (size < 0) perror("stakeout: can't read the receiver");
+
+  print_and_drop(survey_Assembler_finish(&assembler));
+  survey_drop_Assembler(&assembler);
+  return size < 0 || ferror(stdout);
+}

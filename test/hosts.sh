@@ -1,0 +1,20 @@
+#!/bin/sh
+# Builds the library for C, and runs the programs that call it. It runs in the package's folder.
+set -eu
+
+stet build --lib c survey.stet -o dist/c
+
+build() {
+  cc -O2 -Wall -Wextra -Werror -c -Idist/c "hosts/c/$1.c" -o "dist/$1.o"
+  cc -O2 "dist/$1.o" dist/c/survey_rt.c dist/c/survey_try.c dist/c/libsurvey.a -pthread -lm -o "dist/$1"
+}
+
+build stakeout
+dist/stakeout < hosts/c/sample.nmea > dist/sample.out
+diff hosts/c/sample.expected dist/sample.out
+
+# A setting that's out of range is refused, and doesn't abort the program.
+status=0
+dist/stakeout -i 0 < /dev/null 2> dist/refusal.out || status=$?
+test "$status" = 2
+grep -q Interval dist/refusal.out
