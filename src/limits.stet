@@ -1,0 +1,67 @@
+// The caller's limits on a steady run, and the rules that judge one fix by them.
+
+must not panic
+
+import ./ground
+import ./reports { Dilution, Fix, Millimeters, Place, Quality }
+
+// Fixes carry no date, so a run has to be well under a day long for its times to be clear.
+pub const max_hold_ms = 12 * 3_600_000
+pub type Hold = Int where 1 <= it <= max_hold_ms
+
+// What it takes to record a point. A fix that's exactly at a limit is within it.
+pub data Limits {
+  // The time from a run's first fix until it gives its point. It can be up to 12 hours.
+  hold_ms: Hold = 5000,
+
+  // A fix that's `unmeasured` is never good enough, even if it's named here.
+  min_quality: Quality = :rtk_fixed,
+  min_satellites: u8 = 5,
+  max_pdop: Dilution = 400,
+
+  // Limits on the receiver's own estimates. The horizontal one is for north and east combined.
+  max_horizontal_error_mm: Millimeters = 20,
+  max_vertical_error_mm: Millimeters = 30,
+
+  // Limits on the distance from the run's first fix.
+  max_horizontal_move_mm: Millimeters = 20,
+  max_vertical_move_mm: Millimeters = 30,
+}
+
+// Why a steady run has to start again.
+pub type Reason =
+  | incomplete  // An instant lacked a report, so its precision is unknown.
+  | low_quality
+  | few_satellites  // They're under the limit, or too few to give a height.
+  | poor_geometry   // The PDOP is over the limit.
+  | large_error
+  | gap  // An instant went missing, or the time repeated or went back.
+  | moved
+
+// Returns the first way in which the fix isn't precise enough, if there is one.
+pub fn Limits.imprecision(self, fix: Fix) -> Reason? {
+  (position, accuracy) = (fix.position, fix.accuracy)
+  if position.quality is :unmeasured or Int(position.quality) < Int(@min_quality) {
+    return :low_quality
+  }
+
+  if position.satellites_used < @min_satellites or not fix.satellites.is_3d {
+    return :few_satellites
+  }
+
+  if fix.satellites.pdop > @max_pdop { return :poor_geometry }
+  if accuracy.up_mm > @max_vertical_error_mm { return :large_error }
+
+  horizontal_squared = accuracy.north_mm * accuracy.north_mm + accuracy.east_mm * accuracy.east_mm
+  if horizontal_squared > @max_horizontal_error_mm * @max_horizontal_error_mm {
+    :large_error
+  } else {
+    none
+  }
+}
+
+pub fn Limits.allows_move(self, from: Place, to: Place) -> Bool {
+  moved = ground.offset(from, to)
+  (to.altitude_mm - from.altitude_mm).abs() <= @max_vertical_move_mm
+    and moved.north_mm.hypot(moved.east_mm) <= F64(@max_horizontal_move_mm)
+}

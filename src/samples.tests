@@ -1,0 +1,18 @@
+// Sample values for the other tests.
+
+import ./reports { Accuracy, Fix, Place, Position, Satellites }
+
+// A place near where the equator meets the prime meridian. There, 9 nanodegrees are about 1 mm.
+pub fn place(north_ndeg: Int = 0, east_ndeg: Int = 0, altitude_mm: Int = 0) -> Place {
+  Place { latitude_ndeg: north_ndeg, longitude_ndeg: east_ndeg, altitude_mm }
+}
+
+// A fix that's well within the default limits.
+pub fn good_fix(time_ms: Int, at: Place = place()) -> Fix {
+  Fix {
+    time_ms,
+    position: Position { place: at, quality: :rtk_fixed, satellites_used: 12 },
+    accuracy: Accuracy { north_mm: 8, east_mm: 8, up_mm: 12 },
+    satellites: Satellites { is_3d: true, pdop: 150, hdop: 90, vdop: 120 },
+  }
+}
