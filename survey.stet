@@ -7,8 +7,10 @@ must not panic
 import ./src/daytime { Interval }
 import ./src/frames { Framer }
 import ./src/instants { Grouper, Lack, Outcome }
+import ./src/limits { Limits, Reason }
 import ./src/nmea { Sentence, Timed }
 import ./src/reports { Fix }
+import ./src/steady { Watcher }
 
 // How the receiver has been set up.
 pub data Receiver {
@@ -20,20 +22,25 @@ pub data Receiver {
   opener: Timed? = none,
 }
 
-pub data Settings { receiver: Receiver = Receiver {} }
+pub data Settings { receiver: Receiver = Receiver {}, limits: Limits = Limits {} }
 
-// Returns the settings for a receiver that reports once a second.
+// Returns the settings for a five-second RTK point, from a receiver that reports once a second.
 export fn default_settings() -> Settings { Settings {} }
 
-// Each instant gives a `fix` or is `incomplete`.
-pub type Event = fix(Fix) | incomplete(Lack)
+// Each instant gives a `fix` or is `incomplete`. A `restart` follows if the instant broke the
+// steady run, or wasn't good enough to begin one.
+pub type Event = fix(Fix) | incomplete(Lack) | restart(Reason)
 
 // Reads one receiver's stream.
-pub type Assembler { framer: Framer, grouper: Grouper }
+pub type Assembler { framer: Framer, grouper: Grouper, watcher: Watcher }
 
 export fn Assembler.new(settings: Settings) -> Assembler {
   receiver = settings.receiver
-  Assembler { framer: Framer.new(), grouper: Grouper.new(receiver.interval_ms, receiver.opener) }
+  Assembler {
+    framer: Framer.new(),
+    grouper: Grouper.new(receiver.interval_ms, receiver.opener),
+    watcher: Watcher.new(settings.limits, receiver.interval_ms),
+  }
 }
 
 // Takes the next bytes from the receiver, split anywhere, and returns what they led to, in order.
@@ -55,8 +62,13 @@ export fn Assembler.finish(edit self) -> List<Event> {
   @framer.finish(body => read_into(edit sentences, body))
   var events = @assemble(sentences)
   if @grouper.finish() is some(outcome) { @report(outcome, edit events) }
+  @watcher.reset()
   events
 }
+
+// Returns how long the steady run has lasted, for a progress bar. It's 0 if there is no run, and it
+// stops growing once it has reached the hold time.
+export fn Assembler.held_ms(self) -> Int { @watcher.held_ms() }
 
 fn read_into(edit sentences: List<Sentence>, body: [u8]) {
   if nmea.read(body) is some(sentence) { sentences.push(sentence) }
@@ -75,5 +87,10 @@ fn Assembler.report(edit self, outcome: Outcome, edit events: List<Event>) {
   match outcome {
     :fix(fix) => events.push(:fix(fix))
     :incomplete(lack) => events.push(:incomplete(lack))
+  }
+
+  match @watcher.add(outcome) {
+    :steady => {}
+    :restart(reason) => events.push(:restart(reason))
   }
 }

@@ -1,9 +1,12 @@
 fix 23:59:52.000 39.739201667 -104.990311667 1609.340 m, RTK float, 12 satellites, error N 180 E 180 U 270 mm
+restart: the quality rating is too low
 fix 23:59:53.000 39.739201672 -104.990311663 1609.342 m, RTK fixed, 12 satellites, error N 9 E 9 U 14 mm
 fix 23:59:54.000 39.739201663 -104.990311668 1609.337 m, RTK fixed, 12 satellites, error N 9 E 9 U 14 mm
 fix 23:59:55.000 39.739202667 -104.990312167 1609.345 m, RTK fixed, 12 satellites, error N 9 E 9 U 14 mm
+restart: the pole moved
 fix 23:59:56.000 39.739202670 -104.990312162 1609.341 m, RTK fixed, 12 satellites, error N 8 E 8 U 12 mm
 incomplete: no accuracy
+restart: the instant was incomplete
 fix 23:59:58.000 39.739202668 -104.990312165 1609.338 m, RTK fixed, 12 satellites, error N 8 E 8 U 12 mm
 fix 23:59:59.000 39.739202692 -104.990312187 1609.346 m, RTK fixed, 12 satellites, error N 8 E 8 U 12 mm
 fix 00:00:00.000 39.739202640 -104.990312150 1609.340 m, RTK fixed, 12 satellites, error N 9 E 9 U 14 mm

@@ -30,6 +30,16 @@ static const char *const lack_names[] = {
   [survey_Lack_satellites] = "satellite report",
 };
 
+static const char *const reason_names[] = {
+  [survey_Reason_incomplete] = "the instant was incomplete",
+  [survey_Reason_low_quality] = "the quality rating is too low",
+  [survey_Reason_few_satellites] = "there are too few satellites",
+  [survey_Reason_poor_geometry] = "the PDOP is too high",
+  [survey_Reason_large_error] = "the estimated error is too large",
+  [survey_Reason_gap] = "the time jumped",
+  [survey_Reason_moved] = "the pole moved",
+};
+
 static void print_time(int64_t time_ms) {
   // A leap second belongs to the day's last minute.
   int minute = time_ms >= 86400000 ? 1439 : (int)(time_ms / 60000);
@@ -57,6 +67,7 @@ static void print_and_drop(survey_EventList events) {
     switch (event->kind) {
       case survey_Event_fix: print_fix(&event->fix); break;
       case survey_Event_incomplete: printf("incomplete: no %s\n", lack_names[event->incomplete]); break;
+      case survey_Event_restart: printf("restart: %s\n", reason_names[event->restart]); break;
     }
   }
   survey_drop_EventList(&events);
