@@ -10,7 +10,7 @@ import ./src/instants { Grouper, Lack, Outcome }
 import ./src/limits { Limits, Reason }
 import ./src/nmea { Sentence, Timed }
 import ./src/reports { Fix }
-import ./src/steady { Watcher }
+import ./src/steady { Point, Watcher }
 
 // How the receiver has been set up.
 pub data Receiver {
@@ -28,8 +28,8 @@ pub data Settings { receiver: Receiver = Receiver {}, limits: Limits = Limits {}
 export fn default_settings() -> Settings { Settings {} }
 
 // Each instant gives a `fix` or is `incomplete`. A `restart` follows if the instant broke the
-// steady run, or wasn't good enough to begin one.
-pub type Event = fix(Fix) | incomplete(Lack) | restart(Reason)
+// steady run, or wasn't good enough to begin one. A `point` follows if it completed the hold.
+pub type Event = fix(Fix) | incomplete(Lack) | restart(Reason) | point(Point)
 
 // Reads one receiver's stream.
 pub type Assembler { framer: Framer, grouper: Grouper, watcher: Watcher }
@@ -92,5 +92,6 @@ fn Assembler.report(edit self, outcome: Outcome, edit events: List<Event>) {
   match @watcher.add(outcome) {
     :steady => {}
     :restart(reason) => events.push(:restart(reason))
+    :point(point) => events.push(:point(point))
   }
 }

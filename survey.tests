@@ -18,6 +18,7 @@ fn describe_one(event: Event) -> Text {
     :fix(fix) => "{fix.position.quality.name} at {fix.time_ms}"
     :incomplete(lack) => "no {lack.name}"
     :restart(reason) => reason.name
+    :point(point) => "point of {point.fix_count}"
   }
 }
 

@@ -2,24 +2,70 @@
 
 must not panic
 
+import ./average { Average, Spread }
 import ./daytime { Interval, TimeOfDay, elapsed_ms, is_next }
 import ./instants { Outcome }
-import ./limits { Limits, Reason }
+import ./limits { Hold, Limits, Reason }
 import ./reports { Fix, Place }
 
-// What an instant did to the run.
-pub type Verdict = steady | restart(Reason)
+// The average of a steady run.
+pub data Point {
+  place: Place,
+  spread: Spread,
 
-type Run {
-  origin: Place,
-  last_ms: TimeOfDay,
+  // How many fixes were averaged. They are the latest ones that were reported.
+  fix_count: Int,
 
-  // This is added up a step at a time, so that midnight and leap seconds are counted rightly. It
-  // stops growing once it has reached the hold time.
-  held_ms: Size = 0,
+  // The times of the first and last of them. If the run crossed midnight, `end_ms` is the smaller.
+  start_ms: TimeOfDay,
+  end_ms: TimeOfDay,
+  duration_ms: Int,
 }
 
-fn Run.new(first: Fix) -> Run { Run { origin: first.position.place, last_ms: first.time_ms } }
+// What an instant did to the run.
+pub type Verdict = steady | restart(Reason) | point(Point)
+
+// Once a run has given its point, only `last_ms` changes.
+type Run {
+  average: Average,
+  start_ms: TimeOfDay,
+  last_ms: TimeOfDay,
+
+  // This is added up a step at a time, so that midnight and leap seconds are counted rightly.
+  held_ms: Size = 0,
+}
+  // This keeps the average under its limit.
+  claim @average.count <= @held_ms + 1
+
+fn Run.new(first: Fix) -> Run {
+  Run {
+    average: Average.new(first.position.place),
+    start_ms: first.time_ms,
+    last_ms: first.time_ms,
+  }
+}
+
+// Adds the next instant's fix, and returns the point if that fix completes the hold.
+fn Run.extend(edit self, fix: Fix, hold_ms: Hold) -> Point? {
+  proved require fix.time_ms != @last_ms
+
+  step_ms = elapsed_ms(@last_ms, fix.time_ms)
+  @last_ms = fix.time_ms
+  if @held_ms >= hold_ms { return none }
+
+  @held_ms += step_ms
+  @average.add(fix.position.place)
+  if @held_ms < hold_ms { return none }
+
+  Point {
+    place: @average.mean(),
+    spread: @average.spread(),
+    fix_count: @average.count,
+    start_ms: @start_ms,
+    end_ms: @last_ms,
+    duration_ms: @held_ms,
+  }
+}
 
 pub type Watcher { limits: Limits, interval_ms: Interval, run: Run? = none }
 
@@ -43,9 +89,7 @@ pub fn Watcher.add(edit self, outcome: Outcome) -> Verdict {
     return :steady
   }
 
-  if run.held_ms < @limits.hold_ms { run.held_ms += elapsed_ms(run.last_ms, fix.time_ms) }
-  run.last_ms = fix.time_ms
-  :steady
+  if run.extend(fix, @limits.hold_ms) is some(point) { :point(point) } else { :steady }
 }
 
 fn Watcher.restart(edit self, reason: Reason, take run: Run?) -> Verdict {
@@ -57,5 +101,5 @@ fn Watcher.restart(edit self, reason: Reason, take run: Run?) -> Verdict {
 fn Watcher.discontinuity(self, fix: Fix) -> Reason? {
   run = try @run
   if not is_next(run.last_ms, fix.time_ms, @interval_ms) { return :gap }
-  if @limits.allows_move(run.origin, fix.position.place) { none } else { :moved }
+  if @limits.allows_move(run.average.first, fix.position.place) { none } else { :moved }
 }

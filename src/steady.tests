@@ -45,3 +45,39 @@ test "a run goes on through midnight, with or without a leap second" {
   for time_ms in times { expect watcher.see(time_ms) == :steady }
   expect watcher.held_ms() == 3000
 }
+
+test "a point comes when the hold time is reached, and has nothing from before a restart" {
+  var watcher = held_two_seconds()
+  expect watcher.see(3000, place(0, 0, 100)) == :restart(:moved)
+  for second in 4..8 {
+    expect watcher.see(second * 1000, place(0, 0, 100)) == :steady
+  }
+
+  :point(point) = watcher.see(8000, place(0, 0, 106)) else panic("the hold is over")
+  expect point.place == place(0, 0, 101) and point.fix_count == 6
+  expect (point.start_ms, point.end_ms, point.duration_ms) == (3000, 8000, 5000)
+  expect point.spread.up_mm.is_near(2.449, 0.001)
+}
+
+test "a run gives one point, and the next needs a whole new run" {
+  var watcher = Watcher.new(Limits { hold_ms: 1500 }, 1000), point_times = List<Int>()
+  for second in 0..20 {
+    if watcher.see(second * 1000, place(second / 10 * 9000)) is :point(point) {
+      expect point.fix_count == 3
+      point_times.push(point.end_ms)
+    }
+  }
+
+  expect point_times == [2000, 12_000] and watcher.held_ms() == 2000
+}
+
+test "a point has the same count wherever midnight falls in its run" {
+  var watcher = Watcher.new(Limits {}, 200)
+  start_ms = 86_400_000 - each(1..=26) * 200
+  for step in 0..25 {
+    expect watcher.see((start_ms + step * 200) % 86_400_000) == :steady
+  }
+
+  expect watcher.see((start_ms + 5000) % 86_400_000) is :point(point)
+    and (point.fix_count, point.start_ms, point.duration_ms) == (26, start_ms, 5000)
+}

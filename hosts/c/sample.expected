@@ -13,4 +13,5 @@ fix 00:00:00.000 39.739202640 -104.990312150 1609.340 m, RTK fixed, 12 satellite
 fix 00:00:01.000 39.739202677 -104.990312202 1609.335 m, RTK fixed, 12 satellites, error N 8 E 8 U 12 mm
 fix 00:00:02.000 39.739202653 -104.990312138 1609.343 m, RTK fixed, 12 satellites, error N 8 E 8 U 12 mm
 fix 00:00:03.000 39.739202682 -104.990312175 1609.342 m, RTK fixed, 12 satellites, error N 8 E 8 U 12 mm
+POINT 39.739202669 -104.990312169 1609.341 m, 6 fixes from 23:59:58.000 to 00:00:03.000, spread N 2.1 E 2.0 U 3.9 mm
 fix 00:00:04.000 39.739202667 -104.990312168 1609.341 m, RTK fixed, 12 satellites, error N 8 E 8 U 12 mm

@@ -61,6 +61,17 @@ static void print_fix(const survey_Fix *fix) {
          fix->accuracy.north_mm, fix->accuracy.east_mm, fix->accuracy.up_mm);
 }
 
+static void print_point(const survey_Point *point) {
+  printf("POINT ");
+  print_place(&point->place);
+  printf(", %" PRId64 " fixes from ", point->fix_count);
+  print_time(point->start_ms);
+  printf(" to ");
+  print_time(point->end_ms);
+  printf(", spread N %.1f E %.1f U %.1f mm\n", point->spread.north_mm, point->spread.east_mm,
+         point->spread.up_mm);
+}
+
 static void print_and_drop(survey_EventList events) {
   for (size_t i = 0; i < events.size; i++) {
     const survey_Event *event = &events.data[i];
@@ -68,6 +79,7 @@ static void print_and_drop(survey_EventList events) {
       case survey_Event_fix: print_fix(&event->fix); break;
       case survey_Event_incomplete: printf("incomplete: no %s\n", lack_names[event->incomplete]); break;
       case survey_Event_restart: printf("restart: %s\n", reason_names[event->restart]); break;
+      case survey_Event_point: print_point(&event->point); break;
     }
   }
   survey_drop_EventList(&events);
@@ -75,7 +87,7 @@ static void print_and_drop(survey_EventList events) {
 }
 
 static _Noreturn void exit_with_usage(void) {
-  fputs("usage: stakeout [-i INTERVAL_MS] [-o GGA|GST|RMC|GLL|GNS] < PORT\n", stderr);
+  fputs("usage: stakeout [-t HOLD_MS] [-i INTERVAL_MS] [-o GGA|GST|RMC|GLL|GNS] < PORT\n", stderr);
   exit(2);
 }
 
@@ -96,8 +108,9 @@ static survey_TimedOrNone parse_opener(const char *name) {
 
 static survey_Settings parse_settings(int argc, char **argv) {
   survey_Settings settings = survey_default_settings();
-  for (int option; (option = getopt(argc, argv, "i:o:")) != -1;) {
+  for (int option; (option = getopt(argc, argv, "t:i:o:")) != -1;) {
     switch (option) {
+      case 't': settings.limits.hold_ms = parse_number(optarg); break;
       case 'i': settings.receiver.interval_ms = parse_number(optarg); break;
       case 'o': settings.receiver.opener = parse_opener(optarg); break;
       default: exit_with_usage();
