@@ -27,7 +27,11 @@ pub fn offset(from: Place, to: Place) -> Offset {
 }
 
 // Returns how far east `to` is of `from`, the short way round.
-pub fn eastward(from: Longitude, to: Longitude) -> Longitude { wrap_longitude(to - from) }
+pub fn eastward(from: Longitude, to: Longitude) -> Longitude {
+  claim (from + result - to) % (360 * degree) == 0
+
+  wrap_longitude(to - from)
+}
 
 pub fn wrap_longitude(angle: Int) -> Longitude {
   require -360 * degree <= angle <= 360 * degree

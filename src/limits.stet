@@ -38,8 +38,29 @@ pub type Reason =
   | gap  // An instant went missing, or the time repeated or went back.
   | moved
 
+pub spec fn is_precise(fix: Fix, limits: Limits) -> Bool {
+  (north, east) = (fix.accuracy.north_mm, fix.accuracy.east_mm)
+  radius = limits.max_horizontal_error_mm
+  is_rated_enough = match fix.position.quality {
+    :rtk_fixed => true
+    :rtk_float => limits.min_quality is not :rtk_fixed
+    :differential => limits.min_quality is not :rtk_fixed | :rtk_float
+    :autonomous => limits.min_quality is :autonomous | :unmeasured
+    :unmeasured => false
+  }
+
+  is_rated_enough
+    and fix.position.satellites_used >= limits.min_satellites
+    and fix.satellites.is_3d
+    and fix.satellites.pdop <= limits.max_pdop
+    and north * north + east * east <= radius * radius
+    and fix.accuracy.up_mm <= limits.max_vertical_error_mm
+}
+
 // Returns the first way in which the fix isn't precise enough, if there is one.
 pub fn Limits.imprecision(self, fix: Fix) -> Reason? {
+  claim (result is none) == is_precise(fix, self)
+
   (position, accuracy) = (fix.position, fix.accuracy)
   if position.quality is :unmeasured or Int(position.quality) < Int(@min_quality) {
     return :low_quality
