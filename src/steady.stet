@@ -2,10 +2,10 @@
 
 must not panic
 
-import ./average { Average, Spread }
-import ./daytime { Interval, TimeOfDay, elapsed_ms, is_next }
+import ./average { Average, Spread, is_mean_of }
+import ./daytime { Interval, TimeOfDay, day_ms, elapsed_ms, is_next }
 import ./instants { Outcome }
-import ./limits { Hold, Limits, Reason }
+import ./limits { Hold, Limits, Reason, is_precise }
 import ./reports { Fix, Place }
 
 // The average of a steady run.
@@ -33,26 +33,42 @@ type Run {
 
   // This is added up a step at a time, so that midnight and leap seconds are counted rightly.
   held_ms: Size = 0,
+  fixes: ProofOnly<List<Fix>>,
 }
+  claim @average.places == places_of(@fixes)
+  claim @fixes.size > 0 and @start_ms == @fixes[0].time_ms and @held_ms == span_ms(@fixes)
+
   // This keeps the average under its limit.
   claim @average.count <= @held_ms + 1
+
+spec fn places_of(fixes: [Fix]) -> [Place] { fixes.map(fix => fix.position.place) }
+
+// The time from the first fix to the last.
+spec fn span_ms(fixes: [Fix]) -> Int {
+  if fixes.size < 2 { return 0 }
+  last = fixes.size - 1
+  span_ms(fixes[..last]) + elapsed_ms(fixes[last - 1].time_ms, fixes[last].time_ms)
+}
 
 fn Run.new(first: Fix) -> Run {
   Run {
     average: Average.new(first.position.place),
     start_ms: first.time_ms,
     last_ms: first.time_ms,
+    fixes: proof_only([first]),
   }
 }
 
 // Adds the next instant's fix, and returns the point if that fix completes the hold.
 fn Run.extend(edit self, fix: Fix, hold_ms: Hold) -> Point? {
   proved require fix.time_ms != @last_ms
+  proved require if @held_ms < hold_ms { @last_ms == @fixes[@fixes.size - 1].time_ms }
 
   step_ms = elapsed_ms(@last_ms, fix.time_ms)
   @last_ms = fix.time_ms
   if @held_ms >= hold_ms { return none }
 
+  @fixes = proof_only(@fixes + [fix])
   @held_ms += step_ms
   @average.add(fix.position.place)
   if @held_ms < hold_ms { return none }
@@ -68,6 +84,31 @@ fn Run.extend(edit self, fix: Fix, hold_ms: Hold) -> Point? {
 }
 
 pub type Watcher { limits: Limits, interval_ms: Interval, run: Run? = none }
+  claim if @run is some(run) { is_steady(run.fixes, @limits, @interval_ms) }
+  claim if @run is some(run) and run.held_ms < @limits.hold_ms {
+    run.last_ms == run.fixes[run.fixes.size - 1].time_ms
+  }
+
+  // Leap seconds aside, the time held is what a clock on the wall would say.
+  claim if @run is some(run) and has_no_leap_second(run.fixes) {
+    run.held_ms == (run.fixes[run.fixes.size - 1].time_ms - run.start_ms).floor_mod(day_ms)
+  }
+
+// Whether the fixes are all precise, all near the first, and of one instant after another.
+spec fn is_steady(fixes: [Fix], limits: Limits, interval_ms: Interval) -> Bool {
+  (every fix in fixes { is_precise(fix, limits) }) and every at in 1..fixes.size {
+    is_next(fixes[at - 1].time_ms, fixes[at].time_ms, interval_ms)
+      and limits.allows_move(fixes[0].position.place, fixes[at].position.place)
+  }
+}
+
+spec fn has_no_leap_second(fixes: [Fix]) -> Bool {
+  every fix in fixes { fix.time_ms < day_ms }
+}
+
+spec fn Watcher.fixes(self) -> [Fix] {
+  if @run is some(run) { run.fixes } else { [] }
+}
 
 pub fn Watcher.new(limits: Limits, interval_ms: Interval) -> Watcher {
   Watcher { limits, interval_ms }
@@ -78,11 +119,48 @@ pub fn Watcher.held_ms(self) -> Int { @run?.held_ms else 0 }
 pub fn Watcher.reset(edit self) { @run = none }
 
 pub fn Watcher.add(edit self, outcome: Outcome) -> Verdict {
-  :fix(fix) = outcome else return @restart(:incomplete, none)
-  if @limits.imprecision(fix) is some(reason) { return @restart(reason, none) }
+  spec was_short = span_ms((old self).fixes()) < (old @limits).hold_ms
+
+  claim @limits == old @limits and @interval_ms == old @interval_ms
+
+  // **Restart.** Only a precise fix of the next instant, in the same place, avoids a restart.
+  claim (result is not :restart(_))
+    == (outcome is :fix(fix)
+      and is_precise(fix, @limits)
+      and if old @run is some(run) {
+        is_next(run.last_ms, fix.time_ms, @interval_ms)
+          and @limits.allows_move(run.fixes[0].position.place, fix.position.place)
+      })
+
+  // A restart forgets every earlier fix. Otherwise the fix is added once, until the point is given.
+  claim if outcome is :fix(fix) and is_precise(fix, @limits) {
+    earlier = if result is :restart(_) { [] } else { (old self).fixes() }
+    @fixes() == (if result is :restart(_) or was_short { earlier + [fix] } else { earlier })
+      and @run?.last_ms == fix.time_ms
+  } else {
+    @run is none
+  }
+
+  // **Long enough.** The point comes just when the run reaches the hold time.
+  claim (result is :point(_)) == (was_short and span_ms(@fixes()) >= @limits.hold_ms)
+
+  // **Exact count.** It's the mean of the run's fixes, and says how many there are.
+  claim if result is :point(point) {
+    point.fix_count == @fixes().size
+      and is_mean_of(point.place, places_of(@fixes()))
+      and point.start_ms == @fixes()[0].time_ms
+      and point.end_ms == @fixes()[point.fix_count - 1].time_ms
+      and point.duration_ms == span_ms(@fixes())
+  }
+
+  :fix(fix) = outcome else return @abandon_run(:incomplete)
+  if @limits.imprecision(fix) is some(reason) { return @abandon_run(reason) }
 
   // A precise fix that doesn't belong to the old run is the first of the new one.
-  if @discontinuity(fix) is some(reason) { return @restart(reason, Run.new(fix)) }
+  if @discontinuity(fix) is some(reason) {
+    @run = Run.new(fix)
+    return :restart(reason)
+  }
 
   edit run = @run else {
     @run = Run.new(fix)
@@ -92,8 +170,8 @@ pub fn Watcher.add(edit self, outcome: Outcome) -> Verdict {
   if run.extend(fix, @limits.hold_ms) is some(point) { :point(point) } else { :steady }
 }
 
-fn Watcher.restart(edit self, reason: Reason, take run: Run?) -> Verdict {
-  @run = run
+fn Watcher.abandon_run(edit self, reason: Reason) -> Verdict {
+  @run = none
   :restart(reason)
 }
 
