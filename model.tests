@@ -1,0 +1,117 @@
+// Compares the whole library, from bytes to points, with a plain model of the spec.
+
+import ./src/limits { Limits }
+import ./src/wire { block, sentence }
+import ./survey { Assembler, Event, Settings }
+
+// What can happen in one second. Calm is listed most, so that runs often reach their end.
+type Second = calm(i8) | calm_with_junk(i8, u8) | calm_for_a_while(i8) | trouble(Trouble)
+
+type Trouble = raised | float | vague | silent | lost_gga | lost_gsa | lost_gst
+type Seconds = List<Second> where it.size <= 30
+
+const hold_seconds = 3
+
+data Sent { second: Int, altitude_mm: Int, trouble: Trouble?, junk: List<u8> = [] }
+data Expected { fix_count: Int, start_ms: Int, end_ms: Int, altitude_sum: Int }
+
+// The first second is a few before midnight. The pole wobbles by up to 18 mm each way.
+fn script(seconds: [Second], lead: Int) -> List<Sent> {
+  var sent = List<Sent>(), base = 1000
+  for happening in seconds {
+    if happening is :trouble(:raised) { base += 100 }
+    for _ in 0..(if happening is :calm_for_a_while(_) { 3 } else { 1 }) {
+      second = (86_400 - lead + sent.size) % 86_400
+      calm = Sent { second, altitude_mm: base, trouble: none }
+      sent.push(match happening {
+        :calm(wobble) | :calm_for_a_while(wobble) => Sent {
+          ..calm,
+          altitude_mm: base + wobble % 19,
+        }
+        :calm_with_junk(wobble, byte) => Sent {
+          ..calm,
+          altitude_mm: base + wobble % 19,
+          junk: junk(byte),
+        }
+        :trouble(trouble) => Sent { ..calm, trouble }
+      })
+    }
+  }
+
+  sent
+}
+
+fn junk(byte: u8) -> List<u8> {
+  concat([block(sentence("GNGGA,,,,,,0,00,,,,,,,")), [0xB5, 0x62, 1, 1, byte, 0, byte], "$GN"])
+}
+
+fn bytes_of(sent: Sent) -> List<u8> {
+  if sent.trouble == :silent { return [] }
+
+  time = "{(sent.second / 3600).zero_pad(2)}{(sent.second / 60 % 60).zero_pad(2)}{(sent.second % 60).zero_pad(2)}"
+  altitude = "{sent.altitude_mm / 1000}.{(sent.altitude_mm % 1000).zero_pad(3)}"
+  quality = if sent.trouble == :float { 5 } else { 4 }
+  error = if sent.trouble == :vague { "0.031" } else { "0.030" }
+  lines = [
+    (Trouble.lost_gga, "GNGGA,{time},3944.35,N,10459.41,W,{quality},12,0.6,{altitude},M,,M,,"),
+    (Trouble.lost_gsa, "GNGSA,A,3,02,05,12,15,18,,,,,,,,1.1,0.6,0.9"),
+    (Trouble.lost_gst, "GNGST,{time},9,,,,0.008,0.008,{error}"),
+  ]
+
+  var bytes = List<u8>()
+  for (loss, body) in lines {
+    line = sentence(body)
+    bytes.extend(if sent.trouble == loss { line[..20] } else { line[..] })
+    bytes.extend(concat(["\n", sent.junk]))
+  }
+
+  bytes
+}
+
+fn expected_points(all_sent: [Sent]) -> List<Expected> {
+  var points = List<Expected>(), run = List<Sent>()
+  for sent in all_sent {
+    if sent.trouble is some(trouble) and trouble != :raised {
+      run.clear()
+      continue
+    }
+
+    if run.size > 0 and (sent.altitude_mm - run[0].altitude_mm).abs() > 30 { run.clear() }
+    run.push(sent)
+    if run.size == hold_seconds + 1 {
+      points.push(Expected {
+        fix_count: run.size,
+        start_ms: run[0].second * 1000,
+        end_ms: sent.second * 1000,
+        altitude_sum: run.sum(member => member.altitude_mm),
+      })
+    }
+  }
+
+  points
+}
+
+test "the fixes and points agree with a plain model" (seconds: Seconds, lead: u8, split: u8) {
+  sent = script(seconds, Int(lead) % 16)
+  var assembler = Assembler.new(Settings { limits: Limits { hold_ms: hold_seconds * 1000 } })
+  var events = List<Event>()
+  for chunk in sent.flat_map(bytes_of).chunks(Int(split) + 1) {
+    events.append(assembler.push(chunk))
+  }
+
+  events.append(assembler.finish())
+
+  fixes = events.filter_map(event => if event is :fix(fix) { some(fix) } else { none })
+  complete = sent.filter(one => one.trouble is none | some(:raised | :float | :vague))
+  expect fixes.map(fix => (Int(fix.time_ms), Int(fix.position.place.altitude_mm)))
+    == complete.map(one => (one.second * 1000, one.altitude_mm))
+
+  points = events.filter_map(event => if event is :point(point) { some(point) } else { none })
+  expected = expected_points(sent)
+  expect points.map(point => (point.fix_count, Int(point.start_ms), Int(point.end_ms)))
+    == expected.map(point => (point.fix_count, point.start_ms, point.end_ms))
+
+  for at, point in points {
+    expect (point.place.altitude_mm * point.fix_count - expected[at].altitude_sum).abs() <= 2
+  }
+}
