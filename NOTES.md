@@ -10,7 +10,7 @@
 
 ## Rules that must always hold
 1. **No borrowing.** A fix's position, quality rating, accuracy and satellite report all come from one instant, whatever was lost on the line.
-2. **Only sound sentences count.** Noise, a sentence with a bad checksum and the contents of a binary block never get into a fix. They never cost me a sound sentence, and it doesn't matter how the port splits the bytes.
+2. **Only sound sentences count.** Noise, a sentence with a bad checksum and the contents of a binary block never get into a fix. They never cost me a sound sentence, and it doesn't matter how the port splits the bytes. The checksums decide: bytes that pass one by chance can't be told from the real thing.
 3. **Restart.** Any loss of precision, or movement beyond the limit, restarts the steady run. Nothing from before a restart gets into my point.
 4. **Long enough.** I get a point as soon as the pole has been steady for the whole hold time, never sooner, and once for each run.
 5. **Exact count.** A point is the average of exactly as many fixes as it states, including across midnight.

@@ -67,3 +67,8 @@ test "a drop to float restarts the run, and so does the end of the stream" {
   _ = assembler.finish()
   expect assembler.held_ms() == 0
 }
+
+test "a false header whose checksum matches by chance hides an instant, which restarts the run" {
+  stream = concat([burst("000001"), block(burst("000002")), burst("000003")])
+  expect describe(events_of(stream)) == "rtk_fixed at 1000, rtk_fixed at 3000, gap"
+}

@@ -71,6 +71,8 @@ test "a GSA with no satellites or no figures is passed over" {
   expect read(with_field(gsa, each(15..18), "")) is none
 }
 
+test "so is one that has lost a pair of commas" { expect read(gsa.replace(",,,,,", ",,,")) is none }
+
 test "RMC, GLL and GNS give only their time" {
   (kind, body) = each(
     (Timed.rmc, "GPRMC,000001,A,4807.038,N,01131.000,E,022.4,084.4,230394,003.1,W"),

@@ -9,6 +9,9 @@ build() {
   cc -O2 "dist/$1.o" dist/c/survey_rt.c dist/c/survey_try.c dist/c/libsurvey.a -pthread -lm -o "dist/$1"
 }
 
+build tests
+dist/tests
+
 build stakeout
 dist/stakeout < hosts/c/sample.nmea > dist/sample.out
 diff hosts/c/sample.expected dist/sample.out

@@ -1,0 +1,142 @@
+// Tests the library as a C program sees it, with streams of real length.
+#include <math.h>
+#include <stdio.h>
+#include <stdlib.h>
+#include <string.h>
+
+#include "survey.h"
+
+#define EXPECT(condition)                                             \
+  do {                                                                \
+    if (!(condition)) {                                               \
+      fprintf(stderr, "%s:%d: %s\n", __FILE__, __LINE__, #condition); \
+      exit(1);                                                        \
+    }                                                                 \
+  } while (0)
+
+enum { HOUR_MS = 3600000, DAY_MS = 24 * HOUR_MS };
+
+// An assembler, and a tally of the events that it has given.
+typedef struct {
+  survey_Assembler assembler;
+  long fixes, restarts, points;
+  survey_Point last_point;
+} Rover;
+
+static void start(Rover *rover, int64_t interval_ms, int64_t hold_ms) {
+  survey_Settings settings = survey_default_settings();
+  settings.receiver.interval_ms = interval_ms;
+  settings.limits.hold_ms = hold_ms;
+  *rover = (Rover){0};
+  survey_Assembler_new(&settings, &rover->assembler);
+}
+
+static void tally(Rover *rover, survey_EventList events) {
+  for (size_t i = 0; i < events.size; i++) {
+    rover->fixes += events.data[i].kind == survey_Event_fix;
+    rover->restarts += events.data[i].kind == survey_Event_restart;
+    if (events.data[i].kind == survey_Event_point) {
+      rover->points++;
+      rover->last_point = events.data[i].point;
+    }
+  }
+  survey_drop_EventList(&events);
+}
+
+static void push(Rover *rover, const void *bytes, size_t size) {
+  tally(rover, survey_Assembler_push(&rover->assembler, (survey_Bytes){bytes, size}));
+}
+
+static void finish(Rover *rover) {
+  tally(rover, survey_Assembler_finish(&rover->assembler));
+  survey_drop_Assembler(&rover->assembler);
+}
+
+static void push_sentence(Rover *rover, const char *body) {
+  unsigned checksum = 0;
+  for (const char *at = body; *at; at++) checksum ^= (unsigned char)*at;
+  char line[256];
+  push(rover, line, (size_t)snprintf(line, sizeof line, "$%s*%02X\r\n", body, checksum));
+}
+
+static void push_instant(Rover *rover, int64_t elapsed_ms, int altitude_mm) {
+  int ms = (int)(elapsed_ms % DAY_MS);
+  char time[32], body[200];
+  snprintf(time, sizeof time, "%02d%02d%02d.%03d", ms / HOUR_MS, ms / 60000 % 60, ms / 1000 % 60, ms % 1000);
+  snprintf(body, sizeof body, "GNGGA,%s,3345.0,S,15115.0,E,4,12,0.6,%d.%03d,M,22.1,M,1.0,0000", time,
+           altitude_mm / 1000, altitude_mm % 1000);
+  push_sentence(rover, body);
+  push_sentence(rover, "GNGSA,A,3,02,05,12,15,18,,,,,,,,1.1,0.6,0.9,1");
+  snprintf(body, sizeof body, "GNGST,%s,9,,,,0.008,0.008,0.012", time);
+  push_sentence(rover, body);
+}
+
+static void test_the_longest_hold_across_midnight(void) {
+  Rover rover;
+  start(&rover, 50, 12 * HOUR_MS);
+  for (int64_t ms = 18 * HOUR_MS; ms < 42 * HOUR_MS; ms += 50) {
+    push_instant(&rover, ms, ms % 100 ? 20005 : 19995);
+  }
+  EXPECT(survey_Assembler_held_ms(&rover.assembler) == 12 * HOUR_MS);
+  finish(&rover);
+
+  survey_Point point = rover.last_point;
+  EXPECT(rover.fixes == 1728000 && rover.restarts == 0 && rover.points == 1);
+  EXPECT(point.fix_count == 864001 && point.duration_ms == 12 * HOUR_MS);
+  EXPECT(point.start_ms == 18 * HOUR_MS && point.end_ms == 6 * HOUR_MS);
+  EXPECT(point.place.latitude_ndeg == -33750000000 && point.place.longitude_ndeg == 151250000000);
+  EXPECT(point.place.altitude_mm == 20000);
+  EXPECT(point.spread.north_mm == 0 && fabs(point.spread.up_mm - 5) < 1e-4);
+}
+
+// The noise is the same everywhere, unlike rand()'s. That matters because one false header in 65,536
+// has a matching checksum by chance, and is then a block. survey.tests has that case.
+static void test_heavy_noise_costs_no_fix(void) {
+  // The second kind is the slowest to read, with a false header of the largest size every 6 bytes.
+  static uint8_t random_bytes[1 << 20], false_headers[6 << 13];
+  uint64_t state = 1;
+  for (size_t i = 0; i < sizeof random_bytes; i++) {
+    state = state * 6364136223846793005u + 1442695040888963407u;
+    random_bytes[i] = (uint8_t)(state >> 56);
+  }
+  for (size_t i = 0; i < sizeof false_headers; i += 6) memcpy(false_headers + i, "\xB5\x62\x02\x15\x00\x20", 6);
+
+  Rover rover;
+  start(&rover, 1000, 19000);
+  for (int second = 0; second < 20; second++) {
+    push(&rover, random_bytes, sizeof random_bytes);
+    push(&rover, false_headers, sizeof false_headers);
+    push(&rover, NULL, 0);
+    push_instant(&rover, second * 1000, 20000);
+  }
+  finish(&rover);
+  EXPECT(rover.fixes == 20 && rover.restarts == 0 && rover.last_point.fix_count == 20);
+}
+
+static void test_two_assemblers_are_independent(void) {
+  Rover still, walking;
+  start(&still, 1000, 5000);
+  start(&walking, 1000, 5000);
+  for (int second = 0; second < 10; second++) {
+    push_instant(&still, second * 1000, 20000);
+    push_instant(&walking, second * 1000, 20000 + second * 100);
+  }
+  finish(&still);
+  finish(&walking);
+  EXPECT(still.points == 1 && still.restarts == 0);
+  EXPECT(walking.points == 0 && walking.restarts == 9);
+}
+
+static void test_a_negative_limit_is_refused(void) {
+  survey_Settings settings = survey_default_settings();
+  settings.limits.max_horizontal_move_mm = -1;
+  survey_Assembler assembler;
+  EXPECT(survey_try_Assembler_new(NULL, &settings, &assembler) != survey_RETURNED);
+}
+
+int main(void) {
+  test_the_longest_hold_across_midnight();
+  test_heavy_noise_costs_no_fix();
+  test_two_assemblers_are_independent();
+  test_a_negative_limit_is_refused();
+}
