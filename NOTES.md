@@ -15,3 +15,18 @@
 4. **Long enough.** I get a point as soon as the pole has been steady for the whole hold time, never sooner, and once for each run.
 5. **Exact count.** A point is the average of exactly as many fixes as it states, including across midnight.
 6. **No crash.** Nothing that arrives on the line can crash or hang my field program.
+
+## Other rules
+- A GGA with quality code 0, or a GGA or GST with a blank or impossible field that we need, makes its instant incomplete. So does a GST error of zero, which means that the receiver has no estimate.
+- An instant may repeat its GGA or GST. If the two disagree, it gives no fix.
+- If an instant has several GSAs, the worst figures count. One that lists no satellites, or can't be read, is ignored.
+- A timed sentence with no readable time is an incomplete instant of its own.
+- A dead-reckoned, manual or simulated position gives a fix, but never joins a run.
+- Errors and dilutions are rounded up, so rounding never brings a fix within a limit. A fix that's exactly at a limit is within it.
+- A fix that comes more than one and a half intervals after the last restarts the run, and so does a time that repeats or goes back.
+- A precise fix that restarts the run by a gap or a move is the first of the new run.
+- A point includes the fixes at both ends of its run, so five seconds at 1 Hz has six. They have equal weight, and the spread is their sample standard deviation.
+- A leap second, 23:59:60, counts as a second.
+- The library reads no clock and no date. It notices a silent receiver only by the gap when it resumes, and can't see a gap of exactly whole days, so the caller should call `finish` when it loses the port.
+- Sentences behind a damaged block are held back until the size in its header has gone by.
+- `finish` drops a run that hasn't given its point, and a GSA that no timed sentence follows.
