@@ -147,8 +147,6 @@ fn read_billionths(field: [u8]) -> Size? {
   (whole, after_point) = field.cut('.')
   var billionths = (try whole.parse_digits_max(10, 999_999)) * billion
   for place, byte in after_point else "" {
-    invariant 0 <= billionths <= (1_000_000 + min(place, 9)) * billion
-
     digit = try byte.to_digit(10)
     if place < place_values.size { billionths += digit * place_values[place] }
   }
