@@ -105,7 +105,7 @@ pub fn Grouper.add(edit self, sentence: Sentence) -> Outcome? {
 
   // A satellite report stops waiting at the next timed sentence, and never joins a later instant.
   claim if sentence is not :satellites(_) { @waiting is none }
-  claim if result is not none { @open?.satellites is none }
+  claim if result is not none or old @open is none { @open?.satellites is none }
 
   // It joins the open instant just when that sentence vouches for it.
   claim if old @open is some(before) {
