@@ -48,7 +48,8 @@ fn junk(byte: u8) -> List<u8> {
 fn bytes_of(sent: Sent) -> List<u8> {
   if sent.trouble == :silent { return [] }
 
-  time = "{(sent.second / 3600).zero_pad(2)}{(sent.second / 60 % 60).zero_pad(2)}{(sent.second % 60).zero_pad(2)}"
+  clock = [sent.second / 3600, sent.second / 60 % 60, sent.second % 60]
+  time = clock.map(part => part.zero_pad(2)).join("")
   altitude = "{sent.altitude_mm / 1000}.{(sent.altitude_mm % 1000).zero_pad(3)}"
   quality = if sent.trouble == :float { 5 } else { 4 }
   error = if sent.trouble == :vague { "0.031" } else { "0.030" }

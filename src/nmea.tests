@@ -131,6 +131,7 @@ test quality_of {
 
 test "any latitude that's written to eight places reads back" (latitude: Latitude) {
   minutes = latitude.abs() % degree * 6
-  field = "{(latitude.abs() / degree).zero_pad(2)}{(minutes / 100_000_000).zero_pad(2)}.{(minutes % 100_000_000).zero_pad(8)}"
+  degrees = (latitude.abs() / degree).zero_pad(2)
+  field = "{degrees}{(minutes / 100_000_000).zero_pad(2)}.{(minutes % 100_000_000).zero_pad(8)}"
   expect read_angle(field, if latitude < 0 { "S" } else { "N" }, "N", "S") == latitude
 }

@@ -77,7 +77,9 @@ static void print_and_drop(survey_EventList events) {
     const survey_Event *event = &events.data[i];
     switch (event->kind) {
       case survey_Event_fix: print_fix(&event->fix); break;
-      case survey_Event_incomplete: printf("incomplete: no %s\n", lack_names[event->incomplete]); break;
+      case survey_Event_incomplete:
+        printf("incomplete: no %s\n", lack_names[event->incomplete]);
+        break;
       case survey_Event_restart: printf("restart: %s\n", reason_names[event->restart]); break;
       case survey_Event_point: print_point(&event->point); break;
     }
@@ -101,7 +103,9 @@ static int64_t parse_number(const char *text) {
 
 static survey_TimedOrNone parse_opener(const char *name) {
   for (survey_Timed kind = 0; kind < sizeof timed_names / sizeof *timed_names; kind++) {
-    if (strcmp(name, timed_names[kind]) == 0) return (survey_TimedOrNone){.is_some = true, .value = kind};
+    if (strcmp(name, timed_names[kind]) == 0) {
+      return (survey_TimedOrNone){.is_some = true, .value = kind};
+    }
   }
   exit_with_usage();
 }

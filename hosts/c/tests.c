@@ -62,9 +62,10 @@ static void push_sentence(Rover *rover, const char *body) {
 static void push_instant(Rover *rover, int64_t elapsed_ms, int altitude_mm) {
   int ms = (int)(elapsed_ms % DAY_MS);
   char time[32], body[200];
-  snprintf(time, sizeof time, "%02d%02d%02d.%03d", ms / HOUR_MS, ms / 60000 % 60, ms / 1000 % 60, ms % 1000);
-  snprintf(body, sizeof body, "GNGGA,%s,3345.0,S,15115.0,E,4,12,0.6,%d.%03d,M,22.1,M,1.0,0000", time,
-           altitude_mm / 1000, altitude_mm % 1000);
+  snprintf(time, sizeof time, "%02d%02d%02d.%03d", ms / HOUR_MS, ms / 60000 % 60,
+           ms / 1000 % 60, ms % 1000);
+  snprintf(body, sizeof body, "GNGGA,%s,3345.0,S,15115.0,E,4,12,0.6,%d.%03d,M,22.1,M,1.0,0000",
+           time, altitude_mm / 1000, altitude_mm % 1000);
   push_sentence(rover, body);
   push_sentence(rover, "GNGSA,A,3,02,05,12,15,18,,,,,,,,1.1,0.6,0.9,1");
   snprintf(body, sizeof body, "GNGST,%s,9,,,,0.008,0.008,0.012", time);
@@ -89,8 +90,8 @@ static void test_the_longest_hold_across_midnight(void) {
   EXPECT(point.spread.north_mm == 0 && fabs(point.spread.up_mm - 5) < 1e-4);
 }
 
-// The noise is the same everywhere, unlike rand()'s. That matters because one false header in 65,536
-// has a matching checksum by chance, and is then a block. survey.tests has that case.
+// The noise is the same everywhere, unlike rand()'s. That matters because one false header in
+// 65,536 has a matching checksum by chance, and is then a block. survey.tests has that case.
 static void test_heavy_noise_costs_no_fix(void) {
   // The second kind is the slowest to read, with a false header of the largest size every 6 bytes.
   static uint8_t random_bytes[1 << 20], false_headers[6 << 13];
@@ -99,7 +100,9 @@ static void test_heavy_noise_costs_no_fix(void) {
     state = state * 6364136223846793005u + 1442695040888963407u;
     random_bytes[i] = (uint8_t)(state >> 56);
   }
-  for (size_t i = 0; i < sizeof false_headers; i += 6) memcpy(false_headers + i, "\xB5\x62\x02\x15\x00\x20", 6);
+  for (size_t i = 0; i < sizeof false_headers; i += 6) {
+    memcpy(false_headers + i, "\xB5\x62\x02\x15\x00\x20", 6);
+  }
 
   Rover rover;
   start(&rover, 1000, 19000);
