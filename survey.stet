@@ -33,8 +33,20 @@ pub type Event = fix(Fix) | incomplete(Lack) | restart(Reason) | point(Point)
 
 // Reads one receiver's stream.
 pub type Assembler { framer: Framer, grouper: Grouper, watcher: Watcher }
+  claim @grouper.interval_ms == @watcher.interval_ms
+  claim every method { @settings() == (old self).settings() }
+
+// The settings that the stages are working by.
+spec fn Assembler.settings(self) -> Settings {
+  Settings {
+    receiver: Receiver { interval_ms: @grouper.interval_ms, opener: @grouper.opener },
+    limits: @watcher.limits,
+  }
+}
 
 export fn Assembler.new(settings: Settings) -> Assembler {
+  claim result.settings() == settings
+
   receiver = settings.receiver
   Assembler {
     framer: Framer.new(),

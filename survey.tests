@@ -72,3 +72,77 @@ test "a false header whose checksum matches by chance hides an instant, which re
   stream = concat([burst("000001"), block(burst("000002")), burst("000003")])
   expect describe(events_of(stream)) == "rtk_fixed at 1000, rtk_fixed at 3000, gap"
 }
+
+test "the defaults are those in the README" {
+  expect default_settings() == Settings {
+    receiver: Receiver { interval_ms: 1000, opener: none },
+    limits: Limits {
+      hold_ms: 5000,
+      min_quality: :rtk_fixed,
+      min_satellites: 5,
+      max_pdop: 400,
+      max_horizontal_error_mm: 20,
+      max_vertical_error_mm: 30,
+      max_horizontal_move_mm: 20,
+      max_vertical_move_mm: 30,
+    },
+  }
+}
+
+// Describes what became of an instant at midnight whose GSA comes last, just before this GGA.
+fn gsa_before(time: Str, interval_ms: Interval) -> Text {
+  stream = concat([gga("000000"), gst("000000"), gsa(), gga(time)])
+  describe_one(events_of(stream, Settings { receiver: Receiver { interval_ms, opener: :gga } })[0])
+}
+
+test gsa_before {
+  "000000.2", 200 => "rtk_fixed at 0"
+  "000000.4", 200 => "no satellites"
+  "000005", 5000  => "rtk_fixed at 0"
+  "000010", 5000  => "no satellites"
+}
+
+// Describes the last event of a fix at midnight and one at this time.
+fn second_fix_at(time: Str, interval_ms: Interval) -> Text {
+  events = events_of(burst("000000") + burst(time), Settings { receiver: Receiver { interval_ms } })
+  describe(events.last_items(1))
+}
+
+test second_fix_at {
+  "000000.2", 200 => "rtk_fixed at 200"
+  "000000.4", 200 => "gap"
+  "000005", 5000  => "point of 2"
+  "000010", 5000  => "gap"
+}
+
+// The second fix is 18.5 mm north of the first and 25 mm above it, and completes a one-second hold.
+fn verdict_under(limits: Limits) -> Text {
+  shifted = sentence("GNGGA,000001,3944.35211,N,10459.4187,W,4,12,0.62,1609.365,M,-21.5,M,1.0,0000")
+  stream = concat([burst("000000"), shifted, gsa(), gst("000001")])
+  describe(events_of(stream, Settings { limits: Limits { ..limits, hold_ms: 1000 } }).last_items(1))
+}
+
+test verdict_under {
+  Limits { min_satellites: 12 }          => "point of 2"
+  Limits { min_satellites: 13 }          => "few_satellites"
+  Limits { max_pdop: 115 }               => "point of 2"
+  Limits { max_pdop: 114 }               => "poor_geometry"
+  Limits { max_horizontal_error_mm: 12 } => "point of 2"
+  Limits { max_horizontal_error_mm: 11 } => "large_error"
+  Limits { max_vertical_error_mm: 12 }   => "point of 2"
+  Limits { max_vertical_error_mm: 11 }   => "large_error"
+  Limits { max_horizontal_move_mm: 19 }  => "point of 2"
+  Limits { max_horizontal_move_mm: 18 }  => "moved"
+  Limits { max_vertical_move_mm: 25 }    => "point of 2"
+  Limits { max_vertical_move_mm: 24 }    => "moved"
+}
+
+test "a caller who accepts RTK float gets a point from it, after `finish` too" {
+  limits = Limits { hold_ms: 1000, min_quality: :rtk_float }
+  var assembler = Assembler.new(Settings { limits })
+  for _ in 0..2 {
+    events = assembler.push(burst("000001", 5) + burst("000002", 5))
+    expect describe(events + assembler.finish())
+      == "rtk_float at 1000, rtk_float at 2000, point of 2"
+  }
+}

@@ -65,8 +65,10 @@ fn worst_of(earlier: Satellites?, later: Satellites) -> Satellites {
 }
 
 pub type Grouper {
-  interval_ms: Interval,
-  opener: Timed?,  // The sentence that the receiver begins each instant with, if that's known.
+  pub readonly interval_ms: Interval,
+
+  // The sentence that the receiver begins each instant with, if that's known.
+  pub readonly opener: Timed?,
   open: Instant? = none,
   waiting: Satellites? = none,  // The satellite reports since the last timed sentence.
   heard: ProofOnly<List<Sentence>> = proof_only([]),

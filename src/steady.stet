@@ -83,7 +83,11 @@ fn Run.extend(edit self, fix: Fix, hold_ms: Hold) -> Point? {
   }
 }
 
-pub type Watcher { limits: Limits, interval_ms: Interval, run: Run? = none }
+pub type Watcher {
+  pub readonly limits: Limits,
+  pub readonly interval_ms: Interval,
+  run: Run? = none,
+}
   claim if @run is some(run) { is_steady(run.fixes, @limits, @interval_ms) }
   claim if @run is some(run) and run.held_ms < @limits.hold_ms {
     run.last_ms == run.fixes[run.fixes.size - 1].time_ms
