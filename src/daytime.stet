@@ -14,6 +14,9 @@ pub fn elapsed_ms(from: TimeOfDay, to: TimeOfDay) -> Int {
   claim (result == 0) == (from == to)
   claim if from < day_ms and to < day_ms { result == (to - from).floor_mod(day_ms) }
 
+  // A day on which either time is in a leap second is a second longer.
+  claim if from >= day_ms or to >= day_ms { result == (to - from).floor_mod(day_ms + 1000) }
+
   if to >= from { return to - from }
   midnight = if from >= day_ms { day_ms + 1000 } else { day_ms }
   midnight - from + to
@@ -28,6 +31,7 @@ pub fn is_next(from: TimeOfDay, to: TimeOfDay, interval_ms: Interval) -> Bool {
   // There's no room for an instant between them.
   claim if result { from != to and elapsed_ms(from, to) < 2 * interval_ms }
   claim if elapsed_ms(from, to) == interval_ms { result }
+  claim result == (from != to and 2 * elapsed_ms(from, to) <= 3 * interval_ms)
 
   0 < elapsed_ms(from, to) <= interval_ms + interval_ms / 2
 }

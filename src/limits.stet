@@ -81,7 +81,16 @@ pub fn Limits.imprecision(self, fix: Fix) -> Reason? {
   }
 }
 
+// This takes `ground.offset` on trust, since the prover can't follow its sines. Tests check it.
+pub spec fn is_near(from: Place, to: Place, limits: Limits) -> Bool {
+  (across, up) = (ground.offset(from, to), to.altitude_mm - from.altitude_mm)
+  across.north_mm.hypot(across.east_mm) <= F64(limits.max_horizontal_move_mm)
+    and -limits.max_vertical_move_mm <= up <= limits.max_vertical_move_mm
+}
+
 pub fn Limits.allows_move(self, from: Place, to: Place) -> Bool {
+  claim result == is_near(from, to, self)
+
   moved = ground.offset(from, to)
   (to.altitude_mm - from.altitude_mm).abs() <= @max_vertical_move_mm
     and moved.north_mm.hypot(moved.east_mm) <= F64(@max_horizontal_move_mm)

@@ -77,3 +77,24 @@ test "movement is limited to a circle, and to a height" {
     expect not Limits {}.allows_move(place(), to)
   }
 }
+
+// At 60 degrees north and sea level, a nanodegree is 0.111412 mm north or 0.055800 mm east. The
+// lengths here come from published tables, and not from `ground`.
+test "a move is judged by the movement limits alone" (others: Limits, across: u8, up: u8) {
+  (across_mm, up_mm) = (Int(across) + 1, Int(up) + 1)
+  limits = Limits { ..others, max_horizontal_move_mm: across_mm, max_vertical_move_mm: up_mm }
+  (north, east) = (across_mm * 1_000_000 / 111_412, across_mm * 1_000_000 / 55_800)
+  (latitude, sign) = (60_000_000_000, each(1, -1))
+  from = place(latitude)
+
+  expect limits.allows_move(from, place(latitude + sign * (north - 1), 0, sign * up_mm))
+  expect limits.allows_move(from, place(latitude, sign * (east - 1), sign * up_mm))
+  expect not limits.allows_move(from, place(latitude + sign * (north + 2)))
+  expect not limits.allows_move(from, place(latitude, sign * (east + 2)))
+  expect not limits.allows_move(from, place(latitude, 0, sign * (up_mm + 1)))
+}
+
+test "a jump to the far side of a pole or of the Earth is a move" {
+  (north, east) = (each(-89_999_999_000, 0, 89_999_999_000), each(-1, 1) * 180_000_000_000)
+  expect not Limits {}.allows_move(place(north), place(north, east))
+}

@@ -5,7 +5,7 @@ must not panic
 import ./average { Average, Spread, is_mean_of }
 import ./daytime { Interval, TimeOfDay, day_ms, elapsed_ms, is_next }
 import ./instants { Outcome }
-import ./limits { Hold, Limits, Reason, is_precise }
+import ./limits { Hold, Limits, Reason, is_near, is_precise }
 import ./reports { Fix, Place }
 
 // The average of a steady run.
@@ -102,7 +102,7 @@ pub type Watcher {
 spec fn is_steady(fixes: [Fix], limits: Limits, interval_ms: Interval) -> Bool {
   (every fix in fixes { is_precise(fix, limits) }) and every at in 1..fixes.size {
     is_next(fixes[at - 1].time_ms, fixes[at].time_ms, interval_ms)
-      and limits.allows_move(fixes[0].position.place, fixes[at].position.place)
+      and is_near(fixes[0].position.place, fixes[at].position.place, limits)
   }
 }
 
@@ -133,7 +133,7 @@ pub fn Watcher.add(edit self, outcome: Outcome) -> Verdict {
       and is_precise(fix, @limits)
       and if old @run is some(run) {
         is_next(run.last_ms, fix.time_ms, @interval_ms)
-          and @limits.allows_move(run.fixes[0].position.place, fix.position.place)
+          and is_near(run.fixes[0].position.place, fix.position.place, @limits)
       })
 
   // A restart forgets every earlier fix. Otherwise the fix is added once, until the point is given.
