@@ -8,6 +8,7 @@ must not panic
 
 import ./daytime { Interval, TimeOfDay, is_next }
 import ./nmea { Content, Sentence, Stamped, Timed }
+import ./origin { is_worst_of }
 import ./reports { Accuracy, Fix, Position, Satellites }
 
 // What an instant lacks to be a fix. A report is lacking if it was lost, blank or impossible, or if
@@ -54,6 +55,8 @@ fn Instant.outcome(self) -> Outcome {
 // A receiver sends a satellite report for each constellation. They should have the same figures,
 // and if they don't, the worst count.
 fn worst_of(earlier: Satellites?, later: Satellites) -> Satellites {
+  claim is_worst_of(result, if earlier is some(report) { [report, later] } else { [later] })
+
   first = earlier else return later
 
   Satellites {

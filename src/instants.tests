@@ -82,6 +82,20 @@ test "the worst of an instant's satellite reports count" {
     == [:fix(Fix { ..fix_of(1), satellites: worst })]
 }
 
+test "a bad figure counts whichever report has it, and whatever comes between the reports" {
+  good = fix_of(1).satellites
+  bad = each(
+    Satellites { ..good, is_3d: false },
+    Satellites { ..good, pdop: 900 },
+    Satellites { ..good, hdop: 900 },
+    Satellites { ..good, vdop: 900 },
+  )
+
+  var sentences = burst(each("GGA GSA GSA GST", "GGA GSA RMC GSA GST"), 1)
+  sentences.insert(each(1..sentences.size), :satellites(bad))
+  expect outcomes(sentences) == [:fix(Fix { ..fix_of(1), satellites: bad })]
+}
+
 test "a clockless sentence ends the instant, and vouches for nothing" {
   expect outcomes([gga(1), gst(1), gsa(1), :clockless, gsa(1), :clockless, gga(2)], :gga)
     == [:incomplete(:satellites), :incomplete(:time), :incomplete(:time), :incomplete(:accuracy)]
