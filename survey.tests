@@ -55,6 +55,23 @@ test "the opener setting places a GSA that ends its instant" {
   expect describe(events_of(stream)) == "no satellites, incomplete, no accuracy, incomplete"
 }
 
+fn timed(kind: Timed, time: Str) -> List<u8> {
+  match kind {
+    :gga => gga(time)
+    :gst => gst(time)
+    :rmc => sentence("GNRMC,{time},A,3944.3521,N,10459.4187,W,0.0,,090127,,,R")
+    :gll => sentence("GNGLL,3944.3521,N,10459.4187,W,{time},A,R")
+    :gns => sentence("GNGNS,{time},3944.3521,N,10459.4187,W,RR,12,0.62,1609.340,-21.5,,")
+  }
+}
+
+test "only the opener vouches for a GSA, since one before another sentence may be that one's" {
+  (opener, next) = (each(Timed.all), each(Timed.all))
+  stream = concat([gga("000001"), gst("000001"), gsa(), timed(next, "000002")])
+  expect describe_one(events_of(stream, Settings { receiver: Receiver { opener } })[0])
+    == if next == opener { "rtk_fixed at 1000" } else { "no satellites" }
+}
+
 test "a drop to float restarts the run, and so does the end of the stream" {
   var assembler = Assembler.new(Settings {})
   _ = assembler.push(burst("000001") + burst("000002") + burst("000003", 5))

@@ -19,8 +19,29 @@ pub data Stamped { kind: Timed, time: TimeOfDay, content: Content }
 // A sentence that's `clockless` should have had a time, but has none that can be read.
 pub type Sentence = stamped(Stamped) | satellites(Satellites) | clockless
 
+// Whether the body begins with a talker's two letters, and then this name.
+spec fn is_named(body: [u8], name: [u8]) -> Bool { body.size >= 5 and body[2..5] == name }
+
+spec fn name_of(kind: Timed) -> [u8] {
+  match kind {
+    :gga => "GGA"
+    :gst => "GST"
+    :rmc => "RMC"
+    :gll => "GLL"
+    :gns => "GNS"
+  }
+}
+
 // Returns none for a sentence that says nothing about a fix.
 pub fn read(body: [u8]) -> Sentence? {
+  // A sentence never passes for another kind, which might be the opener and vouch for a GSA.
+  claim if result is some(:satellites(_)) { is_named(body, "GSA") }
+  claim if result is some(:stamped(stamped)) {
+    is_named(body, name_of(stamped.kind))
+      and (stamped.content is :position(_)) == (stamped.kind is :gga)
+      and (stamped.content is :accuracy(_)) == (stamped.kind is :gst)
+  }
+
   fields = body.split(',').list()
   address = try fields.first()
 

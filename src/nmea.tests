@@ -51,8 +51,10 @@ test "a blank or impossible field leaves GGA with its time, but no position" {
   expect content_of(with_field(gga, index, value)) == :position(none)
 }
 
-test "GST's errors are rounded up" {
-  expect content_of(gst) == :accuracy(Accuracy { north_mm: 11, east_mm: 13, up_mm: 1500 })
+test "GST gives a time, and errors that are rounded up" {
+  accuracy = Accuracy { north_mm: 11, east_mm: 13, up_mm: 1500 }
+  expect read(gst)
+    == :stamped(Stamped { kind: :gst, time: 45_319_200, content: :accuracy(accuracy) })
 }
 
 test "a blank, zero or impossible error isn't taken for a small one" {
