@@ -7,6 +7,8 @@
 4. **What is movement measured from?** We measure from the run's first fix, so that slow creep adds up. Two fixes on opposite sides of the first can be up to twice the limit apart.
 5. **What happens if the pole stays put after its point?** We give one point for each run, so there is no second one until the run restarts.
 6. **How long is long enough, and what are the limits?** The caller chooses. The defaults are ours, and the owner should check them against the crews' tolerances.
+7. **Is it better to risk a wrong GSA at a leap second than to restart at every midnight?** We say yes. If GSA comes last, and all the timed sentences of a leap second are lost but its GSA isn't, then the fix before it gets that GSA. The stream looks just like an ordinary midnight, so this breaks rule 1, though never for the position, quality rating or accuracy. A receiver that sends GSA between two timed sentences needs no opener, and is safe.
+8. **May a receiver repeat its opener after a GSA?** We say no: leave `opener` unset for one that does. If the first copy were lost, the second would look like the start of the instant, and give that GSA to the fix before.
 
 ## Rules that must always hold
 1. **No borrowing.** A fix's position, quality rating, accuracy and satellite report all come from one instant, whatever was lost on the line.

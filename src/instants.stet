@@ -7,8 +7,9 @@
 must not panic
 
 import ./daytime { Interval, TimeOfDay, is_next }
-import ./nmea { Content, Sentence, Stamped, Timed }
-import ./origin { is_worst_of }
+import ./nmea { Sentence, Stamped, Timed }
+import ./origin { Stretch, accuracies_in, agreed, bears, is_fenced, is_made_of, is_unborrowed }
+import ./origin { is_worst_of, opens_next, positions_in, satellites_in }
 import ./reports { Accuracy, Fix, Position, Satellites }
 
 // What an instant lacks to be a fix. A report is lacking if it was lost, blank or impossible, or if
@@ -29,14 +30,29 @@ fn Slot.fill<T: Plain + Equal>(edit self, report: T?) {
   }
 }
 
+spec fn Slot.holds<T: Plain + Equal>(self, reports: [T?]) -> Bool {
+  match self {
+    :empty => reports.size == 0
+    :filled(report) => agreed(reports) == report
+    :spoiled => reports.size > 0 and agreed(reports) is none
+  }
+}
+
 type Instant {
   time: TimeOfDay?,  // Each clockless sentence is an instant of its own, with no time.
   position: Slot<Position> = :empty,
   accuracy: Slot<Accuracy> = :empty,
   satellites: Satellites? = none,
+  sentences: ProofOnly<List<Sentence>> = proof_only([]),
 }
+  claim @position.holds(positions_in(@sentences))
+  claim @accuracy.holds(accuracies_in(@sentences))
+  claim is_worst_of(@satellites, satellites_in(@sentences))
 
 fn Instant.add(edit self, stamped: Stamped) {
+  claim @time == old @time and @sentences == old @sentences + [Sentence.stamped(stamped)]
+
+  @sentences = proof_only(@sentences + [Sentence.stamped(stamped)])
   match stamped.content {
     :position(position) => @position.fill(position)
     :accuracy(accuracy) => @accuracy.fill(accuracy)
@@ -44,7 +60,30 @@ fn Instant.add(edit self, stamped: Stamped) {
   }
 }
 
+// `worst` sums up the satellite reports in `untimed`.
+fn Instant.add_satellites(edit self, worst: Satellites?, untimed: ProofOnly<List<Sentence>>) {
+  proved require every sentence in untimed { sentence is :satellites(_) }
+  proved require is_worst_of(worst, satellites_in(untimed))
+  claim @time == old @time and @sentences == old @sentences + untimed
+
+  @sentences = proof_only(@sentences + untimed)
+  if worst is some(report) { @satellites = worst_of(@satellites, report) }
+}
+
+// Whether the outcome is the fix that these sentences make, or names a report that they do lack.
+spec fn is_outcome_of(outcome: Outcome, time: TimeOfDay?, sentences: [Sentence]) -> Bool {
+  match outcome {
+    :fix(fix) => time == fix.time_ms and is_made_of(fix, sentences)
+    :incomplete(:time) => time is none
+    :incomplete(:position) => agreed(positions_in(sentences)) is none
+    :incomplete(:accuracy) => agreed(accuracies_in(sentences)) is none
+    :incomplete(:satellites) => satellites_in(sentences).size == 0
+  }
+}
+
 fn Instant.outcome(self) -> Outcome {
+  claim is_outcome_of(result, @time, @sentences)
+
   time_ms = @time else return :incomplete(:time)
   :filled(position) = @position else return :incomplete(:position)
   :filled(accuracy) = @accuracy else return :incomplete(:accuracy)
@@ -74,28 +113,16 @@ pub type Grouper {
   pub readonly opener: Timed?,
   open: Instant? = none,
   waiting: Satellites? = none,  // The satellite reports since the last timed sentence.
-  heard: ProofOnly<List<Sentence>> = proof_only([]),
-}
-  claim if @open is some(instant) { is_backed_by(instant, @heard) }
+  pub readonly heard: ProofOnly<List<Sentence>> = proof_only([]),
 
-// Whether one of the sentences gave this content together with this time.
-spec fn was_said(heard: [Sentence], time: TimeOfDay?, content: Content) -> Bool {
-  any sentence in heard {
-    sentence is :stamped(stamped) and time == stamped.time and content == stamped.content
-  }
+  // Where the open instant's sentences are in `heard`. The waiting reports follow them.
+  placed: ProofOnly<Stretch> = proof_only(Stretch { start: 0, end: 0 }),
 }
-
-spec fn is_backed_by(instant: Instant, heard: [Sentence]) -> Bool {
-  (if instant.position is :filled(position) { was_said(heard, instant.time, :position(position)) })
-    and (if instant.accuracy is :filled(accuracy) {
-      was_said(heard, instant.time, :accuracy(accuracy))
-    })
-}
-
-spec fn is_coherent(fix: Fix, heard: [Sentence]) -> Bool {
-  was_said(heard, fix.time_ms, :position(fix.position))
-    and was_said(heard, fix.time_ms, :accuracy(fix.accuracy))
-}
+  claim 0 <= @placed.start <= @placed.end <= @heard.size
+  claim every at in @placed.end..@heard.size { @heard[at] is :satellites(_) }
+  claim is_worst_of(@waiting, satellites_in(@heard[@placed.end..]))
+  claim if @open is some(instant) { instant.sentences == @heard[@placed.start..@placed.end] }
+  claim if @open?.time is some(time) { is_fenced(@placed, time, @heard, @interval_ms, none) }
 
 pub fn Grouper.new(interval_ms: Interval, opener: Timed?) -> Grouper {
   Grouper { interval_ms, opener }
@@ -105,42 +132,41 @@ pub fn Grouper.new(interval_ms: Interval, opener: Timed?) -> Grouper {
 pub fn Grouper.add(edit self, sentence: Sentence) -> Outcome? {
   claim @heard == old @heard + [sentence]
 
-  // **No borrowing.** A fix's position, quality rating and accuracy all came with the fix's time.
-  claim if result is some(:fix(fix)) { is_coherent(fix, @heard) }
+  // **No borrowing.**
+  claim if result is some(:fix(fix)) { is_unborrowed(fix, @heard, @interval_ms, @opener) }
 
-  // A satellite report stops waiting at the next timed sentence, and never joins a later instant.
-  claim if sentence is not :satellites(_) { @waiting is none }
-  claim if result is not none or old @open is none { @open?.satellites is none }
-
-  // It joins the open instant just when that sentence vouches for it.
-  claim if old @open is some(before) {
-    after = if result is some(:fix(fix)) { some(fix.satellites) } else { @open?.satellites }
-    if result is not some(:incomplete(_)) {
-      if sentence is :stamped(stamped)
-          and (old self).vouches_for_waiting(stamped)
-          and old @waiting is some(report) {
-        after == worst_of(before.satellites, report)
-      } else {
-        after == before.satellites
-      }
-    }
+  // An instant takes in every sentence until one has another time, or none that can be read.
+  spec time = (old @open)?.time
+  spec goes_on = sentence is :satellites(_) or (time is some(own) and bears(sentence, own))
+  claim (result is none) == (goes_on or old @open is none)
+  claim match sentence {
+    :satellites(_) => @placed == old @placed and @open == old @open
+    :stamped(stamped) => @open?.time == stamped.time
+      and @placed.start == (if goes_on { (old @placed).start } else { (old @heard).size })
+      and @placed.end == @heard.size
+    :clockless => @open is some(instant) and instant.time is none
   }
 
-  // An instant that has all three reports is never passed over.
-  claim if old @open is some(before) and before.outcome() is :fix(_) {
-    if sentence is :stamped(stamped) and before.time != stamped.time { result is some(:fix(_)) }
+  // It then gives a fix unless a report really is lacking. The satellite reports after its last
+  // timed sentence count just when the next instant's opener follows them.
+  claim if result is some(outcome) {
+    is_closed = time is some(own) and opens_next(sentence, own, @interval_ms, @opener)
+    end = if is_closed { (old @heard).size } else { (old @placed).end }
+    is_outcome_of(outcome, time, @heard[(old @placed).start..end])
   }
 
-  @heard = proof_only(@heard + [sentence])
   match sentence {
     :stamped(stamped) => @add_stamped(stamped)
     :satellites(satellites) => {
+      @heard = proof_only(@heard + [sentence])
       @waiting = worst_of(@waiting, satellites)
       none
     }
 
     :clockless => {
       ended = @finish()
+      @heard = proof_only(@heard + [sentence])
+      @placed = proof_only(Stretch { start: @heard.size, end: @heard.size })
       @open = Instant { time: none }
       ended
     }
@@ -149,33 +175,52 @@ pub fn Grouper.add(edit self, sentence: Sentence) -> Outcome? {
 
 // Ends the open instant. Nothing can now show whose the waiting reports are, so they're dropped.
 pub fn Grouper.finish(edit self) -> Outcome? {
-  claim if result is some(:fix(fix)) { is_coherent(fix, @heard) }
-  claim if old @open is some(instant) { result == instant.outcome() } else { result is none }
-  claim @open is none and @waiting is none
+  spec placed = old @placed
 
+  claim @heard == old @heard and @open is none and @waiting is none
+  claim if result is some(:fix(fix)) { is_unborrowed(fix, @heard, @interval_ms, @opener) }
+  claim (result is none) == (old @open is none)
+  claim if result is some(outcome) {
+    is_outcome_of(outcome, (old @open)?.time, @heard[placed.start..placed.end])
+  }
+
+  @placed = proof_only(Stretch { start: @heard.size, end: @heard.size })
   @waiting = none
   (try @open.take()).outcome()
 }
 
 fn Grouper.add_stamped(edit self, stamped: Stamped) -> Outcome? {
-  proved require was_said(@heard, stamped.time, stamped.content)
+  claim if result is some(:fix(fix)) { is_unborrowed(fix, @heard, @interval_ms, @opener) }
 
   is_vouched_for = @vouches_for_waiting(stamped)
   waiting = @waiting.take()
+  spec untimed = @heard[@placed.end..]
+  @heard = proof_only(@heard + [Sentence.stamped(stamped)])
   if edit @open is some(instant) {
-    if is_vouched_for and waiting is some(satellites) {
-      instant.satellites = worst_of(instant.satellites, satellites)
-    }
-
+    if is_vouched_for { instant.add_satellites(waiting, proof_only(untimed)) }
     if instant.time == stamped.time {
+      @placed = proof_only(Stretch { start: @placed.start, end: @heard.size })
       instant.add(stamped)
       return none
     }
   }
 
-  ended = @finish()
+  ended = @open.map(last => last.outcome())
+  spec stretch = Stretch {
+    ..@placed,
+    end: if is_vouched_for { @heard.size - 1 } else { @placed.end },
+  }
+
+  prove if @open is some(last) { last.sentences == @heard[stretch.start..stretch.end] }
+  prove if ended is some(:fix(fix)) {
+    is_fenced(stretch, fix.time_ms, @heard, @interval_ms, @opener)
+  }
+
+  prove if ended is some(:fix(fix)) { is_unborrowed(fix, @heard, @interval_ms, @opener) }
+
   var instant = Instant { time: stamped.time }
   instant.add(stamped)
+  @placed = proof_only(Stretch { start: @heard.size - 1, end: @heard.size })
   @open = instant
   ended
 }

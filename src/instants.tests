@@ -101,6 +101,15 @@ test "a clockless sentence ends the instant, and vouches for nothing" {
     == [:incomplete(:satellites), :incomplete(:time), :incomplete(:time), :incomplete(:accuracy)]
 }
 
+// These are the streams that the proof of no borrowing leaves out. Each is, sentence for sentence,
+// what a receiver that had lost nothing could send. NOTES.md asks the owner about them.
+test "a GSA is misplaced if a leap second's timed sentences, or a repeated opener, are lost" {
+  last = each(1, 5)  // Instant 1 is at 23:59:59.
+  stray = fix_of(9).satellites
+  expect outcomes([gga(last), gst(last), :satellites(stray), gga(last + 1)], :gga)[0]
+    == :fix(Fix { ..fix_of(last), satellites: stray })
+}
+
 test "whichever sentences of three instants are lost, no fix borrows a report" {
   set_time_limit(120s)
   (order, opener) = each(
