@@ -25,7 +25,7 @@ pub data Point {
 // What an instant did to the run.
 pub type Verdict = steady | restart(Reason) | point(Point)
 
-// Once a run has given its point, only `last_ms` changes.
+// Once a run has given its point, the average takes no more fixes.
 type Run {
   average: Average,
   start_ms: TimeOfDay,
@@ -33,10 +33,12 @@ type Run {
 
   // This is added up a step at a time, so that midnight and leap seconds are counted rightly.
   held_ms: Size = 0,
-  fixes: ProofOnly<List<Fix>>,
+  fixes: ProofOnly<List<Fix>>,  // Those that were averaged.
+  seen: ProofOnly<List<Fix>>,   // Those, and any that came after the point.
 }
   claim @average.places == places_of(@fixes)
   claim @fixes.size > 0 and @start_ms == @fixes[0].time_ms and @held_ms == span_ms(@fixes)
+  claim @seen.size > 0 and @seen[0] == @fixes[0] and @last_ms == @seen[@seen.size - 1].time_ms
 
   // This keeps the average under its limit.
   claim @average.count <= @held_ms + 1
@@ -44,7 +46,7 @@ type Run {
 spec fn places_of(fixes: [Fix]) -> [Place] { fixes.map(fix => fix.position.place) }
 
 // The time from the first fix to the last.
-spec fn span_ms(fixes: [Fix]) -> Int {
+pub spec fn span_ms(fixes: [Fix]) -> Int {
   if fixes.size < 2 { return 0 }
   last = fixes.size - 1
   span_ms(fixes[..last]) + elapsed_ms(fixes[last - 1].time_ms, fixes[last].time_ms)
@@ -56,6 +58,7 @@ fn Run.new(first: Fix) -> Run {
     start_ms: first.time_ms,
     last_ms: first.time_ms,
     fixes: proof_only([first]),
+    seen: proof_only([first]),
   }
 }
 
@@ -66,6 +69,7 @@ fn Run.extend(edit self, fix: Fix, hold_ms: Hold) -> Point? {
 
   step_ms = elapsed_ms(@last_ms, fix.time_ms)
   @last_ms = fix.time_ms
+  @seen = proof_only(@seen + [fix])
   if @held_ms >= hold_ms { return none }
 
   @fixes = proof_only(@fixes + [fix])
@@ -89,8 +93,12 @@ pub type Watcher {
   run: Run? = none,
 }
   claim if @run is some(run) { is_steady(run.fixes, @limits, @interval_ms) }
-  claim if @run is some(run) and run.held_ms < @limits.hold_ms {
-    run.last_ms == run.fixes[run.fixes.size - 1].time_ms
+  claim if @run is some(run) {
+    if run.held_ms < @limits.hold_ms {
+      run.seen == run.fixes
+    } else {
+      span_ms(run.seen) >= run.held_ms
+    }
   }
 
   // Leap seconds aside, the time held is what a clock on the wall would say.
@@ -99,7 +107,7 @@ pub type Watcher {
   }
 
 // Whether the fixes are all precise, all near the first, and of one instant after another.
-spec fn is_steady(fixes: [Fix], limits: Limits, interval_ms: Interval) -> Bool {
+pub spec fn is_steady(fixes: [Fix], limits: Limits, interval_ms: Interval) -> Bool {
   (every fix in fixes { is_precise(fix, limits) }) and every at in 1..fixes.size {
     is_next(fixes[at - 1].time_ms, fixes[at].time_ms, interval_ms)
       and is_near(fixes[0].position.place, fixes[at].position.place, limits)
@@ -110,52 +118,76 @@ spec fn has_no_leap_second(fixes: [Fix]) -> Bool {
   every fix in fixes { fix.time_ms < day_ms }
 }
 
-spec fn Watcher.fixes(self) -> [Fix] {
-  if @run is some(run) { run.fixes } else { [] }
+// Every fix of the steady run so far.
+pub spec fn Watcher.seen(self) -> [Fix] {
+  if @run is some(run) { run.seen } else { [] }
+}
+
+// Whether an instant lets a run go on, or begin if it's empty.
+pub spec fn goes_on(run: [Fix], outcome: Outcome, limits: Limits, interval_ms: Interval) -> Bool {
+  outcome is :fix(fix)
+    and is_precise(fix, limits)
+    and if run.size > 0 {
+      is_next(run[run.size - 1].time_ms, fix.time_ms, interval_ms)
+        and is_near(run[0].position.place, fix.position.place, limits)
+    }
+}
+
+pub spec fn run_after(
+  run: [Fix],
+  outcome: Outcome,
+  limits: Limits,
+  interval_ms: Interval,
+) -> [Fix] {
+  :fix(fix) = outcome else return []
+  if not is_precise(fix, limits) { return [] }
+  if goes_on(run, outcome, limits, interval_ms) { run + [fix] } else { [fix] }
+}
+
+// Whether the point is the average of just these fixes, and says so.
+pub spec fn is_point_of(point: Point, fixes: [Fix]) -> Bool {
+  point.fix_count == fixes.size
+    and is_mean_of(point.place, places_of(fixes))
+    and point.start_ms == fixes[0].time_ms
+    and point.end_ms == fixes[fixes.size - 1].time_ms
+    and point.duration_ms == span_ms(fixes)
+}
+
+// Whether the rules give this verdict on an instant that comes after this run.
+pub spec fn is_due(
+  verdict: Verdict,
+  run: [Fix],
+  outcome: Outcome,
+  limits: Limits,
+  interval_ms: Interval,
+) -> Bool {
+  // **Restart.** Only a precise fix of the next instant, in the same place, avoids a restart.
+  if not goes_on(run, outcome, limits, interval_ms) { return verdict is :restart(_) }
+
+  // **Long enough.** The point comes just when the run reaches the hold time.
+  longer = run_after(run, outcome, limits, interval_ms)
+  if not (span_ms(run) < limits.hold_ms <= span_ms(longer)) { return verdict is :steady }
+
+  // **Exact count.** It's the mean of the run's fixes, and says how many there are.
+  verdict is :point(point) and is_point_of(point, longer)
 }
 
 pub fn Watcher.new(limits: Limits, interval_ms: Interval) -> Watcher {
   Watcher { limits, interval_ms }
 }
 
-pub fn Watcher.held_ms(self) -> Int { @run?.held_ms else 0 }
+pub fn Watcher.held_ms(self) -> Int {
+  claim min(span_ms(@seen()), @limits.hold_ms) <= result <= span_ms(@seen())
+
+  @run?.held_ms else 0
+}
 
 pub fn Watcher.reset(edit self) { @run = none }
 
 pub fn Watcher.add(edit self, outcome: Outcome) -> Verdict {
-  spec was_short = span_ms((old self).fixes()) < (old @limits).hold_ms
-
   claim @limits == old @limits and @interval_ms == old @interval_ms
-
-  // **Restart.** Only a precise fix of the next instant, in the same place, avoids a restart.
-  claim (result is not :restart(_))
-    == (outcome is :fix(fix)
-      and is_precise(fix, @limits)
-      and if old @run is some(run) {
-        is_next(run.last_ms, fix.time_ms, @interval_ms)
-          and is_near(run.fixes[0].position.place, fix.position.place, @limits)
-      })
-
-  // A restart forgets every earlier fix. Otherwise the fix is added once, until the point is given.
-  claim if outcome is :fix(fix) and is_precise(fix, @limits) {
-    earlier = if result is :restart(_) { [] } else { (old self).fixes() }
-    @fixes() == (if result is :restart(_) or was_short { earlier + [fix] } else { earlier })
-      and @run?.last_ms == fix.time_ms
-  } else {
-    @run is none
-  }
-
-  // **Long enough.** The point comes just when the run reaches the hold time.
-  claim (result is :point(_)) == (was_short and span_ms(@fixes()) >= @limits.hold_ms)
-
-  // **Exact count.** It's the mean of the run's fixes, and says how many there are.
-  claim if result is :point(point) {
-    point.fix_count == @fixes().size
-      and is_mean_of(point.place, places_of(@fixes()))
-      and point.start_ms == @fixes()[0].time_ms
-      and point.end_ms == @fixes()[point.fix_count - 1].time_ms
-      and point.duration_ms == span_ms(@fixes())
-  }
+  claim @seen() == run_after((old self).seen(), outcome, @limits, @interval_ms)
+  claim is_due(result, (old self).seen(), outcome, @limits, @interval_ms)
 
   :fix(fix) = outcome else return @abandon_run(:incomplete)
   if @limits.imprecision(fix) is some(reason) { return @abandon_run(reason) }
