@@ -6,11 +6,12 @@ must not panic
 
 import ./src/daytime { Interval }
 import ./src/frames { Framer }
+import ./src/history { follows_the_rules, has_true_points, run_of, the_rules_give_true_points }
 import ./src/instants { Grouper, Lack, Outcome }
 import ./src/limits { Limits, Reason }
 import ./src/nmea { Sentence, Timed }
 import ./src/reports { Fix }
-import ./src/steady { Point, Watcher }
+import ./src/steady { Point, Watcher, span_ms }
 
 // How the receiver has been set up.
 pub data Receiver {
@@ -32,7 +33,16 @@ export fn default_settings() -> Settings { Settings {} }
 pub type Event = fix(Fix) | incomplete(Lack) | restart(Reason) | point(Point)
 
 // Reads one receiver's stream.
-pub type Assembler { framer: Framer, grouper: Grouper, watcher: Watcher }
+pub type Assembler {
+  framer: Framer,
+  grouper: Grouper,
+  watcher: Watcher,
+
+  // Every event that the caller has been given since this stream began.
+  reported: ProofOnly<List<Event>> = proof_only([]),
+}
+  claim follows_the_rules(@reported, @settings())
+  claim @watcher.seen() == run_of(@reported, @settings())
   claim @grouper.interval_ms == @watcher.interval_ms
   claim every method { @settings() == (old self).settings() }
 
@@ -45,7 +55,7 @@ spec fn Assembler.settings(self) -> Settings {
 }
 
 export fn Assembler.new(settings: Settings) -> Assembler {
-  claim result.settings() == settings
+  claim result.settings() == settings and result.reported.size == 0
 
   receiver = settings.receiver
   Assembler {
@@ -59,6 +69,11 @@ export fn Assembler.new(settings: Settings) -> Assembler {
 // An instant's events come when the next instant begins.
 export fn Assembler.push(edit self, bytes: [u8]) -> List<Event> {
   claim terminates
+  claim identical(@reported, old @reported + result)
+  claim follows_the_rules(@reported, @settings())
+  claim has_true_points(@reported, @settings()) by {
+    the_rules_give_true_points(@reported, @settings())
+  }
 
   var sentences = List<Sentence>()
   @framer.push(bytes, body => read_into(edit sentences, body))
@@ -69,26 +84,42 @@ export fn Assembler.push(edit self, bytes: [u8]) -> List<Event> {
 // as good as new.
 export fn Assembler.finish(edit self) -> List<Event> {
   claim terminates
+  claim @reported.size == 0
+  claim follows_the_rules(old @reported + result, @settings())
+  claim has_true_points(old @reported + result, @settings()) by {
+    the_rules_give_true_points(old @reported + result, @settings())
+  }
 
   var sentences = List<Sentence>()
   @framer.finish(body => read_into(edit sentences, body))
   var events = @assemble(sentences)
   if @grouper.finish() is some(outcome) { @report(outcome, edit events) }
   @watcher.reset()
+  @reported = proof_only([])
   events
 }
 
 // Returns how long the steady run has lasted, for a progress bar. It's 0 if there is no run, and it
 // stops growing once it has reached the hold time.
-export fn Assembler.held_ms(self) -> Int { @watcher.held_ms() }
+export fn Assembler.held_ms(self) -> Int {
+  spec lasted_ms = span_ms(run_of(@reported, @settings()))
+
+  claim min(lasted_ms, @settings().limits.hold_ms) <= result <= lasted_ms
+
+  @watcher.held_ms()
+}
 
 fn read_into(edit sentences: List<Sentence>, body: [u8]) {
   if nmea.read(body) is some(sentence) { sentences.push(sentence) }
 }
 
 fn Assembler.assemble(edit self, sentences: [Sentence]) -> List<Event> {
+  claim identical(@reported, old @reported + result)
+
   var events = List<Event>()
   for sentence in sentences {
+    invariant identical(@reported, old @reported + events)
+
     if @grouper.add(sentence) is some(outcome) { @report(outcome, edit events) }
   }
 
@@ -96,6 +127,9 @@ fn Assembler.assemble(edit self, sentences: [Sentence]) -> List<Event> {
 }
 
 fn Assembler.report(edit self, outcome: Outcome, edit events: List<Event>) {
+  claim (old events).is_prefix_of(events)
+  claim identical(@reported, old @reported + events[(old events).size..])
+
   match outcome {
     :fix(fix) => events.push(:fix(fix))
     :incomplete(lack) => events.push(:incomplete(lack))
@@ -106,4 +140,6 @@ fn Assembler.report(edit self, outcome: Outcome, edit events: List<Event>) {
     :restart(reason) => events.push(:restart(reason))
     :point(point) => events.push(:point(point))
   }
+
+  @reported = proof_only(@reported + events[(old events).size..])
 }
