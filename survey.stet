@@ -10,6 +10,7 @@ import ./src/history { follows_the_rules, has_true_points, run_of, the_rules_giv
 import ./src/instants { Grouper, Lack, Outcome }
 import ./src/limits { Limits, Reason }
 import ./src/nmea { Sentence, Timed }
+import ./src/origin { is_unborrowed, stays_unborrowed }
 import ./src/reports { Fix }
 import ./src/steady { Point, Watcher, span_ms }
 
@@ -54,8 +55,23 @@ spec fn Assembler.settings(self) -> Settings {
   }
 }
 
+// **No borrowing.** Whether each fix is made from the sentences of one instant, of those read so
+// far.
+spec fn Assembler.borrows_nothing(self, events: [Event]) -> Bool {
+  every event in events {
+    if event is :fix(fix) {
+      is_unborrowed(fix, @grouper.heard, @grouper.interval_ms, @grouper.opener)
+    }
+  }
+}
+
+// Whether nothing from an earlier stream can get into a fix or a point.
+spec fn Assembler.is_fresh(self) -> Bool {
+  @framer.is_empty() and @grouper.is_idle() and @reported.size == 0
+}
+
 export fn Assembler.new(settings: Settings) -> Assembler {
-  claim result.settings() == settings and result.reported.size == 0
+  claim result.settings() == settings and result.is_fresh()
 
   receiver = settings.receiver
   Assembler {
@@ -70,6 +86,7 @@ export fn Assembler.new(settings: Settings) -> Assembler {
 export fn Assembler.push(edit self, bytes: [u8]) -> List<Event> {
   claim terminates
   claim identical(@reported, old @reported + result)
+  claim @borrows_nothing(result)
   claim follows_the_rules(@reported, @settings())
   claim has_true_points(@reported, @settings()) by {
     the_rules_give_true_points(@reported, @settings())
@@ -84,7 +101,8 @@ export fn Assembler.push(edit self, bytes: [u8]) -> List<Event> {
 // as good as new.
 export fn Assembler.finish(edit self) -> List<Event> {
   claim terminates
-  claim @reported.size == 0
+  claim @is_fresh()
+  claim @borrows_nothing(result)
   claim follows_the_rules(old @reported + result, @settings())
   claim has_true_points(old @reported + result, @settings()) by {
     the_rules_give_true_points(old @reported + result, @settings())
@@ -115,11 +133,14 @@ fn read_into(edit sentences: List<Sentence>, body: [u8]) {
 
 fn Assembler.assemble(edit self, sentences: [Sentence]) -> List<Event> {
   claim identical(@reported, old @reported + result)
+  claim @grouper.heard == old @grouper.heard + sentences and @borrows_nothing(result)
 
   var events = List<Event>()
-  for sentence in sentences {
+  for at, sentence in sentences {
     invariant identical(@reported, old @reported + events)
+    invariant @grouper.heard == old @grouper.heard + sentences[..at] and @borrows_nothing(events)
 
+    proof stays_unborrowed(@grouper.heard, sentence, @grouper.interval_ms, @grouper.opener)
     if @grouper.add(sentence) is some(outcome) { @report(outcome, edit events) }
   }
 
@@ -128,6 +149,10 @@ fn Assembler.assemble(edit self, sentences: [Sentence]) -> List<Event> {
 
 fn Assembler.report(edit self, outcome: Outcome, edit events: List<Event>) {
   claim (old events).is_prefix_of(events)
+  claim every event in events[(old events).size..] {
+    if event is :fix(fix) { outcome == :fix(fix) }
+  }
+
   claim identical(@reported, old @reported + events[(old events).size..])
 
   match outcome {

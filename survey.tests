@@ -85,6 +85,18 @@ test "a drop to float restarts the run, and so does the end of the stream" {
   expect assembler.held_ms() == 0
 }
 
+test "wherever a stream is cut by `finish`, the rest is read as a new assembler would read it" {
+  stream = concat([burst("000001"), block("binary"), burst("000002"), burst("000003")])
+  settings = Settings { limits: Limits { hold_ms: 1000 } }
+  for cut in 0..stream.size {
+    var assembler = Assembler.new(settings)
+    _ = assembler.push(stream[..cut])
+    _ = assembler.finish()
+    events = assembler.push(stream[cut..])
+    expect events + assembler.finish() == events_of(stream[cut..], settings)
+  }
+}
+
 test "a false header whose checksum matches by chance hides an instant, which restarts the run" {
   stream = concat([burst("000001"), block(burst("000002")), burst("000003")])
   expect describe(events_of(stream)) == "rtk_fixed at 1000, rtk_fixed at 3000, gap"

@@ -18,6 +18,8 @@ type Frame = sentence(Size) | block(Size) | noise | undecided
 // Holds the bytes at the end of the stream that may be the start of a sentence or a block.
 pub type Framer { undecided: List<u8> = [] }
 
+pub spec fn Framer.is_empty(self) -> Bool { @undecided.size == 0 }
+
 pub fn Framer.new() -> Framer { Framer {} }
 
 // Calls `visit` with each sound sentence's body, which is what lies between its `$` and its `*`.

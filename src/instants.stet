@@ -124,6 +124,8 @@ pub type Grouper {
   claim if @open is some(instant) { instant.sentences == @heard[@placed.start..@placed.end] }
   claim if @open?.time is some(time) { is_fenced(@placed, time, @heard, @interval_ms, none) }
 
+pub spec fn Grouper.is_idle(self) -> Bool { @open is none and @waiting is none }
+
 pub fn Grouper.new(interval_ms: Interval, opener: Timed?) -> Grouper {
   Grouper { interval_ms, opener }
 }
@@ -177,7 +179,7 @@ pub fn Grouper.add(edit self, sentence: Sentence) -> Outcome? {
 pub fn Grouper.finish(edit self) -> Outcome? {
   spec placed = old @placed
 
-  claim @heard == old @heard and @open is none and @waiting is none
+  claim @heard == old @heard and @is_idle()
   claim if result is some(:fix(fix)) { is_unborrowed(fix, @heard, @interval_ms, @opener) }
   claim (result is none) == (old @open is none)
   claim if result is some(outcome) {
