@@ -2,6 +2,8 @@
 
 must not panic
 
+import ./format { has_block, has_sentence, is_body_byte, xor_of }
+
 // NMEA 0183 allows 82 bytes in all, but receivers exceed that to print more decimal places.
 const max_body_size = 250
 
@@ -65,6 +67,28 @@ fn first_frame(bytes: [u8]) -> Frame {
   claim if result is :sentence(size) { 4 <= size <= bytes.size }
   claim if result is :block(size) { 1 <= size <= bytes.size }
 
+  // **Only sound sentences count.** Whatever is taken for a sentence or a block is a sound one.
+  claim if result is :sentence(size) { has_sentence(bytes, size) }
+  claim if result is :block(size) { has_block(bytes, size) }
+
+  // A sound one is never missed. If it hasn't all come yet, it's waited for.
+  claim every stream: [u8] {
+    every size in 0..=stream.size {
+      if bytes.is_prefix_of(stream) {
+        is_cut = size > bytes.size
+        (if has_sentence(stream, size) {
+          result == if is_cut { :undecided } else { :sentence(size) }
+        })
+          and (if has_block(stream, size) {
+            result == if is_cut { :undecided } else { :block(size) }
+          })
+      }
+    }
+  }
+
+  // No wait is longer than the largest block.
+  claim if result is :undecided { bytes.size < 8200 }
+
   if bytes[0] == '$' { return first_sentence(bytes) }
   if bytes[0] == block_sync[0] { first_block(bytes) } else { :noise }
 }
@@ -72,11 +96,15 @@ fn first_frame(bytes: [u8]) -> Frame {
 // A sentence is `$`, a body, `*`, and two hex digits that give the XOR of the body's bytes. Its
 // line ending isn't needed, and is dropped as noise.
 fn first_sentence(bytes: [u8]) -> Frame {
+  proved require bytes.size > 0
   claim if result is :sentence(size) { 4 <= size <= bytes.size }
   claim result is not :block(_)
 
   var checksum: u8 = 0
   for at in 1..bytes.size {
+    invariant checksum == xor_of(bytes[1..at]) and at <= max_body_size + 1
+    invariant every earlier in 1..at { is_body_byte(bytes[earlier]) }
+
     byte = bytes[at]
     if byte == '*' {
       digits = bytes.slice(at + 1, at + 3) else return :undecided
@@ -105,8 +133,13 @@ fn first_block(bytes: [u8]) -> Frame {
 }
 
 fn fletcher(bytes: [u8]) -> (u8, u8) {
+  claim result.0 == bytes.sum() % 256 and result.1 == format.sum_of_sums(bytes) % 256
+
   var sum: u8 = 0, sum_of_sums: u8 = 0
-  for byte in bytes {
+  for at, byte in bytes {
+    invariant sum == bytes[..at].sum() % 256
+    invariant sum_of_sums == format.sum_of_sums(bytes[..at]) % 256
+
     sum = sum +% byte
     sum_of_sums = sum_of_sums +% sum
   }

@@ -38,6 +38,21 @@ test "a sentence that's cut off doesn't cost the next one" {
   expect bodies_in(concat([first[..each(0..9)], sentence("NEXT")])) == ["NEXT"]
 }
 
+test "a body may have any printable byte but `$` and `*`" {
+  for byte in 0..256 {
+    stream = concat([['$', u8(byte)], "*{byte.hex(2)}"])
+    is_allowed = 0x20 <= byte <= 0x7E and byte != 0x24 and byte != 0x2A
+    expect bodies_in(stream).has("{Char(u8(byte))}") == is_allowed
+  }
+}
+
+test "a block that's too large, or has one wrong sync byte, hides nothing" {
+  var payload = sentence("INSIDE"), unsynced = block(sentence("INSIDE"))
+  payload.grow_to(8193, 0)
+  unsynced[each(0, 1)] += 1
+  expect bodies_in(block(payload)) == ["INSIDE"] and bodies_in(unsynced) == ["INSIDE"]
+}
+
 test "a body may have 250 bytes" {
   expect bodies_in(sentence("A".repeat(250))).size == 1
   expect bodies_in(sentence("A".repeat(251))).is_empty()
