@@ -134,7 +134,7 @@ fn read_accuracy(fields: [[u8]]) -> Accuracy? {
 
 // No measurement is perfect, so a zero means that the receiver has no estimate.
 fn read_error(field: [u8]) -> Millimeters? {
-  Millimeters.of((try read_billionths(field)).ceil_div(thousandth))
+  Millimeters.of(try read_rounded_up(field, thousandth))
 }
 
 fn read_satellites(fields: [[u8]]) -> Satellites? {
@@ -153,7 +153,7 @@ fn read_satellites(fields: [[u8]]) -> Satellites? {
 }
 
 fn read_dilution(field: [u8]) -> Dilution? {
-  Dilution.of((try read_billionths(field)).ceil_div(billion / 100))
+  Dilution.of(try read_rounded_up(field, billion / 100))
 }
 
 const billion = 1_000_000_000
@@ -162,6 +162,16 @@ const thousandth = billion / 1000
 const place_values: [Int; 9] = [
   100_000_000, 10_000_000, 1_000_000, 100_000, 10_000, 1000, 100, 10, 1,
 ]
+
+// Reads a number in units of `unit` billionths. Any excess, however small, counts as a whole unit.
+fn read_rounded_up(field: [u8], unit: Int) -> Int? {
+  require unit >= 1
+
+  billionths = try read_billionths(field)
+  dropped = field[min(field.find_or_end('.') + 1 + place_values.size, field.size)..]
+  excess = if dropped.all(digit => digit == '0') { 0 } else { 1 }
+  (billionths + excess).ceil_div(unit)
+}
 
 // Reads an unsigned decimal number below a million. Places after the ninth are dropped.
 fn read_billionths(field: [u8]) -> Size? {

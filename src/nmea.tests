@@ -62,6 +62,14 @@ test "a blank, zero or impossible error isn't taken for a small one" {
   expect content_of(with_field(gst, each(6..9), value)) == :accuracy(none)
 }
 
+test "an error or a dilution that's over a whole unit at any decimal place is rounded up" {
+  zeros = "0".repeat(each(0..14))
+  expect read_error("0.020{zeros}") == 20 and read_dilution("4.00{zeros}") == 400
+  expect read_error("0.020{zeros}1") == 21 and read_dilution("4.00{zeros}1") == 401
+  expect read_error("0.020{zeros}10") == 21 and read_dilution("4.00{zeros}10") == 401
+  expect read_error("0.020{zeros}x") is none and read_dilution("4.00{zeros}x") is none
+}
+
 test "GSA is read with or without its constellation" {
   satellites = Satellites { is_3d: true, pdop: 250, hdop: 130, vdop: 210 }
   expect read(gsa + each("", ",1")) == :satellites(satellites)
