@@ -48,6 +48,13 @@ test "a damaged GGA isn't replaced by the one before it" {
   expect describe(events_of(stream)) == "rtk_fixed at 1000, no position, incomplete"
 }
 
+test "a receiver that loses its clock restarts the run, and the GSA before that isn't placed" {
+  clockless = sentence("GNGGA,,,,,,0,00,99.99,,,,,,")
+  stream = concat([gga("000001"), gst("000001"), gsa(), clockless, burst("000002")])
+  expect describe(events_of(stream, Settings { receiver: Receiver { opener: :gga } }))
+    == "no satellites, incomplete, no time, incomplete, rtk_fixed at 2000"
+}
+
 test "the opener setting places a GSA that ends its instant" {
   stream = concat([gga("000001"), gst("000001"), gsa(), gga("000002")])
   settings = Settings { receiver: Receiver { opener: :gga } }

@@ -83,6 +83,22 @@ test "a GSA with no satellites or no figures is passed over" {
 
 test "so is one that has lost a pair of commas" { expect read(gsa.replace(",,,,,", ",,,")) is none }
 
+test "a GSA counts wherever it lists its one satellite" {
+  body = with_field("GNGSA,A,3,,,,,,,,,,,,,2.5,1.3,2.1", each(3..15), "07")
+  expect read(body) == read(gsa)
+}
+
+test "only mode 3 is a 3D fix" {
+  mode = each("", "1", "2", "4", "33")
+  expect read(with_field(gsa, 2, mode)) is some(:satellites(report)) and not report.is_3d
+}
+
+test "a report with too few fields or too many is never read" {
+  expect content_of(each(gga.replace(",0000", ""), gga + ",")) == :position(none)
+  expect content_of(each(gst.replace(",12,", ","), gst + ",")) == :accuracy(none)
+  expect read(each(gsa.replace(",2.1", ""), gsa + ",1,1")) is none
+}
+
 test "RMC, GLL and GNS give only their time" {
   (kind, body) = each(
     (Timed.rmc, "GPRMC,000001,A,4807.038,N,01131.000,E,022.4,084.4,230394,003.1,W"),
@@ -91,6 +107,10 @@ test "RMC, GLL and GNS give only their time" {
   )
 
   expect read(body) == :stamped(Stamped { kind, time: 1000, content: :time_only })
+}
+
+test "a name has to be just five letters" {
+  expect read(each("GNGGAX", "XGNGGA", "NGGA", "GGA") + gga[5..]) is none
 }
 
 test "a timed sentence with no time is clockless" {
@@ -107,6 +127,8 @@ test read_time {
   "235960.5"    => some(86_400_500)
   "235961"      => none
   "120060"      => none
+  "125960"      => none
+  "235860"      => none
   "126000"      => none
   "240000"      => none
   "12000.00"    => none
@@ -118,6 +140,8 @@ test read_angle {
   "18000", "E", "E", "W"            => some(180_000_000_000)
   "0030.0", "S", "N", "S"           => some(-500_000_000)
   "0059.99999999999", "N", "N", "S" => some(1_000_000_000)
+  "0000.000000029", "N", "N", "S"   => some(0)
+  "0000.000000030", "N", "N", "S"   => some(1)
   "30.0", "N", "N", "S"             => none
 }
 
@@ -129,12 +153,22 @@ test read_altitude {
   "--1"     => none
 }
 
+test read_billionths {
+  "1.234567891"  => some(1_234_567_891)
+  "1.2345678919" => some(1_234_567_891)
+  "999999."      => some(999_999_000_000_000)
+  "1000000"      => none
+}
+
 test quality_of {
+  0 => none
   1 => some(:autonomous)
   2 => some(:differential)
   3 => some(:autonomous)
+  4 => some(:rtk_fixed)
   5 => some(:rtk_float)
   6 => some(:unmeasured)
+  7 => some(:unmeasured)
   8 => some(:unmeasured)
   9 => some(:differential)
 }
