@@ -16,6 +16,11 @@ build stakeout
 dist/stakeout < hosts/c/sample.nmea > dist/sample.out
 diff hosts/c/sample.expected dist/sample.out
 
+# This receiver reports twice a second, begins with GST and ends with GSA, and has a leap second.
+# Its point needs all three options.
+dist/stakeout -t 1500 -i 500 -o GST < hosts/c/leap.nmea > dist/leap.out
+diff hosts/c/leap.expected dist/leap.out
+
 # A setting that's out of range is refused, and doesn't abort the program.
 status=0
 dist/stakeout -i 0 < /dev/null 2> dist/refusal.out || status=$?

@@ -116,6 +116,28 @@ static void test_heavy_noise_costs_no_fix(void) {
   EXPECT(rover.fixes == 20 && rover.restarts == 0 && rover.last_point.fix_count == 20);
 }
 
+// A program that replays a log may push all of it at once.
+static void test_a_whole_log_in_one_push(void) {
+  enum { COPIES = 10000 };
+  static char sample[1 << 13];
+  FILE *file = fopen("hosts/c/sample.nmea", "rb");
+  EXPECT(file);
+  size_t size = fread(sample, 1, sizeof sample, file);
+  EXPECT(feof(file) && fclose(file) == 0);
+
+  char *log = malloc(size * COPIES);
+  EXPECT(log);
+  for (size_t i = 0; i < COPIES; i++) memcpy(log + i * size, sample, size);
+
+  Rover rover;
+  start(&rover, 1000, 5000);
+  push(&rover, log, size * COPIES);
+  free(log);
+  finish(&rover);
+  EXPECT(rover.fixes == 12 * COPIES && rover.restarts == 3 * COPIES && rover.points == COPIES);
+  EXPECT(rover.last_point.fix_count == 6);
+}
+
 static void test_two_assemblers_are_independent(void) {
   Rover still, walking;
   start(&still, 1000, 5000);
@@ -140,6 +162,7 @@ static void test_a_negative_limit_is_refused(void) {
 int main(void) {
   test_the_longest_hold_across_midnight();
   test_heavy_noise_costs_no_fix();
+  test_a_whole_log_in_one_push();
   test_two_assemblers_are_independent();
   test_a_negative_limit_is_refused();
 }
