@@ -1,6 +1,9 @@
 // Says, for the claims, what README.md means by a sound sentence and a sound block. It shares no
 // constant with the code that it judges. Nothing here is built.
 
+// The bytes that are still to come, which may be more than a list in the code could hold.
+pub spec data Later { bytes: List<u8> }
+
 // Whether the first `size` bytes are `$`, a body, `*`, and the body's checksum in hex.
 pub spec fn has_sentence(bytes: [u8], size: Int) -> Bool {
   if not (4 <= size <= bytes.size and size - 4 <= 250) { return false }
@@ -34,4 +37,35 @@ pub spec fn sum_of_sums(bytes: [u8]) -> Int {
   claim result >= 0
 
   if bytes.size == 0 { 0 } else { sum_of_sums(bytes[..bytes.size - 1]) + bytes.sum() }
+}
+
+// The bodies of a whole stream's sound sentences, in order, leaving out any inside a sound block.
+pub spec fn bodies_of(stream: [u8]) -> [[u8]] {
+  if stream.size == 0 { return [] }
+
+  if sentence_size(stream) is some(size) {
+    return [stream[1..size - 3]] + bodies_of(stream[size..])
+  }
+
+  bodies_of(stream[(block_size(stream) else 1)..])
+}
+
+pub spec fn sentence_size(stream: [u8]) -> Int? {
+  claim if result is some(size) {
+    has_sentence(stream, size)
+  } else {
+    every size in 1..=stream.size { not has_sentence(stream, size) }
+  }
+
+  range_list(0, stream.size + 1).find_where(size => has_sentence(stream, size))
+}
+
+pub spec fn block_size(stream: [u8]) -> Int? {
+  claim if result is some(size) {
+    has_block(stream, size)
+  } else {
+    every size in 1..=stream.size { not has_block(stream, size) }
+  }
+
+  range_list(0, stream.size + 1).find_where(size => has_block(stream, size))
 }

@@ -2,7 +2,7 @@
 
 must not panic
 
-import ./format { has_block, has_sentence, is_body_byte, xor_of }
+import ./format { Later, bodies_of, has_block, has_sentence, is_body_byte, xor_of }
 
 // NMEA 0183 allows 82 bytes in all, but receivers exceed that to print more decimal places.
 const max_body_size = 250
@@ -18,7 +18,15 @@ const block_header_size = 6  // The sync bytes, a class, an id and the payload's
 type Frame = sentence(Size) | block(Size) | noise | undecided
 
 // Holds the bytes at the end of the stream that may be the start of a sentence or a block.
-pub type Framer { undecided: List<u8> = [] }
+pub type Framer {
+  undecided: List<u8> = [],
+
+  // The bodies that have been visited so far.
+  visited: Bodies = proof_only([]),
+}
+  claim @undecided.size < 8200
+
+type Bodies = ProofOnly<List<List<u8>>>
 
 pub spec fn Framer.is_empty(self) -> Bool { @undecided.size == 0 }
 
@@ -26,28 +34,62 @@ pub fn Framer.new() -> Framer { Framer {} }
 
 // Calls `visit` with each sound sentence's body, which is what lies between its `$` and its `*`.
 pub fn Framer.push(edit self, bytes: [u8], visit: fn([u8])) {
+  // **Only sound sentences count,** and all of them do, however the stream is split. Whatever comes
+  // later, those visited and those in what's left are the ones that an unsplit stream has.
+  claim every later: Later {
+    old @visited + bodies_of(old @undecided + bytes + later.bytes)
+      == @visited + bodies_of(@undecided + later.bytes)
+  }
+
   @undecided.extend(bytes)
-  used = read_frames(@undecided, false, visit)
+  used = read_frames(@undecided, false, visit, edit @visited)
   @undecided.remove_range(0, used)
 }
 
 // Ends the stream, and visits the sentences that were waiting behind a block that never ended.
 pub fn Framer.finish(edit self, visit: fn([u8])) {
-  _ = read_frames(@undecided, true, visit)
+  claim @visited == old @visited + bodies_of(old @undecided) and @is_empty()
+
+  _ = read_frames(@undecided, true, visit, edit @visited)
   @undecided.clear()
 }
 
 // Returns how many of the bytes it has dealt with.
-fn read_frames(bytes: [u8], is_at_end: Bool, visit: fn([u8])) -> Size {
+fn read_frames(bytes: [u8], is_at_end: Bool, visit: fn([u8]), edit visited: Bodies) -> Size {
   claim result <= bytes.size
+  claim every later: Later {
+    if later.bytes.size == 0 or not is_at_end {
+      old visited + bodies_of(bytes + later.bytes)
+        == visited + bodies_of(bytes[result..] + later.bytes)
+    }
+  }
+
+  claim if is_at_end { result == bytes.size } else { bytes.size - result < 8200 }
 
   var at = 0
   while at < bytes.size {
     decreases bytes.size - at
+    invariant at <= bytes.size
+    invariant every later: Later {
+      if later.bytes.size == 0 or not is_at_end {
+        old visited + bodies_of(bytes + later.bytes)
+          == visited + bodies_of(bytes[at..] + later.bytes)
+      }
+    }
 
-    match first_frame(bytes[at..]) {
+    frame = first_frame(bytes[at..])
+    prove every later: Later {
+      if later.bytes.size == 0 or frame is not :undecided {
+        bodies_of(bytes[at..] + later.bytes)
+          == frame.bodies(bytes[at..]) + bodies_of(bytes[at + frame.size()..] + later.bytes)
+      }
+    } by {
+      take_frame(frame, bytes[at..], later)
+    }
+
+    match frame {
       :sentence(size) => {
-        visit(bytes[at + 1..at + size - 3])
+        hand_over(bytes[at + 1..at + size - 3], visit, edit visited)
         at += size
       }
 
@@ -62,28 +104,63 @@ fn read_frames(bytes: [u8], is_at_end: Bool, visit: fn([u8])) -> Size {
   at
 }
 
+// Claims can't see a closure's calls, so each one goes through here and is noted.
+fn hand_over(body: [u8], visit: fn([u8]), edit visited: Bodies) {
+  visit(body)
+  visited = proof_only(visited + [body])
+}
+
+spec fn Frame.begins(self, stream: [u8]) -> Bool {
+  match self {
+    :sentence(size) => has_sentence(stream, size)
+    :block(size) => has_block(stream, size)
+    :noise | :undecided => every size in 1..=stream.size {
+      not has_sentence(stream, size) and not has_block(stream, size)
+    }
+  }
+}
+
+spec fn Frame.size(self) -> Int {
+  if self is :sentence(size) | :block(size) { size } else { 1 }
+}
+
+spec fn Frame.bodies(self, bytes: [u8]) -> [[u8]] {
+  if self is :sentence(size) and 4 <= size <= bytes.size { [bytes[1..size - 3]] } else { [] }
+}
+
+proof fn take_frame(frame: Frame, bytes: [u8], later: Later) {
+  require 1 <= frame.size() <= bytes.size and frame.begins(bytes + later.bytes)
+
+  claim bodies_of(bytes + later.bytes)
+    == frame.bodies(bytes) + bodies_of(bytes[frame.size()..] + later.bytes)
+
+  stream = bytes + later.bytes
+  prove every size in 1..=stream.size {
+    if has_sentence(stream, size) { frame is :sentence(own) and own == size }
+  }
+
+  prove every size in 1..=stream.size {
+    if has_block(stream, size) { frame is :block(own) and own == size }
+  }
+
+  prove format.sentence_size(stream) == (if frame is :sentence(own) { some(own) } else { none })
+  prove format.block_size(stream) == (if frame is :block(own) { some(own) } else { none })
+  prove bodies_of(stream) == frame.bodies(stream) + bodies_of(stream[frame.size()..]) by {
+    unfold bodies_of(stream)
+  }
+
+  prove stream[frame.size()..] == bytes[frame.size()..] + later.bytes
+}
+
 fn first_frame(bytes: [u8]) -> Frame {
   require bytes.size > 0
   claim if result is :sentence(size) { 4 <= size <= bytes.size }
   claim if result is :block(size) { 1 <= size <= bytes.size }
 
-  // **Only sound sentences count.** Whatever is taken for a sentence or a block is a sound one.
-  claim if result is :sentence(size) { has_sentence(bytes, size) }
-  claim if result is :block(size) { has_block(bytes, size) }
-
-  // A sound one is never missed. If it hasn't all come yet, it's waited for.
-  claim every stream: [u8] {
-    every size in 0..=stream.size {
-      if bytes.is_prefix_of(stream) {
-        is_cut = size > bytes.size
-        (if has_sentence(stream, size) {
-          result == if is_cut { :undecided } else { :sentence(size) }
-        })
-          and (if has_block(stream, size) {
-            result == if is_cut { :undecided } else { :block(size) }
-          })
-      }
-    }
+  // Whatever is taken for a sentence or a block is a sound one. Bytes are only called noise if
+  // nothing that comes later could make them the start of one.
+  claim every later: Later {
+    if later.bytes.size == 0 or result is not :undecided { result.begins(bytes + later.bytes) }
   }
 
   // No wait is longer than the largest block.

@@ -65,7 +65,8 @@ test "a block from u-blox's manual is recognized" {
 
 test "a sentence inside a block isn't read, even in the largest block" {
   var payload = sentence("INSIDE")
-  payload.grow_to(each(20, 8192), 0)
+  payload.grow_to(each(30, 8192) - sentence("LAST").size, 0)
+  payload.extend(sentence("LAST"))
   expect bodies_in(concat([block(payload), sentence("AFTER")])) == ["AFTER"]
 }
 
