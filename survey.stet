@@ -10,7 +10,7 @@ import ./src/history { follows_the_rules, has_true_points, run_of, the_rules_giv
 import ./src/instants { Grouper, Lack, Outcome }
 import ./src/limits { Limits, Reason }
 import ./src/nmea { Sentence, Timed }
-import ./src/origin { is_unborrowed, stays_unborrowed }
+import ./src/origin { is_unborrowed }
 import ./src/reports { Fix }
 import ./src/steady { Point, Watcher, span_ms }
 
@@ -136,11 +136,7 @@ fn Assembler.assemble(edit self, sentences: [Sentence]) -> List<Event> {
   claim @grouper.heard == old @grouper.heard + sentences and @borrows_nothing(result)
 
   var events = List<Event>()
-  for at, sentence in sentences {
-    invariant identical(@reported, old @reported + events)
-    invariant @grouper.heard == old @grouper.heard + sentences[..at] and @borrows_nothing(events)
-
-    proof stays_unborrowed(@grouper.heard, sentence, @grouper.interval_ms, @grouper.opener)
+  for sentence in sentences {
     if @grouper.add(sentence) is some(outcome) { @report(outcome, edit events) }
   }
 

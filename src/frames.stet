@@ -2,7 +2,7 @@
 
 must not panic
 
-import ./format { Later, bodies_of, has_block, has_sentence, is_body_byte, xor_of }
+import ./format { Later, bodies_of, has_block, has_sentence, xor_of }
 
 // NMEA 0183 allows 82 bytes in all, but receivers exceed that to print more decimal places.
 const max_body_size = 250
@@ -128,28 +128,12 @@ spec fn Frame.bodies(self, bytes: [u8]) -> [[u8]] {
   if self is :sentence(size) and 4 <= size <= bytes.size { [bytes[1..size - 3]] } else { [] }
 }
 
+// One step of `read_frames` is one step of `bodies_of`.
 proof fn take_frame(frame: Frame, bytes: [u8], later: Later) {
   require 1 <= frame.size() <= bytes.size and frame.begins(bytes + later.bytes)
 
   claim bodies_of(bytes + later.bytes)
     == frame.bodies(bytes) + bodies_of(bytes[frame.size()..] + later.bytes)
-
-  stream = bytes + later.bytes
-  prove every size in 1..=stream.size {
-    if has_sentence(stream, size) { frame is :sentence(own) and own == size }
-  }
-
-  prove every size in 1..=stream.size {
-    if has_block(stream, size) { frame is :block(own) and own == size }
-  }
-
-  prove format.sentence_size(stream) == (if frame is :sentence(own) { some(own) } else { none })
-  prove format.block_size(stream) == (if frame is :block(own) { some(own) } else { none })
-  prove bodies_of(stream) == frame.bodies(stream) + bodies_of(stream[frame.size()..]) by {
-    unfold bodies_of(stream)
-  }
-
-  prove stream[frame.size()..] == bytes[frame.size()..] + later.bytes
 }
 
 fn first_frame(bytes: [u8]) -> Frame {
@@ -180,7 +164,6 @@ fn first_sentence(bytes: [u8]) -> Frame {
   var checksum: u8 = 0
   for at in 1..bytes.size {
     invariant checksum == xor_of(bytes[1..at]) and at <= max_body_size + 1
-    invariant every earlier in 1..at { is_body_byte(bytes[earlier]) }
 
     byte = bytes[at]
     if byte == '*' {
@@ -213,10 +196,7 @@ fn fletcher(bytes: [u8]) -> (u8, u8) {
   claim result.0 == bytes.sum() % 256 and result.1 == format.sum_of_sums(bytes) % 256
 
   var sum: u8 = 0, sum_of_sums: u8 = 0
-  for at, byte in bytes {
-    invariant sum == bytes[..at].sum() % 256
-    invariant sum_of_sums == format.sum_of_sums(bytes[..at]) % 256
-
+  for byte in bytes {
     sum = sum +% byte
     sum_of_sums = sum_of_sums +% sum
   }

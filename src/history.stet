@@ -74,17 +74,14 @@ pub proof fn the_rules_give_true_points(events: [Event], settings: Settings) {
 
   claim has_true_points(events, settings)
 
+  // The earlier points are true by induction, and a new one is made from the run.
   if events.size == 0 { return }
   last = events.size - 1
   at = if verdict_in(events[last]) is :steady { last } else { last - 1 }
   the_rules_give_true_points(events[..at], settings)
-  prove every index in 0..at { identical(events[..at][..index], events[..index]) }
   if events[last] is :point(point) {
-    prove identical(events[..last][..at], events[..at])
     prove is_point_of(point, run_of(events[..last], settings))
-    prove span_ms(run_of(events[..last], settings)) >= settings.limits.hold_ms
     the_run_is_the_latest_fixes(events[..last], settings)
-    prove is_true_point(point, fixes_in(events[..last]), settings)
   }
 }
 

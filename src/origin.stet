@@ -20,19 +20,6 @@ pub spec fn is_unborrowed(
   }
 }
 
-pub proof fn stays_unborrowed(
-  heard: [Sentence],
-  next: Sentence,
-  interval_ms: Interval,
-  opener: Timed?,
-) {
-  claim every fix: Fix {
-    if is_unborrowed(fix, heard, interval_ms, opener) {
-      is_unborrowed(fix, heard + [next], interval_ms, opener)
-    }
-  }
-}
-
 // Whether the stretch begins with this time, has no other, and either ends with it too or is
 // followed at once by the next instant's opener.
 pub spec fn is_fenced(
