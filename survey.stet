@@ -6,7 +6,7 @@ must not panic
 
 import ./src/daytime { Interval }
 import ./src/frames { Framer }
-import ./src/history { follows_the_rules, has_true_points, run_of, the_rules_give_true_points }
+import ./src/history { follows_the_rules, has_true_points, outcomes_in, run_of }
 import ./src/instants { Grouper, Lack, Outcome }
 import ./src/limits { Limits, Reason }
 import ./src/nmea { Sentence, Timed }
@@ -87,9 +87,14 @@ export fn Assembler.push(edit self, bytes: [u8]) -> List<Event> {
   claim terminates
   claim identical(@reported, old @reported + result)
   claim @borrows_nothing(result)
+
+  // Every instant that ends is reported, once and in order.
+  claim @grouper.given == old @grouper.given + outcomes_in(result)
+
+  // **Restart, Long enough and Exact count,** of all the events so far.
   claim follows_the_rules(@reported, @settings())
   claim has_true_points(@reported, @settings()) by {
-    the_rules_give_true_points(@reported, @settings())
+    history.the_rules_give_true_points(@reported, @settings())
   }
 
   var sentences = List<Sentence>()
@@ -103,9 +108,10 @@ export fn Assembler.finish(edit self) -> List<Event> {
   claim terminates
   claim @is_fresh()
   claim @borrows_nothing(result)
+  claim @grouper.given == old @grouper.given + outcomes_in(result)
   claim follows_the_rules(old @reported + result, @settings())
   claim has_true_points(old @reported + result, @settings()) by {
-    the_rules_give_true_points(old @reported + result, @settings())
+    history.the_rules_give_true_points(old @reported + result, @settings())
   }
 
   var sentences = List<Sentence>()
@@ -134,6 +140,7 @@ fn read_into(edit sentences: List<Sentence>, body: [u8]) {
 fn Assembler.assemble(edit self, sentences: [Sentence]) -> List<Event> {
   claim identical(@reported, old @reported + result)
   claim @grouper.heard == old @grouper.heard + sentences and @borrows_nothing(result)
+  claim @grouper.given == old @grouper.given + outcomes_in(result)
 
   var events = List<Event>()
   for sentence in sentences {
@@ -145,6 +152,7 @@ fn Assembler.assemble(edit self, sentences: [Sentence]) -> List<Event> {
 
 fn Assembler.report(edit self, outcome: Outcome, edit events: List<Event>) {
   claim (old events).is_prefix_of(events)
+  claim outcomes_in(events) == outcomes_in(old events) + [outcome]
   claim every event in events[(old events).size..] {
     if event is :fix(fix) { outcome == :fix(fix) }
   }

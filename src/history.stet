@@ -41,6 +41,10 @@ pub spec fn outcome_in(event: Event) -> Outcome? {
   }
 }
 
+pub spec fn outcomes_in(events: [Event]) -> [Outcome] {
+  events.flat_map(event => if outcome_in(event) is some(outcome) { [outcome] } else { [] })
+}
+
 pub spec fn verdict_in(event: Event) -> Verdict {
   match event {
     :fix(_) | :incomplete(_) => :steady

@@ -114,6 +114,7 @@ pub type Grouper {
   open: Instant? = none,
   waiting: Satellites? = none,  // The satellite reports since the last timed sentence.
   pub readonly heard: ProofOnly<List<Sentence>> = proof_only([]),
+  pub readonly given: ProofOnly<List<Outcome>> = proof_only([]),
 
   // Where the open instant's sentences are in `heard`. The waiting reports follow them.
   placed: ProofOnly<Stretch> = proof_only(Stretch { start: 0, end: 0 }),
@@ -126,13 +127,17 @@ pub type Grouper {
 
 pub spec fn Grouper.is_idle(self) -> Bool { @open is none and @waiting is none }
 
+spec fn listed(outcome: Outcome?) -> [Outcome] {
+  if outcome is some(one) { [one] } else { [] }
+}
+
 pub fn Grouper.new(interval_ms: Interval, opener: Timed?) -> Grouper {
   Grouper { interval_ms, opener }
 }
 
 // Takes the next sentence, and returns what became of the instant that it ends, if it ends one.
 pub fn Grouper.add(edit self, sentence: Sentence) -> Outcome? {
-  claim @heard == old @heard + [sentence]
+  claim @heard == old @heard + [sentence] and @given == old @given + listed(result)
 
   // **No borrowing.**
   claim if result is some(:fix(fix)) { is_unborrowed(fix, @heard, @interval_ms, @opener) }
@@ -179,7 +184,7 @@ pub fn Grouper.add(edit self, sentence: Sentence) -> Outcome? {
 pub fn Grouper.finish(edit self) -> Outcome? {
   spec placed = old @placed
 
-  claim @heard == old @heard and @is_idle()
+  claim @heard == old @heard and @given == old @given + listed(result) and @is_idle()
   claim if result is some(:fix(fix)) { is_unborrowed(fix, @heard, @interval_ms, @opener) }
   claim (result is none) == (old @open is none)
   claim if result is some(outcome) {
@@ -188,7 +193,9 @@ pub fn Grouper.finish(edit self) -> Outcome? {
 
   @placed = proof_only(Stretch { start: @heard.size, end: @heard.size })
   @waiting = none
-  (try @open.take()).outcome()
+  ended = (try @open.take()).outcome()
+  @given = proof_only(@given + [ended])
+  ended
 }
 
 fn Grouper.add_stamped(edit self, stamped: Stamped) -> Outcome? {
@@ -223,6 +230,7 @@ fn Grouper.add_stamped(edit self, stamped: Stamped) -> Outcome? {
   var instant = Instant { time: stamped.time }
   instant.add(stamped)
   @placed = proof_only(Stretch { start: @heard.size - 1, end: @heard.size })
+  @given = proof_only(@given + listed(ended))
   @open = instant
   ended
 }
