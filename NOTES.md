@@ -11,7 +11,7 @@
 8. **May a receiver repeat its opener after a GSA?** We say no: leave `opener` unset for one that does. If the first copy were lost, the second would look like the start of the instant, and give that GSA to the fix before.
 
 ## Rules that must always hold
-1. **No borrowing.** A fix's position, quality rating, accuracy and satellite report all come from one instant, whatever was lost on the line.
+1. **No borrowing.** A fix's position, quality rating, accuracy and satellite report all come from one instant, whatever was lost on the line. Questions 7 and 8 are about streams in which no program could tell whose a GSA is.
 2. **Only sound sentences count.** Noise, a sentence with a bad checksum and the contents of a binary block never get into a fix. They never cost me a sound sentence, and it doesn't matter how the port splits the bytes. The checksums decide: bytes that pass one by chance can't be told from the real thing.
 3. **Restart.** Any loss of precision, or movement beyond the limit, restarts the steady run. Nothing from before a restart gets into my point.
 4. **Long enough.** I get a point as soon as the pole has been steady for the whole hold time, never sooner, and once for each run.
@@ -21,7 +21,7 @@
 ## Other rules
 - A GGA with quality code 0, or a GGA or GST with a blank or impossible field that we need, makes its instant incomplete. So does a GST error of zero, which means that the receiver has no estimate.
 - An instant may repeat its GGA or GST. If the two disagree, it gives no fix.
-- If an instant has several GSAs, the worst figures count. One that lists no satellites, or can't be read, is ignored.
+- If an instant has several GSAs, the worst figures count. One that lists no satellites, can't be read, or can't be shown to be that instant's, is ignored.
 - A timed sentence with no readable time is an incomplete instant of its own.
 - A dead-reckoned, manual or simulated position gives a fix, but never joins a run.
 - Errors and dilutions are rounded up, so rounding never brings a fix within a limit. A fix that's exactly at a limit is within it.

@@ -20,7 +20,7 @@ pub data Receiver {
   interval_ms: Interval = 1000,
 
   // The sentence that it begins each instant with. This is only needed if its GSA comes after the
-  // instant's last timed sentence.
+  // instant's last timed sentence. The receiver mustn't repeat it after that instant's first GSA.
   opener: Timed? = none,
 }
 

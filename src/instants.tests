@@ -101,7 +101,7 @@ test "a clockless sentence ends the instant, and vouches for nothing" {
     == [:incomplete(:satellites), :incomplete(:time), :incomplete(:time), :incomplete(:accuracy)]
 }
 
-// These are the streams that the proof of no borrowing leaves out. Each is, sentence for sentence,
+// These are streams that the proof of no borrowing leaves out. Each is, sentence for sentence,
 // what a receiver that had lost nothing could send. NOTES.md asks the owner about them.
 test "a GSA is misplaced if a leap second's timed sentences, or a repeated opener, are lost" {
   last = each(1, 5)  // Instant 1 is at 23:59:59.
