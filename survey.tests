@@ -92,6 +92,13 @@ test "a drop to float restarts the run, and so does the end of the stream" {
   expect assembler.held_ms() == 0
 }
 
+test "a GSA that has lost its height restarts the run, even with no VDOP and beside a good one" {
+  flat = sentence("GNGSA,A,2,65,66,72,,,,,,,,,,9.9,9.9,,2")
+  stream = concat([burst("000001"), gga("000002"), gsa(), flat, gst("000002")])
+  expect describe(events_of(stream, Settings { limits: Limits { hold_ms: 1000 } }))
+    == "rtk_fixed at 1000, no satellites, incomplete"
+}
+
 test "wherever a stream is cut by `finish`, the rest is read as a new assembler would read it" {
   stream = concat([burst("000001"), block("binary"), burst("000002"), burst("000003")])
   settings = Settings { limits: Limits { hold_ms: 1000 } }
