@@ -189,3 +189,33 @@ test "a caller who accepts RTK float gets a point from it, after `finish` too" {
       == "rtk_float at 1000, rtk_float at 2000, point of 2"
   }
 }
+
+const good_reports: List<Text> = [
+  "GNGGA,000001,3944.3521,N,10459.4187,W,4,12,0.62,1609.340,M,-21.5,M,1.0,0000",
+  "GNGSA,A,3,02,05,12,15,18,25,29,,,,,,1.15,0.62,0.97,1",
+  "GNGST,000001,9.1,,,,0.008,0.008,0.012",
+]
+
+// Whether an instant with these reports completes a one-second hold.
+fn gives_a_point(reports: [Text]) -> Bool {
+  fence = timed(:rmc, "000001")
+  stream = concat([burst("000000"), fence, reports.flat_map(body => sentence(body)), fence])
+  events = events_of(stream, Settings { limits: Limits { hold_ms: 1000 } })
+  events.any(event => event is :point(_))
+}
+
+test "a report that would restart the run isn't covered up by a good copy of it" {
+  expect gives_a_point(good_reports + good_reports)
+
+  for at, good in good_reports {
+    for field in 2..good.split(',').count() {
+      for value in ["", "0", "1", "2", "99.9", "99999", "-1", "x", "1,1,1"] {
+        var fields: List<Str> = good.split(',').list(), reports = good_reports
+        fields[field] = value
+        reports[at] = fields.join(",")
+        if gives_a_point(reports) { continue }
+        expect not gives_a_point(reports + [good]) and not gives_a_point([good] + reports)
+      }
+    }
+  }
+}

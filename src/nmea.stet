@@ -32,8 +32,19 @@ spec fn name_of(kind: Timed) -> [u8] {
   }
 }
 
+// Whether a sentence is a timed one or a GSA that lists a satellite, whatever else is in it.
+spec fn bears_on_a_fix(fields: [[u8]]) -> Bool {
+  address = fields.first() else return false
+  if address.size != 5 or address[0] == 'P' { return false }
+  (any kind: Timed { is_named(address, name_of(kind)) })
+    or (is_named(address, "GSA") and any at in 3..min(15, fields.size) { fields[at].size > 0 })
+}
+
 // Returns none for a sentence that says nothing about a fix.
 pub fn read(body: [u8]) -> Sentence? {
+  // A report that can't be read may be bad news, so it's never passed over.
+  claim (result is not none) == bears_on_a_fix(body.split(',').list())
+
   // A sentence never passes for another kind, which might be the opener and vouch for a GSA.
   claim if result is some(:satellites(_)) { is_named(body, "GSA") }
   claim if result is some(:stamped(stamped)) {
