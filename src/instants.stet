@@ -19,7 +19,7 @@ pub type Lack = time | position | accuracy | satellites
 // What became of an instant.
 pub type Outcome = fix(Fix) | incomplete(Lack)
 
-// A report that each instant has one of.
+// What an instant has been told of one kind of report.
 type Slot<T: Plain> = empty | filled(T) | spoiled
 
 fn Slot.fill<T: Plain + Equal>(edit self, report: T?) {
@@ -38,16 +38,24 @@ spec fn Slot.holds<T: Plain + Equal>(self, reports: [T?]) -> Bool {
   }
 }
 
+spec fn sums_up(slot: Slot<Satellites>, reports: [Satellites?]) -> Bool {
+  match slot {
+    :empty => reports.size == 0
+    :filled(figures) => is_worst_of(figures, reports)
+    :spoiled => any report in reports { report is none }
+  }
+}
+
 type Instant {
   time: TimeOfDay?,  // Each clockless sentence is an instant of its own, with no time.
   position: Slot<Position> = :empty,
   accuracy: Slot<Accuracy> = :empty,
-  satellites: Satellites? = none,
+  satellites: Slot<Satellites> = :empty,
   sentences: ProofOnly<List<Sentence>> = proof_only([]),
 }
   claim @position.holds(positions_in(@sentences))
   claim @accuracy.holds(accuracies_in(@sentences))
-  claim is_worst_of(@satellites, satellites_in(@sentences))
+  claim sums_up(@satellites, satellites_in(@sentences))
 
 fn Instant.add(edit self, stamped: Stamped) {
   claim @time == old @time and @sentences == old @sentences + [Sentence.stamped(stamped)]
@@ -61,13 +69,13 @@ fn Instant.add(edit self, stamped: Stamped) {
 }
 
 // `worst` sums up the satellite reports in `untimed`.
-fn Instant.add_satellites(edit self, worst: Satellites?, untimed: ProofOnly<List<Sentence>>) {
+fn Instant.add_satellites(edit self, worst: Slot<Satellites>, untimed: ProofOnly<List<Sentence>>) {
   proved require every sentence in untimed { sentence is :satellites(_) }
-  proved require is_worst_of(worst, satellites_in(untimed))
+  proved require sums_up(worst, satellites_in(untimed))
   claim @time == old @time and @sentences == old @sentences + untimed
 
   @sentences = proof_only(@sentences + untimed)
-  if worst is some(report) { @satellites = worst_of(@satellites, report) }
+  @satellites = worst_of(@satellites, worst)
 }
 
 // Whether the outcome is the fix that these sentences make, or names a report that they do lack.
@@ -78,6 +86,7 @@ spec fn is_outcome_of(outcome: Outcome, time: TimeOfDay?, sentences: [Sentence])
     :incomplete(:position) => agreed(positions_in(sentences)) is none
     :incomplete(:accuracy) => agreed(accuracies_in(sentences)) is none
     :incomplete(:satellites) => satellites_in(sentences).size == 0
+      or any report in satellites_in(sentences) { report is none }
   }
 }
 
@@ -87,22 +96,26 @@ fn Instant.outcome(self) -> Outcome {
   time_ms = @time else return :incomplete(:time)
   :filled(position) = @position else return :incomplete(:position)
   :filled(accuracy) = @accuracy else return :incomplete(:accuracy)
-  satellites = @satellites else return :incomplete(:satellites)
+  :filled(satellites) = @satellites else return :incomplete(:satellites)
   :fix(Fix { time_ms, position, accuracy, satellites })
 }
 
 // A receiver sends a satellite report for each constellation. They should have the same figures,
-// and if they don't, the worst count.
-fn worst_of(earlier: Satellites?, later: Satellites) -> Satellites {
-  claim is_worst_of(result, if earlier is some(report) { [report, later] } else { [later] })
+// and if they don't, the worst count. One that can't be read is worst of all.
+fn worst_of(earlier: Slot<Satellites>, later: Slot<Satellites>) -> Slot<Satellites> {
+  claim if earlier is :filled(first) and later is :filled(second) {
+    sums_up(result, [first, second])
+  }
 
-  first = earlier else return later
-
-  Satellites {
-    is_3d: first.is_3d and later.is_3d,
-    pdop: max(first.pdop, later.pdop),
-    hdop: max(first.hdop, later.hdop),
-    vdop: max(first.vdop, later.vdop),
+  match (earlier, later) {
+    (:empty, only) | (only, :empty) => only
+    (:spoiled, _) | (_, :spoiled) => :spoiled
+    (:filled(first), :filled(second)) => :filled(Satellites {
+      is_3d: first.is_3d and second.is_3d,
+      pdop: max(first.pdop, second.pdop),
+      hdop: max(first.hdop, second.hdop),
+      vdop: max(first.vdop, second.vdop),
+    })
   }
 }
 
@@ -112,7 +125,7 @@ pub type Grouper {
   // The sentence that the receiver begins each instant with, if that's known.
   pub readonly opener: Timed?,
   open: Instant? = none,
-  waiting: Satellites? = none,  // The satellite reports since the last timed sentence.
+  waiting: Slot<Satellites> = :empty,  // The satellite reports since the last timed sentence.
   pub readonly heard: ProofOnly<List<Sentence>> = proof_only([]),
   pub readonly given: ProofOnly<List<Outcome>> = proof_only([]),
 
@@ -121,11 +134,11 @@ pub type Grouper {
 }
   claim 0 <= @placed.start <= @placed.end <= @heard.size
   claim every at in @placed.end..@heard.size { @heard[at] is :satellites(_) }
-  claim is_worst_of(@waiting, satellites_in(@heard[@placed.end..]))
+  claim sums_up(@waiting, satellites_in(@heard[@placed.end..]))
   claim if @open is some(instant) { instant.sentences == @heard[@placed.start..@placed.end] }
   claim if @open?.time is some(time) { is_fenced(@placed, time, @heard, @interval_ms, none) }
 
-pub spec fn Grouper.is_idle(self) -> Bool { @open is none and @waiting is none }
+pub spec fn Grouper.is_idle(self) -> Bool { @open is none and @waiting is :empty }
 
 spec fn listed(outcome: Outcome?) -> [Outcome] {
   if outcome is some(one) { [one] } else { [] }
@@ -166,7 +179,8 @@ pub fn Grouper.add(edit self, sentence: Sentence) -> Outcome? {
     :stamped(stamped) => @add_stamped(stamped)
     :satellites(satellites) => {
       @heard = proof_only(@heard + [sentence])
-      @waiting = worst_of(@waiting, satellites)
+      @waiting =
+        worst_of(@waiting, if satellites is some(report) { :filled(report) } else { :spoiled })
       none
     }
 
@@ -192,7 +206,7 @@ pub fn Grouper.finish(edit self) -> Outcome? {
   }
 
   @placed = proof_only(Stretch { start: @heard.size, end: @heard.size })
-  @waiting = none
+  @waiting = :empty
   ended = (try @open.take()).outcome()
   @given = proof_only(@given + [ended])
   ended
@@ -202,7 +216,7 @@ fn Grouper.add_stamped(edit self, stamped: Stamped) -> Outcome? {
   claim if result is some(:fix(fix)) { is_unborrowed(fix, @heard, @interval_ms, @opener) }
 
   is_vouched_for = @vouches_for_waiting(stamped)
-  waiting = @waiting.take()
+  waiting = replace(edit @waiting, :empty)
   spec untimed = @heard[@placed.end..]
   @heard = proof_only(@heard + [Sentence.stamped(stamped)])
   if edit @open is some(instant) {

@@ -96,6 +96,15 @@ test "a bad figure counts whichever report has it, and whatever comes between th
   expect outcomes(sentences) == [:fix(Fix { ..fix_of(1), satellites: bad })]
 }
 
+test "an unreadable satellite report spoils its own instant, and no other" {
+  var sentences = burst(each("GGA GSA GSA GST", "GGA GSA RMC GSA GST", "GGA GST GSA"), 1)
+  sentences.insert(each(1..=sentences.size), :satellites(none))
+  expect outcomes(sentences + burst("GGA GSA GST", 2), :gga)
+    == [:incomplete(:satellites), :fix(fix_of(2))]
+
+  expect outcomes(burst("GGA GSA GST", 1) + [:satellites(none), gst(2)], :gga)[0] == :fix(fix_of(1))
+}
+
 test "a clockless sentence ends the instant, and vouches for nothing" {
   expect outcomes([gga(1), gst(1), gsa(1), :clockless, gsa(1), :clockless, gga(2)], :gga)
     == [:incomplete(:satellites), :incomplete(:time), :incomplete(:time), :incomplete(:accuracy)]

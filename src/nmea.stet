@@ -16,8 +16,9 @@ pub type Content = position(Position?) | accuracy(Accuracy?) | time_only
 
 pub data Stamped { kind: Timed, time: TimeOfDay, content: Content }
 
-// A sentence that's `clockless` should have had a time, but has none that can be read.
-pub type Sentence = stamped(Stamped) | satellites(Satellites) | clockless
+// A sentence that's `clockless` should have had a time, but has none that can be read. A
+// satellite report is none if it lists satellites, but its figures are blank or impossible.
+pub type Sentence = stamped(Stamped) | satellites(Satellites?) | clockless
 
 // Whether the body begins with a talker's two letters, and then this name.
 spec fn is_named(body: [u8], name: [u8]) -> Bool { body.size >= 5 and body[2..5] == name }
@@ -65,7 +66,7 @@ pub fn read(body: [u8]) -> Sentence? {
     "RMC" => stamp(:rmc, fields.get(1), :time_only)
     "GLL" => stamp(:gll, fields.get(5), :time_only)
     "GNS" => stamp(:gns, fields.get(1), :time_only)
-    "GSA" => :satellites(try read_satellites(fields))
+    "GSA" if lists_a_satellite(fields) => :satellites(read_satellites(fields))
     else => none
   }
 }
@@ -148,12 +149,14 @@ fn read_error(field: [u8]) -> Millimeters? {
   Millimeters.of(try read_rounded_up(field, thousandth))
 }
 
+// Some receivers send an empty report, with filler figures, for a constellation that's unused.
+fn lists_a_satellite(fields: [[u8]]) -> Bool {
+  fields.size > 3 and fields[3..min(15, fields.size)].any(satellite => not satellite.is_empty())
+}
+
 fn read_satellites(fields: [[u8]]) -> Satellites? {
   // NMEA 4.10 adds a last field, which names the constellation.
   if fields.size is not 18 | 19 { return none }
-
-  // Some receivers send an empty report, with filler figures, for a constellation that's unused.
-  if fields[3..15].all(satellite => satellite.is_empty()) { return none }
 
   Satellites {
     is_3d: fields[2] == "3",

@@ -76,12 +76,15 @@ test "GSA is read with or without its constellation" {
   expect read(with_field(gsa, 2, "2")) == :satellites(Satellites { ..satellites, is_3d: false })
 }
 
-test "a GSA with no satellites or no figures is passed over" {
+test "a GSA with no satellites is passed over, however short it is" {
   expect read("GNGSA,A,1,,,,,,,,,,,,,99.99,99.99,99.99,4") is none
-  expect read(with_field(gsa, each(15..18), "")) is none
+  expect read("GNGSA,A,1,,,,,,,,,,,,,,,"[..each(5..=24)]) is none
 }
 
-test "so is one that has lost a pair of commas" { expect read(gsa.replace(",,,,,", ",,,")) is none }
+test "one that lists satellites but lacks a figure, or a pair of commas, is unreadable" {
+  expect read(with_field(gsa, each(15..18), "")) == :satellites(none)
+  expect read(gsa.replace(",,,,,", ",,,")) == :satellites(none)
+}
 
 test "a GSA counts wherever it lists its one satellite" {
   body = with_field("GNGSA,A,3,,,,,,,,,,,,,2.5,1.3,2.1", each(3..15), "07")
@@ -90,13 +93,13 @@ test "a GSA counts wherever it lists its one satellite" {
 
 test "only mode 3 is a 3D fix" {
   mode = each("", "1", "2", "4", "33")
-  expect read(with_field(gsa, 2, mode)) is some(:satellites(report)) and not report.is_3d
+  expect read(with_field(gsa, 2, mode)) is some(:satellites(some(report))) and not report.is_3d
 }
 
 test "a report with too few fields or too many is never read" {
   expect content_of(each(gga.replace(",0000", ""), gga + ",")) == :position(none)
   expect content_of(each(gst.replace(",12,", ","), gst + ",")) == :accuracy(none)
-  expect read(each(gsa.replace(",2.1", ""), gsa + ",1,1")) is none
+  expect read(each(gsa.replace(",2.1", ""), gsa + ",1,1")) == :satellites(none)
 }
 
 test "RMC, GLL and GNS give only their time" {

@@ -78,7 +78,7 @@ pub spec fn accuracies_in(sentences: [Sentence]) -> [Accuracy?] {
   })
 }
 
-pub spec fn satellites_in(sentences: [Sentence]) -> [Satellites] {
+pub spec fn satellites_in(sentences: [Sentence]) -> [Satellites?] {
   sentences.flat_map(sentence => if sentence is :satellites(report) { [report] } else { [] })
 }
 
@@ -91,21 +91,21 @@ pub spec fn agreed<T: Exact + Equal>(reports: [T?]) -> T? {
   }
 }
 
-// Whether each figure is the worst that any of the reports gave. It's none if there are no reports.
-pub spec fn is_worst_of(worst: Satellites?, reports: [Satellites]) -> Bool {
-  figures = worst else return reports.size == 0
-  hides_nothing = every report in reports {
-    report.pdop <= figures.pdop
+// Whether each figure is the worst that any of the reports gave, and all could be read.
+pub spec fn is_worst_of(figures: Satellites, reports: [Satellites?]) -> Bool {
+  hides_nothing = every heard in reports {
+    heard is some(report)
+      and report.pdop <= figures.pdop
       and report.hdop <= figures.hdop
       and report.vdop <= figures.vdop
       and (report.is_3d or not figures.is_3d)
   }
 
   hides_nothing
-    and (any report in reports { report.pdop == figures.pdop })
-    and (any report in reports { report.hdop == figures.hdop })
-    and (any report in reports { report.vdop == figures.vdop })
-    and (any report in reports { report.is_3d == figures.is_3d })
+    and (any report in reports { report?.pdop == figures.pdop })
+    and (any report in reports { report?.hdop == figures.hdop })
+    and (any report in reports { report?.vdop == figures.vdop })
+    and (any report in reports { report?.is_3d == figures.is_3d })
 }
 
 // What the library takes on trust about the receiver, for the sentences in a stretch.
