@@ -145,6 +145,13 @@ test gsa_before {
   "000010", 5000  => "no satellites"
 }
 
+test "a receiver that's faster than `interval_ms` says doesn't get a later instant's GSA" {
+  // It reports five times a second. All from the first GSA to the second was lost.
+  stream = concat([gga("000000.0"), gst("000000.0"), gsa(), gga("000000.4")])
+  events = events_of(stream, Settings { receiver: Receiver { opener: :gga } })
+  expect describe_one(events[0]) == "no satellites"
+}
+
 // Describes the last event of a fix at midnight and one at this time.
 fn second_fix_at(time: Str, interval_ms: Interval) -> Text {
   events = events_of(burst("000000") + burst(time), Settings { receiver: Receiver { interval_ms } })
