@@ -163,6 +163,21 @@ pub proof fn fenced_is_one_instant(
   claim every at in stretch.start..stretch.end { true_ms[at] == true_ms[stretch.start] }
 }
 
+// A wrong `interval_ms` can't go unnoticed. If the receiver's next opener closes an instant, then
+// none that's two of its steps away could have, so one that could borrow fails with nothing lost.
+pub proof fn no_later_opener_passes_for_the_next(
+  time: TimeOfDay,
+  next: Stamped,
+  later: Stamped,
+  interval_ms: Interval,
+  opener: Timed?,
+) {
+  require opens_next(:stamped(next), time, interval_ms, opener)
+  require elapsed_ms(time, later.time) >= 2 * elapsed_ms(time, next.time)
+
+  claim not opens_next(:stamped(later), time, interval_ms, opener)
+}
+
 // That trust isn't empty. A punctual receiver whose GSA comes last earns it, at midnight too.
 pub proof fn punctual_is_true_account(heard: [Sentence], time: TimeOfDay, interval_ms: Interval) {
   require heard.size == 3 and bears(heard[0], time) and heard[1] is :satellites(_)
