@@ -22,6 +22,7 @@
 - A GGA with quality code 0, or a GGA or GST with a blank or impossible field that we need, makes its instant incomplete. So does a GST error of zero, which means that the receiver has no estimate.
 - An instant may repeat its GGA or GST. If the two disagree, it gives no fix.
 - If an instant has several GSAs, the worst figures count, and one that lists satellites but can't be read makes it incomplete. One that lists none, or can't be shown to be that instant's, is ignored.
+- An opener only vouches for the GSA before it if it comes more than three quarters of an interval, and at most one and a half, after that instant.
 - A timed sentence with no readable time is an incomplete instant of its own.
 - A dead-reckoned, manual or simulated position gives a fix, but never joins a run.
 - Errors and dilutions are rounded up, so rounding never brings a fix within a limit. A fix that's exactly at a limit is within it.

@@ -76,7 +76,7 @@ The receiver has to send all of one instant's sentences before any of the next o
 | The receiver's order | What to set |
 |-|-|
 | GSA is between two timed sentences, as in GGA, GSA, GST | Nothing |
-| GSA comes last, as in GGA, GST, GSA | `opener`. It has to name the very first sentence, which mustn't be repeated after a GSA, and `interval_ms` has to be right, or a fix could get a later instant's GSA |
+| GSA comes last, as in GGA, GST, GSA | `opener`. It has to name the very first sentence, which mustn't be repeated after a GSA, or a fix could get another instant's GSA. `interval_ms` has to be right too, or instants will lack their GSA |
 | GSA comes first | This gives no fixes. Turn on a timed sentence that comes before it, such as RMC |
 
 ## What's proved

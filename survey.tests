@@ -139,10 +139,15 @@ fn gsa_before(time: Str, interval_ms: Interval) -> Text {
 }
 
 test gsa_before {
-  "000000.2", 200 => "rtk_fixed at 0"
-  "000000.4", 200 => "no satellites"
-  "000005", 5000  => "rtk_fixed at 0"
-  "000010", 5000  => "no satellites"
+  "000000.2", 200    => "rtk_fixed at 0"
+  "000000.4", 200    => "no satellites"
+  "000005", 5000     => "rtk_fixed at 0"
+  "000010", 5000     => "no satellites"
+  "000000.75", 1000  => "no satellites"
+  "000000.751", 1000 => "rtk_fixed at 0"
+  "000001.5", 1000   => "rtk_fixed at 0"
+  "000001.501", 1000 => "no satellites"
+  "000000.02", 25    => "rtk_fixed at 0"  // At 40 Hz, with times in hundredths.
 }
 
 test "a receiver that's faster than `interval_ms` says doesn't get a later instant's GSA" {

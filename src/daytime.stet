@@ -35,3 +35,9 @@ pub fn is_next(from: TimeOfDay, to: TimeOfDay, interval_ms: Interval) -> Bool {
 
   0 < elapsed_ms(from, to) <= interval_ms + interval_ms / 2
 }
+
+// The same, but `to` mustn't be a quarter of an interval early either. A receiver that takes such
+// short steps could fit two of them into the time that `is_next` allows for one.
+pub fn is_surely_next(from: TimeOfDay, to: TimeOfDay, interval_ms: Interval) -> Bool {
+  is_next(from, to, interval_ms) and 4 * elapsed_ms(from, to) > 3 * interval_ms
+}

@@ -6,7 +6,7 @@
 
 must not panic
 
-import ./daytime { Interval, TimeOfDay, is_next }
+import ./daytime { Interval, TimeOfDay, is_surely_next }
 import ./nmea { Sentence, Stamped, Timed }
 import ./origin { Stretch, accuracies_in, agreed, bears, is_fenced, is_made_of, is_unborrowed }
 import ./origin { is_worst_of, opens_next, positions_in, satellites_in }
@@ -253,5 +253,6 @@ fn Grouper.add_stamped(edit self, stamped: Stamped) -> Outcome? {
 // if it's about that instant too, or if it's the very first sentence of the very next one.
 fn Grouper.vouches_for_waiting(self, stamped: Stamped) -> Bool {
   time = @open?.time else return false
-  stamped.time == time or (@opener == stamped.kind and is_next(time, stamped.time, @interval_ms))
+  stamped.time == time
+    or (@opener == stamped.kind and is_surely_next(time, stamped.time, @interval_ms))
 }

@@ -1,6 +1,6 @@
 // Says, for the claims, which sentences a fix may be made from. Nothing here is built.
 
-import ./daytime { Interval, TimeOfDay, elapsed_ms, is_next }
+import ./daytime { Interval, TimeOfDay, elapsed_ms }
 import ./nmea { Sentence, Stamped, Timed }
 import ./reports { Accuracy, Fix, Position, Satellites }
 
@@ -47,9 +47,8 @@ pub spec fn opens_next(
   interval_ms: Interval,
   opener: Timed?,
 ) -> Bool {
-  sentence is :stamped(stamped)
-    and opener == stamped.kind
-    and is_next(time, stamped.time, interval_ms)
+  :stamped(stamped) = sentence else return false
+  opener == stamped.kind and 3 * interval_ms < 4 * elapsed_ms(time, stamped.time) <= 6 * interval_ms
 }
 
 pub spec fn is_made_of(fix: Fix, sentences: [Sentence]) -> Bool {
@@ -163,8 +162,8 @@ pub proof fn fenced_is_one_instant(
   claim every at in stretch.start..stretch.end { true_ms[at] == true_ms[stretch.start] }
 }
 
-// A wrong `interval_ms` can't go unnoticed. If the receiver's next opener closes an instant, then
-// none that's two of its steps away could have, so one that could borrow fails with nothing lost.
+// If a receiver's next opener closes an instant, then one that's two of its steps away can't. So an
+// `interval_ms` that's long enough to risk borrowing places no last GSA while nothing is lost.
 pub proof fn no_later_opener_passes_for_the_next(
   time: TimeOfDay,
   next: Stamped,
