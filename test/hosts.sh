@@ -26,3 +26,6 @@ status=0
 dist/stakeout -i 0 < /dev/null 2> dist/refusal.out || status=$?
 test "$status" = 2
 grep -q Interval dist/refusal.out
+
+cc -O2 -Wall -Wextra -Werror hosts/c/port_tests.c -o dist/port_tests
+dist/port_tests

@@ -1,0 +1,11 @@
+// The check that the C tests share.
+#include <stdio.h>
+#include <stdlib.h>
+
+#define EXPECT(condition)                                             \
+  do {                                                                \
+    if (!(condition)) {                                               \
+      fprintf(stderr, "%s:%d: %s\n", __FILE__, __LINE__, #condition); \
+      exit(1);                                                        \
+    }                                                                 \
+  } while (0)
