@@ -53,4 +53,15 @@ int main(void) {
 
   // This is how a port is set until someone changes it.
   EXPECT(run_on_port(ICRNL | IXON, ICANON | ECHO | ISIG, 1).was_refused);
+
+  // Each of these alone would change, drop or echo a byte, or take a pause for the end.
+  const tcflag_t input_flags[] = {ICRNL, INLCR, IGNCR, ISTRIP, IXON, PARMRK};
+  const tcflag_t local_flags[] = {ICANON, ECHO, ISIG};
+  for (size_t i = 0; i < sizeof input_flags / sizeof *input_flags; i++) {
+    EXPECT(run_on_port(input_flags[i], 0, 1).was_refused);
+  }
+  for (size_t i = 0; i < sizeof local_flags / sizeof *local_flags; i++) {
+    EXPECT(run_on_port(0, local_flags[i], 1).was_refused);
+  }
+  EXPECT(run_on_port(0, 0, 0).was_refused);
 }
