@@ -6,6 +6,7 @@
 #include <stdio.h>
 #include <stdlib.h>
 #include <string.h>
+#include <termios.h>
 #include <unistd.h>
 
 #include "survey.h"
@@ -124,8 +125,20 @@ static survey_Settings parse_settings(int argc, char **argv) {
   return settings;
 }
 
+// A serial port that isn't raw changes, drops or echoes bytes, and may take one for the end.
+static bool input_is_raw(void) {
+  struct termios mode;
+  if (tcgetattr(STDIN_FILENO, &mode) != 0) return true;  // It's a file or a pipe.
+  return !(mode.c_iflag & (ICRNL | INLCR | IGNCR | ISTRIP | IXON | PARMRK)) &&
+         !(mode.c_lflag & (ICANON | ECHO | ISIG)) && mode.c_cc[VMIN] > 0;
+}
+
 int main(int argc, char **argv) {
   survey_Settings settings = parse_settings(argc, argv);
+  if (!input_is_raw()) {
+    fputs("stakeout: the port would alter the bytes, so run `stty raw -echo < PORT`\n", stderr);
+    return 2;
+  }
 
   // Without `try_`, a setting that's out of range would abort the program.
   survey_Assembler assembler;
