@@ -27,5 +27,12 @@ dist/stakeout -i 0 < /dev/null 2> dist/refusal.out || status=$?
 test "$status" = 2
 grep -q Interval dist/refusal.out
 
+# A full disk stops it with a message, though the receiver never stops.
+status=0
+while cat hosts/c/sample.nmea; do :; done |
+  timeout 20 dist/stakeout > /dev/full 2> dist/full.out || status=$?
+test "$status" = 1
+grep -q "can't write" dist/full.out
+
 cc -O2 -Wall -Wextra -Werror hosts/c/port_tests.c -o dist/port_tests
 dist/port_tests
