@@ -86,7 +86,10 @@ static void print_and_drop(survey_EventList events) {
     }
   }
   survey_drop_EventList(&events);
-  fflush(stdout);
+  if (fflush(stdout) != 0 || ferror(stdout)) {
+    perror("stakeout: can't write its output");
+    exit(1);
+  }
 }
 
 static _Noreturn void exit_with_usage(void) {
@@ -156,5 +159,5 @@ int main(int argc, char **argv) {
 
   print_and_drop(survey_Assembler_finish(&assembler));
   survey_drop_Assembler(&assembler);
-  return size < 0 || ferror(stdout);
+  return size < 0;
 }
