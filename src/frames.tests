@@ -85,17 +85,29 @@ test "a header that's cut off by a sentence holds nothing up" {
 
 type Piece = sound(u8) | cut_sentence(u8) | binary(List<u8>) | false_header(u8) | noise(List<u8>)
 
-test "every sound sentence is found, however the stream is split" (pieces: List<Piece>, split: u8) {
-  var stream = List<u8>(), sent = List<Text>()
+// The size of the block that the bytes begin with, whether it was sent as one or arose by chance.
+fn size_of_block(bytes: [u8]) -> Int? {
+  [0xB5, 0x62, class, id, ..] = bytes else return none
+  whole = block(try bytes.slice(6, 6 + Int(try bytes.le16(4))), class, id)
+  if bytes.starts_with(whole) { whole.size } else { none }
+}
+
+// Returns the stream that the pieces make, and the bodies of its sentences that no block hides.
+fn stream_of(pieces: [Piece]) -> (List<u8>, List<Text>) {
+  var stream = List<u8>(), sent_at = Map<Int, Text>()
   for piece in pieces {
     stream.append(match piece {
       :sound(number) => {
-        sent.push("GNTXT,{number}")
+        sent_at[stream.size] = "GNTXT,{number}"
         sentence("GNTXT,{number}")
       }
 
       :cut_sentence(size) => concat([sentence("GNTXT,cut")[..size % 13], "\n"])
-      :binary(payload) => block(concat([payload, sentence("INSIDE")]))
+      :binary(payload) => {
+        sent_at[stream.size + 6 + payload.size] = "INSIDE"
+        block(concat([payload, sentence("INSIDE")]))
+      }
+
       :false_header(size) => [0xB5, 0x62, 0x01, 0x07, size, 0]
 
       // Noise that happens to spell a sentence is one, so this kind has no `*`.
@@ -103,7 +115,28 @@ test "every sound sentence is found, however the stream is split" (pieces: List<
     })
   }
 
-  expect bodies_in(stream, Int(split) + 1) == sent
+  var bodies = List<Text>(), at = 0
+  while at < stream.size {
+    if sent_at.get(at) is some(body) { bodies.push(body) }
+    at += size_of_block(stream[at..]) else 1
+  }
+
+  (stream, bodies)
+}
+
+test "every sound sentence is found, however the stream is split" (pieces: List<Piece>, split: u8) {
+  (stream, bodies) = stream_of(pieces)
+  expect bodies_in(stream, Int(split) + 1) == bodies
+}
+
+test "a false header is a block just when the noise behind it happens to be its checksum" {
+  hidden = sentence("GNTXT,86")
+  is_match = each(true, false)
+  var checksum = block(hidden, 0x01, 0x07).last_items(2).list()
+  if not is_match { checksum[1] ^= 1 }
+
+  (stream, bodies) = stream_of([:false_header(u8(hidden.size)), :sound(86), :noise(checksum)])
+  expect bodies_in(stream) == bodies and bodies.is_empty() == is_match
 }
 
 test "any bytes give the same sentences whole as one by one" (bytes: List<u8>) {

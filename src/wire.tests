@@ -6,8 +6,8 @@ pub fn sentence(body: Str) -> List<u8> {
   concat(["${body}*{Int(checksum).hex(2).upper_ascii()}\r\n"])
 }
 
-pub fn block(payload: [u8]) -> List<u8> {
-  var bytes: List<u8> = [0xB5, 0x62, 0x04, 0x02]
+pub fn block(payload: [u8], class: u8 = 0x04, id: u8 = 0x02) -> List<u8> {
+  var bytes: List<u8> = [0xB5, 0x62, class, id]
   bytes.put_le16(u16(payload.size))
   bytes.extend(payload)
 
