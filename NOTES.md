@@ -25,8 +25,8 @@
 - An opener only vouches for the GSA before it if it comes more than three quarters of an interval, and at most one and a half, after that instant.
 - A timed sentence with no readable time is an incomplete instant of its own.
 - A dead-reckoned, manual or simulated position gives a fix, but never joins a run.
-- Errors and dilutions are rounded up, so rounding never brings a fix within a limit. A fix that's exactly at a limit is within it.
-- A fix that comes more than one and a half intervals after the last restarts the run, and so does a time that repeats or goes back.
+- Errors and dilutions are rounded up, so rounding never brings one within its limit. Movement is judged after places are rounded to the nearest nanodegree and millimeter. A fix that's exactly at a limit is within it.
+- A fix that comes more than one and a half intervals after the last restarts the run, and so does a time that goes back. An instant that's sent twice in a row counts once, and restarts nothing.
 - A precise fix that restarts the run by a gap or a move is the first of the new run.
 - A point includes the fixes at both ends of its run, so five seconds at 1 Hz has six. They have equal weight, and the spread is their sample standard deviation.
 - A leap second, 23:59:60, counts as a second.

@@ -99,6 +99,12 @@ test "a GSA that has lost its height restarts the run, even with no VDOP and bes
     == "rtk_fixed at 1000, no satellites, incomplete"
 }
 
+test "an instant that's sent twice counts once, and doesn't restart the run" {
+  stream = concat([burst("000001"), burst("000001"), burst("000002")])
+  expect describe(events_of(stream, Settings { limits: Limits { hold_ms: 1000 } }))
+    == "rtk_fixed at 1000, rtk_fixed at 2000, point of 2"
+}
+
 test "wherever a stream is cut by `finish`, the rest is read as a new assembler would read it" {
   stream = concat([burst("000001"), block("binary"), burst("000002"), burst("000003")])
   settings = Settings { limits: Limits { hold_ms: 1000 } }

@@ -35,7 +35,7 @@ pub type Reason =
   | few_satellites  // They're under the limit, or too few to give a height.
   | poor_geometry   // The PDOP is over the limit.
   | large_error
-  | gap  // An instant went missing, or the time repeated or went back.
+  | gap  // An instant went missing, or the time went back.
   | moved
 
 pub spec fn is_precise(fix: Fix, limits: Limits) -> Bool {
