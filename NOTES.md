@@ -2,17 +2,22 @@
 
 ## Open questions about the spec
 1. **Which format is the "documented format"?** SPEC.md names none. We take NMEA 0183 sentences mixed with u-blox UBX blocks. GGA is the position report, GST the accuracy report, and GSA the satellite report, which has no timestamp.
-2. **Does a lost report count as a loss of precision?** We say yes. Nobody knows how good that instant was, so it restarts the run. A bad cable can therefore keep a long run from finishing.
+2. **Does a lost report count as a loss of precision?** We say yes. Nobody knows how good that instant was, so it restarts the run. A bad cable can therefore keep a long run from finishing. So can a receiver that always sends a GSA that can't be read, or an RMC, GLL or GNS with no time, even if its other reports are sound.
 3. **Is any worsening a loss of precision?** We say no: only a fix outside the caller's limits is.
 4. **What is movement measured from?** We measure from the run's first fix, so that slow creep adds up. Two fixes on opposite sides of the first can be up to twice the limit apart.
 5. **What happens if the pole stays put after its point?** We give one point for each run, so there is no second one until the run restarts.
 6. **How long is long enough, and what are the limits?** The caller chooses. The defaults are ours, and the owner should check them against the crews' tolerances.
 7. **Is it better to risk a wrong GSA at a leap second than to restart at every midnight?** We say yes. If GSA comes last, and all the timed sentences of a leap second are lost but its GSA isn't, then the fix before it gets that GSA. The stream looks just like an ordinary midnight, so this breaks rule 1, though never for the position, quality rating or accuracy. A receiver that sends GSA between two timed sentences needs no opener, and is safe.
-8. **May a receiver repeat its opener after a GSA?** We say no: leave `opener` unset for one that does. If the first copy were lost, the second would look like the start of the instant, and give that GSA to the fix before.
+8. **May a receiver repeat its opener after a GSA?** We say no: leave `opener` unset for one that does. If the first copy were lost, the second would look like the start of the instant, and give that GSA to the fix before. A wrong opener does the same with nothing lost: if GSA comes first, every fix gets the next instant's. Comparing the HDOP in GGA and GSA would catch much of this, but needs real logs to try it on.
+9. **Should a bad GSA restart the run when we can't tell whose it is?** We say no, since it could cost a good instant its point for its neighbor's fault. So if an instant's GSAs disagree, and the bad one is lost or can't be placed, the run goes on.
+10. **Should a receiver that's faster than `interval_ms` says be refused?** We say no, unless its GSA needs the opener. Gaps are then judged by the setting, so at 5 Hz with the default, six instants in a row can go missing without a restart.
+11. **Is the checksum enough?** We say yes. If a loss joins the start of one GGA to the end of a later one, and the checksum happens to match, the fix has the later quality rating. And a sentence inside a damaged block is read, since it can't be told from one behind a false header.
+12. **May a point come late?** We say yes. One damaged block header can hold back 8,200 bytes, which is some 50 seconds from a receiver that sends only the three reports at 1 Hz. The point is right, but the crew may have moved on. A smaller limit would let sentences in large blocks be read.
+13. **Should a number such as `.008`, with no leading zero, be read?** We say no, so a receiver that writes them gives no fixes.
 
 ## Rules that must always hold
-1. **No borrowing.** A fix's position, quality rating, accuracy and satellite report all come from one instant, whatever was lost on the line. Questions 7 and 8 are about streams in which no program could tell whose a GSA is.
-2. **Only sound sentences count.** Noise, a sentence with a bad checksum and the contents of a binary block never get into a fix. They never cost me a sound sentence, and it doesn't matter how the port splits the bytes. The checksums decide: bytes that pass one by chance can't be told from the real thing.
+1. **No borrowing.** A fix's position, quality rating, accuracy and satellite report all come from one instant, whichever sentences were lost on the line. Questions 7, 8 and 11 have the exceptions.
+2. **Only sound sentences count.** Noise, a sentence with a bad checksum and the contents of a sound binary block never get into a fix. They never cost me a sound sentence, and it doesn't matter how the port splits the bytes. The checksums decide: bytes that pass one by chance can't be told from the real thing.
 3. **Restart.** Any loss of precision, or movement beyond the limit, restarts the steady run. Nothing from before a restart gets into my point.
 4. **Long enough.** I get a point as soon as the pole has been steady for the whole hold time, never sooner, and once for each run.
 5. **Exact count.** A point is the average of exactly as many fixes as it states, including across midnight.

@@ -56,7 +56,7 @@ Angles are in nanodegrees, lengths in millimeters, and times in milliseconds sin
 
 | Setting | Default | |
 |-|-|-|
-| `receiver.interval_ms` | 1000 | The time between the receiver's instants |
+| `receiver.interval_ms` | 1000 | The time between the receiver's instants. If it's set too long, lost ones can go unnoticed |
 | `receiver.opener` | none | The sentence that it begins each instant with |
 | `limits.hold_ms` | 5000 | From a run's first fix to its last, up to 12 hours |
 | `limits.min_quality` | RTK fixed | |
@@ -77,20 +77,20 @@ The receiver has to send all of one instant's sentences before any of the next o
 |-|-|
 | GSA is between two timed sentences, as in GGA, GSA, GST | Nothing |
 | GSA comes last, as in GGA, GST, GSA | `opener`. It has to name the very first sentence, which mustn't be repeated after a GSA, or a fix could get another instant's GSA. `interval_ms` has to be right too, or instants will lack their GSA |
-| GSA comes first | This gives no fixes. Turn on a timed sentence that comes before it, such as RMC |
+| GSA comes first | This gives no fixes. Turn on a timed sentence that comes before it, such as RMC. Don't set `opener` instead, or each fix gets the next instant's GSA |
 
 ## What's proved
 
 These are claims of `Assembler.new`, `push` and `finish`, which are what C calls, or of the stages under them. They hold for any settings and any stream. src/format.stet, src/origin.stet and src/history.stet define their terms.
 
 - **Your settings.** Every stage works by the settings that you gave, and they never change.
-- **Only sound sentences count.** The sentences that are found are exactly those that have the form above and a right checksum, and aren't inside a sound block, in order, however the bytes are split. Fewer than 8,200 bytes are ever held back. A sentence is never read as another kind. *This proof stops at a sentence's text, and the next ones begin once its fields have been read.*
-- **No borrowing.** A fix is made from one unbroken stretch of sentences, whose timed ones all bear the fix's time. Its position, quality rating and accuracy are what all of those agree on, and its satellite figures are the worst of the stretch's GSAs. Those GSAs really are from the fix's own instant, whatever was lost, provided that:
+- **Only sound sentences count.** The sentences that are found are exactly those that have the form above and a right checksum, and aren't inside a sound block, in order, however the bytes are split. Fewer than 8,200 bytes are ever held back. A sentence is never read as another kind, and a report is never passed over because it can't be read. Damage that leaves a checksum right can't be seen (NOTES.md, question 11). *This proof stops at a sentence's text, and the next ones begin once its fields have been read.*
+- **No borrowing.** A fix is made from one unbroken stretch of sentences, whose timed ones all bear the fix's time. Its position, quality rating and accuracy are what all of those agree on, and its satellite figures are the worst of the stretch's GSAs. Those GSAs really are from the fix's own instant, whichever sentences were lost, provided that:
   - the receiver sends its instants in order, more than three quarters of `interval_ms` apart
   - it sends no GSA before any copy of that instant's `opener`, if you set one
   - the timestamps show the true time between one sentence and the next. They don't if a whole day goes unheard, or all the timed sentences of a leap second (NOTES.md, question 7).
-- **No fix is withheld.** Each instant that ends is reported once, in order. It's `incomplete` only if its stretch really lacks the report that's named.
-- **Restart.** An instant is followed by a `restart` exactly when it isn't a fix within the limits of precision, or when it doesn't come next in the run, or is too far from the run's first fix. A restart forgets every earlier fix, and so does `finish`. *The proof takes the horizontal distance between two places on trust.*
+- **No fix is withheld.** Each instant that ends is reported once, in order. It's `incomplete` only if its stretch really lacks the report that's named, or has one that can't be read, or two GGAs or GSTs that disagree.
+- **Restart.** An instant is followed by a `restart` exactly when it isn't a fix within the limits of precision, or when it doesn't come next in the run, or is too far from the run's first fix. A GSA that can't be placed plays no part in that (NOTES.md, question 9). A restart forgets every earlier fix, and so does `finish`. *The proof takes the horizontal distance between two places on trust.*
 - **Long enough.** A fix is followed by a `point` exactly when its run first reaches the hold time, across midnight and leap seconds too. Until then, `held_ms` is how long the run has lasted.
 - **Exact count.** A point is the mean, to the nearest unit, of the last `fix_count` fixes that you were given, and those are the whole of its run. Its times and duration are theirs.
 - **No crash.** No bytes can make a call panic or loop forever. Running out of memory would still abort the program.
@@ -101,6 +101,6 @@ These are claims of `Assembler.new`, `push` and `finish`, which are what C calls
 - The horizontal distance between two places, which is compared with published lengths and with straight lines through the Earth.
 - A point's spread, which reason a restart gives, and the default settings.
 - The whole library from bytes to points, which is compared with a plain model.
-- The C interface and stakeout, with a day of fixes at 20 Hz, heavy noise and a leap second. All test data is synthetic, and none is from a real receiver.
+- The C interface and stakeout, with a day of fixes at 20 Hz, heavy noise, a leap second, a serial port's settings and a full disk. All test data is synthetic, and none is from a real receiver.
 
 That the settings are in range is checked at run time. NOTES.md has the rules, and the open questions about the spec. hosts/c has the caller and the C tests, which test/hosts.sh runs.
