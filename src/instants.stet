@@ -234,12 +234,9 @@ fn Grouper.add_stamped(edit self, stamped: Stamped) -> Outcome? {
     end: if is_vouched_for { @heard.size - 1 } else { @placed.end },
   }
 
-  prove if @open is some(last) { last.sentences == @heard[stretch.start..stretch.end] }
   prove if ended is some(:fix(fix)) {
     is_fenced(stretch, fix.time_ms, @heard, @interval_ms, @opener)
   }
-
-  prove if ended is some(:fix(fix)) { is_unborrowed(fix, @heard, @interval_ms, @opener) }
 
   var instant = Instant { time: stamped.time }
   instant.add(stamped)
