@@ -237,3 +237,68 @@ test "a report that would restart the run isn't covered up by a good copy of it"
     }
   }
 }
+
+const noon_ms = 12 * 3_600_000
+
+fn noon_plus(second: Int) -> Text { "1200{second.zero_pad(2)}.00" }
+
+// Tells events briefly, with each fix as its second after noon.
+fn story(events: [Event]) -> Text {
+  events
+    .map(event => match event {
+      :fix(fix) => "{(fix.time_ms - noon_ms) / 1000}"
+      :incomplete(_) | :restart(_) => describe_one(event)
+      :point(point) => {
+        (start, end) = ((point.start_ms - noon_ms) / 1000, (point.end_ms - noon_ms) / 1000)
+        "[{point.fix_count} from {start} to {end}]"
+      }
+    })
+    .join(" ")
+}
+
+fn fixes_among(events: [Event]) -> List<Fix> {
+  events.filter_map(event => if event is :fix(fix) { some(fix) } else { none })
+}
+
+// Good seconds, each sent as GGA, GSA, GST, GSA.
+fn with_last_gsas(first: Int, last: Int) -> List<u8> {
+  var stream = List<u8>()
+  for second in first..=last { stream.append(burst(noon_plus(second)) + gsa()) }
+  stream
+}
+
+fn flat_gsa(vdop: Str = "1.00") -> List<u8> {
+  sentence("GNGSA,A,2,65,66,67,,,,,,,,,,9.90,9.80,{vdop},2")
+}
+
+test "a bad GSA that can't be placed restarts the run on both sides, and gets into no fix" {
+  bad = flat_gsa(each("1.00", ""))
+  events = events_of(with_last_gsas(0, 1) + burst(noon_plus(2)) + bad + with_last_gsas(3, 10))
+  expect story(events)
+    == "0 1 2 doubtful_satellites 3 doubtful_satellites 4 5 6 7 8 9 [6 from 4 to 9] 10"
+
+  expect fixes_among(events) == fixes_among(events_of(with_last_gsas(0, 10)))
+}
+
+test "one that the opener places costs only its own instant" {
+  stream = with_last_gsas(0, 1) + burst(noon_plus(2)) + flat_gsa() + with_last_gsas(3, 10)
+  expect story(events_of(stream, Settings { receiver: Receiver { opener: :gga } }))
+    == "0 1 2 few_satellites 3 4 5 6 7 8 [6 from 3 to 8] 9 10"
+}
+
+test "a last GSA that's over the PDOP limit costs the point, and nothing after `finish`" {
+  (pdop, ending) = each(("4.00", "[6 from 0 to 5]"), ("4.01", "doubtful_satellites"))
+  last = sentence("GNGSA,A,3,65,66,67,,,,,,,,,,{pdop},0.62,0.97,2")
+  var assembler = Assembler.new(Settings {})
+  events = assembler.push(with_last_gsas(0, 4) + burst(noon_plus(5)) + last)
+  expect story(events + assembler.finish()) == "0 1 2 3 4 5 {ending}"
+
+  later = assembler.push(with_last_gsas(6, 11))
+  expect story(later + assembler.finish()) == "6 7 8 9 10 11 [6 from 6 to 11]"
+}
+
+test "an instant's own fault goes before a doubt, and a doubt before a gap" {
+  stream = with_last_gsas(0, 1) + burst(noon_plus(2), 5) + flat_gsa() + with_last_gsas(4, 10)
+  expect story(events_of(stream))
+    == "0 1 2 low_quality 4 doubtful_satellites 5 6 7 8 9 10 [6 from 5 to 10]"
+}
