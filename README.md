@@ -79,6 +79,8 @@ The receiver has to send all of one instant's sentences before any of the next o
 | GSA comes last, as in GGA, GST, GSA | `opener`. It has to name the very first sentence, which mustn't be repeated after a GSA, or a fix could get another instant's GSA. `interval_ms` has to be right too, or instants will lack their GSA |
 | GSA comes first | This gives no fixes. Turn on a timed sentence that comes before it, such as RMC. Don't set `opener` instead, or each fix gets the next instant's GSA |
 
+A GSA that can't be placed gets into no fix, and is ignored if it's good. It's *bad* if it lists satellites, but isn't 3D, has a PDOP over the limit or can't be read. Then the instant heard just before it and the one heard just after it are *in doubt*. Each gives its usual `fix` or `incomplete` and then a `restart`, and neither gives a point nor begins a run. The reason is `doubtful_satellites`, even after a gap or a move, unless the instant is itself incomplete or outside the limits of precision.
+
 ## What's proved
 
 These are claims of `Assembler.new`, `push` and `finish`, which are what C calls, or of the stages under them. They hold for any settings and any stream. src/format.stet, src/origin.stet and src/history.stet define their terms.
@@ -90,7 +92,7 @@ These are claims of `Assembler.new`, `push` and `finish`, which are what C calls
   - it sends no GSA before any copy of that instant's `opener`, if you set one
   - the timestamps show the true time between one sentence and the next. They don't if a whole day goes unheard, or all the timed sentences of a leap second (NOTES.md, question 7).
 - **No fix is withheld.** Each instant that ends is reported once, in order. It's `incomplete` only if its stretch really lacks the report that's named, or has one that can't be read, or two GGAs or GSTs that disagree.
-- **Restart.** An instant is followed by a `restart` exactly when it isn't a fix within the limits of precision, or when it doesn't come next in the run, or is too far from the run's first fix. A GSA that can't be placed plays no part in that (NOTES.md, question 9). A restart forgets every earlier fix, and so does `finish`. *The proof takes the horizontal distance between two places on trust.*
+- **Restart.** An instant is followed by a `restart` exactly when it isn't a fix within the limits of precision, or is in doubt, or doesn't come next in the run, or is too far from the run's first fix. A restart forgets every earlier fix, and so does `finish`. *The proof takes the horizontal distance between two places on trust.*
 - **Long enough.** A fix is followed by a `point` exactly when its run first reaches the hold time, across midnight and leap seconds too. Until then, `held_ms` is how long the run has lasted.
 - **Exact count.** A point is the mean, to the nearest unit, of the last `fix_count` fixes that you were given, and those are the whole of its run. Its times and duration are theirs.
 - **No crash.** No bytes can make a call panic or loop forever. Running out of memory would still abort the program.

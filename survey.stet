@@ -7,7 +7,7 @@ must not panic
 import ./src/daytime { Interval }
 import ./src/frames { Framer }
 import ./src/history { follows_the_rules, has_true_points, outcomes_in, run_of }
-import ./src/instants { Grouper, Lack, Outcome }
+import ./src/instants { Ended, Grouper, Lack }
 import ./src/limits { Limits, Reason }
 import ./src/nmea { Sentence, Timed }
 import ./src/origin { is_unborrowed }
@@ -39,12 +39,15 @@ pub type Assembler {
   grouper: Grouper,
   watcher: Watcher,
 
-  // Every event that the caller has been given since this stream began.
+  // Every instant that has ended since this stream began, and every event that the caller was
+  // given.
+  instants: ProofOnly<List<Ended>> = proof_only([]),
   reported: ProofOnly<List<Event>> = proof_only([]),
 }
-  claim follows_the_rules(@reported, @settings())
-  claim @watcher.seen() == run_of(@reported, @settings())
+  claim follows_the_rules(@reported, @instants, @settings())
+  claim @watcher.seen() == run_of(@instants, @settings())
   claim @grouper.interval_ms == @watcher.interval_ms
+    and @grouper.max_pdop == @watcher.limits.max_pdop
   claim every method { @settings() == (old self).settings() }
 
 // The settings that the stages are working by.
@@ -65,9 +68,20 @@ spec fn Assembler.borrows_nothing(self, events: [Event]) -> Bool {
   }
 }
 
+// The instants that the grouper has ended since it was in an earlier state.
+spec fn Assembler.ended_since(self, earlier: Assembler) -> [Ended] {
+  @grouper.given[min(earlier.grouper.given.size, @grouper.given.size)..]
+}
+
+// Whether the events report each of those instants, once and in order.
+spec fn Assembler.reports_all_since(self, earlier: Assembler, events: [Event]) -> Bool {
+  earlier.grouper.given.is_prefix_of(@grouper.given)
+    and outcomes_in(events) == @ended_since(earlier).map(instant => instant.outcome)
+}
+
 // Whether nothing from an earlier stream can get into a fix or a point.
 spec fn Assembler.is_fresh(self) -> Bool {
-  @framer.is_empty() and @grouper.is_idle() and @reported.size == 0
+  @framer.is_empty() and @grouper.is_idle() and @instants.size == 0 and @reported.size == 0
 }
 
 export fn Assembler.new(settings: Settings) -> Assembler {
@@ -76,7 +90,7 @@ export fn Assembler.new(settings: Settings) -> Assembler {
   receiver = settings.receiver
   Assembler {
     framer: Framer.new(),
-    grouper: Grouper.new(receiver.interval_ms, receiver.opener),
+    grouper: Grouper.new(receiver.interval_ms, receiver.opener, settings.limits.max_pdop),
     watcher: Watcher.new(settings.limits, receiver.interval_ms),
   }
 }
@@ -89,12 +103,13 @@ export fn Assembler.push(edit self, bytes: [u8]) -> List<Event> {
   claim @borrows_nothing(result)
 
   // Every instant that ends is reported, once and in order.
-  claim @grouper.given == old @grouper.given + outcomes_in(result)
+  claim @reports_all_since(old self, result)
+  claim @instants == old @instants + @ended_since(old self)
 
   // **Restart, Long enough and Exact count,** of all the events so far.
-  claim follows_the_rules(@reported, @settings())
+  claim follows_the_rules(@reported, @instants, @settings())
   claim has_true_points(@reported, @settings()) by {
-    history.the_rules_give_true_points(@reported, @settings())
+    history.the_rules_give_true_points(@reported, @instants, @settings())
   }
 
   var sentences = List<Sentence>()
@@ -108,17 +123,26 @@ export fn Assembler.finish(edit self) -> List<Event> {
   claim terminates
   claim @is_fresh()
   claim @borrows_nothing(result)
-  claim @grouper.given == old @grouper.given + outcomes_in(result)
-  claim follows_the_rules(old @reported + result, @settings())
+  claim @reports_all_since(old self, result)
+  claim follows_the_rules(
+    old @reported + result,
+    old @instants + @ended_since(old self),
+    @settings(),
+  )
   claim has_true_points(old @reported + result, @settings()) by {
-    history.the_rules_give_true_points(old @reported + result, @settings())
+    history.the_rules_give_true_points(
+      old @reported + result,
+      old @instants + @ended_since(old self),
+      @settings(),
+    )
   }
 
   var sentences = List<Sentence>()
   @framer.finish(body => read_into(edit sentences, body))
   var events = @assemble(sentences)
-  if @grouper.finish() is some(outcome) { @report(outcome, edit events) }
+  if @grouper.finish() is some(instant) { @report(instant, edit events) }
   @watcher.reset()
+  @instants = proof_only([])
   @reported = proof_only([])
   events
 }
@@ -126,7 +150,7 @@ export fn Assembler.finish(edit self) -> List<Event> {
 // Returns how long the steady run has lasted, for a progress bar. It's 0 if there is no run, and it
 // stops growing once it has reached the hold time.
 export fn Assembler.held_ms(self) -> Int {
-  spec lasted_ms = span_ms(run_of(@reported, @settings()))
+  spec lasted_ms = span_ms(run_of(@instants, @settings()))
 
   claim min(lasted_ms, @settings().limits.hold_ms) <= result <= lasted_ms
 
@@ -140,35 +164,38 @@ fn read_into(edit sentences: List<Sentence>, body: [u8]) {
 fn Assembler.assemble(edit self, sentences: [Sentence]) -> List<Event> {
   claim identical(@reported, old @reported + result)
   claim @grouper.heard == old @grouper.heard + sentences and @borrows_nothing(result)
-  claim @grouper.given == old @grouper.given + outcomes_in(result)
+  claim @reports_all_since(old self, result)
+  claim @instants == old @instants + @ended_since(old self)
 
   var events = List<Event>()
   for sentence in sentences {
-    if @grouper.add(sentence) is some(outcome) { @report(outcome, edit events) }
+    if @grouper.add(sentence) is some(instant) { @report(instant, edit events) }
   }
 
   events
 }
 
-fn Assembler.report(edit self, outcome: Outcome, edit events: List<Event>) {
+fn Assembler.report(edit self, instant: Ended, edit events: List<Event>) {
   claim (old events).is_prefix_of(events)
-  claim outcomes_in(events) == outcomes_in(old events) + [outcome]
+  claim outcomes_in(events) == outcomes_in(old events) + [instant.outcome]
   claim every event in events[(old events).size..] {
-    if event is :fix(fix) { outcome == :fix(fix) }
+    if event is :fix(fix) { instant.outcome == :fix(fix) }
   }
 
   claim identical(@reported, old @reported + events[(old events).size..])
+  claim @instants == old @instants + [instant]
 
-  match outcome {
+  match instant.outcome {
     :fix(fix) => events.push(:fix(fix))
     :incomplete(lack) => events.push(:incomplete(lack))
   }
 
-  match @watcher.add(outcome) {
+  match @watcher.add(instant) {
     :steady => {}
     :restart(reason) => events.push(:restart(reason))
     :point(point) => events.push(:point(point))
   }
 
+  @instants = proof_only(@instants + [instant])
   @reported = proof_only(@reported + events[(old events).size..])
 }

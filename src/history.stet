@@ -1,36 +1,37 @@
-// Says, for the claims, what a caller's list of events has to look like. It goes by the events and
-// the settings alone, as the caller could. Nothing here is built.
+// Says, for the claims, what a caller's list of events has to look like. It goes by the instants
+// that have ended and the settings alone. Nothing here is built.
 
 import ../survey { Event, Settings }
-import ./instants { Outcome }
+import ./instants { Ended, Outcome }
 import ./reports { Fix }
 import ./steady { Point, Verdict, is_due, is_point_of, is_steady, run_after, span_ms }
 
-// Whether each instant is followed by just the restart or the point that it's due, if any.
-pub spec fn follows_the_rules(events: [Event], settings: Settings) -> Bool {
-  if events.size == 0 { return true }
+// Whether the events are those of just these instants, each followed by just the restart or the
+// point that it's due, if any.
+pub spec fn follows_the_rules(events: [Event], instants: [Ended], settings: Settings) -> Bool {
+  if events.size == 0 or instants.size == 0 { return events.size == instants.size }
 
   // This takes off the last instant's events, of which there are one or two.
+  (earlier, instant) = (instants[..instants.size - 1], instants[instants.size - 1])
   verdict = verdict_in(events[events.size - 1])
   at = if verdict is :steady { events.size - 1 } else { events.size - 2 }
   at >= 0
-    and outcome_in(events[at]) is some(outcome)
+    and outcome_in(events[at]) == instant.outcome
     and is_due(
       verdict,
-      run_of(events[..at], settings),
-      outcome,
+      run_of(earlier, settings),
+      instant,
       settings.limits,
       settings.receiver.interval_ms,
     )
-    and follows_the_rules(events[..at], settings)
+    and follows_the_rules(events[..at], earlier, settings)
 }
 
-// The steady run after these events. It's worked out from the instants, and not from the restarts.
-pub spec fn run_of(events: [Event], settings: Settings) -> [Fix] {
-  last = events.last() else return []
-  run = run_of(events[..events.size - 1], settings)
-  outcome = outcome_in(last) else return run
-  run_after(run, outcome, settings.limits, settings.receiver.interval_ms)
+// The steady run after these instants.
+pub spec fn run_of(instants: [Ended], settings: Settings) -> [Fix] {
+  last = instants.last() else return []
+  run = run_of(instants[..instants.size - 1], settings)
+  run_after(run, last, settings.limits, settings.receiver.interval_ms)
 }
 
 pub spec fn outcome_in(event: Event) -> Outcome? {
@@ -73,8 +74,8 @@ pub spec fn fixes_in(events: [Event]) -> [Fix] {
   events.flat_map(event => if event is :fix(fix) { [fix] } else { [] })
 }
 
-pub proof fn the_rules_give_true_points(events: [Event], settings: Settings) {
-  require follows_the_rules(events, settings)
+pub proof fn the_rules_give_true_points(events: [Event], instants: [Ended], settings: Settings) {
+  require follows_the_rules(events, instants, settings)
 
   claim has_true_points(events, settings)
 
@@ -82,17 +83,25 @@ pub proof fn the_rules_give_true_points(events: [Event], settings: Settings) {
   if events.size == 0 { return }
   last = events.size - 1
   at = if verdict_in(events[last]) is :steady { last } else { last - 1 }
-  the_rules_give_true_points(events[..at], settings)
+  the_rules_give_true_points(events[..at], instants[..instants.size - 1], settings)
   if events[last] is :point(point) {
-    prove is_point_of(point, run_of(events[..last], settings))
-    the_run_is_the_latest_fixes(events[..last], settings)
+    prove is_point_of(point, run_of(instants, settings))
+    the_run_is_the_latest_fixes(events, instants, settings)
+    prove fixes_in(events[..last]) == fixes_in(events)
   }
 }
 
-proof fn the_run_is_the_latest_fixes(events: [Event], settings: Settings) {
-  spec run = run_of(events, settings)
+proof fn the_run_is_the_latest_fixes(events: [Event], instants: [Ended], settings: Settings) {
+  require follows_the_rules(events, instants, settings)
+
+  spec run = run_of(instants, settings)
   spec reported = fixes_in(events)
 
   claim run.size <= reported.size and run == reported[reported.size - run.size..]
   claim is_steady(run, settings.limits, settings.receiver.interval_ms)
+
+  if events.size == 0 { return }
+  last = events.size - 1
+  at = if verdict_in(events[last]) is :steady { last } else { last - 1 }
+  the_run_is_the_latest_fixes(events[..at], instants[..instants.size - 1], settings)
 }

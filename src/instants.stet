@@ -3,14 +3,15 @@
 // A receiver sends one instant's sentences before any of the next one's. So a satellite report,
 // which has no time, waits for the next timed sentence, and is dropped unless that proves whose it
 // is. Going by the latest time alone would be wrong whenever an instant's first sentence was lost.
+// If a report that's dropped is bad, it puts the instants on both sides of it in doubt.
 
 must not panic
 
 import ./daytime { Interval, TimeOfDay, is_surely_next }
 import ./nmea { Sentence, Stamped, Timed }
 import ./origin { Stretch, accuracies_in, agreed, bears, is_fenced, is_made_of, is_unborrowed }
-import ./origin { is_worst_of, opens_next, positions_in, satellites_in }
-import ./reports { Accuracy, Fix, Position, Satellites }
+import ./origin { has_bad_report, is_worst_of, opens_next, positions_in, satellites_in }
+import ./reports { Accuracy, Dilution, Fix, Position, Satellites }
 
 // What an instant lacks to be a fix. A report is lacking if it was lost, blank or impossible, or if
 // the instant had two that disagree.
@@ -18,6 +19,10 @@ pub type Lack = time | position | accuracy | satellites
 
 // What became of an instant.
 pub type Outcome = fix(Fix) | incomplete(Lack)
+
+// An instant that's over. It's in doubt if a bad satellite report that couldn't be placed came just
+// before it or just after it.
+pub data Ended { outcome: Outcome, is_in_doubt: Bool = false }
 
 // What an instant has been told of one kind of report.
 type Slot<T: Plain> = empty | filled(T) | spoiled
@@ -48,6 +53,7 @@ spec fn sums_up(slot: Slot<Satellites>, reports: [Satellites?]) -> Bool {
 
 type Instant {
   time: TimeOfDay?,  // Each clockless sentence is an instant of its own, with no time.
+  follows_bad_stray: Bool,
   position: Slot<Position> = :empty,
   accuracy: Slot<Accuracy> = :empty,
   satellites: Slot<Satellites> = :empty,
@@ -100,6 +106,10 @@ fn Instant.outcome(self) -> Outcome {
   :fix(Fix { time_ms, position, accuracy, satellites })
 }
 
+fn Instant.end(self, precedes_bad_stray: Bool) -> Ended {
+  Ended { outcome: @outcome(), is_in_doubt: @follows_bad_stray or precedes_bad_stray }
+}
+
 // A receiver sends a satellite report for each constellation. They should have the same figures,
 // and if they don't, the worst count. One that can't be read is worst of all.
 fn worst_of(earlier: Slot<Satellites>, later: Slot<Satellites>) -> Slot<Satellites> {
@@ -124,36 +134,43 @@ pub type Grouper {
 
   // The sentence that the receiver begins each instant with, if that's known.
   pub readonly opener: Timed?,
+  pub readonly max_pdop: Dilution,
   open: Instant? = none,
   waiting: Slot<Satellites> = :empty,  // The satellite reports since the last timed sentence.
   pub readonly heard: ProofOnly<List<Sentence>> = proof_only([]),
-  pub readonly given: ProofOnly<List<Outcome>> = proof_only([]),
+  pub readonly given: ProofOnly<List<Ended>> = proof_only([]),
 
   // Where the open instant's sentences are in `heard`. The waiting reports follow them.
   placed: ProofOnly<Stretch> = proof_only(Stretch { start: 0, end: 0 }),
+
+  // The satellite reports just before the open instant that couldn't be placed.
+  strays: ProofOnly<List<Sentence>> = proof_only([]),
 }
   claim 0 <= @placed.start <= @placed.end <= @heard.size
   claim every at in @placed.end..@heard.size { @heard[at] is :satellites(_) }
   claim sums_up(@waiting, satellites_in(@heard[@placed.end..]))
   claim if @open is some(instant) { instant.sentences == @heard[@placed.start..@placed.end] }
   claim if @open?.time is some(time) { is_fenced(@placed, time, @heard, @interval_ms, none) }
+  claim if @open is some(instant) {
+    instant.follows_bad_stray == has_bad_report(@strays, @max_pdop)
+  }
 
 pub spec fn Grouper.is_idle(self) -> Bool { @open is none and @waiting is :empty }
 
-spec fn listed(outcome: Outcome?) -> [Outcome] {
-  if outcome is some(one) { [one] } else { [] }
+spec fn listed(ended: Ended?) -> [Ended] {
+  if ended is some(one) { [one] } else { [] }
 }
 
-pub fn Grouper.new(interval_ms: Interval, opener: Timed?) -> Grouper {
-  Grouper { interval_ms, opener }
+pub fn Grouper.new(interval_ms: Interval, opener: Timed?, max_pdop: Dilution) -> Grouper {
+  Grouper { interval_ms, opener, max_pdop }
 }
 
 // Takes the next sentence, and returns what became of the instant that it ends, if it ends one.
-pub fn Grouper.add(edit self, sentence: Sentence) -> Outcome? {
+pub fn Grouper.add(edit self, sentence: Sentence) -> Ended? {
   claim @heard == old @heard + [sentence] and @given == old @given + listed(result)
 
   // **No borrowing.**
-  claim if result is some(:fix(fix)) { is_unborrowed(fix, @heard, @interval_ms, @opener) }
+  claim if result?.outcome is some(:fix(fix)) { is_unborrowed(fix, @heard, @interval_ms, @opener) }
 
   // An instant takes in every sentence until one has another time, or none that can be read.
   spec time = (old @open)?.time
@@ -169,10 +186,17 @@ pub fn Grouper.add(edit self, sentence: Sentence) -> Outcome? {
 
   // It then gives a fix unless a report really is lacking. The satellite reports after its last
   // timed sentence count just when the next instant's opener follows them.
-  claim if result is some(outcome) {
-    is_closed = time is some(own) and opens_next(sentence, own, @interval_ms, @opener)
-    end = if is_closed { (old @heard).size } else { (old @placed).end }
-    is_outcome_of(outcome, time, @heard[(old @placed).start..end])
+  spec is_closed = time is some(own) and opens_next(sentence, own, old @interval_ms, old @opener)
+  spec end = if is_closed { (old @heard).size } else { (old @placed).end }
+  claim if result is some(ended) {
+    is_outcome_of(ended.outcome, time, @heard[(old @placed).start..end])
+  }
+
+  // Otherwise they're strays. An instant is in doubt just when a stray on either side is bad.
+  claim @strays == if goes_on { old @strays } else { (old @heard)[end..] }
+  claim if result is some(ended) {
+    ended.is_in_doubt
+      == (has_bad_report(old @strays, @max_pdop) or has_bad_report(@strays, @max_pdop))
   }
 
   match sentence {
@@ -185,37 +209,47 @@ pub fn Grouper.add(edit self, sentence: Sentence) -> Outcome? {
     }
 
     :clockless => {
+      follows_bad_stray = @is_waiting_bad()
+      spec strays = @heard[@placed.end..]
       ended = @finish()
       @heard = proof_only(@heard + [sentence])
       @placed = proof_only(Stretch { start: @heard.size, end: @heard.size })
-      @open = Instant { time: none }
+      @strays = proof_only(strays)
+      @open = Instant { time: none, follows_bad_stray }
       ended
     }
   }
 }
 
-// Ends the open instant. Nothing can now show whose the waiting reports are, so they're dropped.
-pub fn Grouper.finish(edit self) -> Outcome? {
+// Ends the open instant. Nothing can now show whose the waiting reports are, so they're strays.
+pub fn Grouper.finish(edit self) -> Ended? {
   spec placed = old @placed
 
   claim @heard == old @heard and @given == old @given + listed(result) and @is_idle()
-  claim if result is some(:fix(fix)) { is_unborrowed(fix, @heard, @interval_ms, @opener) }
+  claim if result?.outcome is some(:fix(fix)) { is_unborrowed(fix, @heard, @interval_ms, @opener) }
   claim (result is none) == (old @open is none)
-  claim if result is some(outcome) {
-    is_outcome_of(outcome, (old @open)?.time, @heard[placed.start..placed.end])
+  claim if result is some(ended) {
+    is_outcome_of(ended.outcome, (old @open)?.time, @heard[placed.start..placed.end])
   }
 
+  claim if result is some(ended) {
+    ended.is_in_doubt
+      == (has_bad_report(old @strays, @max_pdop) or has_bad_report(@heard[placed.end..], @max_pdop))
+  }
+
+  has_bad_stray = @is_waiting_bad()
   @placed = proof_only(Stretch { start: @heard.size, end: @heard.size })
   @waiting = :empty
-  ended = (try @open.take()).outcome()
+  ended = (try @open.take()).end(has_bad_stray)
   @given = proof_only(@given + [ended])
   ended
 }
 
-fn Grouper.add_stamped(edit self, stamped: Stamped) -> Outcome? {
-  claim if result is some(:fix(fix)) { is_unborrowed(fix, @heard, @interval_ms, @opener) }
+fn Grouper.add_stamped(edit self, stamped: Stamped) -> Ended? {
+  claim if result?.outcome is some(:fix(fix)) { is_unborrowed(fix, @heard, @interval_ms, @opener) }
 
   is_vouched_for = @vouches_for_waiting(stamped)
+  has_bad_stray = not is_vouched_for and @is_waiting_bad()
   waiting = replace(edit @waiting, :empty)
   spec untimed = @heard[@placed.end..]
   @heard = proof_only(@heard + [Sentence.stamped(stamped)])
@@ -228,22 +262,34 @@ fn Grouper.add_stamped(edit self, stamped: Stamped) -> Outcome? {
     }
   }
 
-  ended = @open.map(last => last.outcome())
+  ended = @open.map(last => last.end(has_bad_stray))
   spec stretch = Stretch {
     ..@placed,
     end: if is_vouched_for { @heard.size - 1 } else { @placed.end },
   }
 
-  prove if ended is some(:fix(fix)) {
+  prove if ended?.outcome is some(:fix(fix)) {
     is_fenced(stretch, fix.time_ms, @heard, @interval_ms, @opener)
   }
 
-  var instant = Instant { time: stamped.time }
+  var instant = Instant { time: stamped.time, follows_bad_stray: has_bad_stray }
   instant.add(stamped)
   @placed = proof_only(Stretch { start: @heard.size - 1, end: @heard.size })
+  @strays = proof_only(if is_vouched_for { [] } else { untimed })
   @given = proof_only(@given + listed(ended))
   @open = instant
   ended
+}
+
+// Whether any of the waiting reports would be a loss of precision for the instant that it's about.
+fn Grouper.is_waiting_bad(self) -> Bool {
+  claim result == has_bad_report(@heard[@placed.end..], @max_pdop)
+
+  match @waiting {
+    :empty => false
+    :filled(worst) => not worst.is_3d or worst.pdop > @max_pdop
+    :spoiled => true
+  }
 }
 
 // Whether this sentence shows that all that came just before it was about the open instant. It does

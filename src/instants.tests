@@ -36,10 +36,10 @@ fn burst(order: Str, number: Int) -> List<Sentence> {
 }
 
 fn outcomes(sentences: [Sentence], opener: Timed? = none) -> List<Outcome> {
-  var grouper = Grouper.new(1000, opener)
+  var grouper = Grouper.new(1000, opener, 400)
   var ended = sentences.filter_map(sentence => grouper.add(sentence))
   if grouper.finish() is some(last) { ended.push(last) }
-  ended
+  ended.map(instant => instant.outcome)
 }
 
 test "a satellite report between two sentences of one instant is that instant's" {

@@ -28,7 +28,7 @@ pub data Limits {
   max_vertical_move_mm: Millimeters = 30,
 }
 
-// Why a steady run has to start again.
+// Why a steady run has to start again. C numbers these in order, so a new one goes last.
 pub type Reason =
   | incomplete  // An instant lacked a report, so its precision is unknown.
   | low_quality
@@ -37,6 +37,7 @@ pub type Reason =
   | large_error
   | gap  // An instant went missing, or the time went back.
   | moved
+  | doubtful_satellites  // A bad GSA came next to the instant, and may have been its own.
 
 pub spec fn is_precise(fix: Fix, limits: Limits) -> Bool {
   (north, east) = (fix.accuracy.north_mm, fix.accuracy.east_mm)

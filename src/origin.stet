@@ -2,7 +2,7 @@
 
 import ./daytime { Interval, TimeOfDay, elapsed_ms }
 import ./nmea { Sentence, Stamped, Timed }
-import ./reports { Accuracy, Fix, Position, Satellites }
+import ./reports { Accuracy, Dilution, Fix, Position, Satellites }
 
 // The sentences from `start` up to, but not including, `end`.
 pub spec data Stretch { start: Int, end: Int }
@@ -105,6 +105,13 @@ pub spec fn is_worst_of(figures: Satellites, reports: [Satellites?]) -> Bool {
     and (any report in reports { report?.hdop == figures.hdop })
     and (any report in reports { report?.vdop == figures.vdop })
     and (any report in reports { report?.is_3d == figures.is_3d })
+}
+
+// Whether any of the satellite reports isn't 3D, has a PDOP over the limit, or can't be read.
+pub spec fn has_bad_report(sentences: [Sentence], max_pdop: Dilution) -> Bool {
+  any heard in satellites_in(sentences) {
+    not (heard is some(report) and report.is_3d and report.pdop <= max_pdop)
+  }
 }
 
 // What the library takes on trust about the receiver, for the sentences in a stretch.

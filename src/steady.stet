@@ -4,7 +4,7 @@ must not panic
 
 import ./average { Average, Spread, is_mean_of }
 import ./daytime { Interval, TimeOfDay, day_ms, elapsed_ms, is_next }
-import ./instants { Outcome }
+import ./instants { Ended }
 import ./limits { Hold, Limits, Reason, is_near, is_precise }
 import ./reports { Fix, Place }
 
@@ -124,24 +124,20 @@ pub spec fn Watcher.seen(self) -> [Fix] {
 }
 
 // Whether an instant lets a run go on, or begin if it's empty.
-pub spec fn goes_on(run: [Fix], outcome: Outcome, limits: Limits, interval_ms: Interval) -> Bool {
-  outcome is :fix(fix)
+pub spec fn goes_on(run: [Fix], instant: Ended, limits: Limits, interval_ms: Interval) -> Bool {
+  instant.outcome is :fix(fix)
     and is_precise(fix, limits)
+    and not instant.is_in_doubt
     and if run.size > 0 {
       is_next(run[run.size - 1].time_ms, fix.time_ms, interval_ms)
         and is_near(run[0].position.place, fix.position.place, limits)
     }
 }
 
-pub spec fn run_after(
-  run: [Fix],
-  outcome: Outcome,
-  limits: Limits,
-  interval_ms: Interval,
-) -> [Fix] {
-  :fix(fix) = outcome else return []
-  if not is_precise(fix, limits) { return [] }
-  if goes_on(run, outcome, limits, interval_ms) { run + [fix] } else { [fix] }
+pub spec fn run_after(run: [Fix], instant: Ended, limits: Limits, interval_ms: Interval) -> [Fix] {
+  :fix(fix) = instant.outcome else return []
+  if not is_precise(fix, limits) or instant.is_in_doubt { return [] }
+  if goes_on(run, instant, limits, interval_ms) { run + [fix] } else { [fix] }
 }
 
 // Whether the point is the average of just these fixes, and says so.
@@ -157,15 +153,16 @@ pub spec fn is_point_of(point: Point, fixes: [Fix]) -> Bool {
 pub spec fn is_due(
   verdict: Verdict,
   run: [Fix],
-  outcome: Outcome,
+  instant: Ended,
   limits: Limits,
   interval_ms: Interval,
 ) -> Bool {
-  // **Restart.** Only a precise fix of the next instant, in the same place, avoids a restart.
-  if not goes_on(run, outcome, limits, interval_ms) { return verdict is :restart(_) }
+  // **Restart.** Only a precise fix of the next instant, in the same place and in no doubt, avoids
+  // a restart.
+  if not goes_on(run, instant, limits, interval_ms) { return verdict is :restart(_) }
 
   // **Long enough.** The point comes just when the run reaches the hold time.
-  longer = run_after(run, outcome, limits, interval_ms)
+  longer = run_after(run, instant, limits, interval_ms)
   if not (span_ms(run) < limits.hold_ms <= span_ms(longer)) { return verdict is :steady }
 
   // **Exact count.** It's the mean of the run's fixes, and says how many there are.
@@ -184,13 +181,14 @@ pub fn Watcher.held_ms(self) -> Int {
 
 pub fn Watcher.reset(edit self) { @run = none }
 
-pub fn Watcher.add(edit self, outcome: Outcome) -> Verdict {
+pub fn Watcher.add(edit self, instant: Ended) -> Verdict {
   claim @limits == old @limits and @interval_ms == old @interval_ms
-  claim @seen() == run_after((old self).seen(), outcome, @limits, @interval_ms)
-  claim is_due(result, (old self).seen(), outcome, @limits, @interval_ms)
+  claim @seen() == run_after((old self).seen(), instant, @limits, @interval_ms)
+  claim is_due(result, (old self).seen(), instant, @limits, @interval_ms)
 
-  :fix(fix) = outcome else return @abandon_run(:incomplete)
+  :fix(fix) = instant.outcome else return @abandon_run(:incomplete)
   if @limits.imprecision(fix) is some(reason) { return @abandon_run(reason) }
+  if instant.is_in_doubt { return @abandon_run(:doubtful_satellites) }
 
   // A precise fix that doesn't belong to the old run is the first of the new one.
   if @discontinuity(fix) is some(reason) {

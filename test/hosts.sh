@@ -21,6 +21,12 @@ diff hosts/c/sample.expected dist/sample.out
 dist/stakeout -t 1500 -i 500 -o GST < hosts/c/leap.nmea > dist/leap.out
 diff hosts/c/leap.expected dist/leap.out
 
+# A bad GSA after the sample's last instant puts it in doubt.
+echo '$GNGSA,A,2,65,66,67,,,,,,,,,,9.90,9.80,1.00,2*01' |
+  cat hosts/c/sample.nmea - | dist/stakeout > dist/doubt.out
+echo "restart: a bad satellite report may be this instant's" |
+  cat hosts/c/sample.expected - | diff - dist/doubt.out
+
 # A setting that's out of range is refused, and doesn't abort the program.
 status=0
 dist/stakeout -i 0 < /dev/null 2> dist/refusal.out || status=$?

@@ -39,6 +39,7 @@ static const char *const reason_names[] = {
   [survey_Reason_large_error] = "the estimated error is too large",
   [survey_Reason_gap] = "the time jumped",
   [survey_Reason_moved] = "the pole moved",
+  [survey_Reason_doubtful_satellites] = "a bad satellite report may be this instant's",
 };
 
 static void print_time(int64_t time_ms) {
