@@ -93,6 +93,7 @@ These are claims of `Assembler.new`, `push` and `finish`, which are what C calls
   - the timestamps show the true time between one sentence and the next. They don't if a whole day goes unheard, or all the timed sentences of a leap second (NOTES.md, question 7).
 - **No fix is withheld.** Each instant that ends is reported once, in order. It's `incomplete` only if its stretch really lacks the report that's named, or has one that can't be read, or two GGAs or GSTs that disagree.
 - **Restart.** An instant is followed by a `restart` exactly when it isn't a fix within the limits of precision, or is in doubt, or doesn't come next in the run, or is too far from the run's first fix. A restart forgets every earlier fix, and so does `finish`. *The proof takes the horizontal distance between two places on trust.*
+- **No doubtful point.** An instant is in doubt exactly when a bad GSA that couldn't be placed came just before it or just after it, and no point counts such an instant. By *No borrowing*, that GSA's figures are in no fix.
 - **Long enough.** A fix is followed by a `point` exactly when its run first reaches the hold time, across midnight and leap seconds too. Until then, `held_ms` is how long the run has lasted.
 - **Exact count.** A point is the mean, to the nearest unit, of the last `fix_count` fixes that you were given, and those are the whole of its run. Its times and duration are theirs.
 - **No crash.** No bytes can make a call panic or loop forever. Running out of memory would still abort the program.

@@ -6,7 +6,7 @@ must not panic
 
 import ./src/daytime { Interval }
 import ./src/frames { Framer }
-import ./src/history { follows_the_rules, has_true_points, outcomes_in, run_of }
+import ./src/history { follows_the_rules, is_sound_history, outcomes_in, run_of }
 import ./src/instants { Ended, Grouper, Lack }
 import ./src/limits { Limits, Reason }
 import ./src/nmea { Sentence, Timed }
@@ -106,9 +106,8 @@ export fn Assembler.push(edit self, bytes: [u8]) -> List<Event> {
   claim @reports_all_since(old self, result)
   claim @instants == old @instants + @ended_since(old self)
 
-  // **Restart, Long enough and Exact count,** of all the events so far.
-  claim follows_the_rules(@reported, @instants, @settings())
-  claim has_true_points(@reported, @settings()) by {
+  // **Restart, Long enough, Exact count and No doubtful point,** of all the events so far.
+  claim is_sound_history(@reported, @instants, @settings()) by {
     history.the_rules_give_true_points(@reported, @instants, @settings())
   }
 
@@ -124,12 +123,11 @@ export fn Assembler.finish(edit self) -> List<Event> {
   claim @is_fresh()
   claim @borrows_nothing(result)
   claim @reports_all_since(old self, result)
-  claim follows_the_rules(
+  claim is_sound_history(
     old @reported + result,
     old @instants + @ended_since(old self),
     @settings(),
-  )
-  claim has_true_points(old @reported + result, @settings()) by {
+  ) by {
     history.the_rules_give_true_points(
       old @reported + result,
       old @instants + @ended_since(old self),

@@ -6,6 +6,14 @@ import ./instants { Ended, Outcome }
 import ./reports { Fix }
 import ./steady { Point, Verdict, is_due, is_point_of, is_steady, run_after, span_ms }
 
+// Whether the events follow the rules, and no point does either of the harms that they're to
+// prevent.
+pub spec fn is_sound_history(events: [Event], instants: [Ended], settings: Settings) -> Bool {
+  follows_the_rules(events, instants, settings)
+    and has_true_points(events, settings)
+    and has_no_doubtful_point(events, instants)
+}
+
 // Whether the events are those of just these instants, each followed by just the restart or the
 // point that it's due, if any.
 pub spec fn follows_the_rules(events: [Event], instants: [Ended], settings: Settings) -> Bool {
@@ -74,10 +82,23 @@ pub spec fn fixes_in(events: [Event]) -> [Fix] {
   events.flat_map(event => if event is :fix(fix) { [fix] } else { [] })
 }
 
+// **No doubtful point.** Whether none of the instants that a point counts was in doubt.
+pub spec fn has_no_doubtful_point(events: [Event], instants: [Ended]) -> Bool {
+  every at, event in events {
+    if event is :point(point) {
+      end = outcomes_in(events[..at]).size
+      0 <= end - point.fix_count
+        and end <= instants.size
+        and every number in end - point.fix_count..end { not instants[number].is_in_doubt }
+    }
+  }
+}
+
 pub proof fn the_rules_give_true_points(events: [Event], instants: [Ended], settings: Settings) {
   require follows_the_rules(events, instants, settings)
 
   claim has_true_points(events, settings)
+  claim has_no_doubtful_point(events, instants)
 
   // The earlier points are true by induction, and a new one is made from the run.
   if events.size == 0 { return }
@@ -99,6 +120,8 @@ proof fn the_run_is_the_latest_fixes(events: [Event], instants: [Ended], setting
 
   claim run.size <= reported.size and run == reported[reported.size - run.size..]
   claim is_steady(run, settings.limits, settings.receiver.interval_ms)
+  claim run.size <= instants.size and outcomes_in(events).size == instants.size
+  claim every number in instants.size - run.size..instants.size { not instants[number].is_in_doubt }
 
   if events.size == 0 { return }
   last = events.size - 1
