@@ -302,3 +302,31 @@ test "an instant's own fault goes before a doubt, and a doubt before a gap" {
   expect story(events_of(stream))
     == "0 1 2 low_quality 4 doubtful_satellites 5 6 7 8 9 10 [6 from 5 to 10]"
 }
+
+// Seconds 0 to 5 from a receiver that writes no zero before a point. Second 5 has this up error.
+fn without_zeros(last_up: Str) -> List<Event> {
+  var stream = List<u8>()
+  for second in 0..=5 {
+    (time, up) = (noon_plus(second), if second == 5 { last_up } else { ".012" })
+    stream.append(sentence("GNGGA,{time},3944.3521,N,10459.4187,W,4,12,.7,-.5,M,-21.5,M,1.0,0000"))
+    stream.append(sentence("GNGSA,A,3,02,05,12,15,18,25,29,,,,,,1.15,.7,.97,1"))
+    stream.append(sentence("GNGST,{time},9.1,,,,.008,.008,{up}"))
+  }
+
+  events_of(stream)
+}
+
+test "numbers with no zero before the point give fixes, and a point" {
+  events = without_zeros(".012")
+  expect story(events) == "0 1 2 3 4 5 [6 from 0 to 5]"
+  for fix in fixes_among(events) {
+    expect (fix.position.place.altitude_mm, fix.satellites.hdop) == (-500, 70)
+    expect (fix.accuracy.north_mm, fix.accuracy.east_mm, fix.accuracy.up_mm) == (8, 8, 12)
+  }
+}
+
+test "such an error is still rounded up, and still needs a digit that isn't zero" {
+  events = without_zeros(".0301")
+  expect story(events) == "0 1 2 3 4 5 large_error" and fixes_among(events)[5].accuracy.up_mm == 31
+  expect story(without_zeros(each(".", ".000"))) == "0 1 2 3 4 no accuracy incomplete"
+}
