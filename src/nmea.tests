@@ -182,3 +182,44 @@ test "any latitude that's written to eight places reads back" (latitude: Latitud
   field = "{degrees}{(minutes / 100_000_000).zero_pad(2)}.{(minutes % 100_000_000).zero_pad(8)}"
   expect read_angle(field, if latitude < 0 { "S" } else { "N" }, "N", "S") == latitude
 }
+
+// Each way of writing a number of ten-thousandths, with more or fewer zeros at either end.
+fn spellings_of(ten_thousandths: Int) -> List<Text> {
+  digits = "00{ten_thousandths / 10_000}.{(ten_thousandths % 10_000).zero_pad(4)}00"
+  var spellings = List<Text>()
+  for start in 0..digits.size {
+    for end in start + 1..=digits.size {
+      kept = digits[start..end]
+      dropped = digits[..start] + digits[end..]
+      keeps_its_size = kept.has('.') or digits[end..].starts_with(".")
+      if keeps_its_size and kept != "." and dropped.bytes.all(byte => byte is '0' | '.') {
+        spellings.push(kept)
+      }
+    }
+  }
+
+  spellings
+}
+
+expect spellings_of(5000).has(".5") and spellings_of(20_000).has("2")
+
+test "an error, a dilution or an altitude has its value however it's written" (number: u16) {
+  value = Int(number)
+  for field in spellings_of(value) {
+    expect read_error(field) == if value == 0 { none } else { some(value.ceil_div(10)) }
+    expect read_dilution(field) == if value == 0 { none } else { some(value.ceil_div(100)) }
+    for (sign, factor) in [("", 1), ("+", 1), ("-", -1)] {
+      expect read_altitude(sign + field) == factor * ((value + 5) / 10)
+    }
+  }
+}
+
+test "a number needs a digit, and has at most one point" {
+  field = each("", ".", "..", "..5", ".5.", "-", "+", "-.", "+.", ".-5", ". 5")
+  expect read_error(field) is none and read_dilution(field) is none and read_altitude(field) is none
+}
+
+test "a time or an angle needs all of its digits before the point" {
+  expect read_time("000000.5"[each(1..=6)..]) is none
+  expect read_angle("000.5"[each(1..=3)..], "N", "N", "S") is none
+}
