@@ -12,7 +12,6 @@
 10. **Should a receiver that's faster than `interval_ms` says be refused?** We say no, unless its GSA needs the opener. Gaps are then judged by the setting, so at 5 Hz with the default, six instants in a row can go missing without a restart.
 11. **Is the checksum enough?** We say yes. If a loss joins the start of one GGA to the end of a later one, and the checksum happens to match, the fix has the later quality rating. And a sentence inside a damaged block is read, since it can't be told from one behind a false header.
 12. **May a point come late?** We say yes. One damaged block header can hold back 8,200 bytes, which is some 50 seconds from a receiver that sends only the three reports at 1 Hz. The point is right, but the crew may have moved on. A smaller limit would let sentences in large blocks be read.
-13. **Should a number such as `.008`, with no leading zero, be read?** We say no, so a receiver that writes them gives no fixes.
 
 ## Rules that must always hold
 1. **No borrowing.** A fix's position, quality rating, accuracy and satellite report all come from one instant, whichever sentences were lost on the line. Questions 7, 8 and 11 have the exceptions.
@@ -25,6 +24,7 @@
 
 ## Other rules
 - A GGA with quality code 0, or a GGA or GST with a blank or impossible field that we need, makes its instant incomplete. So does a GST error of zero, which means that the receiver has no estimate.
+- An error, a dilution or an altitude may leave out the zero before its point, as in `.008` or `-.5`, but needs at least one digit. Times and angles keep their fixed form.
 - An instant may repeat its GGA or GST. If the two disagree, it gives no fix.
 - If an instant has several GSAs, the worst figures count, and one that lists satellites but can't be read makes it incomplete. One that lists none is ignored.
 - An opener only vouches for the GSA before it if it comes more than three quarters of an interval, and at most one and a half, after that instant.

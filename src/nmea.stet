@@ -187,11 +187,20 @@ fn read_rounded_up(field: [u8], unit: Int) -> Int? {
   (billionths + excess).ceil_div(unit)
 }
 
-// Reads an unsigned decimal number below a million. Places after the ninth are dropped.
+// Reads an unsigned decimal number below a million, which needs a digit on at least one side of its
+// point. Places after the ninth are dropped.
 fn read_billionths(field: [u8]) -> Size? {
   (whole, after_point) = field.cut('.')
-  var billionths = (try whole.parse_digits_max(10, 999_999)) * billion
-  for place, byte in after_point else "" {
+  fraction = after_point else ""
+  if whole.is_empty() and fraction.is_empty() { return none }
+
+  var billionths = if whole.is_empty() {
+    0
+  } else {
+    (try whole.parse_digits_max(10, 999_999)) * billion
+  }
+
+  for place, byte in fraction {
     digit = try byte.to_digit(10)
     if place < place_values.size { billionths += digit * place_values[place] }
   }
