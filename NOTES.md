@@ -1,20 +1,10 @@
 # Notes
 
 ## Open questions about the spec
-1. **Which format is the "documented format"?** SPEC.md names none. We take NMEA 0183 sentences mixed with u-blox UBX blocks. GGA is the position report, GST the accuracy report, and GSA the satellite report, which has no timestamp.
-2. **Does a lost report count as a loss of precision?** We say yes. Nobody knows how good that instant was, so it restarts the run. A bad cable can therefore keep a long run from finishing. So can a receiver that always sends a GSA that can't be read, or an RMC, GLL or GNS with no time, even if its other reports are sound.
-3. **Is any worsening a loss of precision?** We say no: only a fix outside the caller's limits is.
-4. **What is movement measured from?** We measure from the run's first fix, so that slow creep adds up. Two fixes on opposite sides of the first can be up to twice the limit apart.
-5. **What happens if the pole stays put after its point?** We give one point for each run, so there is no second one until the run restarts.
-6. **How long is long enough, and what are the limits?** The caller chooses. The defaults are ours, and the owner should check them against the crews' tolerances.
-7. **Is it better to risk a wrong GSA at a leap second than to restart at every midnight?** We say yes. If GSA comes last, and all the timed sentences of a leap second are lost but its GSA isn't, then the fix before it gets that GSA. The stream looks just like an ordinary midnight, so this breaks rule 1, though never for the position, quality rating or accuracy. A receiver that sends GSA between two timed sentences needs no opener, and is safe.
-8. **May a receiver repeat its opener after a GSA?** We say no: leave `opener` unset for one that does. If the first copy were lost, the second would look like the start of the instant, and give that GSA to the fix before. A wrong opener does the same with nothing lost: if GSA comes first, every fix gets the next instant's. Comparing the HDOP in GGA and GSA would catch much of this, but needs real logs to try it on.
-10. **Should a receiver that's faster than `interval_ms` says be refused?** We say no, unless its GSA needs the opener. Gaps are then judged by the setting, so at 5 Hz with the default, six instants in a row can go missing without a restart.
-11. **Is the checksum enough?** We say yes. If a loss joins the start of one GGA to the end of a later one, and the checksum happens to match, the fix has the later quality rating. And a sentence inside a damaged block is read, since it can't be told from one behind a false header.
 12. **May a point come late?** We say yes. One damaged block header can hold back 8,200 bytes, which is some 50 seconds from a receiver that sends only the three reports at 1 Hz. The point is right, but the crew may have moved on. A smaller limit would let sentences in large blocks be read.
 
 ## Rules that must always hold
-1. **No borrowing.** A fix's position, quality rating, accuracy and satellite report all come from one instant, whichever sentences were lost on the line. Questions 7, 8 and 11 have the exceptions.
+1. **No borrowing.** A fix's position, quality rating, accuracy and satellite report all come from one instant, whichever sentences were lost on the line. The only exceptions are under Limits in README.md: an unheard day or leap second, a wrong or repeated opener, an interval that's set too long, and a checksum that matches by chance.
 2. **Only sound sentences count.** Noise, a sentence with a bad checksum and the contents of a sound binary block never get into a fix. They never cost me a sound sentence, and it doesn't matter how the port splits the bytes. The checksums decide: bytes that pass one by chance can't be told from the real thing.
 3. **Restart.** Any loss of precision, or movement beyond the limit, restarts the steady run. Nothing from before a restart gets into my point.
 4. **Long enough.** I get a point as soon as the pole has been steady for the whole hold time, never sooner, and once for each run.
@@ -23,6 +13,13 @@
 7. **No doubtful point.** No point includes an instant next to a bad GSA that can't be placed, and that GSA's figures get into no fix.
 
 ## Other rules
+- The format is NMEA 0183 mixed with u-blox UBX blocks, and the caller chooses the hold time and the limits. README.md gives the format and the defaults.
+- A lost report is a loss of precision, since nobody knows how good that instant was. A fix that gets worse, but stays within the caller's limits, isn't one.
+- Movement is measured from the run's first fix, so that slow creep adds up.
+- If the pole stays put after its point, there is no second point until the run restarts.
+- An opener vouches for a GSA across midnight too. We risk a wrong GSA at a leap second sooner than restart at every midnight.
+- A receiver mustn't repeat its opener after a GSA. One that does needs `opener` unset.
+- A receiver that's faster than `interval_ms` says isn't refused, and its gaps are judged by the setting.
 - A GGA with quality code 0, or a GGA or GST with a blank or impossible field that we need, makes its instant incomplete. So does a GST error of zero, which means that the receiver has no estimate.
 - An error, a dilution or an altitude may leave out the zero before its point, as in `.008` or `-.5`, but needs at least one digit. Times and angles keep their fixed form.
 - An instant may repeat its GGA or GST. If the two disagree, it gives no fix.
@@ -36,6 +33,6 @@
 - A precise fix that restarts the run by a gap or a move is the first of the new run, unless it's in doubt.
 - A point includes the fixes at both ends of its run, so five seconds at 1 Hz has six. They have equal weight, and the spread is their sample standard deviation.
 - A leap second, 23:59:60, counts as a second.
-- The library reads no clock and no date. It notices a silent receiver only by the gap when it resumes, and can't see a gap of exactly whole days, so the caller should call `finish` when it loses the port.
+- The library reads no clock and no date. It notices a silent receiver only by the gap when it resumes.
 - Sentences behind a damaged block are held back until the size in its header has gone by.
 - `finish` drops a run that hasn't given its point. A GSA that no timed sentence follows can't be placed.

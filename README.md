@@ -81,16 +81,27 @@ The receiver has to send all of one instant's sentences before any of the next o
 
 A GSA that can't be placed gets into no fix, and is ignored if it's good. It's *bad* if it lists satellites, but isn't 3D, has a PDOP over the limit or can't be read. Then the instant heard just before it and the one heard just after it are *in doubt*. Each gives its usual `fix` or `incomplete` and then a `restart`, and neither gives a point nor begins a run. The reason is `doubtful_satellites`, even after a gap or a move, unless the instant is itself incomplete or outside the limits of precision.
 
+## Limits
+
+- **A lost report restarts the run,** so a bad cable can keep a long run from finishing. So can a receiver that always sends a GSA that can't be read, or an RMC, GLL or GNS with no time.
+- **A bad GSA that's lost can't be seen.** If its instant also has a good one, the run goes on.
+- **Moves count from the run's first fix.** Two fixes on opposite sides of it can be up to twice the limit apart.
+- **A gap of exactly whole days can't be seen,** since sentences carry no date. Call `finish` when you lose the port.
+- **An interval that's set too long hides lost instants.** At 5 Hz with the default, six in a row can go missing without a restart. With `opener` set and GSA last, such a receiver's instants lack their GSA, and a loss of about one whole `interval_ms` can give a fix a later instant's.
+- **A leap second can misplace a GSA.** If GSA comes last, and all the timed sentences of a leap second are lost but its GSA isn't, the fix before gets that GSA. A receiver that sends GSA between two timed sentences needs no opener, and is safe.
+- **So can a wrong or repeated opener.** If GSA comes first, every fix gets the next instant's. If the opener is repeated after a GSA and its first copy is lost, the fix before gets that GSA. A misplaced GSA never affects the position, quality rating or accuracy.
+- **The checksums decide.** If a loss joins the start of one GGA to the end of a later one, and the checksum happens to match, the fix has the later quality rating. A sentence inside a damaged block is read, since it can't be told from one behind a false header.
+
 ## What's proved
 
 These are claims of `Assembler.new`, `push` and `finish`, which are what C calls, or of the stages under them. They hold for any settings and any stream. src/format.stet, src/origin.stet and src/history.stet define their terms.
 
 - **Your settings.** Every stage works by the settings that you gave, and they never change.
-- **Only sound sentences count.** The sentences that are found are exactly those that have the form above and a right checksum, and aren't inside a sound block, in order, however the bytes are split. Fewer than 8,200 bytes are ever held back. A sentence is never read as another kind, and a report is never passed over because it can't be read. Damage that leaves a checksum right can't be seen (NOTES.md, question 11). *This proof stops at a sentence's text, and the next ones begin once its fields have been read.*
+- **Only sound sentences count.** The sentences that are found are exactly those that have the form above and a right checksum, and aren't inside a sound block, in order, however the bytes are split. Fewer than 8,200 bytes are ever held back. A sentence is never read as another kind, and a report is never passed over because it can't be read. Damage that leaves a checksum right can't be seen. *This proof stops at a sentence's text, and the next ones begin once its fields have been read.*
 - **No borrowing.** A fix is made from one unbroken stretch of sentences, whose timed ones all bear the fix's time. Its position, quality rating and accuracy are what all of those agree on, and its satellite figures are the worst of the stretch's GSAs. Those GSAs really are from the fix's own instant, whichever sentences were lost, provided that:
   - the receiver sends its instants in order, more than three quarters of `interval_ms` apart
   - it sends no GSA before any copy of that instant's `opener`, if you set one
-  - the timestamps show the true time between one sentence and the next. They don't if a whole day goes unheard, or all the timed sentences of a leap second (NOTES.md, question 7).
+  - the timestamps show the true time between one sentence and the next. They don't if a whole day goes unheard, or all the timed sentences of a leap second.
 - **No fix is withheld.** Each instant that ends is reported once, in order. It's `incomplete` only if its stretch really lacks the report that's named, or has one that can't be read, or two GGAs or GSTs that disagree.
 - **Restart.** An instant is followed by a `restart` exactly when it isn't a fix within the limits of precision, or is in doubt, or doesn't come next in the run, or is too far from the run's first fix. A restart forgets every earlier fix, and so does `finish`. *The proof takes the horizontal distance between two places on trust.*
 - **No doubtful point.** An instant is in doubt exactly when a bad GSA that couldn't be placed came just before it or just after it, and no point counts such an instant. By *No borrowing*, that GSA's figures are in no fix.
@@ -106,4 +117,4 @@ These are claims of `Assembler.new`, `push` and `finish`, which are what C calls
 - The whole library from bytes to points, which is compared with a plain model.
 - The C interface and stakeout, with a day of fixes at 20 Hz, heavy noise, a leap second, a serial port's settings and a full disk. All test data is synthetic, and none is from a real receiver.
 
-That the settings are in range is checked at run time. NOTES.md has the rules, and the open questions about the spec. hosts/c has the caller and the C tests, which test/hosts.sh runs.
+That the settings are in range is checked at run time. NOTES.md has the rules. hosts/c has the caller and the C tests, which test/hosts.sh runs.

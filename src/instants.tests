@@ -111,7 +111,7 @@ test "a clockless sentence ends the instant, and vouches for nothing" {
 }
 
 // These are streams that the proof of no borrowing leaves out. Each is, sentence for sentence,
-// what a receiver that had lost nothing could send. NOTES.md asks the owner about them.
+// what a receiver that had lost nothing could send. README.md has them under Limits.
 test "a GSA is misplaced if a leap second's timed sentences, or a repeated opener, are lost" {
   last = each(1, 5)  // Instant 1 is at 23:59:59.
   stray = fix_of(9).satellites
