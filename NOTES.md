@@ -1,16 +1,17 @@
 # Notes
 
 ## Open questions about the spec
-12. **May a point come late?** We say yes. One damaged block header can hold back 8,200 bytes, which is some 50 seconds from a receiver that sends only the three reports at 1 Hz. The point is right, but the crew may have moved on. A smaller limit would let sentences in large blocks be read.
+None.
 
 ## Rules that must always hold
 1. **No borrowing.** A fix's position, quality rating, accuracy and satellite report all come from one instant, whichever sentences were lost on the line. The only exceptions are under Limits in README.md: an unheard day or leap second, a wrong or repeated opener, an interval that's set too long, and a checksum that matches by chance.
-2. **Only sound sentences count.** Noise, a sentence with a bad checksum and the contents of a sound binary block never get into a fix. They never cost me a sound sentence, and it doesn't matter how the port splits the bytes. The checksums decide: bytes that pass one by chance can't be told from the real thing.
+2. **Only sound sentences count.** Noise, a sentence with a bad checksum and the contents of a sound binary block within the largest payload never get into a fix. They never cost me a sound sentence, and it doesn't matter how the port splits the bytes. The checksums decide: bytes that pass one by chance can't be told from the real thing.
 3. **Restart.** Any loss of precision, or movement beyond the limit, restarts the steady run. Nothing from before a restart gets into my point.
 4. **Long enough.** I get a point as soon as the pole has been steady for the whole hold time, never sooner, and once for each run.
 5. **Exact count.** A point is the average of exactly as many fixes as it states, including across midnight.
 6. **No crash.** Nothing that arrives on the line can crash or hang my field program.
 7. **No doubtful point.** No point includes an instant next to a bad GSA that can't be placed, and that GSA's figures get into no fix.
+8. **No needless stall.** Whatever the largest payload is set to, a sound block within it is skipped whole, and a header that's over it neither delays nor costs me a sentence.
 
 ## Other rules
 - The format is NMEA 0183 mixed with u-blox UBX blocks, and the caller chooses the hold time and the limits. README.md gives the format and the defaults.
@@ -34,5 +35,5 @@
 - A point includes the fixes at both ends of its run, so five seconds at 1 Hz has six. They have equal weight, and the spread is their sample standard deviation.
 - A leap second, 23:59:60, counts as a second.
 - The library reads no clock and no date. It notices a silent receiver only by the gap when it resumes.
-- Sentences behind a damaged block are held back until the size in its header has gone by.
+- Sentences behind a damaged block are held back until the size in its header has gone by. If that size is over the largest payload, which the caller sets from 0 to 8,192 bytes, the header is noise at once.
 - `finish` drops a run that hasn't given its point. A GSA that no timed sentence follows can't be placed.
