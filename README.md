@@ -58,6 +58,7 @@ Angles are in nanodegrees, lengths in millimeters, and times in milliseconds sin
 |-|-|-|
 | `receiver.interval_ms` | 1000 | The time between the receiver's instants. If it's set too long, lost ones can go unnoticed |
 | `receiver.opener` | none | The sentence that it begins each instant with |
+| `receiver.max_payload_bytes` | 8192 | The largest payload of its binary blocks, from 0 to 8,192. See below for how to choose it |
 | `limits.hold_ms` | 5000 | From a run's first fix to its last, up to 12 hours |
 | `limits.min_quality` | RTK fixed | |
 | `limits.min_satellites` | 5 | They also have to give a 3D fix |
@@ -68,8 +69,12 @@ Angles are in nanodegrees, lengths in millimeters, and times in milliseconds sin
 ## The format
 
 - **Sentences** are NMEA 0183, from any talker: `$`, up to 250 printable characters, `*` and a checksum. A fix needs a **GGA** (position and quality rating), a **GST** (accuracy) and a **GSA** (satellites), so have the receiver send all three for every instant. RMC, GLL and GNS are read only for their time, and the rest are ignored.
-- **Binary blocks** are u-blox UBX, with a payload of up to 8,192 bytes. They're skipped whole.
-- **Anything else is noise.**
+- **Binary blocks** are u-blox UBX, with a payload of up to `max_payload_bytes`. They're skipped whole.
+- **Anything else is noise,** including a block's header that states a larger payload.
+
+Set `max_payload_bytes` to the largest payload that your receiver sends, or to 0 if it sends no blocks. A payload is 8 bytes less than its whole block.
+- **A large value risks a delay.** A damaged header that's within it holds back all events until the size that it states has gone by. With the default, that's up to 8,200 bytes, or 42 seconds at 195 bytes a second. The point is still right, but the crew may have moved on. With 100, it's about half a second's bytes.
+- **A small value lets blocks be read.** Sentences inside a block that's over it count like any others, and could restart the run or get into a fix.
 
 The receiver has to send all of one instant's sentences before any of the next one's. A GSA has no timestamp, so it's only used when the sentences around it show whose it is:
 
@@ -97,7 +102,7 @@ A GSA that can't be placed gets into no fix, and is ignored if it's good. It's *
 These are claims of `Assembler.new`, `push` and `finish`, which are what C calls, or of the stages under them. They hold for any settings and any stream. src/format.stet, src/origin.stet and src/history.stet define their terms.
 
 - **Your settings.** Every stage works by the settings that you gave, and they never change.
-- **Only sound sentences count.** The sentences that are found are exactly those that have the form above and a right checksum, and aren't inside a sound block, in order, however the bytes are split. Fewer than 8,200 bytes are ever held back. A sentence is never read as another kind, and a report is never passed over because it can't be read. Damage that leaves a checksum right can't be seen. *This proof stops at a sentence's text, and the next ones begin once its fields have been read.*
+- **Only sound sentences count.** The sentences that are found are exactly those that have the form above and a right checksum, and aren't inside a sound block that's within `max_payload_bytes`, in order, however the bytes are split. Fewer than 8,200 bytes are ever held back. A sentence is never read as another kind, and a report is never passed over because it can't be read. Damage that leaves a checksum right can't be seen. *This proof stops at a sentence's text, and the next ones begin once its fields have been read.*
 - **No borrowing.** A fix is made from one unbroken stretch of sentences, whose timed ones all bear the fix's time. Its position, quality rating and accuracy are what all of those agree on, and its satellite figures are the worst of the stretch's GSAs. Those GSAs really are from the fix's own instant, whichever sentences were lost, provided that:
   - the receiver sends its instants in order, more than three quarters of `interval_ms` apart
   - it sends no GSA before any copy of that instant's `opener`, if you set one

@@ -5,7 +5,7 @@
 must not panic
 
 import ./src/daytime { Interval }
-import ./src/frames { Framer }
+import ./src/frames { Framer, PayloadSize }
 import ./src/history { follows_the_rules, is_sound_history, outcomes_in, run_of }
 import ./src/instants { Ended, Grouper, Lack }
 import ./src/limits { Limits, Reason }
@@ -22,6 +22,10 @@ pub data Receiver {
   // The sentence that it begins each instant with. This is only needed if its GSA comes after the
   // instant's last timed sentence. The receiver mustn't repeat it after that instant's first GSA.
   opener: Timed? = none,
+
+  // The largest payload of any binary block that it sends. A damaged header can hold back about
+  // this many bytes. A block that's larger is noise, so sentences inside it are read.
+  max_payload_bytes: PayloadSize = 8192,
 }
 
 pub data Settings { receiver: Receiver = Receiver {}, limits: Limits = Limits {} }
@@ -53,7 +57,11 @@ pub type Assembler {
 // The settings that the stages are working by.
 spec fn Assembler.settings(self) -> Settings {
   Settings {
-    receiver: Receiver { interval_ms: @grouper.interval_ms, opener: @grouper.opener },
+    receiver: Receiver {
+      interval_ms: @grouper.interval_ms,
+      opener: @grouper.opener,
+      max_payload_bytes: @framer.max_payload,
+    },
     limits: @watcher.limits,
   }
 }
@@ -89,7 +97,7 @@ export fn Assembler.new(settings: Settings) -> Assembler {
 
   receiver = settings.receiver
   Assembler {
-    framer: Framer.new(),
+    framer: Framer.new(receiver.max_payload_bytes),
     grouper: Grouper.new(receiver.interval_ms, receiver.opener, settings.limits.max_pdop),
     watcher: Watcher.new(settings.limits, receiver.interval_ms),
   }

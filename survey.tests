@@ -124,7 +124,7 @@ test "a false header whose checksum matches by chance hides an instant, which re
 
 test "the defaults are those in the README" {
   expect default_settings() == Settings {
-    receiver: Receiver { interval_ms: 1000, opener: none },
+    receiver: Receiver { interval_ms: 1000, opener: none, max_payload_bytes: 8192 },
     limits: Limits {
       hold_ms: 5000,
       min_quality: :rtk_fixed,
@@ -329,4 +329,47 @@ test "such an error is still rounded up, and still needs a digit that isn't zero
   events = without_zeros(".0301")
   expect story(events) == "0 1 2 3 4 5 large_error" and fixes_among(events)[5].accuracy.up_mm == 31
   expect story(without_zeros(each(".", ".000"))) == "0 1 2 3 4 no accuracy incomplete"
+}
+
+fn with_largest_payload(max_payload_bytes: PayloadSize) -> Settings {
+  Settings { receiver: Receiver { max_payload_bytes } }
+}
+
+// What each push returns, and then `finish`, when a damaged header comes before second 1.
+fn behind_a_damaged_header(settings: Settings) -> List<List<Event>> {
+  var assembler = Assembler.new(settings), returned = List<List<Event>>()
+  for second in 0..=6 {
+    header: List<u8> = if second == 1 { [0xB5, 0x62, 0x01, 0x07, 0x00, 0x20] } else { [] }
+    returned.push(assembler.push(header + burst(noon_plus(second))))
+  }
+
+  returned + [assembler.finish()]
+}
+
+test "a damaged header delays the point only if it's within the largest payload" {
+  prompt = behind_a_damaged_header(with_largest_payload(each(0, 100, 8191)))
+  expect prompt.map(events => story(events))
+    == ["", "0", "1", "2", "3", "4", "5 [6 from 0 to 5]", "6"]
+
+  stalled = behind_a_damaged_header(Settings {})
+  expect stalled[..7].all(events => events.is_empty())
+  expect stalled[7] == prompt.flat_map(events => events)
+}
+
+// The story of six seconds, with a block of this size after second 2 that holds an RMC with no
+// time.
+fn with_block_of(size: Int) -> Text {
+  var payload = sentence("GNRMC,,V,,,,,,,,,,N"), stream = List<u8>()
+  payload.grow_to(size, 0)
+  for second in 0..=5 {
+    stream.append(burst(noon_plus(second)))
+    if second == 2 { stream.append(block(payload)) }
+  }
+
+  story(events_of(stream, with_largest_payload(100)))
+}
+
+test with_block_of {
+  100 => "0 1 2 3 4 5 [6 from 0 to 5]"
+  101 => "0 1 2 no time incomplete 3 4 5"
 }

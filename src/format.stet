@@ -22,10 +22,10 @@ pub spec fn xor_of(bytes: [u8]) -> u8 {
 }
 
 // Whether the first `size` bytes are a UBX header, the payload that it asks for, and their
-// checksum.
-pub spec fn has_block(bytes: [u8], size: Int) -> Bool {
+// checksum. A block with more than the largest payload doesn't count.
+pub spec fn has_block(bytes: [u8], size: Int, max_payload: Int) -> Bool {
   8 <= size <= bytes.size
-    and size - 8 <= 8192
+    and size - 8 <= max_payload
     and bytes[0] == 0xB5
     and bytes[1] == 0x62
     and bytes[4] + 256 * bytes[5] == size - 8
@@ -40,14 +40,14 @@ pub spec fn sum_of_sums(bytes: [u8]) -> Int {
 }
 
 // The bodies of a whole stream's sound sentences, in order, leaving out any inside a sound block.
-pub spec fn bodies_of(stream: [u8]) -> [[u8]] {
+pub spec fn bodies_of(stream: [u8], max_payload: Int) -> [[u8]] {
   if stream.size == 0 { return [] }
 
   if sentence_size(stream) is some(size) {
-    return [stream[1..size - 3]] + bodies_of(stream[size..])
+    return [stream[1..size - 3]] + bodies_of(stream[size..], max_payload)
   }
 
-  bodies_of(stream[(block_size(stream) else 1)..])
+  bodies_of(stream[(block_size(stream, max_payload) else 1)..], max_payload)
 }
 
 pub spec fn sentence_size(stream: [u8]) -> Int? {
@@ -60,12 +60,12 @@ pub spec fn sentence_size(stream: [u8]) -> Int? {
   range_list(0, stream.size + 1).find_where(size => has_sentence(stream, size))
 }
 
-pub spec fn block_size(stream: [u8]) -> Int? {
+pub spec fn block_size(stream: [u8], max_payload: Int) -> Int? {
   claim if result is some(size) {
-    has_block(stream, size)
+    has_block(stream, size, max_payload)
   } else {
-    every size in 1..=stream.size { not has_block(stream, size) }
+    every size in 1..=stream.size { not has_block(stream, size, max_payload) }
   }
 
-  range_list(0, stream.size + 1).find_where(size => has_block(stream, size))
+  range_list(0, stream.size + 1).find_where(size => has_block(stream, size, max_payload))
 }

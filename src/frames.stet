@@ -7,9 +7,9 @@ import ./format { Later, bodies_of, has_block, has_sentence, xor_of }
 // NMEA 0183 allows 82 bytes in all, but receivers exceed that to print more decimal places.
 const max_body_size = 250
 
-// The largest UBX message, raw measurements of 255 signals, is just under this. Sentences wait
-// behind a block's header until its checksum can be tested, so a false header mustn't ask for more.
-const max_payload_size = 8192
+// The size of a block's payload in bytes. The largest UBX message, raw measurements of 255 signals,
+// is just under the limit.
+pub type PayloadSize = Int where 0 <= it <= 8192
 
 const block_sync: [u8; 2] = [0xB5, 0x62]
 const block_header_size = 6  // The sync bytes, a class, an id and the payload's size.
@@ -19,52 +19,65 @@ type Frame = sentence(Size) | block(Size) | noise | undecided
 
 // Holds the bytes at the end of the stream that may be the start of a sentence or a block.
 pub type Framer {
+  // Sentences wait behind a block's header until its checksum can be tested, so a header that asks
+  // for more than this is taken for noise.
+  pub readonly max_payload: PayloadSize,
   undecided: List<u8> = [],
 
   // The bodies that have been visited so far.
   visited: Bodies = proof_only([]),
 }
-  claim @undecided.size < 8200
+  claim @undecided.size < max(@max_payload + 8, 254)
 
 type Bodies = ProofOnly<List<List<u8>>>
 
 pub spec fn Framer.is_empty(self) -> Bool { @undecided.size == 0 }
 
-pub fn Framer.new() -> Framer { Framer {} }
+pub fn Framer.new(max_payload: PayloadSize) -> Framer { Framer { max_payload } }
 
 // Calls `visit` with each sound sentence's body, which is what lies between its `$` and its `*`.
 pub fn Framer.push(edit self, bytes: [u8], visit: fn([u8])) {
   // **Only sound sentences count,** and all of them do, however the stream is split. Whatever comes
   // later, those visited and those in what's left are the ones that an unsplit stream has.
   claim every later: Later {
-    old @visited + bodies_of(old @undecided + bytes + later.bytes)
-      == @visited + bodies_of(@undecided + later.bytes)
+    old @visited + bodies_of(old @undecided + bytes + later.bytes, @max_payload)
+      == @visited + bodies_of(@undecided + later.bytes, @max_payload)
   }
 
   @undecided.extend(bytes)
-  used = read_frames(@undecided, false, visit, edit @visited)
+  used = read_frames(@undecided, @max_payload, false, visit, edit @visited)
   @undecided.remove_range(0, used)
 }
 
 // Ends the stream, and visits the sentences that were waiting behind a block that never ended.
 pub fn Framer.finish(edit self, visit: fn([u8])) {
-  claim @visited == old @visited + bodies_of(old @undecided) and @is_empty()
+  claim @visited == old @visited + bodies_of(old @undecided, @max_payload) and @is_empty()
 
-  _ = read_frames(@undecided, true, visit, edit @visited)
+  _ = read_frames(@undecided, @max_payload, true, visit, edit @visited)
   @undecided.clear()
 }
 
 // Returns how many of the bytes it has dealt with.
-fn read_frames(bytes: [u8], is_at_end: Bool, visit: fn([u8]), edit visited: Bodies) -> Size {
+fn read_frames(
+  bytes: [u8],
+  max_payload: PayloadSize,
+  is_at_end: Bool,
+  visit: fn([u8]),
+  edit visited: Bodies,
+) -> Size {
   claim result <= bytes.size
   claim every later: Later {
     if later.bytes.size == 0 or not is_at_end {
-      old visited + bodies_of(bytes + later.bytes)
-        == visited + bodies_of(bytes[result..] + later.bytes)
+      old visited + bodies_of(bytes + later.bytes, max_payload)
+        == visited + bodies_of(bytes[result..] + later.bytes, max_payload)
     }
   }
 
-  claim if is_at_end { result == bytes.size } else { bytes.size - result < 8200 }
+  claim if is_at_end {
+    result == bytes.size
+  } else {
+    bytes.size - result < max(max_payload + 8, 254)
+  }
 
   var at = 0
   while at < bytes.size {
@@ -72,19 +85,20 @@ fn read_frames(bytes: [u8], is_at_end: Bool, visit: fn([u8]), edit visited: Bodi
     invariant at <= bytes.size
     invariant every later: Later {
       if later.bytes.size == 0 or not is_at_end {
-        old visited + bodies_of(bytes + later.bytes)
-          == visited + bodies_of(bytes[at..] + later.bytes)
+        old visited + bodies_of(bytes + later.bytes, max_payload)
+          == visited + bodies_of(bytes[at..] + later.bytes, max_payload)
       }
     }
 
-    frame = first_frame(bytes[at..])
+    frame = first_frame(bytes[at..], max_payload)
     prove every later: Later {
       if later.bytes.size == 0 or frame is not :undecided {
-        bodies_of(bytes[at..] + later.bytes)
-          == frame.bodies(bytes[at..]) + bodies_of(bytes[at + frame.size()..] + later.bytes)
+        bodies_of(bytes[at..] + later.bytes, max_payload)
+          == frame.bodies(bytes[at..])
+            + bodies_of(bytes[at + frame.size()..] + later.bytes, max_payload)
       }
     } by {
-      take_frame(frame, bytes[at..], later)
+      take_frame(frame, bytes[at..], later, max_payload)
     }
 
     match frame {
@@ -110,12 +124,12 @@ fn hand_over(body: [u8], visit: fn([u8]), edit visited: Bodies) {
   visited = proof_only(visited + [body])
 }
 
-spec fn Frame.begins(self, stream: [u8]) -> Bool {
+spec fn Frame.begins(self, stream: [u8], max_payload: Int) -> Bool {
   match self {
     :sentence(size) => has_sentence(stream, size)
-    :block(size) => has_block(stream, size)
+    :block(size) => has_block(stream, size, max_payload)
     :noise | :undecided => every size in 1..=stream.size {
-      not has_sentence(stream, size) and not has_block(stream, size)
+      not has_sentence(stream, size) and not has_block(stream, size, max_payload)
     }
   }
 }
@@ -129,14 +143,14 @@ spec fn Frame.bodies(self, bytes: [u8]) -> [[u8]] {
 }
 
 // One step of `read_frames` is one step of `bodies_of`.
-proof fn take_frame(frame: Frame, bytes: [u8], later: Later) {
-  require 1 <= frame.size() <= bytes.size and frame.begins(bytes + later.bytes)
+proof fn take_frame(frame: Frame, bytes: [u8], later: Later, max_payload: Int) {
+  require 1 <= frame.size() <= bytes.size and frame.begins(bytes + later.bytes, max_payload)
 
-  claim bodies_of(bytes + later.bytes)
-    == frame.bodies(bytes) + bodies_of(bytes[frame.size()..] + later.bytes)
+  claim bodies_of(bytes + later.bytes, max_payload)
+    == frame.bodies(bytes) + bodies_of(bytes[frame.size()..] + later.bytes, max_payload)
 }
 
-fn first_frame(bytes: [u8]) -> Frame {
+fn first_frame(bytes: [u8], max_payload: PayloadSize) -> Frame {
   require bytes.size > 0
   claim if result is :sentence(size) { 4 <= size <= bytes.size }
   claim if result is :block(size) { 1 <= size <= bytes.size }
@@ -144,14 +158,16 @@ fn first_frame(bytes: [u8]) -> Frame {
   // Whatever is taken for a sentence or a block is a sound one. Bytes are only called noise if
   // nothing that comes later could make them the start of one.
   claim every later: Later {
-    if later.bytes.size == 0 or result is not :undecided { result.begins(bytes + later.bytes) }
+    if later.bytes.size == 0 or result is not :undecided {
+      result.begins(bytes + later.bytes, max_payload)
+    }
   }
 
-  // No wait is longer than the largest block.
-  claim if result is :undecided { bytes.size < 8200 }
+  // No wait is longer than the largest block or sentence.
+  claim if result is :undecided { bytes.size < max(max_payload + 8, 254) }
 
   if bytes[0] == '$' { return first_sentence(bytes) }
-  if bytes[0] == block_sync[0] { first_block(bytes) } else { :noise }
+  if bytes[0] == block_sync[0] { first_block(bytes, max_payload) } else { :noise }
 }
 
 // A sentence is `$`, a body, `*`, and two hex digits that give the XOR of the body's bytes. Its
@@ -179,13 +195,13 @@ fn first_sentence(bytes: [u8]) -> Frame {
 }
 
 // A UBX block is a header, a payload, and a checksum of all that follows the sync bytes.
-fn first_block(bytes: [u8]) -> Frame {
+fn first_block(bytes: [u8], max_payload: PayloadSize) -> Frame {
   claim if result is :block(size) { 1 <= size <= bytes.size }
   claim result is not :sentence(_)
 
   if bytes.size >= 2 and bytes[1] != block_sync[1] { return :noise }
   payload_size = bytes.le16(4) else return :undecided
-  if payload_size > max_payload_size { return :noise }
+  if Int(payload_size) > max_payload { return :noise }
 
   end = block_header_size + Int(payload_size)
   if bytes.size < end + 2 { return :undecided }

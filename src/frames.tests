@@ -5,14 +5,14 @@ fn push_all(edit framer: Framer, bytes: [u8], chunk_size: Int) -> List<Text> {
   var bodies = List<Text>()
   for chunk in bytes.chunks(chunk_size) {
     framer.push(chunk, body => bodies.push(body.utf8_lossy()))
-    expect framer.undecided.size < 8200
+    expect framer.undecided.size < max(framer.max_payload + 8, 254)
   }
 
   bodies
 }
 
-fn bodies_in(bytes: [u8], chunk_size: Int = 1) -> List<Text> {
-  var framer = Framer.new()
+fn bodies_in(bytes: [u8], chunk_size: Int = 1, max_payload: PayloadSize = 8192) -> List<Text> {
+  var framer = Framer.new(max_payload)
   var bodies = push_all(edit framer, bytes, chunk_size)
   framer.finish(body => bodies.push(body.utf8_lossy()))
   expect framer.undecided.is_empty()
@@ -59,8 +59,8 @@ test "a body may have 250 bytes" {
 }
 
 test "a block from u-blox's manual is recognized" {
-  expect first_frame([0xB5, 0x62, 0x0A, 0x04, 0x00, 0x00, 0x0E, 0x34]) == :block(8)
-  expect first_frame([0xB5, 0x62, 0x0A, 0x04, 0x00, 0x00, 0x0E, 0x35]) == :noise
+  expect first_frame([0xB5, 0x62, 0x0A, 0x04, 0x00, 0x00, 0x0E, 0x34], 8192) == :block(8)
+  expect first_frame([0xB5, 0x62, 0x0A, 0x04, 0x00, 0x00, 0x0E, 0x35], 8192) == :noise
 }
 
 test "a sentence inside a block isn't read, even in the largest block" {
@@ -71,29 +71,47 @@ test "a sentence inside a block isn't read, even in the largest block" {
 }
 
 test "sentences behind a false header come out once its checksum has failed" {
-  var framer = Framer.new()
+  var framer = Framer.new(8192)
   header = block(List.filled(40, u8(0)))[..6].list()
   expect push_all(edit framer, concat([header, sentence("A"), sentence("B")]), 1).is_empty()
   expect push_all(edit framer, List.filled(40, u8(0)), 1) == ["A", "B"]
 }
 
 test "a header that's cut off by a sentence holds nothing up" {
-  var framer = Framer.new()
+  var framer = Framer.new(8192)
   header = block([])[..each(1..6)].list()
   expect push_all(edit framer, concat([header, sentence("GNGGA")]), 1) == ["GNGGA"]
+}
+
+test "a block is skipped whole just when its payload is within the largest" (largest: PayloadSize) {
+  size = largest + each(0, 1)
+  var payload = sentence("IN")[..min(size, 6)].list()
+  payload.grow_to(size, 0)
+  stream = concat([sentence("A"), block(payload), sentence("B")])
+  expect bodies_in(stream, 61, largest)
+    == if size > largest and size >= 6 { ["A", "IN", "B"] } else { ["A", "B"] }
+}
+
+test "a header that's over the largest payload holds nothing up" (
+  largest: PayloadSize,
+  excess: u16,
+) {
+  var framer = Framer.new(largest), header: List<u8> = [0xB5, 0x62, 0x01, 0x07]
+  header.put_le16(u16(min(largest + 1 + Int(excess), 0xFFFF)))
+  expect push_all(edit framer, concat([header, "$J*4A"]), each(1, 99)) == ["J"]
 }
 
 type Piece = sound(u8) | cut_sentence(u8) | binary(List<u8>) | false_header(u8) | noise(List<u8>)
 
 // The size of the block that the bytes begin with, whether it was sent as one or arose by chance.
-fn size_of_block(bytes: [u8]) -> Int? {
+fn size_of_block(bytes: [u8], max_payload: Int) -> Int? {
   [0xB5, 0x62, class, id, ..] = bytes else return none
   whole = block(try bytes.slice(6, 6 + Int(try bytes.le16(4))), class, id)
-  if bytes.starts_with(whole) { whole.size } else { none }
+  if bytes.starts_with(whole) and whole.size - 8 <= max_payload { whole.size } else { none }
 }
 
 // Returns the stream that the pieces make, and the bodies of its sentences that no block hides.
-fn stream_of(pieces: [Piece]) -> (List<u8>, List<Text>) {
+fn stream_of(pieces: [Piece], max_payload: Int = 8192) -> (List<u8>, List<Text>) {
   var stream = List<u8>(), sent_at = Map<Int, Text>()
   for piece in pieces {
     stream.append(match piece {
@@ -118,7 +136,7 @@ fn stream_of(pieces: [Piece]) -> (List<u8>, List<Text>) {
   var bodies = List<Text>(), at = 0
   while at < stream.size {
     if sent_at.get(at) is some(body) { bodies.push(body) }
-    at += size_of_block(stream[at..]) else 1
+    at += size_of_block(stream[at..], max_payload) else 1
   }
 
   (stream, bodies)
@@ -127,6 +145,11 @@ fn stream_of(pieces: [Piece]) -> (List<u8>, List<Text>) {
 test "every sound sentence is found, however the stream is split" (pieces: List<Piece>, split: u8) {
   (stream, bodies) = stream_of(pieces)
   expect bodies_in(stream, Int(split) + 1) == bodies
+}
+
+test "so it is with a small largest payload" (pieces: List<Piece>, split: u8, largest: u8) {
+  (stream, bodies) = stream_of(pieces, largest)
+  expect bodies_in(stream, Int(split) + 1, largest) == bodies
 }
 
 test "a false header is a block just when the noise behind it happens to be its checksum" {

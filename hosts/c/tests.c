@@ -159,10 +159,23 @@ static void test_a_negative_limit_is_refused(void) {
   EXPECT(survey_try_Assembler_new(NULL, &settings, &assembler) != survey_RETURNED);
 }
 
+static void test_the_largest_payload_is_from_0_to_8192(void) {
+  const int64_t sizes[] = {INT64_MIN, -1, 0, 8192, 8193, 65536, INT64_MAX};
+  for (size_t i = 0; i < sizeof sizes / sizeof *sizes; i++) {
+    survey_Settings settings = survey_default_settings();
+    settings.receiver.max_payload_bytes = sizes[i];
+    survey_Assembler assembler;
+    bool is_accepted = survey_try_Assembler_new(NULL, &settings, &assembler) == survey_RETURNED;
+    EXPECT(is_accepted == (sizes[i] == 0 || sizes[i] == 8192));
+    if (is_accepted) survey_drop_Assembler(&assembler);
+  }
+}
+
 int main(void) {
   test_the_longest_hold_across_midnight();
   test_heavy_noise_costs_no_fix();
   test_a_whole_log_in_one_push();
   test_two_assemblers_are_independent();
   test_a_negative_limit_is_refused();
+  test_the_largest_payload_is_from_0_to_8192();
 }
