@@ -103,6 +103,7 @@ These are claims of `Assembler.new`, `push` and `finish`, which are what C calls
 
 - **Your settings.** Every stage works by the settings that you gave, and they never change.
 - **Only sound sentences count.** The sentences that are found are exactly those that have the form above and a right checksum, and aren't inside a sound block that's within `max_payload_bytes`, in order, however the bytes are split. Fewer than 8,200 bytes are ever held back. A sentence is never read as another kind, and a report is never passed over because it can't be read. Damage that leaves a checksum right can't be seen. *This proof stops at a sentence's text, and the next ones begin once its fields have been read.*
+- **No needless stall.** When `push` returns, no sound sentence is still held back, unless it's behind a header that's within `max_payload_bytes`, and whose stated size hasn't gone by yet.
 - **No borrowing.** A fix is made from one unbroken stretch of sentences, whose timed ones all bear the fix's time. Its position, quality rating and accuracy are what all of those agree on, and its satellite figures are the worst of the stretch's GSAs. Those GSAs really are from the fix's own instant, whichever sentences were lost, provided that:
   - the receiver sends its instants in order, more than three quarters of `interval_ms` apart
   - it sends no GSA before any copy of that instant's `opener`, if you set one

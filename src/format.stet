@@ -39,6 +39,21 @@ pub spec fn sum_of_sums(bytes: [u8]) -> Int {
   if bytes.size == 0 { 0 } else { sum_of_sums(bytes[..bytes.size - 1]) + bytes.sum() }
 }
 
+// Whether the bytes begin with a header that's within the largest payload, and end before its
+// block.
+pub spec fn awaits_block(bytes: [u8], max_payload: Int) -> Bool {
+  if bytes.size < 6 { return false }
+  stated = bytes[4] + 256 * bytes[5]
+  bytes[0] == 0xB5 and bytes[1] == 0x62 and stated <= max_payload and bytes.size < stated + 8
+}
+
+// Whether holding these bytes back keeps no sound sentence waiting, unless it may be in a block.
+pub spec fn may_wait(bytes: [u8], max_payload: Int) -> Bool {
+  awaits_block(bytes, max_payload) or every start in 0..bytes.size {
+    every size in 1..=bytes.size - start { not has_sentence(bytes[start..], size) }
+  }
+}
+
 // The bodies of a whole stream's sound sentences, in order, leaving out any inside a sound block.
 pub spec fn bodies_of(stream: [u8], max_payload: Int) -> [[u8]] {
   if stream.size == 0 { return [] }

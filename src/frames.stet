@@ -2,7 +2,7 @@
 
 must not panic
 
-import ./format { Later, bodies_of, has_block, has_sentence, xor_of }
+import ./format { Later, bodies_of, has_block, has_sentence, may_wait, xor_of }
 
 // NMEA 0183 allows 82 bytes in all, but receivers exceed that to print more decimal places.
 const max_body_size = 250
@@ -28,6 +28,9 @@ pub type Framer {
   visited: Bodies = proof_only([]),
 }
   claim @undecided.size < max(@max_payload + 8, 254)
+
+  // **No needless stall.**
+  claim may_wait(@undecided, @max_payload)
 
 type Bodies = ProofOnly<List<List<u8>>>
 
@@ -78,6 +81,8 @@ fn read_frames(
   } else {
     bytes.size - result < max(max_payload + 8, 254)
   }
+
+  claim may_wait(bytes[result..], max_payload)
 
   var at = 0
   while at < bytes.size {
@@ -165,6 +170,7 @@ fn first_frame(bytes: [u8], max_payload: PayloadSize) -> Frame {
 
   // No wait is longer than the largest block or sentence.
   claim if result is :undecided { bytes.size < max(max_payload + 8, 254) }
+  claim if result is :undecided { may_wait(bytes, max_payload) }
 
   if bytes[0] == '$' { return first_sentence(bytes) }
   if bytes[0] == block_sync[0] { first_block(bytes, max_payload) } else { :noise }
