@@ -28,10 +28,28 @@ echo "restart: a bad satellite report may be this instant's" |
   cat hosts/c/sample.expected - | diff - dist/doubt.out
 
 # A setting that's out of range is refused, and doesn't abort the program.
-status=0
-dist/stakeout -i 0 < /dev/null 2> dist/refusal.out || status=$?
-test "$status" = 2
-grep -q Interval dist/refusal.out
+expect_refusal() {
+  status=0
+  dist/stakeout "$1" "$2" < /dev/null 2> dist/refusal.out || status=$?
+  test "$status" = 2
+  grep -q "$3" dist/refusal.out
+}
+
+expect_refusal -i 0 Interval
+expect_refusal -b 8193 PayloadSize
+expect_refusal -b -1 PayloadSize
+dist/stakeout -b 0 < /dev/null
+dist/stakeout -b 8192 < /dev/null
+
+# With -b, the point behind a damaged header comes while the port is still open. The sample is
+# shorter than the header's size, and the port is only closed once grep has ended.
+rm -f dist/close
+mkfifo dist/close
+{ printf '\265\142\001\007\000\040'; cat hosts/c/sample.nmea dist/close; } |
+  dist/stakeout -b 100 |
+  { timeout 20 grep -m 1 POINT > dist/prompt.out || true; timeout 20 tee dist/close < /dev/null; }
+rm dist/close
+grep POINT hosts/c/sample.expected | diff - dist/prompt.out
 
 # A full disk stops it with a message, though the receiver never stops.
 status=0

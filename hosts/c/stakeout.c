@@ -94,7 +94,8 @@ static void print_and_drop(survey_EventList events) {
 }
 
 static _Noreturn void exit_with_usage(void) {
-  fputs("usage: stakeout [-t HOLD_MS] [-i INTERVAL_MS] [-o GGA|GST|RMC|GLL|GNS] < PORT\n", stderr);
+  fputs("usage: stakeout [-t HOLD_MS] [-i INTERVAL_MS] [-o GGA|GST|RMC|GLL|GNS] [-b BYTES]"
+        " < PORT\n", stderr);
   exit(2);
 }
 
@@ -117,11 +118,12 @@ static survey_TimedOrNone parse_opener(const char *name) {
 
 static survey_Settings parse_settings(int argc, char **argv) {
   survey_Settings settings = survey_default_settings();
-  for (int option; (option = getopt(argc, argv, "t:i:o:")) != -1;) {
+  for (int option; (option = getopt(argc, argv, "t:i:o:b:")) != -1;) {
     switch (option) {
       case 't': settings.limits.hold_ms = parse_number(optarg); break;
       case 'i': settings.receiver.interval_ms = parse_number(optarg); break;
       case 'o': settings.receiver.opener = parse_opener(optarg); break;
+      case 'b': settings.receiver.max_payload_bytes = parse_number(optarg); break;
       default: exit_with_usage();
     }
   }
