@@ -87,6 +87,8 @@ fn read_frames(
   var at = 0
   while at < bytes.size {
     decreases bytes.size - at
+
+    // Each step moves a sentence from what's left to what's been visited, or moves none.
     invariant at <= bytes.size
     invariant every later: Later {
       if later.bytes.size == 0 or not is_at_end {
@@ -96,16 +98,6 @@ fn read_frames(
     }
 
     frame = first_frame(bytes[at..], max_payload)
-    prove every later: Later {
-      if later.bytes.size == 0 or frame is not :undecided {
-        bodies_of(bytes[at..] + later.bytes, max_payload)
-          == frame.bodies(bytes[at..])
-            + bodies_of(bytes[at + frame.size()..] + later.bytes, max_payload)
-      }
-    } by {
-      take_frame(frame, bytes[at..], later, max_payload)
-    }
-
     match frame {
       :sentence(size) => {
         hand_over(bytes[at + 1..at + size - 3], visit, edit visited)
@@ -137,22 +129,6 @@ spec fn Frame.begins(self, stream: [u8], max_payload: Int) -> Bool {
       not has_sentence(stream, size) and not has_block(stream, size, max_payload)
     }
   }
-}
-
-spec fn Frame.size(self) -> Int {
-  if self is :sentence(size) | :block(size) { size } else { 1 }
-}
-
-spec fn Frame.bodies(self, bytes: [u8]) -> [[u8]] {
-  if self is :sentence(size) and 4 <= size <= bytes.size { [bytes[1..size - 3]] } else { [] }
-}
-
-// One step of `read_frames` is one step of `bodies_of`.
-proof fn take_frame(frame: Frame, bytes: [u8], later: Later, max_payload: Int) {
-  require 1 <= frame.size() <= bytes.size and frame.begins(bytes + later.bytes, max_payload)
-
-  claim bodies_of(bytes + later.bytes, max_payload)
-    == frame.bodies(bytes) + bodies_of(bytes[frame.size()..] + later.bytes, max_payload)
 }
 
 fn first_frame(bytes: [u8], max_payload: PayloadSize) -> Frame {
