@@ -1,4 +1,4 @@
-import ./wire { block, sentence }
+import ./wire { block, sentence, size_of_block }
 
 // Pushes the bytes in chunks, and returns the bodies that were found without ending the stream.
 fn push_all(edit framer: Framer, bytes: [u8], chunk_size: Int) -> List<Text> {
@@ -102,13 +102,6 @@ test "a header that's over the largest payload holds nothing up" (
 }
 
 type Piece = sound(u8) | cut_sentence(u8) | binary(List<u8>) | false_header(u8) | noise(List<u8>)
-
-// The size of the block that the bytes begin with, whether it was sent as one or arose by chance.
-fn size_of_block(bytes: [u8], max_payload: Int) -> Int? {
-  [0xB5, 0x62, class, id, ..] = bytes else return none
-  whole = block(try bytes.slice(6, 6 + Int(try bytes.le16(4))), class, id)
-  if bytes.starts_with(whole) and whole.size - 8 <= max_payload { whole.size } else { none }
-}
 
 // Returns the stream that the pieces make, and the bodies of its sentences that no block hides.
 fn stream_of(pieces: [Piece], max_payload: Int = 8192) -> (List<u8>, List<Text>) {
