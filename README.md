@@ -92,10 +92,10 @@ A GSA that can't be placed gets into no fix, and is ignored if it's good. It's *
 - **A bad GSA that's lost can't be seen.** If its instant also has a good one, the run goes on.
 - **Moves count from the run's first fix.** Two fixes on opposite sides of it can be up to twice the limit apart.
 - **A gap of exactly whole days can't be seen,** since sentences carry no date. Call `finish` when you lose the port.
-- **An interval that's set too long hides lost instants.** At 5 Hz with the default, six in a row can go missing without a restart. With `opener` set and GSA last, such a receiver's instants lack their GSA, and a loss of about one whole `interval_ms` can give a fix a later instant's.
+- **An interval that's set too long hides lost instants.** At 5 Hz with the default, six in a row can go missing without a restart. With `opener` set and GSA last, that receiver's instants lack their GSA, and a loss of about one whole `interval_ms` can give a fix a later instant's.
 - **A leap second can misplace a GSA.** If GSA comes last, and all the timed sentences of a leap second are lost but its GSA isn't, the fix before gets that GSA. A receiver that sends GSA between two timed sentences needs no opener, and is safe.
 - **So can a wrong or repeated opener.** If GSA comes first, every fix gets the next instant's. If the opener is repeated after a GSA and its first copy is lost, the fix before gets that GSA. A misplaced GSA never affects the position, quality rating or accuracy.
-- **The checksums decide.** If a loss joins the start of one GGA to the end of a later one, and the checksum happens to match, the fix has the later quality rating. A sentence inside a damaged block is read, since it can't be told from one behind a false header.
+- **The checksums decide.** If a loss joins the start of one GGA to the end of a later one, and the checksum happens to match, the fix has the later quality rating. A sentence inside a damaged block is read, since it can't be told from one behind a false header, and so is one inside a block that's over `max_payload_bytes`.
 
 ## What's proved
 
@@ -120,7 +120,7 @@ These are claims of `Assembler.new`, `push` and `finish`, which are what C calls
 - Reading the fields of a sentence, including its time, its quality code and rounding. So is passing each sentence that's found to the reader, and on to be grouped, and that `finish` ends the last instant.
 - The horizontal distance between two places, which is compared with published lengths and with straight lines through the Earth.
 - A point's spread, which reason a restart gives, and the default settings.
-- The whole library from bytes to points, which is compared with a plain model.
+- The whole library from bytes to points, which is compared with plain models. One of them tries bad GSAs in every position, and gives each restart's reason.
 - The C interface and stakeout, with a day of fixes at 20 Hz, heavy noise, a leap second, a serial port's settings and a full disk. All test data is synthetic, and none is from a real receiver.
 
 That the settings are in range is checked at run time. NOTES.md has the rules. hosts/c has the caller and the C tests, which test/hosts.sh runs.
