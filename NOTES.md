@@ -6,12 +6,15 @@ None.
 ## Rules that must always hold
 1. **No borrowing.** A fix's position, quality rating, accuracy and satellite report all come from one instant, whichever sentences were lost on the line. The only exceptions are under Limits in README.md: an unheard day or leap second, a wrong or repeated opener, an interval that's set too long, a checksum that matches by chance, and a sentence inside a damaged or oversized block.
 2. **Only sound sentences count.** Noise, a sentence with a bad checksum and the contents of a sound binary block within the largest payload never get into a fix. They never cost me a sound sentence, and it doesn't matter how the port splits the bytes. The checksums decide: bytes that pass one by chance can't be told from the real thing.
-3. **Restart.** Any loss of precision, or movement beyond the limit, restarts the steady run. Nothing from before a restart gets into my point.
+3. **Restart.** Any loss of precision, movement beyond the limit, or accepted set or clear of the target restarts the steady run. Nothing from before a restart gets into my point.
 4. **Long enough.** I get a point as soon as the pole has been steady for the whole hold time, never sooner, and once for each run.
 5. **Exact count.** A point is the average of exactly as many fixes as it states, including across midnight.
 6. **No crash.** Nothing that arrives on the line can crash or hang my field program.
 7. **No doubtful point.** No point includes an instant next to a bad GSA that can't be placed, and that GSA's figures get into no fix.
 8. **No needless stall.** Whatever the largest payload is set to, a sound block within it is skipped whole, and a header that's over it neither delays nor costs me a sentence.
+9. **One setting.** A stake uses only instants that began under that one setting of its target, however the bytes were split or held back.
+10. **True verdict.** A stake is `on_target` exactly when its averaged tip is within the tolerances.
+11. **No target, no change.** If I never set or clear a target, I get no guide, no stake and no restart for `new_target`.
 
 ## Other rules
 - The format is NMEA 0183 mixed with u-blox UBX blocks, and the caller chooses the hold time and the limits. README.md gives the format and the defaults.
@@ -31,9 +34,15 @@ None.
 - A dead-reckoned, manual or simulated position gives a fix, but never joins a run.
 - Errors and dilutions are rounded up, so rounding never brings one within its limit. Movement is judged after places are rounded to the nearest nanodegree and millimeter. A fix that's exactly at a limit is within it.
 - A fix that comes more than one and a half intervals after the last restarts the run, and so does a time that goes back. An instant that's sent twice in a row counts once, and restarts nothing.
-- A precise fix that restarts the run by a gap or a move is the first of the new run, unless it's in doubt.
+- A precise fix that restarts the run by a new target, a gap or a move is the first of the new run, unless it's in doubt.
 - A point includes the fixes at both ends of its run, so five seconds at 1 Hz has six. They have equal weight, and the spread is their sample standard deviation.
 - A leap second, 23:59:60, counts as a second.
 - The library reads no clock and no date. It notices a silent receiver only by the gap when it resumes.
 - Sentences behind a damaged block are held back until the size in its header has gone by. If that size is over the largest payload, which the caller sets from 0 to 8,192 bytes, the header is noise at once.
 - `finish` drops a run that hasn't given its point. A GSA that no timed sentence follows can't be placed.
+- An instant belongs to the target that was set when the `$` of its first sound timed sentence was pushed. So one that's sent twice in a row belongs to the target of its first copy.
+- Clearing the target ends the run even if none was set. A run that has given its point is still a run, so it restarts too.
+- A stake judges the point's place as it's given, to the nearest nanodegree and millimeter. A tip that's exactly at a tolerance is within it.
+- The 10 km is measured along the straight line itself, so the far side of the Earth is too far. A target that's too far has no cut either.
+- A tip may be up to a pole's height below the lowest altitude that a place can have.
+- stakeout calls a cut of zero a cut. If an option is repeated, the last one counts, and its numbers may have a sign or leave out the zero before the point.
