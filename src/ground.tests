@@ -36,3 +36,50 @@ test "an offset is as long as the straight line" (north: i16, east: i16, altitud
   expect moved.north_mm.hypot(moved.east_mm)
     .is_near((a.0 - b.0).hypot(a.1 - b.1).hypot(a.2 - b.2), 0.05)
 }
+
+fn ndeg(degrees: F64) -> Int { (degrees * 1e9).round().to_int() else panic("it's an angle") }
+
+// The north and east parts were worked out apart from this library, to 50 digits.
+test "a line has the right parts at any height, and over the 180th meridian or a pole" {
+  (from, to, parts) = each(
+    ((39.7, -105.0, 1_600_000), (39.70000009, -105.000000175), (9.99511, -15.01288)),
+    ((39.7, -105.0, 1_600_000), (39.7, -104.9), (4_782.07251, 8_578_782.30585)),
+    ((-33.75, 151.25, -100_010_000), (-33.8, 151.2), (-5_459_745.34936, -4_557_511.94596)),
+    ((65.0, 179.95, 100_000_000), (65.05, -179.95), (5_665_697.46923, 4_782_353.60881)),
+    ((89.99, 10.0, 0), (89.98, -160.0), (3_316_881.58336, -387_909.11210)),
+    ((-90.0, 0.0, 2_835_000), (-89.95, 30.0), (4_838_633.11135, 2_793_586.12935)),
+  )
+
+  tip = Tip { latitude_ndeg: ndeg(from.0), longitude_ndeg: ndeg(from.1), elevation_mm: from.2 }
+  way = line(tip, ndeg(to.0), ndeg(to.1))
+  expect way.north_mm.is_near(parts.0, 2e-5) and way.east_mm.is_near(parts.1, 2e-5)
+}
+
+fn tip_at(at: Place) -> Tip {
+  Tip {
+    latitude_ndeg: at.latitude_ndeg,
+    longitude_ndeg: at.longitude_ndeg,
+    elevation_mm: at.altitude_mm,
+  }
+}
+
+test "a line between any two places is as long as the straight one" (from: Place, to: Place) {
+  (a, b) = (cartesian(from), cartesian(Place { ..to, altitude_mm: from.altitude_mm }))
+  way = line(tip_at(from), to.latitude_ndeg, to.longitude_ndeg)
+  expect way.north_mm
+    .hypot(way.east_mm)
+    .hypot(way.up_mm)
+    .is_near((a.0 - b.0).hypot(a.1 - b.1).hypot(a.2 - b.2), 0.001)
+}
+
+test "a place is no distance from itself, whatever longitude it's given by" (at: Place) {
+  (from, longitude) = each(
+    (at, Int(at.longitude_ndeg)),
+    (Place { ..at, longitude_ndeg: 180 * degree }, -180 * degree),
+    (Place { ..at, latitude_ndeg: 90 * degree }, 17 * degree),
+    (Place { ..at, latitude_ndeg: -90 * degree }, -123 * degree),
+  )
+
+  way = line(tip_at(from), from.latitude_ndeg, longitude)
+  expect way.north_mm == 0.0 and way.east_mm == 0.0 and way.up_mm == 0.0
+}

@@ -24,6 +24,9 @@ pub type Dilution = Int where 1 <= it <= 1_000_000
 // Where the antenna is.
 pub data Place { latitude_ndeg: Latitude, longitude_ndeg: Longitude, altitude_mm: Altitude }
 
+// Where the foot of the pole is. It may be lower than any Altitude.
+pub data Tip { latitude_ndeg: Latitude, longitude_ndeg: Longitude, elevation_mm: Int }
+
 // The receiver's quality rating, from worst to best. A position that's `unmeasured` was
 // dead-reckoned, entered by hand or simulated.
 pub type Quality = unmeasured | autonomous | differential | rtk_float | rtk_fixed
