@@ -120,7 +120,7 @@ export fn Assembler.push(edit self, bytes: [u8]) -> List<Event> {
   }
 
   var sentences = List<Sentence>()
-  @framer.push(bytes, body => read_into(edit sentences, body))
+  _ = @framer.push(bytes, (body, _) => read_into(edit sentences, body))
   @assemble(sentences)
 }
 
@@ -144,7 +144,7 @@ export fn Assembler.finish(edit self) -> List<Event> {
   }
 
   var sentences = List<Sentence>()
-  @framer.finish(body => read_into(edit sentences, body))
+  @framer.finish((body, _) => read_into(edit sentences, body))
   var events = @assemble(sentences)
   if @grouper.finish() is some(instant) { @report(instant, edit events) }
   @watcher.reset()

@@ -38,8 +38,13 @@ pub spec fn Framer.is_empty(self) -> Bool { @undecided.size == 0 }
 
 pub fn Framer.new(max_payload: PayloadSize) -> Framer { Framer { max_payload } }
 
-// Calls `visit` with each sound sentence's body, which is what lies between its `$` and its `*`.
-pub fn Framer.push(edit self, bytes: [u8], visit: fn([u8])) {
+// How many bytes are being held back.
+pub fn Framer.held_size(self) -> Size { @undecided.size }
+
+// Calls `visit` with each sound sentence's body, which is what lies between its `$` and its `*`,
+// and with the offset of that `$`. Offsets count from the first byte that was being held back.
+// Returns the offset of the first that's held back now.
+pub fn Framer.push(edit self, bytes: [u8], visit: fn([u8], Size)) -> Size {
   // **Only sound sentences count,** and all of them do, however the stream is split. Whatever comes
   // later, those visited and those in what's left are the ones that an unsplit stream has.
   claim every later: Later {
@@ -50,10 +55,11 @@ pub fn Framer.push(edit self, bytes: [u8], visit: fn([u8])) {
   @undecided.extend(bytes)
   used = read_frames(@undecided, @max_payload, false, visit, edit @visited)
   @undecided.remove_range(0, used)
+  used
 }
 
 // Ends the stream, and visits the sentences that were waiting behind a block that never ended.
-pub fn Framer.finish(edit self, visit: fn([u8])) {
+pub fn Framer.finish(edit self, visit: fn([u8], Size)) {
   claim @visited == old @visited + bodies_of(old @undecided, @max_payload) and @is_empty()
 
   _ = read_frames(@undecided, @max_payload, true, visit, edit @visited)
@@ -65,7 +71,7 @@ fn read_frames(
   bytes: [u8],
   max_payload: PayloadSize,
   is_at_end: Bool,
-  visit: fn([u8]),
+  visit: fn([u8], Size),
   edit visited: Bodies,
 ) -> Size {
   claim result <= bytes.size
@@ -100,7 +106,7 @@ fn read_frames(
     frame = first_frame(bytes[at..], max_payload)
     match frame {
       :sentence(size) => {
-        hand_over(bytes[at + 1..at + size - 3], visit, edit visited)
+        hand_over(bytes[at + 1..at + size - 3], at, visit, edit visited)
         at += size
       }
 
@@ -116,8 +122,8 @@ fn read_frames(
 }
 
 // Claims can't see a closure's calls, so each one goes through here and is noted.
-fn hand_over(body: [u8], visit: fn([u8]), edit visited: Bodies) {
-  visit(body)
+fn hand_over(body: [u8], at: Size, visit: fn([u8], Size), edit visited: Bodies) {
+  visit(body, at)
   visited = proof_only(visited + [body])
 }
 

@@ -4,7 +4,7 @@ import ./wire { block, sentence, size_of_block }
 fn push_all(edit framer: Framer, bytes: [u8], chunk_size: Int) -> List<Text> {
   var bodies = List<Text>()
   for chunk in bytes.chunks(chunk_size) {
-    framer.push(chunk, body => bodies.push(body.utf8_lossy()))
+    _ = framer.push(chunk, (body, _) => bodies.push(body.utf8_lossy()))
     expect framer.undecided.size < max(framer.max_payload + 8, 254)
   }
 
@@ -14,7 +14,7 @@ fn push_all(edit framer: Framer, bytes: [u8], chunk_size: Int) -> List<Text> {
 fn bodies_in(bytes: [u8], chunk_size: Int = 1, max_payload: PayloadSize = 8192) -> List<Text> {
   var framer = Framer.new(max_payload)
   var bodies = push_all(edit framer, bytes, chunk_size)
-  framer.finish(body => bodies.push(body.utf8_lossy()))
+  framer.finish((body, _) => bodies.push(body.utf8_lossy()))
   expect framer.undecided.is_empty()
   bodies
 }
@@ -158,4 +158,30 @@ test "a false header is a block just when the noise behind it happens to be its 
 test "any bytes give the same sentences whole as one by one" (bytes: List<u8>) {
   stream = concat([bytes, sentence("A"), bytes])
   expect bodies_in(stream, stream.size) == bodies_in(stream, 1)
+}
+
+// The position in the whole stream of each sentence that's found.
+fn starts_in(stream: [u8], chunk_size: Int) -> List<Int> {
+  var framer = Framer.new(8192), starts = List<Int>(), passed = 0, pushed = 0
+  for chunk in stream.chunks(chunk_size) {
+    used = framer.push(chunk, (_, at) => starts.push(passed + at))
+    passed += used
+    pushed += chunk.size
+    expect passed + framer.held_size() == pushed
+  }
+
+  framer.finish((_, at) => starts.push(passed + at))
+  starts
+}
+
+test "a sentence's offset is that of its own `$`, however long it was held back" {
+  stream = concat(["$J*4A..$J", [0xB5, 0x62, 0x01, 0x07, each(9, 99), 0], "$J*4A$$J*4A..."])
+  expect starts_in(stream, each(1..=stream.size)) == [0, 15, 21]
+}
+
+test "so it is in any stream" (pieces: List<Piece>, split: u8) {
+  (stream, bodies) = stream_of(pieces)
+  starts = starts_in(stream, Int(split) + 1)
+  expect starts.size == bodies.size and starts == starts_in(stream, stream.size + 1)
+  for number, start in starts { expect stream[start..].starts_with("${bodies[number]}*") }
 }
