@@ -12,6 +12,8 @@ import ./src/limits { Limits, Reason }
 import ./src/nmea { Sentence, Timed }
 import ./src/origin { is_unborrowed }
 import ./src/reports { Fix }
+import ./src/schedule { Change, Schedule }
+import ./src/staking { Accepted, Refusal, Target }
 import ./src/steady { Point, Watcher, span_ms }
 
 // How the receiver has been set up.
@@ -40,6 +42,7 @@ pub type Event = fix(Fix) | incomplete(Lack) | restart(Reason) | point(Point)
 // Reads one receiver's stream.
 pub type Assembler {
   framer: Framer,
+  schedule: Schedule,
   grouper: Grouper,
   watcher: Watcher,
 
@@ -98,9 +101,22 @@ export fn Assembler.new(settings: Settings) -> Assembler {
   receiver = settings.receiver
   Assembler {
     framer: Framer.new(receiver.max_payload_bytes),
+    schedule: Schedule.new(),
     grouper: Grouper.new(receiver.interval_ms, receiver.opener, settings.limits.max_pdop),
     watcher: Watcher.new(settings.limits, receiver.interval_ms),
   }
+}
+
+// Sets or replaces the target, for instants whose first timed sentence begins in bytes that are
+// pushed from now on. That ends the run, even if the target is the same. A refusal changes nothing.
+export fn Assembler.set_target(edit self, target: Target) fails Refusal {
+  if target.refusal() is some(refusal) { fail refusal }
+  @schedule.add(Change { at: @framer.held_size(), target })
+}
+
+// Clears the target in the same way. That ends the run, even if there was no target.
+export fn Assembler.clear_target(edit self) {
+  @schedule.add(Change { at: @framer.held_size(), target: none })
 }
 
 // Takes the next bytes from the receiver, split anywhere, and returns what they led to, in order.
@@ -119,13 +135,16 @@ export fn Assembler.push(edit self, bytes: [u8]) -> List<Event> {
     history.the_rules_give_true_points(@reported, @instants, @settings())
   }
 
-  var sentences = List<Sentence>()
-  _ = @framer.push(bytes, (body, _) => read_into(edit sentences, body))
-  @assemble(sentences)
+  var sentences = List<Found>()
+  used = @framer.push(bytes, (body, at) => read_into(edit sentences, body, at))
+  events = @assemble(sentences)
+  @catch_up(used)
+  @schedule.count_from(used)
+  events
 }
 
 // Ends the stream, and returns its last events. Call it when the port closes. The assembler is then
-// as good as new.
+// as good as new, but keeps its latest target.
 export fn Assembler.finish(edit self) -> List<Event> {
   claim terminates
   claim @is_fresh()
@@ -143,9 +162,11 @@ export fn Assembler.finish(edit self) -> List<Event> {
     )
   }
 
-  var sentences = List<Sentence>()
-  @framer.finish((body, _) => read_into(edit sentences, body))
+  var sentences = List<Found>()
+  end = @framer.held_size()
+  @framer.finish((body, at) => read_into(edit sentences, body, at))
   var events = @assemble(sentences)
+  @catch_up(end)
   if @grouper.finish() is some(instant) { @report(instant, edit events) }
   @watcher.reset()
   @instants = proof_only([])
@@ -163,19 +184,29 @@ export fn Assembler.held_ms(self) -> Int {
   @watcher.held_ms()
 }
 
-fn read_into(edit sentences: List<Sentence>, body: [u8]) {
-  if nmea.read(body) is some(sentence) { sentences.push(sentence) }
+// A sentence, and the framer's offset of its `$`.
+data Found { sentence: Sentence, at: Size }
+
+fn read_into(edit sentences: List<Found>, body: [u8], at: Size) {
+  if nmea.read(body) is some(sentence) { sentences.push(Found { sentence, at }) }
 }
 
-fn Assembler.assemble(edit self, sentences: [Sentence]) -> List<Event> {
+// Puts into effect the changes of target that came before the byte at this offset.
+fn Assembler.catch_up(edit self, at: Size) {
+  if @schedule.take_due(at) is some(change) { @grouper.retarget(change.target) }
+}
+
+fn Assembler.assemble(edit self, sentences: [Found]) -> List<Event> {
   claim identical(@reported, old @reported + result)
-  claim @grouper.heard == old @grouper.heard + sentences and @borrows_nothing(result)
+  claim @grouper.heard == old @grouper.heard + sentences.map(found => found.sentence)
+  claim @borrows_nothing(result)
   claim @reports_all_since(old self, result)
   claim @instants == old @instants + @ended_since(old self)
 
   var events = List<Event>()
-  for sentence in sentences {
-    if @grouper.add(sentence) is some(instant) { @report(instant, edit events) }
+  for found in sentences {
+    @catch_up(found.at)
+    if @grouper.add(found.sentence) is some(instant) { @report(instant, edit events) }
   }
 
   events

@@ -12,6 +12,7 @@ import ./nmea { Sentence, Stamped, Timed }
 import ./origin { Stretch, accuracies_in, agreed, bears, is_fenced, is_made_of, is_unborrowed }
 import ./origin { has_bad_report, is_worst_of, opens_next, positions_in, satellites_in }
 import ./reports { Accuracy, Dilution, Fix, Position, Satellites }
+import ./staking { Accepted }
 
 // What an instant lacks to be a fix. A report is lacking if it was lost, blank or impossible, or if
 // the instant had two that disagree.
@@ -20,9 +21,13 @@ pub type Lack = time | position | accuracy | satellites
 // What became of an instant.
 pub type Outcome = fix(Fix) | incomplete(Lack)
 
+// The target that an instant began under. It's new if there was a set or a clear since the instant
+// before it began.
+pub data Aim { target: Accepted? = none, is_new: Bool = false }
+
 // An instant that's over. It's in doubt if a bad satellite report that couldn't be placed came just
 // before it or just after it.
-pub data Ended { outcome: Outcome, is_in_doubt: Bool = false }
+pub data Ended { outcome: Outcome, is_in_doubt: Bool = false, aim: Aim = Aim {} }
 
 // What an instant has been told of one kind of report.
 type Slot<T: Plain> = empty | filled(T) | spoiled
@@ -54,6 +59,7 @@ spec fn sums_up(slot: Slot<Satellites>, reports: [Satellites?]) -> Bool {
 type Instant {
   time: TimeOfDay?,  // Each clockless sentence is an instant of its own, with no time.
   follows_bad_stray: Bool,
+  aim: Aim,
   position: Slot<Position> = :empty,
   accuracy: Slot<Accuracy> = :empty,
   satellites: Slot<Satellites> = :empty,
@@ -107,7 +113,7 @@ fn Instant.outcome(self) -> Outcome {
 }
 
 fn Instant.end(self, precedes_bad_stray: Bool) -> Ended {
-  Ended { outcome: @outcome(), is_in_doubt: @follows_bad_stray or precedes_bad_stray }
+  Ended { outcome: @outcome(), is_in_doubt: @follows_bad_stray or precedes_bad_stray, aim: @aim }
 }
 
 // A receiver sends a satellite report for each constellation. They should have the same figures,
@@ -136,7 +142,8 @@ pub type Grouper {
   pub readonly opener: Timed?,
   pub readonly max_pdop: Dilution,
   open: Instant? = none,
-  waiting: Slot<Satellites> = :empty,  // The satellite reports since the last timed sentence.
+  waiting: Slot<Satellites> = :empty,   // The satellite reports since the last timed sentence.
+  pub readonly next_aim: Aim = Aim {},  // That of the next instant to begin.
   pub readonly heard: ProofOnly<List<Sentence>> = proof_only([]),
   pub readonly given: ProofOnly<List<Ended>> = proof_only([]),
 
@@ -164,6 +171,12 @@ spec fn listed(ended: Ended?) -> [Ended] {
 pub fn Grouper.new(interval_ms: Interval, opener: Timed?, max_pdop: Dilution) -> Grouper {
   Grouper { interval_ms, opener, max_pdop }
 }
+
+// Sets or clears the target, for the instants that begin from now on.
+pub fn Grouper.retarget(edit self, target: Accepted?) { @next_aim = Aim { target, is_new: true } }
+
+// Returns the aim of an instant that's beginning.
+fn take_aim(edit next: Aim) -> Aim { replace(edit next, Aim { target: next.target }) }
 
 // Takes the next sentence, and returns what became of the instant that it ends, if it ends one.
 pub fn Grouper.add(edit self, sentence: Sentence) -> Ended? {
@@ -215,7 +228,7 @@ pub fn Grouper.add(edit self, sentence: Sentence) -> Ended? {
       @heard = proof_only(@heard + [sentence])
       @placed = proof_only(Stretch { start: @heard.size, end: @heard.size })
       @strays = proof_only(strays)
-      @open = Instant { time: none, follows_bad_stray }
+      @open = Instant { time: none, follows_bad_stray, aim: take_aim(edit @next_aim) }
       ended
     }
   }
@@ -272,7 +285,12 @@ fn Grouper.add_stamped(edit self, stamped: Stamped) -> Ended? {
     is_fenced(stretch, fix.time_ms, @heard, @interval_ms, @opener)
   }
 
-  var instant = Instant { time: stamped.time, follows_bad_stray: has_bad_stray }
+  var instant = Instant {
+    time: stamped.time,
+    follows_bad_stray: has_bad_stray,
+    aim: take_aim(edit @next_aim),
+  }
+
   instant.add(stamped)
   @placed = proof_only(Stretch { start: @heard.size - 1, end: @heard.size })
   @strays = proof_only(if is_vouched_for { [] } else { untimed })

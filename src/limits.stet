@@ -38,6 +38,7 @@ pub type Reason =
   | gap  // An instant went missing, or the time went back.
   | moved
   | doubtful_satellites  // A bad GSA came next to the instant, and may have been its own.
+  | new_target           // The target was set or cleared.
 
 pub spec fn is_precise(fix: Fix, limits: Limits) -> Bool {
   (north, east) = (fix.accuracy.north_mm, fix.accuracy.east_mm)

@@ -4,7 +4,7 @@ must not panic
 
 import ./average { Average, Spread, is_mean_of }
 import ./daytime { Interval, TimeOfDay, day_ms, elapsed_ms, is_next }
-import ./instants { Ended }
+import ./instants { Aim, Ended }
 import ./limits { Hold, Limits, Reason, is_near, is_precise }
 import ./reports { Fix, Place }
 
@@ -129,7 +129,8 @@ pub spec fn goes_on(run: [Fix], instant: Ended, limits: Limits, interval_ms: Int
     and is_precise(fix, limits)
     and not instant.is_in_doubt
     and if run.size > 0 {
-      is_next(run[run.size - 1].time_ms, fix.time_ms, interval_ms)
+      not instant.aim.is_new
+        and is_next(run[run.size - 1].time_ms, fix.time_ms, interval_ms)
         and is_near(run[0].position.place, fix.position.place, limits)
     }
 }
@@ -157,8 +158,8 @@ pub spec fn is_due(
   limits: Limits,
   interval_ms: Interval,
 ) -> Bool {
-  // **Restart.** Only a precise fix of the next instant, in the same place and in no doubt, avoids
-  // a restart.
+  // **Restart.** Only a precise fix of the next instant, in the same place, in no doubt and under
+  // the same setting of the target, avoids a restart.
   if not goes_on(run, instant, limits, interval_ms) { return verdict is :restart(_) }
 
   // **Long enough.** The point comes just when the run reaches the hold time.
@@ -191,7 +192,7 @@ pub fn Watcher.add(edit self, instant: Ended) -> Verdict {
   if instant.is_in_doubt { return @abandon_run(:doubtful_satellites) }
 
   // A precise fix that doesn't belong to the old run is the first of the new one.
-  if @discontinuity(fix) is some(reason) {
+  if @discontinuity(fix, instant.aim) is some(reason) {
     @run = Run.new(fix)
     return :restart(reason)
   }
@@ -210,8 +211,9 @@ fn Watcher.abandon_run(edit self, reason: Reason) -> Verdict {
 }
 
 // Returns why a fix can't continue the run, if there is a run and it can't.
-fn Watcher.discontinuity(self, fix: Fix) -> Reason? {
+fn Watcher.discontinuity(self, fix: Fix, aim: Aim) -> Reason? {
   run = try @run
+  if aim.is_new { return :new_target }
   if not is_next(run.last_ms, fix.time_ms, @interval_ms) { return :gap }
   if @limits.allows_move(run.average.first, fix.position.place) { none } else { :moved }
 }

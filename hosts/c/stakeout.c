@@ -40,6 +40,7 @@ static const char *const reason_names[] = {
   [survey_Reason_gap] = "the time jumped",
   [survey_Reason_moved] = "the pole moved",
   [survey_Reason_doubtful_satellites] = "a bad satellite report may be this instant's",
+  [survey_Reason_new_target] = "the target was set or cleared",
 };
 
 static void print_time(int64_t time_ms) {

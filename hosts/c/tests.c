@@ -13,7 +13,8 @@ enum { HOUR_MS = 3600000, DAY_MS = 24 * HOUR_MS };
 _Static_assert(survey_Reason_incomplete == 0 && survey_Reason_low_quality == 1 &&
                survey_Reason_few_satellites == 2 && survey_Reason_poor_geometry == 3 &&
                survey_Reason_large_error == 4 && survey_Reason_gap == 5 &&
-               survey_Reason_moved == 6 && survey_Reason_doubtful_satellites == 7,
+               survey_Reason_moved == 6 && survey_Reason_doubtful_satellites == 7 &&
+               survey_Reason_new_target == 8,
                "a reason's number has changed");
 
 // An assembler, and a tally of the events that it has given.
