@@ -165,6 +165,7 @@ fn describe(event: Event) -> Text {
     :incomplete(_) => "lack"
     :restart(reason) => reason.name
     :point(_) => "point"
+    :guide(_) | :stake(_) => panic("no target was set")
   }
 }
 

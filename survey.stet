@@ -13,7 +13,7 @@ import ./src/nmea { Sentence, Timed }
 import ./src/origin { is_unborrowed }
 import ./src/reports { Fix }
 import ./src/schedule { Change, Schedule }
-import ./src/staking { Accepted, Refusal, Target }
+import ./src/staking { Guide, Refusal, Stake, Target }
 import ./src/steady { Point, Watcher, span_ms }
 
 // How the receiver has been set up.
@@ -37,7 +37,15 @@ export fn default_settings() -> Settings { Settings {} }
 
 // Each instant gives a `fix` or is `incomplete`. A `restart` follows if the instant broke the
 // steady run, or wasn't good enough to begin one. A `point` follows if it completed the hold.
-pub type Event = fix(Fix) | incomplete(Lack) | restart(Reason) | point(Point)
+// Under a target, each fix is followed at once by a `guide`, and each point by a `stake`.
+// C numbers these in order, so a new one goes last.
+pub type Event =
+  | fix(Fix)
+  | incomplete(Lack)
+  | restart(Reason)
+  | point(Point)
+  | guide(Guide)
+  | stake(Stake)
 
 // Reads one receiver's stream.
 pub type Assembler {
@@ -227,10 +235,20 @@ fn Assembler.report(edit self, instant: Ended, edit events: List<Event>) {
     :incomplete(lack) => events.push(:incomplete(lack))
   }
 
+  if instant.outcome is :fix(fix) and instant.aim.target is some(target) {
+    is_usable = @watcher.limits.imprecision(fix) is none and not instant.is_in_doubt
+    events.push(:guide(staking.guide(target, fix.position.place, is_usable)))
+  }
+
   match @watcher.add(instant) {
     :steady => {}
     :restart(reason) => events.push(:restart(reason))
-    :point(point) => events.push(:point(point))
+    :point(point) => {
+      events.push(:point(point))
+      if instant.aim.target is some(target) {
+        events.push(:stake(staking.stake(target, point.place)))
+      }
+    }
   }
 
   @instants = proof_only(@instants + [instant])

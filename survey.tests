@@ -19,6 +19,7 @@ fn describe_one(event: Event) -> Text {
     :incomplete(lack) => "no {lack.name}"
     :restart(reason) => reason.name
     :point(point) => "point of {point.fix_count}"
+    :guide(_) | :stake(_) => panic("no target was set")
   }
 }
 
@@ -247,7 +248,7 @@ fn story(events: [Event]) -> Text {
   events
     .map(event => match event {
       :fix(fix) => "{(fix.time_ms - noon_ms) / 1000}"
-      :incomplete(_) | :restart(_) => describe_one(event)
+      :incomplete(_) | :restart(_) | :guide(_) | :stake(_) => describe_one(event)
       :point(point) => {
         (start, end) = ((point.start_ms - noon_ms) / 1000, (point.end_ms - noon_ms) / 1000)
         "[{point.fix_count} from {start} to {end}]"

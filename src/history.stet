@@ -46,7 +46,7 @@ pub spec fn outcome_in(event: Event) -> Outcome? {
   match event {
     :fix(fix) => :fix(fix)
     :incomplete(lack) => :incomplete(lack)
-    :restart(_) | :point(_) => none
+    :restart(_) | :point(_) | :guide(_) | :stake(_) => none
   }
 }
 
@@ -56,7 +56,7 @@ pub spec fn outcomes_in(events: [Event]) -> [Outcome] {
 
 pub spec fn verdict_in(event: Event) -> Verdict {
   match event {
-    :fix(_) | :incomplete(_) => :steady
+    :fix(_) | :incomplete(_) | :guide(_) | :stake(_) => :steady
     :restart(reason) => :restart(reason)
     :point(point) => :point(point)
   }
