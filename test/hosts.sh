@@ -29,17 +29,65 @@ echo "restart: a bad satellite report may be this instant's" |
 
 # A setting that's out of range is refused, and doesn't abort the program.
 expect_refusal() {
-  status=0
-  dist/stakeout "$1" "$2" < /dev/null 2> dist/refusal.out || status=$?
+  message=$1 status=0
+  shift
+  dist/stakeout "$@" < /dev/null 2> dist/refusal.out || status=$?
   test "$status" = 2
-  grep -q "$3" dist/refusal.out
+  grep -q "$message" dist/refusal.out
 }
 
-expect_refusal -i 0 Interval
-expect_refusal -b 8193 PayloadSize
-expect_refusal -b -1 PayloadSize
+expect_refusal Interval -i 0
+expect_refusal PayloadSize -b 8193
+expect_refusal PayloadSize -b -1
 dist/stakeout -b 0 < /dev/null
 dist/stakeout -b 8192 < /dev/null
+
+# This antenna is still at 39.7, -105 and 1602 m.
+spot=39.700000090,-105.000000175
+dist/stakeout -s $spot,1599.975 -p 2000 < hosts/c/still.nmea > dist/still.out
+diff hosts/c/still.expected dist/still.out
+
+expect_stake() {
+  ending=$1
+  shift
+  dist/stakeout "$@" < hosts/c/still.nmea > dist/stake.out
+  test "$(sed -n 's/^STAKE 1: tip .* m, //p' dist/stake.out)" = "$ending"
+}
+
+near="north 10 east -15 distance 19"
+expect_stake "$near cut 25 mm, on_target" -s $spot,1599.975 -p 2000 -w 19,25
+expect_stake "$near cut 25 mm, off_grade" -s $spot,1599.975 -p 2000 -w 19,24
+expect_stake "$near cut 25 mm, off_position" -w 18,24 -p 2000 -s $spot,1599.975
+expect_stake "$near fill 30 mm, on_target" -s $spot,1600.03 -p 2000
+expect_stake "$near fill 31 mm, off_grade" -s $spot,1600.031 -p 2000
+expect_stake "$near cut 0 mm, on_target" -s $spot,+1602 -p 0
+expect_stake "$near cut 1600500 mm, off_grade" -s $spot,-.5 -p 2000
+expect_stake "$near mm, on_target" -s $spot,1 -s $spot -p 2000 -w 20,1
+expect_stake "north 20 east 0 distance 20 mm, on_target" -s 39.70000018,-105 -p 2000
+expect_stake "north 20 east 0 distance 21 mm, off_position" -s 39.700000181,-105 -p 2000
+expect_stake "too far, off_position" -s -39.7,75,1599.975 -p 2000
+
+# The sample's first fix is RTK float.
+dist/stakeout -s 0,0 -p 0 < hosts/c/sample.nmea > dist/far.out
+test "$(sed -n 2p dist/far.out)" = "guide 1: too far, not usable"
+
+expect_refusal "needs the pole" -s $spot,1599.975
+expect_refusal "need a target" -p 2000
+expect_refusal "need a target" -w 20,30
+for value in "" 1 1, ,1 1,2, 1,,3 1,2,3,4 1.0000000001,2 1,2.0000000000 1,2,3.0001 1.2.3,4 .,1 -,1 \
+  1e1,2 nan,2 0x1,2 "1, 2" 1,2,3m 18446744073.709551617,2; do
+  expect_refusal usage -s "$value" -p 2000
+done
+for value in "" 20 20, ,30 20,30,40 20.5,30 18446744073709551636,30; do
+  expect_refusal usage -s $spot -p 2000 -w "$value"
+done
+for value in "" 2.0 2m; do expect_refusal usage -s $spot -p "$value"; done
+expect_refusal latitude -s 90.000000001,0 -p 2000
+expect_refusal longitude -s 0,-180.000000001 -p 2000
+expect_refusal elevation -s 0,0,100000.001 -p 2000
+expect_refusal "pole height" -s $spot -p 10001
+expect_refusal horizontal -s $spot -p 2000 -w 0,30
+expect_refusal vertical -s $spot -p 2000 -w 20,10001
 
 # With -b, the point behind a damaged header comes while the port is still open. The sample is
 # shorter than the header's size, and the port is only closed once grep has ended.

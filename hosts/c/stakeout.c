@@ -1,6 +1,7 @@
 // A small field program. It reads a receiver's bytes from standard input, which may be a serial
 // port, and prints a line for each event.
 #define _POSIX_C_SOURCE 200809L
+#include <ctype.h>
 #include <errno.h>
 #include <inttypes.h>
 #include <stdio.h>
@@ -43,6 +44,22 @@ static const char *const reason_names[] = {
   [survey_Reason_new_target] = "the target was set or cleared",
 };
 
+static const char *const verdict_names[] = {
+  [survey_StakeVerdict_off_position] = "off_position",
+  [survey_StakeVerdict_off_grade] = "off_grade",
+  [survey_StakeVerdict_on_target] = "on_target",
+};
+
+static const char *const refusal_names[] = {
+  [survey_Refusal_number] = "number",
+  [survey_Refusal_latitude] = "latitude",
+  [survey_Refusal_longitude] = "longitude",
+  [survey_Refusal_elevation] = "elevation",
+  [survey_Refusal_pole] = "pole height",
+  [survey_Refusal_horizontal_tolerance] = "horizontal tolerance",
+  [survey_Refusal_vertical_tolerance] = "vertical tolerance",
+};
+
 static void print_time(int64_t time_ms) {
   // A leap second belongs to the day's last minute.
   int minute = time_ms >= 86400000 ? 1439 : (int)(time_ms / 60000);
@@ -75,6 +92,34 @@ static void print_point(const survey_Point *point) {
          point->spread.up_mm);
 }
 
+static void print_figures(const survey_FiguresOrNone *near) {
+  if (!near->is_some) {
+    printf("too far");
+    return;
+  }
+  const survey_Figures *figures = &near->value;
+  printf("north %" PRId64 " east %" PRId64 " distance %" PRId64, figures->north_mm,
+         figures->east_mm, figures->distance_mm);
+  if (figures->cut_mm.is_some) {
+    printf(" %s %lld", figures->cut_mm.value < 0 ? "fill" : "cut", llabs(figures->cut_mm.value));
+  }
+  printf(" mm");
+}
+
+static void print_guide(const survey_Guide *guide) {
+  printf("guide %" PRId64 ": ", guide->target_number);
+  print_figures(&guide->figures);
+  printf(", %s\n", guide->is_usable ? "usable" : "not usable");
+}
+
+static void print_stake(const survey_Stake *stake) {
+  printf("STAKE %" PRId64 ": tip %.9f %.9f %.3f m, ", stake->target_number,
+         stake->tip.latitude_ndeg / 1e9, stake->tip.longitude_ndeg / 1e9,
+         stake->tip.elevation_mm / 1e3);
+  print_figures(&stake->figures);
+  printf(", %s\n", verdict_names[stake->verdict]);
+}
+
 static void print_and_drop(survey_EventList events) {
   for (size_t i = 0; i < events.size; i++) {
     const survey_Event *event = &events.data[i];
@@ -85,6 +130,8 @@ static void print_and_drop(survey_EventList events) {
         break;
       case survey_Event_restart: printf("restart: %s\n", reason_names[event->restart]); break;
       case survey_Event_point: print_point(&event->point); break;
+      case survey_Event_guide: print_guide(&event->guide); break;
+      case survey_Event_stake: print_stake(&event->stake); break;
     }
   }
   survey_drop_EventList(&events);
@@ -95,8 +142,10 @@ static void print_and_drop(survey_EventList events) {
 }
 
 static _Noreturn void exit_with_usage(void) {
-  fputs("usage: stakeout [-t HOLD_MS] [-i INTERVAL_MS] [-o GGA|GST|RMC|GLL|GNS] [-b BYTES]"
-        " < PORT\n", stderr);
+  fputs("usage: stakeout [-t HOLD_MS] [-i INTERVAL_MS] [-o GGA|GST|RMC|GLL|GNS] [-b BYTES]\n"
+        "                [-s LAT,LON[,ELEVATION] -p POLE_MM [-w HORIZONTAL_MM,VERTICAL_MM]]"
+        " < PORT\n"
+        "Degrees may have up to nine decimals, and meters three.\n", stderr);
   exit(2);
 }
 
@@ -117,19 +166,87 @@ static survey_TimedOrNone parse_opener(const char *name) {
   exit_with_usage();
 }
 
-static survey_Settings parse_settings(int argc, char **argv) {
+static int64_t append_digit(int64_t number, int digit) {
+  if (number > (INT64_MAX - digit) / 10) exit_with_usage();
+  return number * 10 + digit;
+}
+
+// Reads a number with up to this many decimals, in units of the last, and moves `text` past it.
+// strtod would round, and would take `nan` or `1e3`.
+static int64_t read_decimal(const char **text, int decimals) {
+  const char *at = *text;
+  int sign = *at == '-' ? -1 : 1;
+  if (*at == '-' || *at == '+') at++;
+
+  int64_t number = 0;
+  int digits = 0;
+  for (; isdigit((unsigned char)*at); digits++) number = append_digit(number, *at++ - '0');
+  if (decimals > 0 && *at == '.') at++;
+  for (int place = 0; place < decimals; place++) {
+    bool is_given = isdigit((unsigned char)*at);
+    number = append_digit(number, is_given ? *at++ - '0' : 0);
+    digits += is_given;
+  }
+  if (digits == 0) exit_with_usage();
+  *text = at;
+  return sign * number;
+}
+
+static void read_comma(const char **text) {
+  if (*(*text)++ != ',') exit_with_usage();
+}
+
+static void parse_spot(const char *text, survey_Target *target) {
+  target->latitude_ndeg = read_decimal(&text, 9);
+  read_comma(&text);
+  target->longitude_ndeg = read_decimal(&text, 9);
+  target->elevation_mm.is_some = *text != '\0';
+  if (target->elevation_mm.is_some) {
+    read_comma(&text);
+    target->elevation_mm.value = read_decimal(&text, 3);
+  }
+  if (*text) exit_with_usage();
+}
+
+static void parse_tolerances(const char *text, survey_Target *target) {
+  target->horizontal_tolerance_mm = read_decimal(&text, 0);
+  read_comma(&text);
+  target->vertical_tolerance_mm = read_decimal(&text, 0);
+  if (*text) exit_with_usage();
+}
+
+typedef struct {
+  survey_Settings settings;
+  bool has_target;
+  survey_Target target;
+} Options;
+
+static Options parse_options(int argc, char **argv) {
   survey_Settings settings = survey_default_settings();
-  for (int option; (option = getopt(argc, argv, "t:i:o:b:")) != -1;) {
+  survey_Target target = {.number = 1, .horizontal_tolerance_mm = 20, .vertical_tolerance_mm = 30};
+  bool has_target = false, has_pole = false, has_tolerances = false;
+  for (int option; (option = getopt(argc, argv, "t:i:o:b:s:p:w:")) != -1;) {
     switch (option) {
       case 't': settings.limits.hold_ms = parse_number(optarg); break;
       case 'i': settings.receiver.interval_ms = parse_number(optarg); break;
       case 'o': settings.receiver.opener = parse_opener(optarg); break;
       case 'b': settings.receiver.max_payload_bytes = parse_number(optarg); break;
+      case 's': parse_spot(optarg, &target); has_target = true; break;
+      case 'p': target.pole_mm = parse_number(optarg); has_pole = true; break;
+      case 'w': parse_tolerances(optarg, &target); has_tolerances = true; break;
       default: exit_with_usage();
     }
   }
   if (optind < argc) exit_with_usage();
-  return settings;
+  if (has_target && !has_pole) {
+    fputs("stakeout: -s needs the pole's height, as -p MM\n", stderr);
+    exit(2);
+  }
+  if (!has_target && (has_pole || has_tolerances)) {
+    fputs("stakeout: -p and -w need a target, as -s LAT,LON[,ELEVATION]\n", stderr);
+    exit(2);
+  }
+  return (Options){settings, has_target, target};
 }
 
 // A serial port that isn't raw changes, drops or echoes bytes, and may take one for the end.
@@ -141,7 +258,7 @@ static bool input_is_raw(void) {
 }
 
 int main(int argc, char **argv) {
-  survey_Settings settings = parse_settings(argc, argv);
+  Options options = parse_options(argc, argv);
   if (!input_is_raw()) {
     fputs("stakeout: the port would alter the bytes, so run `stty raw -echo < PORT`\n", stderr);
     return 2;
@@ -149,9 +266,18 @@ int main(int argc, char **argv) {
 
   // Without `try_`, a setting that's out of range would abort the program.
   survey_Assembler assembler;
-  if (survey_try_Assembler_new(NULL, &settings, &assembler) != survey_RETURNED) {
+  if (survey_try_Assembler_new(NULL, &options.settings, &assembler) != survey_RETURNED) {
     fprintf(stderr, "stakeout: a setting was refused: %s\n", survey_stopped());
     return 2;
+  }
+
+  if (options.has_target) {
+    survey_NothingOrRefusal set = survey_Assembler_set_target(&assembler, &options.target);
+    if (set.kind == survey_NothingOrRefusal_failed) {
+      fprintf(stderr, "stakeout: the target's %s is out of range\n", refusal_names[set.failed]);
+      survey_drop_Assembler(&assembler);
+      return 2;
+    }
   }
 
   uint8_t bytes[4096];
