@@ -23,8 +23,9 @@ _Static_assert(survey_Event_fix == 0 && survey_Event_incomplete == 1 && survey_E
 // An assembler, and a tally of the events that it has given.
 typedef struct {
   survey_Assembler assembler;
-  long fixes, restarts, points;
+  long fixes, restarts, points, guides, stakes;
   survey_Point last_point;
+  survey_Stake last_stake;
 } Rover;
 
 static void start(Rover *rover, int64_t interval_ms, int64_t hold_ms) {
@@ -42,6 +43,11 @@ static void tally(Rover *rover, survey_EventList events) {
     if (events.data[i].kind == survey_Event_point) {
       rover->points++;
       rover->last_point = events.data[i].point;
+    }
+    rover->guides += events.data[i].kind == survey_Event_guide;
+    if (events.data[i].kind == survey_Event_stake) {
+      rover->stakes++;
+      rover->last_stake = events.data[i].stake;
     }
   }
   survey_drop_EventList(&events);
@@ -87,6 +93,7 @@ static void test_the_longest_hold_across_midnight(void) {
 
   survey_Point point = rover.last_point;
   EXPECT(rover.fixes == 1728000 && rover.restarts == 0 && rover.points == 1);
+  EXPECT(rover.guides == 0 && rover.stakes == 0);
   EXPECT(point.fix_count == 864001 && point.duration_ms == 12 * HOUR_MS);
   EXPECT(point.start_ms == 18 * HOUR_MS && point.end_ms == 6 * HOUR_MS);
   EXPECT(point.place.latitude_ndeg == -33750000000 && point.place.longitude_ndeg == 151250000000);
@@ -175,6 +182,59 @@ static void test_the_largest_payload_is_from_0_to_8192(void) {
   }
 }
 
+// The target is right under an antenna that's at 20 m.
+static survey_NothingOrRefusal set_target(Rover *rover, int64_t number) {
+  survey_Target target = {
+    .number = number, .latitude_ndeg = -33750000000, .longitude_ndeg = 151250000000,
+    .elevation_mm = {.is_some = true, .value = 18000}, .pole_mm = 2000,
+    .horizontal_tolerance_mm = 1, .vertical_tolerance_mm = 1,
+  };
+  return survey_Assembler_set_target(&rover->assembler, &target);
+}
+
+// This needs no `try_`, since a crew may mistype a target at any time.
+static void test_a_refused_target_costs_nothing(void) {
+  Rover rover;
+  start(&rover, 1000, 5000);
+  EXPECT(set_target(&rover, 7).kind == survey_NothingOrRefusal_ok);
+  for (int second = 0; second < 6; second++) {
+    survey_NothingOrRefusal set = set_target(&rover, second % 2 ? INT64_MIN : 1000000000);
+    EXPECT(set.kind == survey_NothingOrRefusal_failed && set.failed == survey_Refusal_number);
+    push_instant(&rover, second * 1000, 20000);
+  }
+  finish(&rover);
+  EXPECT(rover.restarts == 0 && rover.stakes == 1 && rover.last_stake.target_number == 7);
+}
+
+static void test_a_day_with_a_new_target_every_minute(void) {
+  Rover rover;
+  start(&rover, 50, 5000);
+  for (int64_t ms = 0; ms < DAY_MS; ms += 50) {
+    if (ms % 60000 == 0) EXPECT(set_target(&rover, ms / 60000).kind == survey_NothingOrRefusal_ok);
+    push_instant(&rover, ms, ms % 100 ? 20005 : 19995);
+  }
+  finish(&rover);
+  EXPECT(rover.guides == 1728000 && rover.restarts == 1439 && rover.stakes == 1440);
+  EXPECT(rover.last_stake.target_number == 1439 && rover.last_stake.tip.elevation_mm == 18000);
+  EXPECT(rover.last_stake.verdict == survey_StakeVerdict_on_target);
+}
+
+// This keeps as many changes waiting as there can be.
+static void test_a_change_at_every_byte_that_is_held_back(void) {
+  enum { SIZE = 6 << 13 };
+  Rover rover;
+  start(&rover, 1000, 5000);
+  for (int at = 0; at < SIZE; at++) {
+    push(&rover, &"\xB5\x62\x02\x15\x00\x20"[at % 6], 1);
+    survey_Assembler_clear_target(&rover.assembler);
+    EXPECT(set_target(&rover, at + 1).kind == survey_NothingOrRefusal_ok);
+  }
+  for (int second = 0; second < 6; second++) push_instant(&rover, second * 1000, 20000);
+  survey_Assembler_clear_target(&rover.assembler);
+  finish(&rover);
+  EXPECT(rover.restarts == 0 && rover.stakes == 1 && rover.last_stake.target_number == SIZE);
+}
+
 int main(void) {
   test_the_longest_hold_across_midnight();
   test_heavy_noise_costs_no_fix();
@@ -182,4 +242,7 @@ int main(void) {
   test_two_assemblers_are_independent();
   test_a_negative_limit_is_refused();
   test_the_largest_payload_is_from_0_to_8192();
+  test_a_refused_target_costs_nothing();
+  test_a_day_with_a_new_target_every_minute();
+  test_a_change_at_every_byte_that_is_held_back();
 }
