@@ -7,13 +7,13 @@ must not panic
 import ./src/daytime { Interval }
 import ./src/frames { Framer, PayloadSize }
 import ./src/history { follows_the_rules, is_sound_history, outcomes_in, run_of }
-import ./src/instants { Ended, Grouper, Lack }
+import ./src/instants { Aim, Ended, Grouper, Lack }
 import ./src/limits { Limits, Reason }
 import ./src/nmea { Sentence, Timed }
 import ./src/origin { is_unborrowed }
 import ./src/reports { Fix }
 import ./src/schedule { Change, Schedule }
-import ./src/staking { Guide, Refusal, Stake, Target }
+import ./src/staking { Accepted, Guide, Refusal, Stake, Target, is_in_range }
 import ./src/steady { Point, Watcher, span_ms }
 
 // How the receiver has been set up.
@@ -63,6 +63,7 @@ pub type Assembler {
   claim @watcher.seen() == run_of(@instants, @settings())
   claim @grouper.interval_ms == @watcher.interval_ms
     and @grouper.max_pdop == @watcher.limits.max_pdop
+  claim @schedule.ends_by(@framer.held_size())
   claim every method { @settings() == (old self).settings() }
 
 // The settings that the stages are working by.
@@ -100,11 +101,36 @@ spec fn Assembler.reports_all_since(self, earlier: Assembler, events: [Event]) -
 
 // Whether nothing from an earlier stream can get into a fix or a point.
 spec fn Assembler.is_fresh(self) -> Bool {
-  @framer.is_empty() and @grouper.is_idle() and @instants.size == 0 and @reported.size == 0
+  @framer.is_empty()
+    and @schedule.changes.size == 0
+    and @grouper.is_idle()
+    and @instants.size == 0
+    and @reported.size == 0
+}
+
+// The latest target, if it hasn't been cleared.
+spec fn Assembler.target(self) -> Accepted? { @schedule.latest(@grouper.next_aim.target) }
+
+// The aim that the next instant will have, if it begins at this offset of the framer's.
+spec fn Assembler.aim_at(self, at: Int) -> Aim {
+  change = @schedule.due_at(at) else return @grouper.next_aim
+  Aim { target: change.target, is_new: true }
+}
+
+// **One setting.** Whether the bytes that are still to be pushed come under a new setting of this
+// target, and those that are held back keep theirs. Nothing else has changed.
+spec fn Assembler.is_retargeted(self, earlier: Assembler, target: Accepted?) -> Bool {
+  identical(self, Assembler { ..earlier, schedule: @schedule })
+    and @target() == target
+    and every at: Size {
+      @aim_at(at)
+        == if at < @framer.held_size() { earlier.aim_at(at) } else { Aim { target, is_new: true } }
+    }
 }
 
 export fn Assembler.new(settings: Settings) -> Assembler {
   claim result.settings() == settings and result.is_fresh()
+  claim result.aim_at(0) == Aim { target: none, is_new: false }
 
   receiver = settings.receiver
   Assembler {
@@ -118,12 +144,17 @@ export fn Assembler.new(settings: Settings) -> Assembler {
 // Sets or replaces the target, for instants whose first timed sentence begins in bytes that are
 // pushed from now on. That ends the run, even if the target is the same. A refusal changes nothing.
 export fn Assembler.set_target(edit self, target: Target) fails Refusal {
+  claim fails == not is_in_range(target)
+  claim if fails { identical(self, old self) } else { @is_retargeted(old self, target) }
+
   if target.refusal() is some(refusal) { fail refusal }
   @schedule.add(Change { at: @framer.held_size(), target })
 }
 
 // Clears the target in the same way. That ends the run, even if there was no target.
 export fn Assembler.clear_target(edit self) {
+  claim @is_retargeted(old self, none)
+
   @schedule.add(Change { at: @framer.held_size(), target: none })
 }
 
@@ -133,29 +164,38 @@ export fn Assembler.push(edit self, bytes: [u8]) -> List<Event> {
   claim terminates
   claim identical(@reported, old @reported + result)
   claim @borrows_nothing(result)
+  claim @target() == (old self).target()
 
   // Every instant that ends is reported, once and in order.
   claim @reports_all_since(old self, result)
   claim @instants == old @instants + @ended_since(old self)
 
-  // **Restart, Long enough, Exact count and No doubtful point,** of all the events so far.
+  // **Restart, Long enough, Exact count, No doubtful point, One setting and True verdict,** of all
+  // the events so far.
   claim is_sound_history(@reported, @instants, @settings()) by {
     history.the_rules_give_true_points(@reported, @instants, @settings())
   }
 
-  var sentences = List<Found>()
-  used = @framer.push(bytes, (body, at) => read_into(edit sentences, body, at))
-  events = @assemble(sentences)
-  @catch_up(used)
+  var inputs = List<Input>()
+  used = @framer.push(bytes, (body, at) => {
+    invariant @schedule.ends_by((old self).framer.held_size())
+    invariant @schedule.latest(target_after(@grouper.next_aim.target, inputs))
+      == (old self).target()
+
+    read_into(edit inputs, edit @schedule, body, at)
+  })
+
+  catch_up(edit inputs, edit @schedule, used)
+  prove @schedule.ends_by((old self).framer.held_size())
   @schedule.count_from(used)
-  events
+  @assemble(inputs)
 }
 
 // Ends the stream, and returns its last events. Call it when the port closes. The assembler is then
 // as good as new, but keeps its latest target.
 export fn Assembler.finish(edit self) -> List<Event> {
   claim terminates
-  claim @is_fresh()
+  claim @is_fresh() and @target() == (old self).target()
   claim @borrows_nothing(result)
   claim @reports_all_since(old self, result)
   claim is_sound_history(
@@ -170,11 +210,11 @@ export fn Assembler.finish(edit self) -> List<Event> {
     )
   }
 
-  var sentences = List<Found>()
+  var inputs = List<Input>()
   end = @framer.held_size()
-  @framer.finish((body, at) => read_into(edit sentences, body, at))
-  var events = @assemble(sentences)
-  @catch_up(end)
+  @framer.finish((body, at) => read_into(edit inputs, edit @schedule, body, at))
+  catch_up(edit inputs, edit @schedule, end)
+  var events = @assemble(inputs)
   if @grouper.finish() is some(instant) { @report(instant, edit events) }
   @watcher.reset()
   @instants = proof_only([])
@@ -192,29 +232,54 @@ export fn Assembler.held_ms(self) -> Int {
   @watcher.held_ms()
 }
 
-// A sentence, and the framer's offset of its `$`.
-data Found { sentence: Sentence, at: Size }
+// The sentences and the changes of target, in the order that the caller gave them.
+type Input = sentence(Sentence) | target(Accepted?)
 
-fn read_into(edit sentences: List<Found>, body: [u8], at: Size) {
-  if nmea.read(body) is some(sentence) { sentences.push(Found { sentence, at }) }
+spec fn sentences_in(inputs: [Input]) -> [Sentence] {
+  inputs.flat_map(input => if input is :sentence(sentence) { [sentence] } else { [] })
 }
 
-// Puts into effect the changes of target that came before the byte at this offset.
-fn Assembler.catch_up(edit self, at: Size) {
-  if @schedule.take_due(at) is some(change) { @grouper.retarget(change.target) }
+// The target after these inputs, if it was `first` before them.
+spec fn target_after(first: Accepted?, inputs: [Input]) -> Accepted? {
+  last = inputs.last() else return first
+  if last is :target(target) { target } else { target_after(first, inputs[..inputs.size - 1]) }
 }
 
-fn Assembler.assemble(edit self, sentences: [Found]) -> List<Event> {
+// `at` is the offset of the sentence's `$`.
+fn read_into(edit inputs: List<Input>, edit schedule: Schedule, body: [u8], at: Size) {
+  catch_up(edit inputs, edit schedule, at)
+  if nmea.read(body) is some(sentence) { inputs.push(:sentence(sentence)) }
+}
+
+// Lets through the changes of target that came before the byte at this offset.
+fn catch_up(edit inputs: List<Input>, edit schedule: Schedule, at: Size) {
+  claim inputs
+    == old inputs
+      + if (old schedule).due_at(at) is some(change) { [Input.target(change.target)] } else { [] }
+  claim schedule.changes == (old schedule).changes.filter(change => change.at > at)
+  claim every first: Accepted? {
+    schedule.latest(target_after(first, inputs))
+      == (old schedule).latest(target_after(first, old inputs))
+  }
+
+  if schedule.take_due(at) is some(change) { inputs.push(:target(change.target)) }
+}
+
+fn Assembler.assemble(edit self, inputs: [Input]) -> List<Event> {
   claim identical(@reported, old @reported + result)
-  claim @grouper.heard == old @grouper.heard + sentences.map(found => found.sentence)
-  claim @borrows_nothing(result)
+  claim @grouper.heard == old @grouper.heard + sentences_in(inputs) and @borrows_nothing(result)
   claim @reports_all_since(old self, result)
   claim @instants == old @instants + @ended_since(old self)
+  claim @grouper.next_aim.target == target_after(old @grouper.next_aim.target, inputs)
 
   var events = List<Event>()
-  for found in sentences {
-    @catch_up(found.at)
-    if @grouper.add(found.sentence) is some(instant) { @report(instant, edit events) }
+  for input in inputs {
+    match input {
+      :sentence(sentence) => if @grouper.add(sentence) is some(instant) {
+        @report(instant, edit events)
+      }
+      :target(target) => @grouper.retarget(target)
+    }
   }
 
   events

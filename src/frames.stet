@@ -45,6 +45,8 @@ pub fn Framer.held_size(self) -> Size { @undecided.size }
 // and with the offset of that `$`. Offsets count from the first byte that was being held back.
 // Returns the offset of the first that's held back now.
 pub fn Framer.push(edit self, bytes: [u8], visit: fn([u8], Size)) -> Size {
+  claim result + @held_size() == (old self).held_size() + bytes.size
+
   // **Only sound sentences count,** and all of them do, however the stream is split. Whatever comes
   // later, those visited and those in what's left are the ones that an unsplit stream has.
   claim every later: Later {

@@ -4,35 +4,59 @@
 import ../survey { Event, Settings }
 import ./instants { Ended, Outcome }
 import ./reports { Fix }
-import ./steady { Point, Verdict, is_due, is_point_of, is_steady, run_after, span_ms }
+import ./staking { is_guide_of, is_stake_of }
+import ./steady { Point, Verdict, is_due, is_point_of, is_steady, is_usable, run_after, span_ms }
 
-// Whether the events follow the rules, and no point does either of the harms that they're to
+// Whether the events follow the rules, and no point or stake does any of the harms that they're to
 // prevent.
 pub spec fn is_sound_history(events: [Event], instants: [Ended], settings: Settings) -> Bool {
   follows_the_rules(events, instants, settings)
     and has_true_points(events, settings)
     and has_no_doubtful_point(events, instants)
+    and has_true_stakes(events, instants)
 }
 
-// Whether the events are those of just these instants, each followed by just the restart or the
-// point that it's due, if any.
+// Whether the events are those of just these instants, each followed by just the guide, restart,
+// point and stake that it's due, if any.
 pub spec fn follows_the_rules(events: [Event], instants: [Ended], settings: Settings) -> Bool {
   if events.size == 0 or instants.size == 0 { return events.size == instants.size }
 
-  // This takes off the last instant's events, of which there are one or two.
+  // This takes off the last instant's events, of which there are one to four.
   (earlier, instant) = (instants[..instants.size - 1], instants[instants.size - 1])
-  verdict = verdict_in(events[events.size - 1])
-  at = if verdict is :steady { events.size - 1 } else { events.size - 2 }
+  at = last_start(events)
   at >= 0
-    and outcome_in(events[at]) == instant.outcome
-    and is_due(
-      verdict,
-      run_of(earlier, settings),
-      instant,
-      settings.limits,
-      settings.receiver.interval_ms,
-    )
+    and are_due(events[at..], run_of(earlier, settings), instant, settings)
     and follows_the_rules(events[..at], earlier, settings)
+}
+
+// Where the last instant's events begin.
+pub spec fn last_start(events: [Event]) -> Int {
+  claim result < events.size
+
+  end = if events.last() is some(:stake(_)) { events.size - 1 } else { events.size }
+  rest = if events.get(end - 1) is some(:restart(_) | :point(_)) { end - 1 } else { end }
+  if events.get(rest - 1) is some(:guide(_)) { rest - 2 } else { rest - 1 }
+}
+
+// Whether these are just the events that an instant is due, when it comes after this run.
+pub spec fn are_due(own: [Event], run: [Fix], instant: Ended, settings: Settings) -> Bool {
+  (target, limits) = (instant.aim.target, settings.limits)
+  next = if instant.outcome is :fix(_) and target is not none { 2 } else { 1 }
+  if own.size < next { return false }
+
+  verdict = if own.size > next { verdict_in(own[next]) } else { Verdict.steady }
+  is_staked = verdict is :point(_) and target is not none
+  own.size == next + (if is_staked { 2 } else if verdict is :steady { 0 } else { 1 })
+    and outcome_in(own[0]) == instant.outcome
+    and is_due(verdict, run, instant, limits, settings.receiver.interval_ms)
+    and (if instant.outcome is :fix(fix) and target is some(set) {
+      own[1] is :guide(guide)
+        and is_guide_of(guide, fix.position.place, set)
+        and guide.is_usable == is_usable(instant, limits)
+    })
+    and if verdict is :point(point) and target is some(set) {
+      own[next + 1] is :stake(stake) and is_stake_of(stake, point.place, set)
+    }
 }
 
 // The steady run after these instants.
@@ -94,21 +118,45 @@ pub spec fn has_no_doubtful_point(events: [Event], instants: [Ended]) -> Bool {
   }
 }
 
+// **One setting.** Whether each stake judges the point before it by the target of that point's last
+// instant, and nothing was set or cleared between the beginnings of its first instant and its last.
+pub spec fn has_true_stakes(events: [Event], instants: [Ended]) -> Bool {
+  every at, event in events {
+    if event is :stake(stake) {
+      end = outcomes_in(events[..at]).size
+      at > 0
+        and events[at - 1] is :point(point)
+        and 0 <= end - point.fix_count < end <= instants.size
+        and instants[end - 1].aim.target is some(target)
+        and is_stake_of(stake, point.place, target)
+        and every number in end - point.fix_count + 1..end { not instants[number].aim.is_new }
+    }
+  }
+}
+
 pub proof fn the_rules_give_true_points(events: [Event], instants: [Ended], settings: Settings) {
   require follows_the_rules(events, instants, settings)
 
   claim has_true_points(events, settings)
   claim has_no_doubtful_point(events, instants)
+  claim has_true_stakes(events, instants)
 
   // The earlier points are true by induction, and a new one is made from the run.
   if events.size == 0 { return }
-  last = events.size - 1
-  at = if verdict_in(events[last]) is :steady { last } else { last - 1 }
+  at = last_start(events)
   the_rules_give_true_points(events[..at], instants[..instants.size - 1], settings)
+  the_run_is_the_latest_fixes(events, instants, settings)
+  spec last = if events[events.size - 1] is :stake(_) { events.size - 2 } else { events.size - 1 }
+  prove every later in at..events.size {
+    (if events[later] is :point(_) { later == last })
+      and if events[later] is :stake(_) { later == last + 1 }
+  }
+
   if events[last] is :point(point) {
     prove is_point_of(point, run_of(instants, settings))
-    the_run_is_the_latest_fixes(events, instants, settings)
     prove fixes_in(events[..last]) == fixes_in(events)
+    prove outcomes_in(events[..last]) == outcomes_in(events)
+    prove outcomes_in(events[..last + 1]) == outcomes_in(events)
   }
 }
 
@@ -122,9 +170,30 @@ proof fn the_run_is_the_latest_fixes(events: [Event], instants: [Ended], setting
   claim is_steady(run, settings.limits, settings.receiver.interval_ms)
   claim run.size <= instants.size and outcomes_in(events).size == instants.size
   claim every number in instants.size - run.size..instants.size { not instants[number].is_in_doubt }
+  claim every number in instants.size - run.size + 1..instants.size {
+    not instants[number].aim.is_new
+  }
 
   if events.size == 0 { return }
-  last = events.size - 1
-  at = if verdict_in(events[last]) is :steady { last } else { last - 1 }
+  at = last_start(events)
   the_run_is_the_latest_fixes(events[..at], instants[..instants.size - 1], settings)
+  only_the_first_is_an_outcome(
+    events[at..],
+    run_of(instants[..instants.size - 1], settings),
+    instants[instants.size - 1],
+    settings,
+  )
+  prove identical(events, events[..at] + events[at..])
+}
+
+proof fn only_the_first_is_an_outcome(
+  own: [Event],
+  run: [Fix],
+  instant: Ended,
+  settings: Settings,
+) {
+  require are_due(own, run, instant, settings)
+
+  claim outcomes_in(own) == [instant.outcome]
+  claim fixes_in(own) == if instant.outcome is :fix(fix) { [fix] } else { [] }
 }

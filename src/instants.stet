@@ -212,6 +212,11 @@ pub fn Grouper.add(edit self, sentence: Sentence) -> Ended? {
       == (has_bad_report(old @strays, @max_pdop) or has_bad_report(@strays, @max_pdop))
   }
 
+  // **One setting.** An instant keeps the aim that it began with, and only one is told of a change.
+  claim @open?.aim == if goes_on { (old @open)?.aim } else { old @next_aim }
+  claim @next_aim == Aim { ..old @next_aim, is_new: goes_on and old @next_aim.is_new }
+  claim if result is some(ended) { (old @open)?.aim == ended.aim }
+
   match sentence {
     :stamped(stamped) => @add_stamped(stamped)
     :satellites(satellites) => {
@@ -241,6 +246,7 @@ pub fn Grouper.finish(edit self) -> Ended? {
   claim @heard == old @heard and @given == old @given + listed(result) and @is_idle()
   claim if result?.outcome is some(:fix(fix)) { is_unborrowed(fix, @heard, @interval_ms, @opener) }
   claim (result is none) == (old @open is none)
+  claim result?.aim == (old @open)?.aim and @next_aim == old @next_aim
   claim if result is some(ended) {
     is_outcome_of(ended.outcome, (old @open)?.time, @heard[placed.start..placed.end])
   }

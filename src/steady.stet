@@ -123,6 +123,10 @@ pub spec fn Watcher.seen(self) -> [Fix] {
   if @run is some(run) { run.seen } else { [] }
 }
 
+pub spec fn is_usable(instant: Ended, limits: Limits) -> Bool {
+  instant.outcome is :fix(fix) and is_precise(fix, limits) and not instant.is_in_doubt
+}
+
 // Whether an instant lets a run go on, or begin if it's empty.
 pub spec fn goes_on(run: [Fix], instant: Ended, limits: Limits, interval_ms: Interval) -> Bool {
   instant.outcome is :fix(fix)
@@ -160,7 +164,10 @@ pub spec fn is_due(
 ) -> Bool {
   // **Restart.** Only a precise fix of the next instant, in the same place, in no doubt and under
   // the same setting of the target, avoids a restart.
-  if not goes_on(run, instant, limits, interval_ms) { return verdict is :restart(_) }
+  if not goes_on(run, instant, limits, interval_ms) {
+    return verdict is :restart(reason)
+      and (reason is :new_target) == (instant.aim.is_new and is_usable(instant, limits))
+  }
 
   // **Long enough.** The point comes just when the run reaches the hold time.
   longer = run_after(run, instant, limits, interval_ms)
