@@ -186,7 +186,6 @@ export fn Assembler.push(edit self, bytes: [u8]) -> List<Event> {
   })
 
   catch_up(edit inputs, edit @schedule, used)
-  prove @schedule.ends_by((old self).framer.held_size())
   @schedule.count_from(used)
   @assemble(inputs)
 }

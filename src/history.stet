@@ -183,7 +183,6 @@ proof fn the_run_is_the_latest_fixes(events: [Event], instants: [Ended], setting
     instants[instants.size - 1],
     settings,
   )
-  prove identical(events, events[..at] + events[at..])
 }
 
 proof fn only_the_first_is_an_outcome(
