@@ -1,6 +1,6 @@
 # survey
 
-A library for a C field program. Push in the bytes from a satellite receiver's serial port, and it gives back complete position fixes. Once the pole has been held steadily for long enough, it also gives an averaged point with its spread.
+A library for a C field program. Push in the bytes from a satellite receiver's serial port, and it gives back complete position fixes. Once the pole has been held steadily for long enough, it also gives an averaged point with its spread. Give it a design point, and it says where to move and how much to cut or fill.
 
 ## Build it and try it
 
@@ -52,7 +52,7 @@ int main(void) {
 
 Each instant gives a `fix` event, or an `incomplete` one that says what it lacked. That may be followed by a `restart` with its reason, or by a `point`. They come when the next instant begins. `survey_Assembler_held_ms` tells how far the run has got. Use an assembler from one thread at a time. out/survey.h documents every field.
 
-Angles are in nanodegrees, lengths in millimeters, and times in milliseconds since midnight UTC. A place is the antenna's, so subtract the pole's height yourself.
+Angles are in nanodegrees, lengths in millimeters, and times in milliseconds since midnight UTC. A place is the antenna's. Only guides and stakes, below, allow for the pole's height.
 
 | Setting | Default | |
 |-|-|-|
@@ -65,6 +65,51 @@ Angles are in nanodegrees, lengths in millimeters, and times in milliseconds sin
 | `limits.max_pdop` | 400 | In hundredths |
 | `limits.max_horizontal_error_mm`, `max_vertical_error_mm` | 20, 30 | The receiver's own estimates |
 | `limits.max_horizontal_move_mm`, `max_vertical_move_mm` | 20, 30 | From the run's first fix |
+
+## Stake out a design point
+
+    out/stakeout -s 39.700000090,-105.000000175,1599.975 -p 2000 < hosts/c/still.nmea
+
+That follows each fix with a guide, and the point with a stake:
+
+    guide 1: north 10 east -15 distance 19 cut 25 mm, usable
+    STAKE 1: tip 39.700000000 -105.000000000 1600.000 m, north 10 east -15 distance 19 cut 25 mm, on_target
+
+`-s LAT,LON[,ELEVATION]` is in degrees and meters, with up to nine and three decimals. It needs the pole's height, as `-p MM`. `-w MM,MM` gives the horizontal and vertical tolerances, which are otherwise 20 and 30. A value that's malformed or out of range gives a message and exit code 2, and so does `-s` without `-p`, or `-p` or `-w` without `-s`.
+
+Your own program can set, replace or clear the target between any two pushes:
+
+```c
+survey_Target target = {
+  .number = 7,  // 0 to 999,999,999
+  .latitude_ndeg = 39700000090,
+  .longitude_ndeg = -105000000175,
+  .elevation_mm = {.is_some = true, .value = 1599975},
+  .pole_mm = 2000,                // 0 to 10,000
+  .horizontal_tolerance_mm = 20,  // 1 to 10,000
+  .vertical_tolerance_mm = 30,    // 1 to 10,000
+};
+survey_NothingOrRefusal set = survey_Assembler_set_target(&assembler, &target);
+if (set.kind == survey_NothingOrRefusal_failed) {
+  // set.failed names the value that's out of range. The old target and the run still stand.
+}
+
+// Push bytes, and handle survey_Event_guide and survey_Event_stake.
+
+survey_Assembler_clear_target(&assembler);
+```
+
+The *tip* is the antenna's place, less the pole's height. Under a target, each fix is followed by a `guide`, before any restart or point. It's *usable* if the fix is within the limits of precision and not in doubt. Each point is followed by a `stake`, which gives the point's tip. Both give the target's number and these figures:
+
+- **North** and **east** say how far to move, to the nearest millimeter. They're the parts, along the tip's north and east, of the straight line from the tip to the target's latitude and longitude at the tip's own elevation. Elevations are taken as heights above WGS 84 for this.
+- **Distance** is those two combined before rounding, and then rounded up.
+- **Cut** is the tip's elevation less the design elevation, so a fill is negative. It's absent if there's no design elevation.
+
+If that line is over 10 km, the target is *too far*, and there are no figures. A stake is `off_position` if it's too far or the distance is over the horizontal tolerance. Otherwise it's `off_grade` if the cut or fill is over the vertical tolerance, and otherwise `on_target`.
+
+An instant begins with the `$` of its first sound timed sentence, and belongs to the target that was set when that byte was pushed. So events for the old target can still come after you change it. The latest target outlasts `finish`.
+
+Every accepted set or clear ends the run, so set the same target again to shoot again without moving. If there's a run, the first instant to begin afterward restarts it, and a usable fix is the first of the new run. The reason is `new_target`, which goes before a gap or a move, and after every other reason. `held_ms` goes by the events so far, so it only drops once you've been given that restart.
 
 ## The format
 
@@ -96,10 +141,13 @@ A GSA that can't be placed gets into no fix, and is ignored if it's good. It's *
 - **A leap second can misplace a GSA.** If GSA comes last, and all the timed sentences of a leap second are lost but its GSA isn't, the fix before gets that GSA. A receiver that sends GSA between two timed sentences needs no opener, and is safe.
 - **So can a wrong or repeated opener.** If GSA comes first, every fix gets the next instant's. If the opener is repeated after a GSA and its first copy is lost, the fix before gets that GSA. A misplaced GSA never affects the position, quality rating or accuracy.
 - **The checksums decide.** If a loss joins the start of one GGA to the end of a later one, and the checksum happens to match, the fix has the later quality rating. A sentence inside a damaged block is read, since it can't be told from one behind a false header, and so is one inside a block that's over `max_payload_bytes`.
+- **The pole is taken as plumb.** If it leans, the tip isn't where the figures say.
+- **The plans must use the receiver's datum,** for elevations as well as for latitude and longitude. Nothing is converted.
+- **Bytes still waiting in the port count as later** than a change of target, though the receiver sent them sooner. So push all that has arrived before you change it.
 
 ## What's proved
 
-These are claims of `Assembler.new`, `push` and `finish`, which are what C calls, or of the stages under them. They hold for any settings and any stream. src/format.stet, src/origin.stet and src/history.stet define their terms.
+These are claims of `Assembler.new`, `set_target`, `clear_target`, `push` and `finish`, which are what C calls, or of the stages under them. They hold for any settings and any stream. src/format.stet, src/origin.stet and src/history.stet define most of their terms.
 
 - **Your settings.** Every stage works by the settings that you gave, and they never change.
 - **Only sound sentences count.** The sentences that are found are exactly those that have the form above and a right checksum, and aren't inside a sound block that's within `max_payload_bytes`, in order, however the bytes are split. Fewer than 8,200 bytes are ever held back. A sentence is never read as another kind, and a report is never passed over because it can't be read. Damage that leaves a checksum right can't be seen. *This proof stops at a sentence's text, and the next ones begin once its fields have been read.*
@@ -109,18 +157,25 @@ These are claims of `Assembler.new`, `push` and `finish`, which are what C calls
   - it sends no GSA before any copy of that instant's `opener`, if you set one
   - the timestamps show the true time between one sentence and the next. They don't if a whole day goes unheard, or all the timed sentences of a leap second.
 - **No fix is withheld.** Each instant that ends is reported once, in order. It's `incomplete` only if its stretch really lacks the report that's named, or has one that can't be read, or two GGAs or GSTs that disagree.
-- **Restart.** An instant is followed by a `restart` exactly when it isn't a fix within the limits of precision, or is in doubt, or doesn't come next in the run, or is too far from the run's first fix. A restart forgets every earlier fix, and so does `finish`. *The proof takes the horizontal distance between two places on trust.*
+- **Restart.** An instant is followed by a `restart` exactly when it isn't a fix within the limits of precision, or is in doubt, or doesn't come next in the run, or is too far from the run's first fix, or is the first to begin after a set or a clear ended the run. A restart forgets every earlier fix, and so does `finish`. *The proof takes the horizontal distance between two places on trust.*
 - **No doubtful point.** An instant is in doubt exactly when a bad GSA that couldn't be placed came just before it or just after it, and no point counts such an instant. By *No borrowing*, that GSA's figures are in no fix.
 - **Long enough.** A fix is followed by a `point` exactly when its run first reaches the hold time, across midnight and leap seconds too. Until then, `held_ms` is how long the run has lasted.
 - **Exact count.** A point is the mean, to the nearest unit, of the last `fix_count` fixes that you were given, and those are the whole of its run. Its times and duration are theirs.
+- **Your target.** A target is refused exactly when a value is out of range, and then nothing changes. An accepted set or clear applies to bytes that are pushed later, and not to those held back. The latest target outlasts `push` and `finish`.
+- **Guides and stakes.** A fix has a guide, and a point has a stake, exactly when its instant has a target. The tip, the rounding, the cut, the 10 km limit and whether a guide is usable are as above. A restart is for `new_target` exactly when a usable fix is the first instant since a set or a clear ended a run. *The proof takes the straight line's north, east and up parts on trust.*
+- **One setting.** A stake judges its point by the target of the point's last instant, and nothing was set or cleared between the beginnings of its first instant and its last. *This proof begins once the sentences and the changes of target have been put in order.*
+- **True verdict.** A stake is `on_target` exactly when its point's tip isn't too far, and its distance and any cut or fill are within the tolerances. It's `off_position` exactly when it's too far or the distance is over.
 - **No crash.** No bytes can make a call panic or loop forever. Running out of memory would still abort the program.
 
 ## What's only tested
 
 - Reading the fields of a sentence, including its time, its quality code and rounding. So is passing each sentence that's found to the reader, and on to be grouped, and that `finish` ends the last instant.
 - The horizontal distance between two places, which is compared with published lengths and with straight lines through the Earth.
-- A point's spread, which reason a restart gives, and the default settings.
+- Putting the sentences and the changes of target in order, by where each `$` was, and passing those changes on to be grouped. A plain model tries changes at any byte of streams that are split and held back. What's proved above about an instant's target, and about the restart for it, rests on this.
+- That a caller who never sets or clears a target gets the same events as before there were targets.
+- The straight line to a target. It's worked out in floating point, and agrees with 50-digit answers to 0.00002 mm.
+- A point's spread, which other reason a restart gives, and the default settings.
 - The whole library from bytes to points, which is compared with plain models. One of them tries bad GSAs in every position, and gives each restart's reason.
-- The C interface and stakeout, with a day of fixes at 20 Hz, heavy noise, a leap second, a serial port's settings and a full disk. All test data is synthetic, and none is from a real receiver.
+- The C interface and stakeout, with a day of fixes at 20 Hz, heavy noise, a change of target at every byte, a leap second, a serial port's settings and a full disk. All test data is synthetic, and none is from a real receiver.
 
 That the settings are in range is checked at run time. NOTES.md has the rules. hosts/c has the caller and the C tests, which test/hosts.sh runs.
