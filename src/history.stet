@@ -146,6 +146,8 @@ pub proof fn the_rules_give_true_points(events: [Event], instants: [Ended], sett
   at = last_start(events)
   the_rules_give_true_points(events[..at], instants[..instants.size - 1], settings)
   the_run_is_the_latest_fixes(events, instants, settings)
+
+  // Of the new events, only the last can be a point, unless its stake follows it.
   spec last = if events[events.size - 1] is :stake(_) { events.size - 2 } else { events.size - 1 }
   prove every later in at..events.size {
     (if events[later] is :point(_) { later == last })
