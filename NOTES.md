@@ -1,7 +1,8 @@
 # Notes
 
 ## Open questions about the spec
-None.
+- **Should a position-only instant ever restart the run?** The ticket for the GST interval says that no restart follows one. But one can show RTK float, a bad GSA or a move, or be the first under a new target, and rules 3, 7 and 9 don't let a run go on through those. We keep the rules, and restart for just those.
+- **May a lost position-only instant cost the fix before it?** That ticket says that it costs nothing. But if GSA comes last, its opener is all that shows whose that GSA is. We keep rule 1, so the instant before lacks its GSA, and restarts the run.
 
 ## Rules that must always hold
 1. **No borrowing.** A fix's position, quality rating, accuracy and satellite report all come from one instant, whichever sentences were lost on the line. The only exceptions are under Limits in README.md: an unheard day or leap second, a wrong or repeated opener, an interval that's set too long, a checksum that matches by chance, and a sentence inside a damaged or oversized block.
@@ -15,10 +16,12 @@ None.
 9. **One setting.** A stake uses only instants that began under that one setting of its target, however the bytes were split or held back.
 10. **True verdict.** A stake is `on_target` exactly when its averaged tip is within the tolerances.
 11. **No target, no change.** If I never set or clear a target, I get no guide, no stake and no restart for `new_target`.
+12. **Fewer GSTs.** With the GST interval set, a still pole and good reports, a receiver that sends GST less often than GGA gives me a point as soon as its fixes span the hold time.
+13. **No GST interval, no change.** If I leave it unset, every incomplete instant restarts the run, and gaps are judged by the interval.
 
 ## Other rules
 - The format is NMEA 0183 mixed with u-blox UBX blocks, and the caller chooses the hold time and the limits. README.md gives the format and the defaults.
-- A lost report is a loss of precision, since nobody knows how good that instant was. A fix that gets worse, but stays within the caller's limits, isn't one.
+- A lost report is a loss of precision, since nobody knows how good that instant was. The exception is the GST and GSA of a position-only instant, which has a readable time and position, but no GST at all, while the GST interval is set. A fix that gets worse, but stays within the caller's limits, isn't one.
 - Movement is measured from the run's first fix, so that slow creep adds up.
 - If the pole stays put after its point, there is no second point until the run restarts.
 - An opener vouches for a GSA across midnight too. We risk a wrong GSA at a leap second sooner than restart at every midnight.
@@ -33,13 +36,16 @@ None.
 - A bad GSA that can't be placed puts only the first instant in doubt at the start of a stream, and only the last at `finish`. No doubt outlasts `finish`.
 - A dead-reckoned, manual or simulated position gives a fix, but never joins a run.
 - Errors and dilutions are rounded up, so rounding never brings one within its limit. Movement is judged after places are rounded to the nearest nanodegree and millimeter. A fix that's exactly at a limit is within it.
-- A fix that comes more than one and a half intervals after the last restarts the run, and so does a time that goes back. An instant that's sent twice in a row counts once, and restarts nothing.
+- A fix that comes more than one and a half intervals after the last restarts the run, and so does one whose time goes back. Those are GST intervals if that's set, and a position-only instant's time never restarts anything. An instant that's sent twice in a row counts once, and restarts nothing.
 - A precise fix that restarts the run by a new target, a gap or a move is the first of the new run, unless it's in doubt.
 - A point includes the fixes at both ends of its run, so five seconds at 1 Hz has six. They have equal weight, and the spread is their sample standard deviation.
-- A leap second, 23:59:60, counts as a second.
+- A leap second, 23:59:60, counts as a second, even if only position-only instants fall in it.
 - The library reads no clock and no date. It notices a silent receiver only by the gap when it resumes.
 - Sentences behind a damaged block are held back until the size in its header has gone by. If that size is over the largest payload, which the caller sets from 0 to 8,192 bytes, the header is noise at once.
 - `finish` drops a run that hasn't given its point. A GSA that no timed sentence follows can't be placed.
+- The GST interval is unset, or from 1 to 60,000 ms. It needn't be a multiple of the interval, or longer than it. An opener still goes by the interval.
+- A position-only instant gives its `incomplete`, but isn't a fix. It has no guide, never begins a run, isn't averaged or counted, and adds nothing to the time held until the next fix comes.
+- A position-only instant restarts a run if its GGA or GSA is outside the limits of precision, or it's in doubt, under a new target or too far from the run's first fix. The reason is what a fix would give, or `incomplete` if its GSA can't be read. If there's no run, it gives no restart.
 - An instant belongs to the target that was set when the `$` of its first sound timed sentence was pushed. So one that's sent twice in a row belongs to the target of its first copy.
 - Clearing the target ends the run even if none was set. A run that has given its point is still a run, so it restarts too.
 - A stake judges the point's place as it's given, to the nearest nanodegree and millimeter. A tip that's exactly at a tolerance is within it.
