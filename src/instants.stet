@@ -25,12 +25,20 @@ pub type Outcome = fix(Fix) | incomplete(Lack)
 // before it began.
 pub data Aim { target: Accepted? = none, is_new: Bool = false }
 
+// What's known of an instant that has a readable time and position, but no accuracy report at all.
+pub data PositionOnly { time_ms: TimeOfDay, position: Position, satellites: Slot<Satellites> }
+
 // An instant that's over. It's in doubt if a bad satellite report that couldn't be placed came just
 // before it or just after it.
-pub data Ended { outcome: Outcome, is_in_doubt: Bool = false, aim: Aim = Aim {} }
+pub data Ended {
+  outcome: Outcome,
+  position_only: PositionOnly? = none,
+  is_in_doubt: Bool = false,
+  aim: Aim = Aim {},
+}
 
 // What an instant has been told of one kind of report.
-type Slot<T: Plain> = empty | filled(T) | spoiled
+pub type Slot<T: Plain> = empty | filled(T) | spoiled
 
 fn Slot.fill<T: Plain + Equal>(edit self, report: T?) {
   self = match (self, report) {
@@ -112,8 +120,19 @@ fn Instant.outcome(self) -> Outcome {
   :fix(Fix { time_ms, position, accuracy, satellites })
 }
 
+fn Instant.position_only(self) -> PositionOnly? {
+  :empty = @accuracy else return none
+  :filled(position) = @position else return none
+  PositionOnly { time_ms: try @time, position, satellites: @satellites }
+}
+
 fn Instant.end(self, precedes_bad_stray: Bool) -> Ended {
-  Ended { outcome: @outcome(), is_in_doubt: @follows_bad_stray or precedes_bad_stray, aim: @aim }
+  Ended {
+    outcome: @outcome(),
+    position_only: @position_only(),
+    is_in_doubt: @follows_bad_stray or precedes_bad_stray,
+    aim: @aim,
+  }
 }
 
 // A receiver sends a satellite report for each constellation. They should have the same figures,

@@ -110,6 +110,30 @@ test "a clockless sentence ends the instant, and vouches for nothing" {
     == [:incomplete(:satellites), :incomplete(:time), :incomplete(:time), :incomplete(:accuracy)]
 }
 
+fn position_only_of(sentences: [Sentence]) -> PositionOnly? {
+  var grouper = Grouper.new(1000, none, 400)
+  for sentence in sentences { expect grouper.add(sentence) is none }
+  try grouper.finish()?.position_only
+}
+
+test "an instant with a position and no accuracy report keeps what it was told" {
+  only = PositionOnly { time_ms: time_of(1), position: fix_of(1).position, satellites: :empty }
+  expect position_only_of(burst(each("GGA", "RMC GGA GGA", "GGA GSA"), 1)) == only
+  expect position_only_of(burst("RMC GSA GGA", 1))
+    == PositionOnly { ..only, satellites: :filled(fix_of(1).satellites) }
+
+  expect position_only_of([rmc(1), :satellites(none), gga(1)])
+    == PositionOnly { ..only, satellites: :spoiled }
+}
+
+test "no other instant is position-only" {
+  expect position_only_of(burst(each("GGA GSA GST", "GGA GST", "GST", "RMC"), 1)) is none
+  expect position_only_of([gga(1), stamped(:gst, 1, :accuracy(none))]) is none
+  expect position_only_of([gga(1), stamped(:gga, 1, :position(fix_of(2).position))]) is none
+  expect position_only_of([stamped(:gga, 1, :position(none))]) is none
+  expect position_only_of([:clockless]) is none
+}
+
 // These are streams that the proof of no borrowing leaves out. Each is, sentence for sentence,
 // what a receiver that had lost nothing could send. README.md has them under Limits.
 test "a GSA is misplaced if a leap second's timed sentences, or a repeated opener, are lost" {
