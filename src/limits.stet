@@ -3,7 +3,7 @@
 must not panic
 
 import ./ground
-import ./reports { Dilution, Fix, Millimeters, Place, Quality }
+import ./reports { Dilution, Fix, Millimeters, Place, Position, Quality, Satellites }
 
 // Fixes carry no date, so a run has to be well under a day long for its times to be clear.
 pub const max_hold_ms = 12 * 3_600_000
@@ -63,16 +63,9 @@ pub spec fn is_precise(fix: Fix, limits: Limits) -> Bool {
 pub fn Limits.imprecision(self, fix: Fix) -> Reason? {
   claim (result is none) == is_precise(fix, self)
 
-  (position, accuracy) = (fix.position, fix.accuracy)
-  if position.quality is :unmeasured or Int(position.quality) < Int(@min_quality) {
-    return :low_quality
-  }
+  if @weakness(fix.position, fix.satellites) is some(reason) { return reason }
 
-  if position.satellites_used < @min_satellites or not fix.satellites.is_3d {
-    return :few_satellites
-  }
-
-  if fix.satellites.pdop > @max_pdop { return :poor_geometry }
+  accuracy = fix.accuracy
   if accuracy.up_mm > @max_vertical_error_mm { return :large_error }
 
   horizontal_squared = accuracy.north_mm * accuracy.north_mm + accuracy.east_mm * accuracy.east_mm
@@ -81,6 +74,19 @@ pub fn Limits.imprecision(self, fix: Fix) -> Reason? {
   } else {
     none
   }
+}
+
+// The same, by just the limits that need no accuracy report, and the satellites if they're known.
+pub fn Limits.weakness(self, position: Position, satellites: Satellites?) -> Reason? {
+  if position.quality is :unmeasured or Int(position.quality) < Int(@min_quality) {
+    return :low_quality
+  }
+
+  if position.satellites_used < @min_satellites { return :few_satellites }
+
+  sky = try satellites
+  if not sky.is_3d { return :few_satellites }
+  if sky.pdop > @max_pdop { :poor_geometry } else { none }
 }
 
 // This takes `ground.offset` on trust, since the prover can't follow its sines. Tests check it.

@@ -47,6 +47,13 @@ test "a fix that's just past any one limit is imprecise" {
   expect Limits {}.imprecision(fix) == reason
 }
 
+test "a position with no satellite report is judged by its own figures" {
+  position = fix_at_the_limits().position
+  expect Limits { max_pdop: 1 }.weakness(position, none) is none
+  expect Limits {}.weakness(Position { ..position, quality: :rtk_float }, none) == :low_quality
+  expect Limits { min_satellites: 6 }.weakness(position, none) == :few_satellites
+}
+
 fn accepted_qualities(min_quality: Quality) -> List<Quality> {
   Quality.all.filter(quality => {
     var fix = good_fix(0)
