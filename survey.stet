@@ -18,7 +18,8 @@ import ./src/steady { Point, Watcher, span_ms }
 
 // How the receiver has been set up.
 pub data Receiver {
-  // The time between its instants. It has to send GGA, GST and GSA for every one.
+  // The time between its instants. It has to send GGA, GST and GSA for every one, unless
+  // `gst_interval_ms` is set.
   interval_ms: Interval = 1000,
 
   // The sentence that it begins each instant with. This is only needed if its GSA comes after the
@@ -28,6 +29,10 @@ pub data Receiver {
   // The largest payload of any binary block that it sends. A damaged header can hold back about
   // this many bytes. A block that's larger is noise, so sentences inside it are read.
   max_payload_bytes: PayloadSize = 8192,
+
+  // The time between its instants that have a GST, if the others have none. A run then carries on
+  // through an instant that has a time and a position but no GST, unless it shows something wrong.
+  gst_interval_ms: Interval? = none,
 }
 
 pub data Settings { receiver: Receiver = Receiver {}, limits: Limits = Limits {} }
@@ -73,6 +78,7 @@ spec fn Assembler.settings(self) -> Settings {
       interval_ms: @grouper.interval_ms,
       opener: @grouper.opener,
       max_payload_bytes: @framer.max_payload,
+      gst_interval_ms: @watcher.gst_interval_ms,
     },
     limits: @watcher.limits,
   }
@@ -137,7 +143,7 @@ export fn Assembler.new(settings: Settings) -> Assembler {
     framer: Framer.new(receiver.max_payload_bytes),
     schedule: Schedule.new(),
     grouper: Grouper.new(receiver.interval_ms, receiver.opener, settings.limits.max_pdop),
-    watcher: Watcher.new(settings.limits, receiver.interval_ms),
+    watcher: Watcher.new(settings.limits, receiver.interval_ms, receiver.gst_interval_ms),
   }
 }
 

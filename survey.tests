@@ -125,7 +125,12 @@ test "a false header whose checksum matches by chance hides an instant, which re
 
 test "the defaults are those in the README" {
   expect default_settings() == Settings {
-    receiver: Receiver { interval_ms: 1000, opener: none, max_payload_bytes: 8192 },
+    receiver: Receiver {
+      interval_ms: 1000,
+      opener: none,
+      max_payload_bytes: 8192,
+      gst_interval_ms: none,
+    },
     limits: Limits {
       hold_ms: 5000,
       min_quality: :rtk_fixed,

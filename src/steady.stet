@@ -4,7 +4,7 @@ must not panic
 
 import ./average { Average, Spread, is_mean_of }
 import ./daytime { Interval, TimeOfDay, day_ms, elapsed_ms, is_next }
-import ./instants { Aim, Ended }
+import ./instants { Aim, Ended, PositionOnly }
 import ./limits { Hold, Limits, Reason, is_near, is_precise }
 import ./reports { Fix, Place }
 
@@ -90,6 +90,7 @@ fn Run.extend(edit self, fix: Fix, hold_ms: Hold) -> Point? {
 pub type Watcher {
   pub readonly limits: Limits,
   pub readonly interval_ms: Interval,
+  pub readonly gst_interval_ms: Interval?,
   run: Run? = none,
 }
   claim if @run is some(run) { is_steady(run.fixes, @limits, @interval_ms) }
@@ -177,8 +178,12 @@ pub spec fn is_due(
   verdict is :point(point) and is_point_of(point, longer)
 }
 
-pub fn Watcher.new(limits: Limits, interval_ms: Interval) -> Watcher {
-  Watcher { limits, interval_ms }
+pub fn Watcher.new(
+  limits: Limits,
+  interval_ms: Interval,
+  gst_interval_ms: Interval? = none,
+) -> Watcher {
+  Watcher { limits, interval_ms, gst_interval_ms }
 }
 
 pub fn Watcher.held_ms(self) -> Int {
@@ -194,7 +199,7 @@ pub fn Watcher.add(edit self, instant: Ended) -> Verdict {
   claim @seen() == run_after((old self).seen(), instant, @limits, @interval_ms)
   claim is_due(result, (old self).seen(), instant, @limits, @interval_ms)
 
-  :fix(fix) = instant.outcome else return @abandon_run(:incomplete)
+  :fix(fix) = instant.outcome else return @add_incomplete(instant)
   if @limits.imprecision(fix) is some(reason) { return @abandon_run(reason) }
   if instant.is_in_doubt { return @abandon_run(:doubtful_satellites) }
 
@@ -212,6 +217,28 @@ pub fn Watcher.add(edit self, instant: Ended) -> Verdict {
   if run.extend(fix, @limits.hold_ms) is some(point) { :point(point) } else { :steady }
 }
 
+fn Watcher.add_incomplete(edit self, instant: Ended) -> Verdict {
+  if @gst_interval_ms is none { return @abandon_run(:incomplete) }
+  only = instant.position_only else return @abandon_run(:incomplete)
+  if @objection(only, instant) is some(reason) { @abandon_run(reason) } else { :steady }
+}
+
+// Returns why the run can't carry on through a position-only instant, if there is a run and it
+// can't. Such an instant is no proof that the pole was steady, but it can show that it wasn't.
+fn Watcher.objection(self, only: PositionOnly, instant: Ended) -> Reason? {
+  run = try @run
+  weakness = match only.satellites {
+    :empty => @limits.weakness(only.position, none)
+    :filled(satellites) => @limits.weakness(only.position, satellites)
+    :spoiled => return :incomplete
+  }
+
+  if weakness is some(reason) { return reason }
+  if instant.is_in_doubt { return :doubtful_satellites }
+  if instant.aim.is_new { return :new_target }
+  if @limits.allows_move(run.average.first, only.position.place) { none } else { :moved }
+}
+
 fn Watcher.abandon_run(edit self, reason: Reason) -> Verdict {
   @run = none
   :restart(reason)
@@ -221,6 +248,6 @@ fn Watcher.abandon_run(edit self, reason: Reason) -> Verdict {
 fn Watcher.discontinuity(self, fix: Fix, aim: Aim) -> Reason? {
   run = try @run
   if aim.is_new { return :new_target }
-  if not is_next(run.last_ms, fix.time_ms, @interval_ms) { return :gap }
+  if not is_next(run.last_ms, fix.time_ms, @gst_interval_ms else @interval_ms) { return :gap }
   if @limits.allows_move(run.average.first, fix.position.place) { none } else { :moved }
 }
