@@ -18,11 +18,13 @@ data Instant {
   used: Int = 12,
   north_ndeg: Int = 0,
   up_mm: Int = 0,
+  is_leap_day: Bool = false,
 }
 
 fn Instant.time(self) -> Text {
-  ms = (noon_ms + @ms) % 86_400_000
-  clock = [ms / 3_600_000, ms / 60_000 % 60, ms / 1000 % 60]
+  ms = (noon_ms + @ms) % (if @is_leap_day { 86_401_000 } else { 86_400_000 })
+  minute = min(ms / 60_000, 24 * 60 - 1)
+  clock = [minute / 60, minute % 60, ms / 1000 - minute * 60]
   "{clock.map(part => part.zero_pad(2)).join("")}.{(ms % 1000).zero_pad(3)}"
 }
 
@@ -179,6 +181,26 @@ test "a last GSA still isn't placed if the very next opener is lost, since it ma
   var sent = instants(0, 1200, is_whole_second, "GGA GST GSA")
   _ = sent.remove(1)
   expect story(events_of(sent, new_assembler(opener: :gga))) == "no satellites incomplete ... 1.0 ."
+}
+
+// From 23:59:57 to 00:00:05 on a day with a leap second, which begins 3,000 ms after the start.
+fn across_a_leap_second(is_full: fn(Int) -> Bool) -> List<Instant> {
+  start_ms = noon_ms - 3000
+  instants(start_ms, start_ms + 9000, ms => is_full(ms - start_ms))
+    .map(instant => Instant { ..instant, is_leap_day: true })
+}
+
+test "a leap second counts toward the hold, whether or not a fix falls in it" {
+  every_ms = each(1000, 2000, 5000)
+  sent = across_a_leap_second(ms => ms % every_ms == 0)
+  point = points_in(events_of(sent, new_assembler(every_ms)))[0]
+  expect point.duration_ms == 5000.round_up(every_ms)
+  expect point.fix_count == point.duration_ms / every_ms + 1
+}
+
+test "a GST that's lost in a leap second is a gap" {
+  expect upshot(events_of(across_a_leap_second(ms => is_whole_second(ms) and ms != 3000)))
+    == "gap [6 from 0.0 to 5.0]"
 }
 
 const plain = Instant { ms: 400, names: "GGA" }

@@ -8,17 +8,19 @@ pub const day_ms = 86_400_000
 pub type TimeOfDay = Int where 0 <= it < day_ms + 1000
 
 // Returns the time from `from` until the clock next reads `to`, which may be after midnight. A step
-// back in time therefore looks like most of a day.
-pub fn elapsed_ms(from: TimeOfDay, to: TimeOfDay) -> Int {
+// back in time therefore looks like most of a day. `is_leap_day` says that the day of `from` is
+// known to end with a leap second, which the two times alone may not show.
+pub fn elapsed_ms(from: TimeOfDay, to: TimeOfDay, is_leap_day: Bool = false) -> Int {
   claim 0 <= result < day_ms + 1000
   claim (result == 0) == (from == to)
-  claim if from < day_ms and to < day_ms { result == (to - from).floor_mod(day_ms) }
 
-  // A day on which either time is in a leap second is a second longer.
-  claim if from >= day_ms or to >= day_ms { result == (to - from).floor_mod(day_ms + 1000) }
+  // A day on which either time is in a leap second is a second longer too.
+  spec is_longer = is_leap_day or from >= day_ms or to >= day_ms
+  claim if not is_longer { result == (to - from).floor_mod(day_ms) }
+  claim if is_longer { result == (to - from).floor_mod(day_ms + 1000) }
 
   if to >= from { return to - from }
-  midnight = if from >= day_ms { day_ms + 1000 } else { day_ms }
+  midnight = if is_leap_day or from >= day_ms { day_ms + 1000 } else { day_ms }
   midnight - from + to
 }
 
@@ -27,13 +29,20 @@ pub type Interval = Int where 1 <= it <= 60_000
 
 // Whether `to` is the instant right after `from`. Timestamps are rounded, so it may be up to half
 // an interval late.
-pub fn is_next(from: TimeOfDay, to: TimeOfDay, interval_ms: Interval) -> Bool {
-  // There's no room for an instant between them.
-  claim if result { from != to and elapsed_ms(from, to) < 2 * interval_ms }
-  claim if elapsed_ms(from, to) == interval_ms { result }
-  claim result == (from != to and 2 * elapsed_ms(from, to) <= 3 * interval_ms)
+pub fn is_next(
+  from: TimeOfDay,
+  to: TimeOfDay,
+  interval_ms: Interval,
+  is_leap_day: Bool = false,
+) -> Bool {
+  spec step_ms = elapsed_ms(from, to, is_leap_day)
 
-  0 < elapsed_ms(from, to) <= interval_ms + interval_ms / 2
+  // There's no room for an instant between them.
+  claim if result { from != to and step_ms < 2 * interval_ms }
+  claim if step_ms == interval_ms { result }
+  claim result == (from != to and 2 * step_ms <= 3 * interval_ms)
+
+  0 < elapsed_ms(from, to, is_leap_day) <= interval_ms + interval_ms / 2
 }
 
 // The same, but `to` mustn't be a quarter of an interval early either. A receiver that takes such

@@ -7,6 +7,12 @@ test elapsed_ms {
   5000, 4000             => 86_399_000
 }
 
+test "a leap second that's known of counts once, and only if the step crosses midnight" {
+  expect elapsed_ms(86_399_000, 0, is_leap_day: true) == 2000
+  expect elapsed_ms(86_400_000, 0, is_leap_day: true) == 1000
+  expect elapsed_ms(86_399_400, 86_400_400, is_leap_day: true) == 1000
+}
+
 test is_next {
   86_399_800, 0, 200 => true
   1000, 1300, 200    => true

@@ -31,6 +31,9 @@ type Run {
   start_ms: TimeOfDay,
   last_ms: TimeOfDay,
 
+  // Whether a position-only instant since the last fix was in a leap second.
+  is_leap_day: Bool = false,
+
   // This is added up a step at a time, so that midnight and leap seconds are counted rightly.
   held_ms: Size = 0,
   fixes: ProofOnly<List<Fix>>,  // Those that were averaged.
@@ -67,8 +70,9 @@ fn Run.extend(edit self, fix: Fix, hold_ms: Hold) -> Point? {
   proved require fix.time_ms != @last_ms
   proved require if @held_ms < hold_ms { @last_ms == @fixes[@fixes.size - 1].time_ms }
 
-  step_ms = elapsed_ms(@last_ms, fix.time_ms)
+  step_ms = elapsed_ms(@last_ms, fix.time_ms, @is_leap_day)
   @last_ms = fix.time_ms
+  @is_leap_day = false
   @seen = proof_only(@seen + [fix])
   if @held_ms >= hold_ms { return none }
 
@@ -220,7 +224,9 @@ pub fn Watcher.add(edit self, instant: Ended) -> Verdict {
 fn Watcher.add_incomplete(edit self, instant: Ended) -> Verdict {
   if @gst_interval_ms is none { return @abandon_run(:incomplete) }
   only = instant.position_only else return @abandon_run(:incomplete)
-  if @objection(only, instant) is some(reason) { @abandon_run(reason) } else { :steady }
+  if @objection(only, instant) is some(reason) { return @abandon_run(reason) }
+  if edit @run is some(run) and only.time_ms >= day_ms { run.is_leap_day = true }
+  :steady
 }
 
 // Returns why the run can't carry on through a position-only instant, if there is a run and it
@@ -248,6 +254,7 @@ fn Watcher.abandon_run(edit self, reason: Reason) -> Verdict {
 fn Watcher.discontinuity(self, fix: Fix, aim: Aim) -> Reason? {
   run = try @run
   if aim.is_new { return :new_target }
-  if not is_next(run.last_ms, fix.time_ms, @gst_interval_ms else @interval_ms) { return :gap }
+  interval_ms = @gst_interval_ms else @interval_ms
+  if not is_next(run.last_ms, fix.time_ms, interval_ms, run.is_leap_day) { return :gap }
   if @limits.allows_move(run.average.first, fix.position.place) { none } else { :moved }
 }
