@@ -42,6 +42,19 @@ expect_refusal PayloadSize -b -1
 dist/stakeout -b 0 < /dev/null
 dist/stakeout -b 8192 < /dev/null
 
+# This receiver sends GGA five times a second, but GSA and GST only once.
+dist/stakeout -i 200 -g 1000 < hosts/c/sparse.nmea > dist/sparse.out
+diff hosts/c/sparse.expected dist/sparse.out
+dist/stakeout -i 200 < hosts/c/sparse.nmea > dist/unset.out
+sed -e '/^POINT/d' -e '/^incomplete/a restart: the instant was incomplete' hosts/c/sparse.expected |
+  diff - dist/unset.out
+
+expect_refusal Interval -g 0
+expect_refusal Interval -g 60001
+for value in "" 1s 1.5; do expect_refusal usage -g "$value"; done
+dist/stakeout -g 1 < /dev/null
+dist/stakeout -g 60000 < /dev/null
+
 # This antenna is still at 39.7, -105 and 1602 m.
 spot=39.700000090,-105.000000175
 dist/stakeout -s $spot,1599.975 -p 2000 < hosts/c/still.nmea > dist/still.out

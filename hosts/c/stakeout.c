@@ -142,7 +142,8 @@ static void print_and_drop(survey_EventList events) {
 }
 
 static _Noreturn void exit_with_usage(void) {
-  fputs("usage: stakeout [-t HOLD_MS] [-i INTERVAL_MS] [-o GGA|GST|RMC|GLL|GNS] [-b BYTES]\n"
+  fputs("usage: stakeout [-t HOLD_MS] [-i INTERVAL_MS] [-g GST_INTERVAL_MS]\n"
+        "                [-o GGA|GST|RMC|GLL|GNS] [-b BYTES]\n"
         "                [-s LAT,LON[,ELEVATION] -p POLE_MM [-w HORIZONTAL_MM,VERTICAL_MM]]"
         " < PORT\n"
         "Degrees may have up to nine decimals, and meters three.\n", stderr);
@@ -225,10 +226,14 @@ static Options parse_options(int argc, char **argv) {
   survey_Settings settings = survey_default_settings();
   survey_Target target = {.number = 1, .horizontal_tolerance_mm = 20, .vertical_tolerance_mm = 30};
   bool has_target = false, has_pole = false, has_tolerances = false;
-  for (int option; (option = getopt(argc, argv, "t:i:o:b:s:p:w:")) != -1;) {
+  for (int option; (option = getopt(argc, argv, "t:i:g:o:b:s:p:w:")) != -1;) {
     switch (option) {
       case 't': settings.limits.hold_ms = parse_number(optarg); break;
       case 'i': settings.receiver.interval_ms = parse_number(optarg); break;
+      case 'g':
+        settings.receiver.gst_interval_ms.is_some = true;
+        settings.receiver.gst_interval_ms.value = parse_number(optarg);
+        break;
       case 'o': settings.receiver.opener = parse_opener(optarg); break;
       case 'b': settings.receiver.max_payload_bytes = parse_number(optarg); break;
       case 's': parse_spot(optarg, &target); has_target = true; break;

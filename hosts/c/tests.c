@@ -69,7 +69,8 @@ static void push_sentence(Rover *rover, const char *body) {
   push(rover, line, (size_t)snprintf(line, sizeof line, "$%s*%02X\r\n", body, checksum));
 }
 
-static void push_instant(Rover *rover, int64_t elapsed_ms, int altitude_mm) {
+// An instant that isn't full is a GGA alone.
+static void push_reports(Rover *rover, int64_t elapsed_ms, int altitude_mm, bool is_full) {
   int ms = (int)(elapsed_ms % DAY_MS);
   char time[32], body[200];
   snprintf(time, sizeof time, "%02d%02d%02d.%03d", ms / HOUR_MS, ms / 60000 % 60,
@@ -77,9 +78,14 @@ static void push_instant(Rover *rover, int64_t elapsed_ms, int altitude_mm) {
   snprintf(body, sizeof body, "GNGGA,%s,3345.0,S,15115.0,E,4,12,0.6,%d.%03d,M,22.1,M,1.0,0000",
            time, altitude_mm / 1000, altitude_mm % 1000);
   push_sentence(rover, body);
+  if (!is_full) return;
   push_sentence(rover, "GNGSA,A,3,02,05,12,15,18,,,,,,,,1.1,0.6,0.9,1");
   snprintf(body, sizeof body, "GNGST,%s,9,,,,0.008,0.008,0.012", time);
   push_sentence(rover, body);
+}
+
+static void push_instant(Rover *rover, int64_t elapsed_ms, int altitude_mm) {
+  push_reports(rover, elapsed_ms, altitude_mm, true);
 }
 
 static void test_the_longest_hold_across_midnight(void) {
@@ -182,6 +188,38 @@ static void test_the_largest_payload_is_from_0_to_8192(void) {
   }
 }
 
+static void test_the_gst_interval_is_from_1_to_60000(void) {
+  const int64_t times[] = {INT64_MIN, -1, 0, 1, 60000, 60001, INT64_MAX};
+  for (size_t i = 0; i < sizeof times / sizeof *times; i++) {
+    survey_Settings settings = survey_default_settings();
+    settings.receiver.gst_interval_ms.is_some = true;
+    settings.receiver.gst_interval_ms.value = times[i];
+    survey_Assembler assembler;
+    bool is_accepted = survey_try_Assembler_new(NULL, &settings, &assembler) == survey_RETURNED;
+    EXPECT(is_accepted == (times[i] == 1 || times[i] == 60000));
+    if (is_accepted) survey_drop_Assembler(&assembler);
+  }
+}
+
+static void test_the_longest_hold_with_a_gst_once_a_minute(void) {
+  survey_Settings settings = survey_default_settings();
+  settings.receiver.interval_ms = 50;
+  settings.receiver.gst_interval_ms.is_some = true;
+  settings.receiver.gst_interval_ms.value = 60000;
+  settings.limits.hold_ms = 12 * HOUR_MS;
+  Rover rover = {0};
+  survey_Assembler_new(&settings, &rover.assembler);
+  for (int64_t ms = 18 * HOUR_MS; ms < 42 * HOUR_MS; ms += 50) {
+    push_reports(&rover, ms, ms % 60000 ? 20030 : 20000, ms % 60000 == 0);
+  }
+  finish(&rover);
+
+  survey_Point point = rover.last_point;
+  EXPECT(rover.fixes == 1440 && rover.restarts == 0 && rover.points == 1);
+  EXPECT(point.fix_count == 721 && point.duration_ms == 12 * HOUR_MS);
+  EXPECT(point.place.altitude_mm == 20000 && point.spread.up_mm == 0);
+}
+
 // The target is right under an antenna that's at 20 m.
 static survey_NothingOrRefusal set_target(Rover *rover, int64_t number) {
   survey_Target target = {
@@ -242,6 +280,8 @@ int main(void) {
   test_two_assemblers_are_independent();
   test_a_negative_limit_is_refused();
   test_the_largest_payload_is_from_0_to_8192();
+  test_the_gst_interval_is_from_1_to_60000();
+  test_the_longest_hold_with_a_gst_once_a_minute();
   test_a_refused_target_costs_nothing();
   test_a_day_with_a_new_target_every_minute();
   test_a_change_at_every_byte_that_is_held_back();
