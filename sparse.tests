@@ -1,5 +1,6 @@
 // Takes a receiver that sends GGA five times a second, but GST less often.
 
+import ./src/limits { Limits }
 import ./src/nmea { Timed }
 import ./src/samples { target_7 }
 import ./src/staking { Figures }
@@ -253,4 +254,148 @@ test "a target that's set between two fixes restarts the run once, at the next i
   events = events_of(until(6000)[2..], assembler)
   expect story(events).starts_with(".. new_target .. 1.0 #7 ....")
   expect upshot(events) == "new_target [6 from 1.0 to 6.0]"
+}
+
+// What can be odd about an instant, whether or not it was due a GST.
+type Oddity =
+  | silent
+  | lost_gst
+  | lost_gga
+  | extra_gst
+  | blank_gst
+  | float
+  | flat_gsa
+  | stray_gsa
+  | nudged
+  | lifted
+  | new_target
+
+// Each oddity has the number of its instant.
+type Oddities = List<(u8, Oddity)> where it.size <= 8
+
+data Sent { instant: Instant, odd: Set<Oddity> }
+
+// Forty instants from noon, of which one in `ratio` is due a GST. Each has an RMC at both ends, so
+// that only a GSA after those is a stray.
+fn script(oddities: Oddities, ratio: Int) -> List<Sent> {
+  List.filled_by(40, number => {
+    odd = Set.of(oddities.filter(one => Int(one.0) % 40 == number).map(one => one.1))
+    has_gst = (number % ratio == 0 or odd.has(:extra_gst)) and not odd.has(:lost_gst)
+    names = [
+      (true, "RMC"),
+      (not odd.has(:lost_gga), "GGA"),
+      (has_gst, "GSA"),
+      (odd.has(:flat_gsa), "flat_GSA"),
+      (has_gst, "GST"),
+      (odd.has(:blank_gst), "blank_GST"),
+      (true, "RMC"),
+      (odd.has(:stray_gsa), "flat_GSA"),
+    ]
+      .filter(name => name.0 and not odd.has(:silent))
+      .map(name => name.1)
+      .join(" ")
+
+    up_mm = if odd.has(:lifted) { 31 } else if odd.has(:nudged) { 30 } else { 0 }
+    quality = if odd.has(:float) { 5 } else { 4 }
+    Sent { instant: Instant { ms: number * 200, names, quality, up_mm }, odd }
+  })
+}
+
+fn Sent.has(self, name: Str) -> Bool { @instant.names.words().has(name) }
+
+const short_hold_ms = 2000
+
+fn play(all: [Sent], gst_interval_ms: Int?) -> List<Event> {
+  receiver = Receiver { interval_ms: 200, gst_interval_ms }
+  var assembler = Assembler.new(Settings { receiver, limits: Limits { hold_ms: short_hold_ms } })
+  var events = List<Event>()
+  for sent in all {
+    if sent.odd.has(:new_target) { assembler.set_target(target_7) }
+    events.append(assembler.push(sent.instant.bytes()))
+  }
+
+  events + assembler.finish()
+}
+
+// This goes by what the receiver sent, and knows nothing of runs or position-only instants.
+test "no point spans a float, a bad GSA, a lifted pole or a new target" (oddities: Oddities) {
+  ratio = each(1, 2, 5)
+  all = script(oddities, ratio)
+  for point in points_in(play(all, ratio * 200)) {
+    spanned = all.filter(sent => point.start_ms <= noon_ms + sent.instant.ms <= point.end_ms)
+    expect not spanned[1..].any(sent => sent.odd.has(:new_target))
+    for sent in spanned.filter(sent => sent.has("RMC")) {
+      expect sent.instant.quality == 4 and not sent.has("flat_GSA")
+      expect (sent.instant.up_mm - spanned[0].instant.up_mm).abs() <= 30
+    }
+
+    expect point.fix_count == spanned.count(sent => sent.has("GST"))
+  }
+}
+
+// The story that's due, without its guides and stakes.
+fn expected_story(all: [Sent], gst_interval_ms: Int?) -> Text {
+  var told = "", run = List<Instant>(), is_new = false, follows_stray = false
+  for sent in all {
+    is_new = is_new or sent.odd.has(:new_target)
+    if not sent.has("RMC") { continue }
+
+    instant = sent.instant
+    is_readable = sent.has("GGA") and not sent.has("blank_GST")
+    is_fix = is_readable and sent.has("GST")
+    is_position_only = is_readable and not is_fix and gst_interval_ms is not none
+    told.add(
+      if is_fix {
+        " {seconds(instant.ms)} "
+      } else if sent.has("GGA") {
+        "."
+      } else {
+        " no position "
+      }
+    )
+
+    // The first four bar a fix from beginning the next run.
+    step_ms = instant.ms - (run.last()?.ms else instant.ms)
+    faults = [
+      (not is_fix and not is_position_only, "incomplete"),
+      (instant.quality == 5, "low_quality"),
+      (sent.odd.has(:flat_gsa), "few_satellites"),
+      (follows_stray or sent.odd.has(:stray_gsa), "doubtful_satellites"),
+      (run.size > 0 and is_new, "new_target"),
+      (is_fix and 2 * step_ms > 3 * (gst_interval_ms else 200), "gap"),
+      (run.size > 0 and (instant.up_mm - run[0].up_mm).abs() > 30, "moved"),
+    ]
+
+    is_new = false
+    follows_stray = sent.odd.has(:stray_gsa)
+    if faults.first_where(fault => fault.0) is some((_, reason)) {
+      if run.size > 0 or not is_position_only { told.add(" {reason} ") }
+      run.clear()
+    }
+
+    if not is_fix or faults[..4].any(fault => fault.0) { continue }
+    run.push(instant)
+    first_ms = run[0].ms
+    if run.first_where(fix => fix.ms - first_ms >= short_hold_ms) == instant {
+      told.add(" [{run.size} from {seconds(first_ms)} to {seconds(instant.ms)}] ")
+    }
+  }
+
+  told.words().list().join(" ")
+}
+
+test "the events agree with a plain model, with the GST interval set or not" (oddities: Oddities) {
+  ratio = each(1, 2, 5)
+  (all, gst_interval_ms) = (script(oddities, ratio), each(none, some(ratio * 200)))
+  events = play(all, gst_interval_ms).filter(event => event is not :guide(_) | :stake(_))
+  expect story(events) == expected_story(all, gst_interval_ms)
+}
+
+test "a still pole gives its point at the first fix that spans the hold" (rate: u8, hold: u16) {
+  (every_ms, hold_ms) = (200 * (Int(rate) % 10 + 1), Int(hold) % 6000 + 1)
+  receiver = Receiver { interval_ms: 200, gst_interval_ms: every_ms }
+  assembler = Assembler.new(Settings { receiver, limits: Limits { hold_ms } })
+  events = events_of(instants(0, 8000, ms => ms % every_ms == 0), assembler)
+  end_ms = hold_ms.round_up(every_ms)
+  expect upshot(events) == "[{end_ms / every_ms + 1} from 0.0 to {seconds(end_ms)}]"
 }
