@@ -41,7 +41,8 @@ pub data Settings { receiver: Receiver = Receiver {}, limits: Limits = Limits {}
 export fn default_settings() -> Settings { Settings {} }
 
 // Each instant gives a `fix` or is `incomplete`. A `restart` follows if the instant broke the
-// steady run, or wasn't good enough to begin one. A `point` follows if it completed the hold.
+// steady run, or wasn't good enough to begin one. If the GST interval is set, an instant that's
+// position-only has one only if it broke a run. A `point` follows a fix that completed the hold.
 // Under a target, each fix is followed at once by a `guide`, and each point by a `stake`.
 // C numbers these in order, so a new one goes last.
 pub type Event =

@@ -5,13 +5,14 @@ import ../survey { Event, Settings }
 import ./instants { Ended, Outcome }
 import ./reports { Fix }
 import ./staking { is_guide_of, is_stake_of }
-import ./steady { Point, Verdict, is_due, is_point_of, is_steady, is_usable, run_after, span_ms }
+import ./steady { Point, Rules, Verdict, fixes_of, is_due, is_point_of, is_steady, is_usable }
+import ./steady { run_after, span_ms }
 
 // Whether the events follow the rules, and no point or stake does any of the harms that they're to
 // prevent.
 pub spec fn is_sound_history(events: [Event], instants: [Ended], settings: Settings) -> Bool {
   follows_the_rules(events, instants, settings)
-    and has_true_points(events, settings)
+    and has_true_points(events, instants, settings)
     and has_no_doubtful_point(events, instants)
     and has_true_stakes(events, instants)
 }
@@ -39,7 +40,7 @@ pub spec fn last_start(events: [Event]) -> Int {
 }
 
 // Whether these are just the events that an instant is due, when it comes after this run.
-pub spec fn are_due(own: [Event], run: [Fix], instant: Ended, settings: Settings) -> Bool {
+pub spec fn are_due(own: [Event], run: [Ended], instant: Ended, settings: Settings) -> Bool {
   (target, limits) = (instant.aim.target, settings.limits)
   next = if instant.outcome is :fix(_) and target is not none { 2 } else { 1 }
   if own.size < next { return false }
@@ -48,7 +49,7 @@ pub spec fn are_due(own: [Event], run: [Fix], instant: Ended, settings: Settings
   is_staked = verdict is :point(_) and target is not none
   own.size == next + (if is_staked { 2 } else if verdict is :steady { 0 } else { 1 })
     and outcome_in(own[0]) == instant.outcome
-    and is_due(verdict, run, instant, limits, settings.receiver.interval_ms)
+    and is_due(verdict, run, instant, rules_of(settings))
     and (if instant.outcome is :fix(fix) and target is some(set) {
       own[1] is :guide(guide)
         and is_guide_of(guide, fix.position.place, set)
@@ -59,11 +60,19 @@ pub spec fn are_due(own: [Event], run: [Fix], instant: Ended, settings: Settings
     }
 }
 
+spec fn rules_of(settings: Settings) -> Rules {
+  Rules {
+    limits: settings.limits,
+    interval_ms: settings.receiver.interval_ms,
+    gst_interval_ms: settings.receiver.gst_interval_ms,
+  }
+}
+
 // The steady run after these instants.
-pub spec fn run_of(instants: [Ended], settings: Settings) -> [Fix] {
+pub spec fn run_of(instants: [Ended], settings: Settings) -> [Ended] {
   last = instants.last() else return []
   run = run_of(instants[..instants.size - 1], settings)
-  run_after(run, last, settings.limits, settings.receiver.interval_ms)
+  run_after(run, last, rules_of(settings))
 }
 
 pub spec fn outcome_in(event: Event) -> Outcome? {
@@ -86,34 +95,53 @@ pub spec fn verdict_in(event: Event) -> Verdict {
   }
 }
 
+// The last instants, back to the one that makes this many fixes.
+spec fn back_to(instants: [Ended], fix_count: Int) -> [Ended] {
+  last = instants.last() else return []
+  if fix_count <= 0 { return [] }
+  rest = if last.outcome is :fix(_) { fix_count - 1 } else { fix_count }
+  back_to(instants[..instants.size - 1], rest) + [last]
+}
+
+// Every instant from a point's first fix to its last, if it follows these events.
+spec fn spanned_by(point: Point, earlier: [Event], instants: [Ended]) -> [Ended] {
+  back_to(instants[..min(outcomes_in(earlier).size, instants.size)], point.fix_count)
+}
+
 // **Exact count.** Whether each point is the average of as many of the fixes reported just before
-// it as it states, and those were steady for the whole hold time.
-pub spec fn has_true_points(events: [Event], settings: Settings) -> Bool {
+// it as it states, and those and the instants between them were steady for the whole hold time.
+pub spec fn has_true_points(events: [Event], instants: [Ended], settings: Settings) -> Bool {
   every at, event in events {
-    if event is :point(point) { is_true_point(point, fixes_in(events[..at]), settings) }
+    if event is :point(point) {
+      spanned = spanned_by(point, events[..at], instants)
+      is_true_point(point, fixes_in(events[..at]), spanned, settings)
+    }
   }
 }
 
-pub spec fn is_true_point(point: Point, reported: [Fix], settings: Settings) -> Bool {
-  if not (2 <= point.fix_count <= reported.size) { return false }
-  used = reported[reported.size - point.fix_count..]
-  is_point_of(point, used)
-    and is_steady(used, settings.limits, settings.receiver.interval_ms)
-    and span_ms(used) >= settings.limits.hold_ms
+pub spec fn is_true_point(
+  point: Point,
+  reported: [Fix],
+  spanned: [Ended],
+  settings: Settings,
+) -> Bool {
+  2 <= point.fix_count <= reported.size
+    and fixes_of(spanned) == reported[reported.size - point.fix_count..]
+    and is_point_of(point, spanned)
+    and is_steady(spanned, rules_of(settings))
+    and span_ms(spanned) >= settings.limits.hold_ms
 }
 
 pub spec fn fixes_in(events: [Event]) -> [Fix] {
   events.flat_map(event => if event is :fix(fix) { [fix] } else { [] })
 }
 
-// **No doubtful point.** Whether none of the instants that a point counts was in doubt.
+// **No doubtful point.** Whether none of the instants that a point spans was in doubt.
 pub spec fn has_no_doubtful_point(events: [Event], instants: [Ended]) -> Bool {
   every at, event in events {
     if event is :point(point) {
-      end = outcomes_in(events[..at]).size
-      0 <= end - point.fix_count
-        and end <= instants.size
-        and every number in end - point.fix_count..end { not instants[number].is_in_doubt }
+      outcomes_in(events[..at]).size <= instants.size
+        and every instant in spanned_by(point, events[..at], instants) { not instant.is_in_doubt }
     }
   }
 }
@@ -123,13 +151,12 @@ pub spec fn has_no_doubtful_point(events: [Event], instants: [Ended]) -> Bool {
 pub spec fn has_true_stakes(events: [Event], instants: [Ended]) -> Bool {
   every at, event in events {
     if event is :stake(stake) {
-      end = outcomes_in(events[..at]).size
-      at > 0
-        and events[at - 1] is :point(point)
-        and 0 <= end - point.fix_count < end <= instants.size
-        and instants[end - 1].aim.target is some(target)
-        and is_stake_of(stake, point.place, target)
-        and every number in end - point.fix_count + 1..end { not instants[number].aim.is_new }
+      at > 0 and events[at - 1] is :point(point) and {
+        spanned = spanned_by(point, events[..at - 1], instants)
+        spanned.last()?.aim.target is some(target)
+          and is_stake_of(stake, point.place, target)
+          and every number in 1..spanned.size { not spanned[number].aim.is_new }
+      }
     }
   }
 }
@@ -137,7 +164,7 @@ pub spec fn has_true_stakes(events: [Event], instants: [Ended]) -> Bool {
 pub proof fn the_rules_give_true_points(events: [Event], instants: [Ended], settings: Settings) {
   require follows_the_rules(events, instants, settings)
 
-  claim has_true_points(events, settings)
+  claim has_true_points(events, instants, settings)
   claim has_no_doubtful_point(events, instants)
   claim has_true_stakes(events, instants)
 
@@ -158,7 +185,6 @@ pub proof fn the_rules_give_true_points(events: [Event], instants: [Ended], sett
     prove is_point_of(point, run_of(instants, settings))
     prove fixes_in(events[..last]) == fixes_in(events)
     prove outcomes_in(events[..last]) == outcomes_in(events)
-    prove outcomes_in(events[..last + 1]) == outcomes_in(events)
   }
 }
 
@@ -166,15 +192,14 @@ proof fn the_run_is_the_latest_fixes(events: [Event], instants: [Ended], setting
   require follows_the_rules(events, instants, settings)
 
   spec run = run_of(instants, settings)
+  spec fixes = fixes_of(run)
   spec reported = fixes_in(events)
 
-  claim run.size <= reported.size and run == reported[reported.size - run.size..]
-  claim is_steady(run, settings.limits, settings.receiver.interval_ms)
-  claim run.size <= instants.size and outcomes_in(events).size == instants.size
-  claim every number in instants.size - run.size..instants.size { not instants[number].is_in_doubt }
-  claim every number in instants.size - run.size + 1..instants.size {
-    not instants[number].aim.is_new
-  }
+  claim fixes.size <= reported.size and fixes == reported[reported.size - fixes.size..]
+  claim is_steady(run, rules_of(settings))
+  claim run == back_to(instants, fixes.size) and outcomes_in(events).size == instants.size
+  claim every instant in run { not instant.is_in_doubt }
+  claim every number in 1..run.size { not run[number].aim.is_new }
 
   if events.size == 0 { return }
   at = last_start(events)
@@ -189,7 +214,7 @@ proof fn the_run_is_the_latest_fixes(events: [Event], instants: [Ended], setting
 
 proof fn only_the_first_is_an_outcome(
   own: [Event],
-  run: [Fix],
+  run: [Ended],
   instant: Ended,
   settings: Settings,
 ) {

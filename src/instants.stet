@@ -120,6 +120,21 @@ fn Instant.outcome(self) -> Outcome {
   :fix(Fix { time_ms, position, accuracy, satellites })
 }
 
+// Whether the instant has that outcome, and is position-only just when it has a time and a position
+// but no accuracy report. It then hides nothing that these sentences said.
+spec fn is_account_of(ended: Ended, time: TimeOfDay?, sentences: [Sentence]) -> Bool {
+  position = agreed(positions_in(sentences))
+  is_outcome_of(ended.outcome, time, sentences)
+    and (ended.position_only is not none)
+      == (time is not none and position is not none and accuracies_in(sentences).size == 0)
+    and if ended.position_only is some(only) {
+      ended.outcome == :incomplete(:accuracy)
+        and time == only.time_ms
+        and position == only.position
+        and sums_up(only.satellites, satellites_in(sentences))
+    }
+}
+
 fn Instant.position_only(self) -> PositionOnly? {
   :empty = @accuracy else return none
   :filled(position) = @position else return none
@@ -220,9 +235,7 @@ pub fn Grouper.add(edit self, sentence: Sentence) -> Ended? {
   // timed sentence count just when the next instant's opener follows them.
   spec is_closed = time is some(own) and opens_next(sentence, own, old @interval_ms, old @opener)
   spec end = if is_closed { (old @heard).size } else { (old @placed).end }
-  claim if result is some(ended) {
-    is_outcome_of(ended.outcome, time, @heard[(old @placed).start..end])
-  }
+  claim if result is some(ended) { is_account_of(ended, time, @heard[(old @placed).start..end]) }
 
   // Otherwise they're strays. An instant is in doubt just when a stray on either side is bad.
   claim @strays == if goes_on { old @strays } else { (old @heard)[end..] }
@@ -267,7 +280,7 @@ pub fn Grouper.finish(edit self) -> Ended? {
   claim (result is none) == (old @open is none)
   claim result?.aim == (old @open)?.aim and @next_aim == old @next_aim
   claim if result is some(ended) {
-    is_outcome_of(ended.outcome, (old @open)?.time, @heard[placed.start..placed.end])
+    is_account_of(ended, (old @open)?.time, @heard[placed.start..placed.end])
   }
 
   claim if result is some(ended) {

@@ -43,7 +43,14 @@ pub type Reason =
 pub spec fn is_precise(fix: Fix, limits: Limits) -> Bool {
   (north, east) = (fix.accuracy.north_mm, fix.accuracy.east_mm)
   radius = limits.max_horizontal_error_mm
-  is_rated_enough = match fix.position.quality {
+  is_strong(fix.position, fix.satellites, limits)
+    and north * north + east * east <= radius * radius
+    and fix.accuracy.up_mm <= limits.max_vertical_error_mm
+}
+
+// Whether a position, and its satellites if they're known, are within the limits of precision.
+pub spec fn is_strong(position: Position, satellites: Satellites?, limits: Limits) -> Bool {
+  is_rated_enough = match position.quality {
     :rtk_fixed => true
     :rtk_float => limits.min_quality is not :rtk_fixed
     :differential => limits.min_quality is not :rtk_fixed | :rtk_float
@@ -52,11 +59,8 @@ pub spec fn is_precise(fix: Fix, limits: Limits) -> Bool {
   }
 
   is_rated_enough
-    and fix.position.satellites_used >= limits.min_satellites
-    and fix.satellites.is_3d
-    and fix.satellites.pdop <= limits.max_pdop
-    and north * north + east * east <= radius * radius
-    and fix.accuracy.up_mm <= limits.max_vertical_error_mm
+    and position.satellites_used >= limits.min_satellites
+    and if satellites is some(sky) { sky.is_3d and sky.pdop <= limits.max_pdop }
 }
 
 // Returns the first way in which the fix isn't precise enough, if there is one.
@@ -78,6 +82,8 @@ pub fn Limits.imprecision(self, fix: Fix) -> Reason? {
 
 // The same, by just the limits that need no accuracy report, and the satellites if they're known.
 pub fn Limits.weakness(self, position: Position, satellites: Satellites?) -> Reason? {
+  claim (result is none) == is_strong(position, satellites, self)
+
   if position.quality is :unmeasured or Int(position.quality) < Int(@min_quality) {
     return :low_quality
   }

@@ -1,11 +1,12 @@
 // Follows the steady run, which is the latest unbroken series of precise fixes in one place.
+// If the GST interval is set, there may be position-only instants between them.
 
 must not panic
 
 import ./average { Average, Spread, is_mean_of }
 import ./daytime { Interval, TimeOfDay, day_ms, elapsed_ms, is_next }
 import ./instants { Aim, Ended, PositionOnly }
-import ./limits { Hold, Limits, Reason, is_near, is_precise }
+import ./limits { Hold, Limits, Reason, is_near, is_precise, is_strong }
 import ./reports { Fix, Place }
 
 // The average of a steady run.
@@ -36,47 +37,78 @@ type Run {
 
   // This is added up a step at a time, so that midnight and leap seconds are counted rightly.
   held_ms: Size = 0,
-  fixes: ProofOnly<List<Fix>>,  // Those that were averaged.
-  seen: ProofOnly<List<Fix>>,   // Those, and any that came after the point.
+  held: ProofOnly<List<Ended>>,  // Its instants up to the point, including position-only ones.
+  seen: ProofOnly<List<Ended>>,  // Those, and any that came after the point.
 }
-  claim @average.places == places_of(@fixes)
-  claim @fixes.size > 0 and @start_ms == @fixes[0].time_ms and @held_ms == span_ms(@fixes)
-  claim @seen.size > 0 and @seen[0] == @fixes[0] and @last_ms == @seen[@seen.size - 1].time_ms
+  claim @average.places == places_of(fixes_of(@held)) and @held_ms == span_ms(@held)
+  claim fixes_of(@held).first()?.time_ms == @start_ms
+  claim fixes_of(@seen).first() == fixes_of(@held).first()
+  claim fixes_of(@seen).last()?.time_ms == @last_ms and @is_leap_day == shows_leap_second(@seen)
 
   // This keeps the average under its limit.
   claim @average.count <= @held_ms + 1
 
-spec fn places_of(fixes: [Fix]) -> [Place] { fixes.map(fix => fix.position.place) }
-
-// The time from the first fix to the last.
-pub spec fn span_ms(fixes: [Fix]) -> Int {
-  if fixes.size < 2 { return 0 }
-  last = fixes.size - 1
-  span_ms(fixes[..last]) + elapsed_ms(fixes[last - 1].time_ms, fixes[last].time_ms)
+pub spec fn fixes_of(instants: [Ended]) -> [Fix] {
+  instants.flat_map(instant => if instant.outcome is :fix(fix) { [fix] } else { [] })
 }
 
-fn Run.new(first: Fix) -> Run {
+spec fn places_of(fixes: [Fix]) -> [Place] { fixes.map(fix => fix.position.place) }
+
+spec fn is_position_only_in_leap_second(instant: Ended) -> Bool {
+  instant.position_only is some(only) and only.time_ms >= day_ms
+}
+
+// Whether an instant since the last fix was in a leap second.
+spec fn shows_leap_second(run: [Ended]) -> Bool {
+  claim if has_no_leap_second(run) { not result }
+
+  last = run.last() else return false
+  last.outcome is not :fix(_)
+    and (is_position_only_in_leap_second(last) or shows_leap_second(run[..run.size - 1]))
+}
+
+// The time from the first fix to the last.
+pub spec fn span_ms(run: [Ended]) -> Int {
+  last = run.last() else return 0
+  earlier = run[..run.size - 1]
+  :fix(fix) = last.outcome else return span_ms(earlier)
+  before = fixes_of(earlier).last() else return 0
+  span_ms(earlier) + elapsed_ms(before.time_ms, fix.time_ms, shows_leap_second(earlier))
+}
+
+fn Run.new(first: Fix, instant: ProofOnly<Ended>) -> Run {
+  proved require instant.outcome == :fix(first)
+
   Run {
     average: Average.new(first.position.place),
     start_ms: first.time_ms,
     last_ms: first.time_ms,
-    fixes: proof_only([first]),
-    seen: proof_only([first]),
+    held: proof_only([instant]),
+    seen: proof_only([instant]),
   }
 }
 
-// Adds the next instant's fix, and returns the point if that fix completes the hold.
-fn Run.extend(edit self, fix: Fix, hold_ms: Hold) -> Point? {
-  proved require fix.time_ms != @last_ms
-  proved require if @held_ms < hold_ms { @last_ms == @fixes[@fixes.size - 1].time_ms }
+// Carries on through a position-only instant at this time.
+fn Run.pass(edit self, time_ms: TimeOfDay, hold_ms: Hold, instant: ProofOnly<Ended>) {
+  proved require instant.outcome is :incomplete(_) and instant.position_only?.time_ms == time_ms
+
+  if time_ms >= day_ms { @is_leap_day = true }
+  @seen = proof_only(@seen + [instant])
+  @held = proof_only(if @held_ms < hold_ms { @held + [instant] } else { @held })
+}
+
+// Adds the next fix, and returns the point if that fix completes the hold.
+fn Run.extend(edit self, fix: Fix, hold_ms: Hold, instant: ProofOnly<Ended>) -> Point? {
+  proved require instant.outcome == :fix(fix) and fix.time_ms != @last_ms
+  proved require if @held_ms < hold_ms { @seen == @held }
 
   step_ms = elapsed_ms(@last_ms, fix.time_ms, @is_leap_day)
   @last_ms = fix.time_ms
   @is_leap_day = false
-  @seen = proof_only(@seen + [fix])
+  @seen = proof_only(@seen + [instant])
   if @held_ms >= hold_ms { return none }
 
-  @fixes = proof_only(@fixes + [fix])
+  @held = proof_only(@held + [instant])
   @held_ms += step_ms
   @average.add(fix.position.place)
   if @held_ms < hold_ms { return none }
@@ -97,34 +129,55 @@ pub type Watcher {
   pub readonly gst_interval_ms: Interval?,
   run: Run? = none,
 }
-  claim if @run is some(run) { is_steady(run.fixes, @limits, @interval_ms) }
+  claim if @run is some(run) { is_steady(run.held, @rules()) }
   claim if @run is some(run) {
     if run.held_ms < @limits.hold_ms {
-      run.seen == run.fixes
+      run.seen == run.held
     } else {
       span_ms(run.seen) >= run.held_ms
     }
   }
 
   // Leap seconds aside, the time held is what a clock on the wall would say.
-  claim if @run is some(run) and has_no_leap_second(run.fixes) {
-    run.held_ms == (run.fixes[run.fixes.size - 1].time_ms - run.start_ms).floor_mod(day_ms)
+  claim if @run is some(run) and has_no_leap_second(run.held) {
+    fixes_of(run.held).last() is some(last)
+      and run.held_ms == (last.time_ms - run.start_ms).floor_mod(day_ms)
   }
 
-// Whether the fixes are all precise, all near the first, and of one instant after another.
-pub spec fn is_steady(fixes: [Fix], limits: Limits, interval_ms: Interval) -> Bool {
-  (every fix in fixes { is_precise(fix, limits) }) and every at in 1..fixes.size {
-    is_next(fixes[at - 1].time_ms, fixes[at].time_ms, interval_ms)
-      and is_near(fixes[0].position.place, fixes[at].position.place, limits)
-  }
+// The settings that a run is judged by.
+pub spec data Rules { limits: Limits, interval_ms: Interval, gst_interval_ms: Interval? }
+
+spec fn Rules.fix_interval_ms(self) -> Interval { @gst_interval_ms else @interval_ms }
+
+pub spec fn Watcher.rules(self) -> Rules {
+  Rules { limits: @limits, interval_ms: @interval_ms, gst_interval_ms: @gst_interval_ms }
 }
 
-spec fn has_no_leap_second(fixes: [Fix]) -> Bool {
-  every fix in fixes { fix.time_ms < day_ms }
+// Whether the fixes are all precise, all near the first, and come one after another, and any other
+// instant is position-only and shows no loss of precision and no move.
+pub spec fn is_steady(run: [Ended], rules: Rules) -> Bool {
+  fixes = fixes_of(run)
+  first = fixes.first() else return run.size == 0
+  (every fix in fixes { is_precise(fix, rules.limits) })
+    and (every at in 1..fixes.size {
+      is_next(fixes[at - 1].time_ms, fixes[at].time_ms, rules.fix_interval_ms())
+        and is_near(first.position.place, fixes[at].position.place, rules.limits)
+    })
+    and every instant in run {
+      instant.outcome is :fix(_)
+        or (is_passable(instant, rules)
+          and instant.position_only is some(only)
+          and is_near(first.position.place, only.position.place, rules.limits))
+    }
 }
 
-// Every fix of the steady run so far.
-pub spec fn Watcher.seen(self) -> [Fix] {
+spec fn has_no_leap_second(run: [Ended]) -> Bool {
+  (every fix in fixes_of(run) { fix.time_ms < day_ms })
+    and every instant in run { not is_position_only_in_leap_second(instant) }
+}
+
+// Every instant of the steady run so far.
+pub spec fn Watcher.seen(self) -> [Ended] {
   if @run is some(run) { run.seen } else { [] }
 }
 
@@ -132,51 +185,71 @@ pub spec fn is_usable(instant: Ended, limits: Limits) -> Bool {
   instant.outcome is :fix(fix) and is_precise(fix, limits) and not instant.is_in_doubt
 }
 
-// Whether an instant lets a run go on, or begin if it's empty.
-pub spec fn goes_on(run: [Fix], instant: Ended, limits: Limits, interval_ms: Interval) -> Bool {
-  instant.outcome is :fix(fix)
-    and is_precise(fix, limits)
+// Whether the GST interval is set, and the instant is position-only, shows no loss of precision and
+// is in no doubt.
+spec fn is_passable(instant: Ended, rules: Rules) -> Bool {
+  only = instant.position_only else return false
+  instant.outcome is :incomplete(_)
+    and rules.gst_interval_ms is not none
     and not instant.is_in_doubt
-    and if run.size > 0 {
-      not instant.aim.is_new
-        and is_next(run[run.size - 1].time_ms, fix.time_ms, interval_ms)
-        and is_near(run[0].position.place, fix.position.place, limits)
+    and match only.satellites {
+      :empty => is_strong(only.position, none, rules.limits)
+      :filled(satellites) => is_strong(only.position, satellites, rules.limits)
+      :spoiled => false
     }
 }
 
-pub spec fn run_after(run: [Fix], instant: Ended, limits: Limits, interval_ms: Interval) -> [Fix] {
-  :fix(fix) = instant.outcome else return []
-  if not is_precise(fix, limits) or instant.is_in_doubt { return [] }
-  if goes_on(run, instant, limits, interval_ms) { run + [fix] } else { [fix] }
+// Whether an instant lets a run go on, or needs no restart if it's empty.
+pub spec fn goes_on(run: [Ended], instant: Ended, rules: Rules) -> Bool {
+  (fixes, limits) = (fixes_of(run), rules.limits)
+  if instant.outcome is :fix(fix) {
+    return is_usable(instant, limits)
+      and if fixes.size > 0 {
+        (first, last) = (fixes[0], fixes[fixes.size - 1])
+        not instant.aim.is_new
+          and is_next(last.time_ms, fix.time_ms, rules.fix_interval_ms(), shows_leap_second(run))
+          and is_near(first.position.place, fix.position.place, limits)
+      }
+  }
+
+  rules.gst_interval_ms is not none
+    and instant.position_only is some(only)
+    and if fixes.size > 0 {
+      is_passable(instant, rules)
+        and not instant.aim.is_new
+        and is_near(fixes[0].position.place, only.position.place, limits)
+    }
 }
 
-// Whether the point is the average of just these fixes, and says so.
-pub spec fn is_point_of(point: Point, fixes: [Fix]) -> Bool {
+// Only a usable fix begins a run.
+pub spec fn run_after(run: [Ended], instant: Ended, rules: Rules) -> [Ended] {
+  if run.size > 0 and goes_on(run, instant, rules) { return run + [instant] }
+  if is_usable(instant, rules.limits) { [instant] } else { [] }
+}
+
+// Whether the point is the average of just this run's fixes, and says so.
+pub spec fn is_point_of(point: Point, run: [Ended]) -> Bool {
+  fixes = fixes_of(run)
   point.fix_count == fixes.size
     and is_mean_of(point.place, places_of(fixes))
     and point.start_ms == fixes[0].time_ms
     and point.end_ms == fixes[fixes.size - 1].time_ms
-    and point.duration_ms == span_ms(fixes)
+    and point.duration_ms == span_ms(run)
 }
 
 // Whether the rules give this verdict on an instant that comes after this run.
-pub spec fn is_due(
-  verdict: Verdict,
-  run: [Fix],
-  instant: Ended,
-  limits: Limits,
-  interval_ms: Interval,
-) -> Bool {
-  // **Restart.** Only a precise fix of the next instant, in the same place, in no doubt and under
-  // the same setting of the target, avoids a restart.
-  if not goes_on(run, instant, limits, interval_ms) {
+pub spec fn is_due(verdict: Verdict, run: [Ended], instant: Ended, rules: Rules) -> Bool {
+  // **Restart.** Only the next fix or a position-only instant lets a run go on, if it's precise, in
+  // the same place, in no doubt and under the same setting of the target.
+  if not goes_on(run, instant, rules) {
+    is_sound = is_usable(instant, rules.limits) or is_passable(instant, rules)
     return verdict is :restart(reason)
-      and (reason is :new_target) == (instant.aim.is_new and is_usable(instant, limits))
+      and (reason is :new_target) == (instant.aim.is_new and is_sound)
   }
 
   // **Long enough.** The point comes just when the run reaches the hold time.
-  longer = run_after(run, instant, limits, interval_ms)
-  if not (span_ms(run) < limits.hold_ms <= span_ms(longer)) { return verdict is :steady }
+  longer = run_after(run, instant, rules)
+  if not (span_ms(run) < rules.limits.hold_ms <= span_ms(longer)) { return verdict is :steady }
 
   // **Exact count.** It's the mean of the run's fixes, and says how many there are.
   verdict is :point(point) and is_point_of(point, longer)
@@ -199,9 +272,9 @@ pub fn Watcher.held_ms(self) -> Int {
 pub fn Watcher.reset(edit self) { @run = none }
 
 pub fn Watcher.add(edit self, instant: Ended) -> Verdict {
-  claim @limits == old @limits and @interval_ms == old @interval_ms
-  claim @seen() == run_after((old self).seen(), instant, @limits, @interval_ms)
-  claim is_due(result, (old self).seen(), instant, @limits, @interval_ms)
+  claim @rules() == (old self).rules()
+  claim @seen() == run_after((old self).seen(), instant, @rules())
+  claim is_due(result, (old self).seen(), instant, @rules())
 
   :fix(fix) = instant.outcome else return @add_incomplete(instant)
   if @limits.imprecision(fix) is some(reason) { return @abandon_run(reason) }
@@ -209,23 +282,32 @@ pub fn Watcher.add(edit self, instant: Ended) -> Verdict {
 
   // A precise fix that doesn't belong to the old run is the first of the new one.
   if @discontinuity(fix, instant.aim) is some(reason) {
-    @run = Run.new(fix)
+    @run = Run.new(fix, proof_only(instant))
     return :restart(reason)
   }
 
   edit run = @run else {
-    @run = Run.new(fix)
+    @run = Run.new(fix, proof_only(instant))
     return :steady
   }
 
-  if run.extend(fix, @limits.hold_ms) is some(point) { :point(point) } else { :steady }
+  if run.extend(fix, @limits.hold_ms, proof_only(instant)) is some(point) {
+    :point(point)
+  } else {
+    :steady
+  }
 }
 
 fn Watcher.add_incomplete(edit self, instant: Ended) -> Verdict {
+  proved require instant.outcome is :incomplete(_)
+  claim @rules() == (old self).rules()
+  claim @seen() == run_after((old self).seen(), instant, @rules())
+  claim is_due(result, (old self).seen(), instant, @rules())
+
   if @gst_interval_ms is none { return @abandon_run(:incomplete) }
   only = instant.position_only else return @abandon_run(:incomplete)
   if @objection(only, instant) is some(reason) { return @abandon_run(reason) }
-  if edit @run is some(run) and only.time_ms >= day_ms { run.is_leap_day = true }
+  if edit @run is some(run) { run.pass(only.time_ms, @limits.hold_ms, proof_only(instant)) }
   :steady
 }
 
