@@ -43,9 +43,8 @@
 - The library reads no clock and no date. It notices a silent receiver only by the gap when it resumes.
 - Sentences behind a damaged block are held back until the size in its header has gone by. If that size is over the largest payload, which the caller sets from 0 to 8,192 bytes, the header is noise at once.
 - `finish` drops a run that hasn't given its point. A GSA that no timed sentence follows can't be placed.
-- The GST interval is unset, or from 1 to 60,000 ms. It needn't be a multiple of the interval, or longer than it. An opener still goes by the interval.
-- A position-only instant gives its `incomplete`, but isn't a fix. It has no guide, never begins a run, isn't averaged or counted, and adds nothing to the time held until the next fix comes.
-- A position-only instant restarts a run if its GGA or GSA is outside the limits of precision, or it's in doubt, under a new target or too far from the run's first fix. The reason is what a fix would give, or `incomplete` if its GSA can't be read. If there's no run, it gives no restart.
+- The GST interval needn't be a multiple of the interval, or longer than it. An opener still goes by the interval.
+- A position-only instant that restarts a run gives the reason that a fix would, or `incomplete` if its GSA can't be read. The next usable fix begins the new run, with no second restart.
 - An instant belongs to the target that was set when the `$` of its first sound timed sentence was pushed. So one that's sent twice in a row belongs to the target of its first copy.
 - Clearing the target ends the run even if none was set. A run that has given its point is still a run, so it restarts too.
 - A stake judges the point's place as it's given, to the nearest nanodegree and millimeter. A tip that's exactly at a tolerance is within it.

@@ -12,7 +12,7 @@ That prints each fix and restart in the sample, and this point:
 
     POINT 39.739202669 -104.990312169 1609.341 m, 6 fixes from 23:59:58.000 to 00:00:03.000, spread N 2.1 E 2.0 U 3.9 mm
 
-stakeout takes the hold time as `-t MS`, the receiver's interval as `-i MS`, its opener (see below) as in `-o GGA`, and its largest block payload as `-b BYTES`. It refuses a serial port that isn't raw, so run `stty raw -echo < PORT` first, and do the same for your own program.
+stakeout takes the hold time as `-t MS`, the receiver's interval as `-i MS`, its GST interval and opener (see below) as `-g MS` and as in `-o GGA`, and its largest block payload as `-b BYTES`. It refuses a serial port that isn't raw, so run `stty raw -echo < PORT` first, and do the same for your own program.
 
 ## Call it
 
@@ -57,6 +57,7 @@ Angles are in nanodegrees, lengths in millimeters, and times in milliseconds sin
 | Setting | Default | |
 |-|-|-|
 | `receiver.interval_ms` | 1000 | The time between the receiver's instants. If it's set too long, lost ones can go unnoticed |
+| `receiver.gst_interval_ms` | none | The time between its instants that have a GST, from 1 to 60,000, if the others have none. See below |
 | `receiver.opener` | none | The sentence that it begins each instant with |
 | `receiver.max_payload_bytes` | 8192 | The largest payload of its binary blocks, from 0 to 8,192. See below for how to choose it |
 | `limits.hold_ms` | 5000 | From a run's first fix to its last, up to 12 hours |
@@ -65,6 +66,28 @@ Angles are in nanodegrees, lengths in millimeters, and times in milliseconds sin
 | `limits.max_pdop` | 400 | In hundredths |
 | `limits.max_horizontal_error_mm`, `max_vertical_error_mm` | 20, 30 | The receiver's own estimates |
 | `limits.max_horizontal_move_mm`, `max_vertical_move_mm` | 20, 30 | From the run's first fix |
+
+## A receiver that sends GST less often than GGA
+
+A common set-up sends GGA five times a second, but GST and GSA only once a second. It needs the *GST interval* as well as the interval, which is still the time between all of its instants:
+
+    out/stakeout -i 200 -g 1000 < hosts/c/sparse.nmea
+
+```c
+settings.receiver.interval_ms = 200;
+settings.receiver.gst_interval_ms.is_some = true;
+settings.receiver.gst_interval_ms.value = 1000;
+```
+
+That gives six fixes, with four `incomplete` events between each and the next, and this point:
+
+    POINT 39.700000000 -105.000000000 1602.000 m, 6 fixes from 12:00:00.000 to 12:00:05.000, spread N 0.0 E 0.0 U 0.0 mm
+
+With the GST interval set, an instant is *position-only* if it has a readable time and position, but no GST at all. Any other incomplete instant restarts the run as usual, including one whose GST can't be read.
+
+- **It isn't a fix.** It gives its `incomplete`, for lack of accuracy. It has no guide, never begins a run or gives a point, and isn't averaged or counted. It adds nothing to the time held until the next fix comes.
+- **The run carries on through it, unless it shows something wrong.** It restarts a run if its GGA or GSA is outside the limits of precision, its GSA can't be read, it's in doubt (see below), it's the first under a new target, or it's too far from the run's first fix. The reason is the usual one for that. If there's no run, it gives no restart.
+- **Gaps are judged between fixes.** One that comes more than one and a half GST intervals after the run's last restarts it for `gap`. So a position-only instant that's lost whole costs nothing, unless its opener was needed to place the GSA before it.
 
 ## Stake out a design point
 
@@ -113,7 +136,7 @@ Every accepted set or clear ends the run, so set the same target again to shoot 
 
 ## The format
 
-- **Sentences** are NMEA 0183, from any talker: `$`, up to 250 printable characters, `*` and a checksum. A fix needs a **GGA** (position and quality rating), a **GST** (accuracy) and a **GSA** (satellites), so have the receiver send all three for every instant. RMC, GLL and GNS are read only for their time, and the rest are ignored.
+- **Sentences** are NMEA 0183, from any talker: `$`, up to 250 printable characters, `*` and a checksum. A fix needs a **GGA** (position and quality rating), a **GST** (accuracy) and a **GSA** (satellites), so have the receiver send all three for every instant, or set the GST interval. RMC, GLL and GNS are read only for their time, and the rest are ignored.
 - **Binary blocks** are u-blox UBX, with a payload of up to `max_payload_bytes`. They're skipped whole.
 - **Anything else is noise,** including a block's header that states a larger payload.
 
@@ -129,7 +152,7 @@ The receiver has to send all of one instant's sentences before any of the next o
 | GSA comes last, as in GGA, GST, GSA | `opener`. It has to name the very first sentence, which mustn't be repeated after a GSA, or a fix could get another instant's GSA. `interval_ms` has to be right too, or instants will lack their GSA |
 | GSA comes first | This gives no fixes. Turn on a timed sentence that comes before it, such as RMC. Don't set `opener` instead, or each fix gets the next instant's GSA |
 
-A GSA that can't be placed gets into no fix, and is ignored if it's good. It's *bad* if it lists satellites, but isn't 3D, has a PDOP over the limit or can't be read. Then the instant heard just before it and the one heard just after it are *in doubt*. Each gives its usual `fix` or `incomplete` and then a `restart`, and neither gives a point nor begins a run. The reason is `doubtful_satellites`, even after a gap or a move, unless the instant is itself incomplete or outside the limits of precision.
+A GSA that can't be placed gets into no fix, and is ignored if it's good. It's *bad* if it lists satellites, but isn't 3D, has a PDOP over the limit or can't be read. Then the instant heard just before it and the one heard just after it are *in doubt*. Each gives its usual `fix` or `incomplete` and then a `restart`, and neither gives a point nor begins a run. The reason is `doubtful_satellites`, even after a gap or a move, unless the instant is itself incomplete or outside the limits of precision. A position-only instant doesn't count as incomplete for that, and only gives the restart if there's a run.
 
 ## Limits
 
@@ -138,6 +161,7 @@ A GSA that can't be placed gets into no fix, and is ignored if it's good. It's *
 - **Moves count from the run's first fix.** Two fixes on opposite sides of it can be up to twice the limit apart.
 - **A gap of exactly whole days can't be seen,** since sentences carry no date. Call `finish` when you lose the port.
 - **An interval that's set too long hides lost instants.** At 5 Hz with the default, six in a row can go missing without a restart. With `opener` set and GSA last, that receiver's instants lack their GSA, and a loss of about one whole `interval_ms` can give a fix a later instant's.
+- **A GST interval that's set too long hides lost GSTs.** Their instants pass for position-only ones. If it's 2000 and the receiver sends one a second, two in a row can go missing without a restart.
 - **A leap second can misplace a GSA.** If GSA comes last, and all the timed sentences of a leap second are lost but its GSA isn't, the fix before gets that GSA. A receiver that sends GSA between two timed sentences needs no opener, and is safe.
 - **So can a wrong or repeated opener.** If GSA comes first, every fix gets the next instant's. If the opener is repeated after a GSA and its first copy is lost, the fix before gets that GSA. A misplaced GSA never affects the position, quality rating or accuracy.
 - **The checksums decide.** If a loss joins the start of one GGA to the end of a later one, and the checksum happens to match, the fix has the later quality rating. A sentence inside a damaged block is read, since it can't be told from one behind a false header, and so is one inside a block that's over `max_payload_bytes`.
@@ -156,13 +180,13 @@ These are claims of `Assembler.new`, `set_target`, `clear_target`, `push` and `f
   - the receiver sends its instants in order, more than three quarters of `interval_ms` apart
   - it sends no GSA before any copy of that instant's `opener`, if you set one
   - the timestamps show the true time between one sentence and the next. They don't if a whole day goes unheard, or all the timed sentences of a leap second.
-- **No fix is withheld.** Each instant that ends is reported once, in order. It's `incomplete` only if its stretch really lacks the report that's named, or has one that can't be read, or two GGAs or GSTs that disagree.
-- **Restart.** An instant is followed by a `restart` exactly when it isn't a fix within the limits of precision, or is in doubt, or doesn't come next in the run, or is too far from the run's first fix, or is the first to begin after a set or a clear ended the run. A restart forgets every earlier fix, and so does `finish`. *The proof takes the horizontal distance between two places on trust.*
-- **No doubtful point.** An instant is in doubt exactly when a bad GSA that couldn't be placed came just before it or just after it, and no point counts such an instant. By *No borrowing*, that GSA's figures are in no fix.
-- **Long enough.** A fix is followed by a `point` exactly when its run first reaches the hold time, across midnight and leap seconds too. Until then, `held_ms` is how long the run has lasted.
-- **Exact count.** A point is the mean, to the nearest unit, of the last `fix_count` fixes that you were given, and those are the whole of its run. Its times and duration are theirs.
+- **No fix is withheld.** Each instant that ends is reported once, in order. It's `incomplete` only if its stretch really lacks the report that's named, or has one that can't be read, or two GGAs or GSTs that disagree. It's taken for position-only exactly when its stretch has a time and an agreed position, but no GST.
+- **Restart.** An instant is followed by a `restart` exactly when it isn't a fix within the limits of precision, or is in doubt, or doesn't come next in the run, or is too far from the run's first fix, or is the first to begin after a set or a clear ended the run. If the GST interval is set, a fix comes next by that, and a position-only instant is followed by a `restart` exactly when there's a run and it shows something wrong, as listed above. A restart forgets every earlier fix, and so does `finish`. *The proof takes the horizontal distance between two places on trust.*
+- **No doubtful point.** An instant is in doubt exactly when a bad GSA that couldn't be placed came just before it or just after it, and no point has such an instant from its first fix to its last. By *No borrowing*, that GSA's figures are in no fix.
+- **Long enough.** A fix is followed by a `point` exactly when its run first reaches the hold time, across midnight and leap seconds too. Until then, `held_ms` is the time from the run's first fix to its latest.
+- **Exact count.** A point is the mean, to the nearest unit, of the last `fix_count` fixes that you were given, and those are all the fixes of its run. Its times and duration are theirs. Any instant between them was position-only, and showed nothing wrong.
 - **Your target.** A target is refused exactly when a value is out of range, and then nothing changes. An accepted set or clear applies to bytes that are pushed later, and not to those held back. The latest target outlasts `push` and `finish`.
-- **Guides and stakes.** A fix has a guide, and a point has a stake, exactly when its instant has a target. The tip, the rounding, the cut, the 10 km limit and whether a guide is usable are as above. A restart is for `new_target` exactly when a usable fix is the first instant since a set or a clear ended a run. *The proof takes the straight line's north, east and up parts on trust.*
+- **Guides and stakes.** A fix has a guide, and a point has a stake, exactly when its instant has a target. The tip, the rounding, the cut, the 10 km limit and whether a guide is usable are as above. A restart is for `new_target` exactly when a usable fix, or a position-only instant that shows no loss of precision and is in no doubt, is the first instant since a set or a clear ended a run. *The proof takes the straight line's north, east and up parts on trust.*
 - **One setting.** A stake judges its point by the target of the point's last instant, and nothing was set or cleared between the beginnings of its first instant and its last. *This proof begins once the sentences and the changes of target have been put in order.*
 - **True verdict.** A stake is `on_target` exactly when its point's tip isn't too far, and its distance and any cut or fill are within the tolerances. It's `off_position` exactly when it's too far or the distance is over.
 - **No crash.** No bytes can make a call panic or loop forever. Running out of memory would still abort the program.
@@ -172,10 +196,10 @@ These are claims of `Assembler.new`, `set_target`, `clear_target`, `push` and `f
 - Reading the fields of a sentence, including its time, its quality code and rounding. So is passing each sentence that's found to the reader, and on to be grouped, and that `finish` ends the last instant.
 - The horizontal distance between two places, which is compared with published lengths and with straight lines through the Earth.
 - Putting the sentences and the changes of target in order, by where each `$` was, and passing those changes on to be grouped. A plain model tries changes at any byte of streams that are split and held back. What's proved above about an instant's target, and about the restart for it, rests on this.
-- That a caller who never sets or clears a target gets the same events as before there were targets.
+- That a caller who never sets or clears a target gets the same events as before there were targets, and that one who leaves the GST interval unset gets the same as before there was one.
 - The straight line to a target. It's worked out in floating point, and agrees with 50-digit answers to 0.00002 mm.
 - A point's spread, which other reason a restart gives, and the default settings.
-- The whole library from bytes to points, which is compared with plain models. One of them tries bad GSAs in every position, and gives each restart's reason.
-- The C interface and stakeout, with a day of fixes at 20 Hz, heavy noise, a change of target at every byte, a leap second, a serial port's settings and a full disk. All test data is synthetic, and none is from a real receiver.
+- The whole library from bytes to points, which is compared with plain models. One of them tries bad GSAs in every position, and gives each restart's reason. Another does so for odd instants between fixes.
+- The C interface and stakeout, with a day of fixes at 20 Hz, a day with a GST once a minute, heavy noise, a change of target at every byte, a leap second, a serial port's settings and a full disk. All test data is synthetic, and none is from a real receiver.
 
 That the settings are in range is checked at run time. NOTES.md has the rules. hosts/c has the caller and the C tests, which test/hosts.sh runs.
