@@ -12,7 +12,7 @@ That prints each fix and restart in the sample, and this point:
 
     POINT 39.739202669 -104.990312169 1609.341 m, 6 fixes from 23:59:58.000 to 00:00:03.000, spread N 2.1 E 2.0 U 3.9 mm
 
-stakeout takes the hold time as `-t MS`, the receiver's interval as `-i MS`, its GST interval and opener (see below) as `-g MS` and as in `-o GGA`, and its largest block payload as `-b BYTES`. It refuses a serial port that isn't raw, so run `stty raw -echo < PORT` first, and do the same for your own program.
+stakeout takes the hold time as `-t MS`, the receiver's interval as `-i MS`, its GST interval as `-g MS`, its opener (see below) as in `-o GGA`, and its largest block payload as `-b BYTES`. It refuses a serial port that isn't raw, so run `stty raw -echo < PORT` first, and do the same for your own program.
 
 ## Call it
 
