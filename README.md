@@ -171,34 +171,46 @@ A GSA that can't be placed gets into no fix, and is ignored if it's good. It's *
 
 ## What's proved
 
-These are claims of `Assembler.new`, `set_target`, `clear_target`, `push` and `finish`, which are what C calls, or of the stages under them. They hold for any settings and any stream. src/format.stet, src/origin.stet and src/history.stet define most of their terms.
+These rules hold for any settings and any stream. The proofs leave out three jobs, which are only tested. A mistake in one could still give a wrong fix, point or stake:
+
+- **Reading the sentences.** One proof finds each sentence's text, and the others begin once its time, position, quality rating and other fields have been read and passed on.
+- **Matching instants to targets.** It isn't proved that a set or a clear reaches the right instant, or that it's noticed there as a change. So where a rule speaks of an instant's target, or of a change of target, it goes by what the library has recorded for that instant.
+- **Turning angles into lengths.** The proofs take on trust how far the pole has moved horizontally, and how far it is from the target.
+
+The rules:
 
 - **Your settings.** Every stage works by the settings that you gave, and they never change.
-- **Only sound sentences count.** The sentences that are found are exactly those that have the form above and a right checksum, and aren't inside a sound block that's within `max_payload_bytes`, in order, however the bytes are split. Fewer than 8,200 bytes are ever held back. A sentence is never read as another kind, and a report is never passed over because it can't be read. Damage that leaves a checksum right can't be seen. *This proof stops at a sentence's text, and the next ones begin once its fields have been read.*
-- **No needless stall.** When `push` returns, no sound sentence is still held back, unless it's behind a header that's within `max_payload_bytes`, and whose stated size hasn't gone by yet.
-- **No borrowing.** A fix is made from one unbroken stretch of sentences, whose timed ones all bear the fix's time. Its position, quality rating and accuracy are what all of those agree on, and its satellite figures are the worst of the stretch's GSAs. Those GSAs really are from the fix's own instant, whichever sentences were lost, provided that:
+- **Only sound sentences count.** The library finds exactly the sentences that have the form above and a right checksum, and aren't inside a sound block that's within `max_payload_bytes`. It finds them in order, however the bytes are split. None is read as another kind, and no report is passed over because it can't be read. Damage that leaves a checksum right can't be seen.
+- **No needless stall.** When `push` returns, a sound sentence is only still held back if it's behind a header that's within `max_payload_bytes`, and whose stated size hasn't gone by yet. Fewer than 8,200 bytes are ever held back.
+- **No borrowing.** A fix is made from one unbroken stretch of sentences, and every timestamp in that stretch is the fix's time. Its position, quality rating and accuracy are what those sentences agree on, and its satellite figures are the worst of the stretch's GSAs. Those GSAs really are from the fix's own instant, whichever sentences were lost, provided that:
   - the receiver sends its instants in order, more than three quarters of `interval_ms` apart
-  - it sends no GSA before any copy of that instant's `opener`, if you set one
+  - if you set an `opener`, the receiver never sends it after a GSA of the same instant
   - the timestamps show the true time between one sentence and the next. They don't if a whole day goes unheard, or all the timed sentences of a leap second.
-- **No fix is withheld.** Each instant that ends is reported once, in order. It's `incomplete` only if its stretch really lacks the report that's named, or has one that can't be read, or two GGAs or GSTs that disagree. It's taken for position-only exactly when its stretch has a time and an agreed position, but no GST.
-- **Restart.** An instant is followed by a `restart` exactly when it isn't a fix within the limits of precision, or is in doubt, or doesn't come next in the run, or is too far from the run's first fix, or is the first to begin after a set or a clear ended the run. If the GST interval is set, a fix comes next by that, and a position-only instant is followed by a `restart` exactly when there's a run and it shows something wrong, as listed above. A restart forgets every earlier fix, and so does `finish`. *The proof takes the horizontal distance between two places on trust.*
-- **No doubtful point.** An instant is in doubt exactly when a bad GSA that couldn't be placed came just before it or just after it, and no point has such an instant from its first fix to its last. By *No borrowing*, that GSA's figures are in no fix.
-- **Long enough.** A fix is followed by a `point` exactly when its run first reaches the hold time, across midnight and leap seconds too. Until then, `held_ms` is the time from the run's first fix to its latest.
+- **No fix is withheld.** Each instant that ends is reported once, in order. It's `incomplete` only if the report that it names is missing or can't be read, or two GGAs or GSTs disagree. A GSA that can't be placed counts as missing. With the GST interval set, an instant is position-only exactly when it has a time and a position, but no GST.
+- **Restart.** A restart forgets every earlier fix, and so does `finish`. An instant is followed by a `restart` exactly when one of these applies:
+  - It's incomplete, outside the limits of precision or in doubt.
+  - There's a run, and the instant comes after a gap, is too far from the run's first fix, or is the first since a set or a clear.
+
+  A position-only instant is the exception. It restarts exactly when there's a run and it shows something wrong, as [listed above](#a-receiver-that-sends-gst-less-often-than-gga).
+- **No doubtful point.** An instant is in doubt exactly when a bad GSA that couldn't be placed came just before it or just after it. No point has such an instant from its first fix to its last, and that GSA's figures are in no fix.
+- **Long enough.** A fix is followed by a `point` exactly when its run first reaches the hold time. Until then, `held_ms` is the time from the run's first fix to its latest. That's so across midnight too. A leap second is counted if one of the run's instants falls in it.
 - **Exact count.** A point is the mean, to the nearest unit, of the last `fix_count` fixes that you were given, and those are all the fixes of its run. Its times and duration are theirs. Any instant between them was position-only, and showed nothing wrong.
-- **Your target.** A target is refused exactly when a value is out of range, and then nothing changes. An accepted set or clear applies to bytes that are pushed later, and not to those held back. The latest target outlasts `push` and `finish`.
-- **Guides and stakes.** A fix has a guide, and a point has a stake, exactly when its instant has a target. The tip, the rounding, the cut, the 10 km limit and whether a guide is usable are as above. A restart is for `new_target` exactly when a usable fix, or a position-only instant that shows no loss of precision and is in no doubt, is the first instant since a set or a clear ended a run. *The proof takes the straight line's north, east and up parts on trust.*
-- **One setting.** A stake judges its point by the target of the point's last instant, and nothing was set or cleared between the beginnings of its first instant and its last. *This proof begins once the sentences and the changes of target have been put in order.*
+- **Your target.** A target is refused exactly when a value is out of range, and then nothing changes. The latest target outlasts `push` and `finish`. A set or a clear applies to bytes that are pushed later, and not to those held back, but it's only proved to be recorded at the right byte.
+- **Guides and stakes.** A fix has a guide, and a point has a stake, exactly when its instant has a target. The tip, the rounding, the cut, the 10 km limit and whether a guide is usable are as above. A restart's reason is `new_target` exactly when its instant is the first since a set or a clear, and shows no loss of precision and no doubt.
+- **One setting.** A stake judges its point by the target of the point's last instant, and the target wasn't set or cleared between the beginnings of its first instant and its last.
 - **True verdict.** A stake is `on_target` exactly when its point's tip isn't too far, and its distance and any cut or fill are within the tolerances. It's `off_position` exactly when it's too far or the distance is over.
 - **No crash.** No bytes can make a call panic or loop forever. Running out of memory would still abort the program.
+
+The claims are on the calls in survey.stet and on the stages under them. src/format.stet, src/origin.stet and src/history.stet define most of their terms.
 
 ## What's only tested
 
 - Reading the fields of a sentence, including its time, its quality code and rounding. So is passing each sentence that's found to the reader, and on to be grouped, and that `finish` ends the last instant.
 - The horizontal distance between two places, which is compared with published lengths and with straight lines through the Earth.
-- Putting the sentences and the changes of target in order, by where each `$` was, and passing those changes on to be grouped. A plain model tries changes at any byte of streams that are split and held back. What's proved above about an instant's target, and about the restart for it, rests on this.
+- Putting the sentences and the changes of target in order, by where each `$` was, and passing those changes on to be grouped. A plain model tries changes at any byte of streams that are split and held back.
 - That a caller who never sets or clears a target gets the same events as before there were targets, and that one who leaves the GST interval unset gets the same as before there was one.
 - The straight line to a target. It's worked out in floating point, and agrees with 50-digit answers to 0.00002 mm.
-- A point's spread, which other reason a restart gives, and the default settings.
+- A point's spread, the default settings, and which reason a restart gives, apart from `new_target`.
 - The whole library from bytes to points, which is compared with plain models. One of them tries bad GSAs in every position, and gives each restart's reason. Another does so for odd instants between fixes.
 - The C interface and stakeout, with a day of fixes at 20 Hz, a day with a GST once a minute, heavy noise, a change of target at every byte, a leap second, a serial port's settings and a full disk. All test data is synthetic, and none is from a real receiver.
 
