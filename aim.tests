@@ -32,7 +32,7 @@ fn gsa() -> List<u8> { sentence("GNGSA,A,3,02,05,,,,,,,,,,,1.1,0.6,0.9") }
 
 fn bytes_of(happening: Second, second: Int, altitude: Int) -> List<u8> {
   (time, quality) = (second.zero_pad(6), if happening is :float { 5 } else { 4 })
-  gga = sentence("GNGGA,{time},3942.0,N,10500.0,W,{quality},12,0.6,{altitude},M,,M,,")
+  gga = sentence("GNGGA,{time},3942.00000,N,10500.00000,W,{quality},12,0.6,{altitude}.00,M,,M,,")
   whole = concat([gga, gsa(), sentence("GNGST,{time},9,,,,0.008,0.008,0.012")])
   match happening {
     :calm | :stalled(_) | :late | :float | :moved => whole

@@ -70,7 +70,7 @@ fn lines_of(seconds: [Second], order: Order) -> List<Line> {
 fn bytes_of(line: Line) -> List<u8> {
   time = line.second.zero_pad(6)
   sentence(match line.said {
-    :timed(:gga) => "GNGGA,{time},3944.35,N,10459.41,W,4,12,0.6,{line.altitude},M,,M,,"
+    :timed(:gga) => "GNGGA,{time},3944.35000,N,10459.41000,W,4,12,0.6,{line.altitude}.00,M,,M,,"
     :timed(:gst) => "GNGST,{time},9,,,,0.008,0.008,0.012"
     :timed(_) => "GNRMC,{time},A"
     :gsa(gsa) => "GNGSA,A,{gsa.fields}"

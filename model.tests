@@ -41,6 +41,7 @@ fn script(seconds: [Second], lead: Int) -> List<Sent> {
   sent
 }
 
+const spot = "3944.35000,N,10459.41000,W"
 const clockless = "GNGGA,,,,,,0,00,,,,,,,"
 
 fn junk(byte: u8) -> List<u8> {
@@ -55,7 +56,7 @@ fn reports_of(sent: Sent) -> List<(Trouble, Text)> {
   quality = if sent.trouble == :float { 5 } else { 4 }
   error = if sent.trouble == :vague { "0.031" } else { "0.030" }
   [
-    (Trouble.lost_gga, "GNGGA,{time},3944.35,N,10459.41,W,{quality},12,0.6,{altitude},M,,M,,"),
+    (Trouble.lost_gga, "GNGGA,{time},{spot},{quality},12,0.6,{altitude},M,,M,,"),
     (Trouble.lost_gsa, "GNGSA,A,3,02,05,12,15,18,,,,,,,,1.1,0.6,0.9"),
     (Trouble.lost_gst, "GNGST,{time},9,,,,0.008,0.008,{error}"),
   ]
@@ -129,8 +130,10 @@ test "the fixes and points agree with a plain model" (seconds: Seconds, lead: u8
 }
 
 test "they do when the junk's false header is a block by chance, and hides the last GGA" {
-  sent =
-    script([:calm_with_junk(0, 0), :calm_with_junk(0, 69), :trouble(:silent), :trouble(:raised)], 9)
+  sent = script(
+    [:calm_with_junk(0, 0), :calm_with_junk(0, 109), :trouble(:silent), :trouble(:raised)],
+    2753,
+  )
   expect as_heard(sent)[3].trouble == :silent
   expect_agreement(sent, 1)
 }

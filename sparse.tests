@@ -32,7 +32,7 @@ fn Instant.time(self) -> Text {
 fn Instant.bytes(self) -> List<u8> {
   (latitude, altitude) = ("3942.{(@north_ndeg * 60).zero_pad(9)}", "1602.{@up_mm.zero_pad(3)}")
   @names.words().list().flat_map(name => sentence(match name {
-    "GGA" => "GNGGA,{@time()},{latitude},N,10500.0,W,{@quality},{@used},0.6,{altitude},M,,M,,"
+    "GGA" => "GNGGA,{@time()},{latitude},N,10500.00000,W,{@quality},{@used},0.6,{altitude},M,,M,,"
     "RMC" => "GNRMC,{@time()},A"
     "GST" => "GNGST,{@time()},9,,,,0.008,0.008,0.012"
     "blank_GST" => "GNGST,{@time()},9,,,,,,"

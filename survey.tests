@@ -1,7 +1,7 @@
 import ./src/wire { block, sentence }
 
 fn gga(time: Str, quality: Int = 4) -> List<u8> {
-  sentence("GNGGA,{time},3944.3521,N,10459.4187,W,{quality},12,0.62,1609.340,M,-21.5,M,1.0,0000")
+  sentence("GNGGA,{time},3944.35210,N,10459.41870,W,{quality},12,0.62,1609.340,M,-21.5,M,1.0,0000")
 }
 
 fn gsa() -> List<u8> {
@@ -184,7 +184,8 @@ test second_fix_at {
 
 // The second fix is 18.5 mm north of the first and 25 mm above it, and completes a one-second hold.
 fn verdict_under(limits: Limits) -> Text {
-  shifted = sentence("GNGGA,000001,3944.35211,N,10459.4187,W,4,12,0.62,1609.365,M,-21.5,M,1.0,0000")
+  shifted =
+    sentence("GNGGA,000001,3944.35211,N,10459.41870,W,4,12,0.62,1609.365,M,-21.5,M,1.0,0000")
   stream = concat([burst("000000"), shifted, gsa(), gst("000001")])
   describe(events_of(stream, Settings { limits: Limits { ..limits, hold_ms: 1000 } }).last_items(1))
 }
@@ -215,7 +216,7 @@ test "a caller who accepts RTK float gets a point from it, after `finish` too" {
 }
 
 const good_reports: List<Text> = [
-  "GNGGA,000001,3944.3521,N,10459.4187,W,4,12,0.62,1609.340,M,-21.5,M,1.0,0000",
+  "GNGGA,000001,3944.35210,N,10459.41870,W,4,12,0.62,1609.340,M,-21.5,M,1.0,0000",
   "GNGSA,A,3,02,05,12,15,18,25,29,,,,,,1.15,0.62,0.97,1",
   "GNGST,000001,9.1,,,,0.008,0.008,0.012",
 ]
@@ -314,7 +315,9 @@ fn without_zeros(last_up: Str) -> List<Event> {
   var stream = List<u8>()
   for second in 0..=5 {
     (time, up) = (noon_plus(second), if second == 5 { last_up } else { ".012" })
-    stream.append(sentence("GNGGA,{time},3944.3521,N,10459.4187,W,4,12,.7,-.5,M,-21.5,M,1.0,0000"))
+    stream.append(
+      sentence("GNGGA,{time},3944.35210,N,10459.41870,W,4,12,.7,-.50,M,-21.5,M,1.0,0000")
+    )
     stream.append(sentence("GNGSA,A,3,02,05,12,15,18,25,29,,,,,,1.15,.7,.97,1"))
     stream.append(sentence("GNGST,{time},9.1,,,,.008,.008,{up}"))
   }

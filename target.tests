@@ -21,7 +21,7 @@ fn Second.time(self) -> Text { "1200{@number.zero_pad(2)}.00" }
 
 fn Second.gga(self) -> List<u8> {
   (latitude, altitude) = ("3942.{(@north_ndeg * 60).zero_pad(9)}", "1602.{@up_mm.zero_pad(3)}")
-  sentence("GNGGA,{@time()},{latitude},N,10500.0,W,{@quality},12,0.6,{altitude},M,,M,,")
+  sentence("GNGGA,{@time()},{latitude},N,10500.00000,W,{@quality},12,0.6,{altitude},M,,M,,")
 }
 
 fn gsa(mode: Int = 3) -> List<u8> { sentence("GNGSA,A,{mode},02,05,12,15,18,,,,,,,,1.1,0.6,0.9") }

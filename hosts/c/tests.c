@@ -75,7 +75,8 @@ static void push_reports(Rover *rover, int64_t elapsed_ms, int altitude_mm, bool
   char time[32], body[200];
   snprintf(time, sizeof time, "%02d%02d%02d.%03d", ms / HOUR_MS, ms / 60000 % 60,
            ms / 1000 % 60, ms % 1000);
-  snprintf(body, sizeof body, "GNGGA,%s,3345.0,S,15115.0,E,4,12,0.6,%d.%03d,M,22.1,M,1.0,0000",
+  snprintf(body, sizeof body,
+           "GNGGA,%s,3345.00000,S,15115.00000,E,4,12,0.6,%d.%03d,M,22.1,M,1.0,0000",
            time, altitude_mm / 1000, altitude_mm % 1000);
   push_sentence(rover, body);
   if (!is_full) return;
