@@ -1,0 +1,139 @@
+// Takes a receiver whose sentences are sound, but have fields that can't be taken at face value.
+
+import ./src/limits { Limits }
+import ./src/samples { target_7 }
+import ./src/staking { Target }
+import ./src/wire { sentence }
+import ./survey { Assembler, Event, Receiver, Settings }
+
+// What the receiver sends for the instant that's `ms` after noon.
+data Instant {
+  ms: Int = 0,
+  names: Text = "GGA GSA GST",
+  latitude: Text = "3942.0000000",
+  longitude: Text = "10500.0000000",
+  quality: Int = 4,
+  altitude: Text = "1602.000",
+  up_error: Text = "0.012",
+}
+
+fn Instant.bytes(self) -> List<u8> {
+  time = "1200{(@ms / 1000).zero_pad(2)}.{(@ms % 1000).zero_pad(3)}"
+  @names.words().list().flat_map(name => sentence(match name {
+    "GGA" => "GNGGA,{time},{@latitude},N,{@longitude},W,{@quality},12,0.62,{@altitude},M,,M,,"
+    "GSA" => "GNGSA,A,3,02,05,12,15,18,25,29,,,,,,1.15,0.62,0.97"
+    "flat_GSA" => "GNGSA,A,2,02,05,12,15,18,25,29,,,,,,1.15,0.62,0.97"
+    "GST" => "GNGST,{time},9.1,,,,0.008,0.008,{@up_error}"
+    else => panic("no such sentence")
+  }))
+}
+
+// Seconds 0 to 5, which are all like this one.
+fn all_like(instant: Instant) -> List<Instant> {
+  List.filled_by(6, second => Instant { ..instant, ms: second * 1000 })
+}
+
+// Seconds 0 to 9, of which only 2 is like this one.
+fn third_like(odd: Instant) -> List<Instant> {
+  List.filled_by(10, second => Instant {
+    ..if second == 2 { odd } else { Instant {} },
+    ms: second * 1000,
+  })
+}
+
+const target = Target {
+  ..target_7,
+  latitude_ndeg: 39_700_000_000,
+  longitude_ndeg: -105_000_000_000,
+  elevation_mm: 1_600_000,
+}
+
+fn events_of(
+  sent: [Instant],
+  settings: Settings = Settings {},
+  aim: Target? = none,
+) -> List<Event> {
+  var assembler = Assembler.new(settings)
+  if aim is some(set) { assembler.set_target(set) }
+  events = assembler.push(sent.flat_map(instant => instant.bytes()))
+  events + assembler.finish()
+}
+
+// Tells events briefly, with each fix as its second.
+fn story(events: [Event]) -> Text {
+  events
+    .map(event => match event {
+      :fix(fix) => "{fix.time_ms / 1000 % 60}"
+      :incomplete(lack) => "no {lack.name}"
+      :restart(reason) => reason.name
+      :point(point) =>
+        "[{point.fix_count} from {point.start_ms / 1000 % 60} to {point.end_ms / 1000 % 60}]"
+      :guide(guide) => if guide.is_usable { "usable" } else { "unusable" }
+      :stake(stake) => "{stake.verdict.name} by {stake.figures?.cut_mm else panic("it has a cut")}"
+    })
+    .join(" ")
+}
+
+// The story of seconds 0 to 5, if each fix is followed by these words.
+fn six_with(words: Str) -> Text { List.filled_by(6, second => "{second} {words}").join(" ") }
+
+// The story of seconds 0 to 9, if 2 gives these words and restarts the run.
+fn late_after(words: Str) -> Text { "0 1 {words} 3 4 5 6 7 8 [6 from 3 to 8] 9" }
+
+const early = "0 1 2 3 4 5 [6 from 0 to 5]"
+
+// The restarts and points of 0.0 to 9.0, with a GGA alone every 0.2 between the whole seconds. Only
+// the one at 2.4 is like this one.
+fn with_lone_gga(odd: Instant) -> Text {
+  sent = List.filled_by(46, step => Instant {
+    ..if step == 12 { odd } else { Instant {} },
+    ms: step * 200,
+    names: if step % 5 == 0 { "GGA GSA GST" } else { "GGA" },
+  })
+
+  settings = Settings { receiver: Receiver { interval_ms: 200, gst_interval_ms: 1000 } }
+  story(events_of(sent, settings).filter(event => event is :restart(_) | :point(_)))
+}
+
+const coarse = Instant { altitude: "1602.0" }
+
+test "an altitude in tenths of a meter gives no stake, and one in hundredths gives a true one" {
+  expect story(events_of(all_like(coarse), aim: target)) == six_with("unusable coarse_position")
+  expect story(events_of(all_like(Instant { altitude: "1602.04" }), aim: target))
+    == "{six_with("usable")} [6 from 0 to 5] off_grade by 40"
+}
+
+test "an altitude's last place may be as large as the limit on vertical error" {
+  (limit_mm, expected) = each<(Int, Text)>((100, early), (99, six_with("coarse_position")))
+  limits = Limits { max_vertical_error_mm: limit_mm }
+  expect story(events_of(all_like(coarse), Settings { limits })) == expected
+}
+
+fn with_horizontal_limit(instant: Instant, max_horizontal_error_mm: Int) -> Text {
+  story(events_of(all_like(instant), Settings { limits: Limits { max_horizontal_error_mm } }))
+}
+
+test "so may an angle's be as large as the limit on horizontal error" {
+  four = each(Instant { latitude: "3942.0000" }, Instant { longitude: "10500.0000" })
+  expect with_horizontal_limit(four, each(20, 185)) == six_with("coarse_position")
+  expect with_horizontal_limit(four, 186) == early
+
+  five = Instant { latitude: "3942.00000", longitude: "10500.00000" }
+  expect with_horizontal_limit(five, each(20, 19)) == early
+  expect with_horizontal_limit(five, 18) == six_with("coarse_position")
+}
+
+test "one coarse instant restarts the run, whether it's a fix or position-only" {
+  expect story(events_of(third_like(coarse))) == late_after("2 coarse_position")
+  expect with_lone_gga(coarse) == "coarse_position [6 from 3 to 8]"
+}
+
+test "too few decimals go after every other loss of precision, and before a doubt" {
+  expect story(events_of(third_like(Instant { ..coarse, quality: 5 })))
+    == late_after("2 low_quality")
+  expect story(events_of(third_like(Instant { ..coarse, up_error: "0.031" })))
+    == late_after("2 large_error")
+
+  expect story(events_of(third_like(Instant { ..coarse, names: "GGA GSA GST flat_GSA" })))
+    .starts_with("0 1 2 coarse_position 3 doubtful_satellites 4")
+}
