@@ -137,3 +137,64 @@ test "too few decimals go after every other loss of precision, and before a doub
   expect story(events_of(third_like(Instant { ..coarse, names: "GGA GSA GST flat_GSA" })))
     .starts_with("0 1 2 coarse_position 3 doubtful_satellites 4")
 }
+
+type Places = Int where 0 <= it <= 11
+type ErrorLimit = Int where 12 <= it <= 2_000_000
+
+// How many decimals the receiver prints.
+data Style { latitude: Places, longitude: Places, altitude: Places }
+
+// A number of billionths below one, as a receiver that cuts it off at this many places prints it.
+fn decimals(billionths: Int, places: Places) -> Text {
+  if places == 0 { "" } else { ".{"{billionths.zero_pad(9)}00"[..places]}" }
+}
+
+// The antenna is this many nanodegrees north and west of the target, and millimeters over 1602 m.
+fn Style.print(self, north: Int = 0, west: Int = 0, up: Int = 0) -> Instant {
+  Instant {
+    latitude: "3942{decimals(north * 60, @latitude)}",
+    longitude: "10500{decimals(west * 60, @longitude)}",
+    altitude: "1602{decimals(up * 1_000_000, @altitude)}",
+  }
+}
+
+// This goes by where the pole really is, and knows nothing of the rule. A nanodegree is at most
+// 1852 * 60 / 1,000,000 mm.
+test "printing never hides more of a stake's error than the limits allow" (
+  style: Style,
+  across_mm: ErrorLimit,
+  up_mm: ErrorLimit,
+  truth: (u16, u16, u8),
+) {
+  (north, west, up) = (Int(truth.0), Int(truth.1), Int(truth.2))
+  limits = Limits { max_horizontal_error_mm: across_mm, max_vertical_error_mm: up_mm }
+  for event in events_of(all_like(style.print(north, west, up)), Settings { limits }, target) {
+    :stake(stake) = event else continue
+    expect (stake.tip.elevation_mm - (1_600_000 + up)).abs() <= up_mm
+    for hidden_ndeg in [
+      stake.tip.latitude_ndeg - (target.latitude_ndeg + north),
+      stake.tip.longitude_ndeg - (target.longitude_ndeg - west),
+    ] {
+      expect (hidden_ndeg.abs() - 1) * 1852 * 60 <= across_mm * 1_000_000
+    }
+  }
+}
+
+test "an instant is coarse exactly when a last place is over its limit" (
+  style: Style,
+  across_mm: ErrorLimit,
+  up_mm: ErrorLimit,
+) {
+  is_coarse = 1_852_000 > across_mm * 10.pow(min(style.latitude, style.longitude))
+    or 1000 > up_mm * 10.pow(style.altitude)
+
+  // A copy of its GGA that has plenty of decimals doesn't make up for it.
+  var sent = third_like(style.print())
+  if each(none, some(2), some(3)) is some(at) {
+    sent.insert(at, Instant { ms: 2000, names: "GGA" })
+  }
+
+  limits = Limits { max_horizontal_error_mm: across_mm, max_vertical_error_mm: up_mm }
+  expect story(events_of(sent, Settings { limits }))
+    == if is_coarse { late_after("2 coarse_position") } else { "{early} 6 7 8 9" }
+}

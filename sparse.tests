@@ -19,6 +19,7 @@ data Instant {
   used: Int = 12,
   north_ndeg: Int = 0,
   up_mm: Int = 0,
+  is_coarse: Bool = false,
   is_leap_day: Bool = false,
 }
 
@@ -31,8 +32,9 @@ fn Instant.time(self) -> Text {
 
 fn Instant.bytes(self) -> List<u8> {
   (latitude, altitude) = ("3942.{(@north_ndeg * 60).zero_pad(9)}", "1602.{@up_mm.zero_pad(3)}")
+  longitude = if @is_coarse { "10500.0000" } else { "10500.00000" }
   @names.words().list().flat_map(name => sentence(match name {
-    "GGA" => "GNGGA,{@time()},{latitude},N,10500.00000,W,{@quality},{@used},0.6,{altitude},M,,M,,"
+    "GGA" => "GNGGA,{@time()},{latitude},N,{longitude},W,{@quality},{@used},0.6,{altitude},M,,M,,"
     "RMC" => "GNRMC,{@time()},A"
     "GST" => "GNGST,{@time()},9,,,,0.008,0.008,0.012"
     "blank_GST" => "GNGST,{@time()},9,,,,,,"
@@ -264,6 +266,7 @@ type Oddity =
   | extra_gst
   | blank_gst
   | float
+  | coarse
   | flat_gsa
   | stray_gsa
   | nudged
@@ -297,7 +300,8 @@ fn script(oddities: Oddities, ratio: Int) -> List<Sent> {
 
     up_mm = if odd.has(:lifted) { 31 } else if odd.has(:nudged) { 30 } else { 0 }
     quality = if odd.has(:float) { 5 } else { 4 }
-    Sent { instant: Instant { ms: number * 200, names, quality, up_mm }, odd }
+    is_coarse = odd.has(:coarse)
+    Sent { instant: Instant { ms: number * 200, names, quality, up_mm, is_coarse }, odd }
   })
 }
 
@@ -318,7 +322,7 @@ fn play(all: [Sent], gst_interval_ms: Int?) -> List<Event> {
 }
 
 // This goes by what the receiver sent, and knows nothing of runs or position-only instants.
-test "no point spans a float, a bad GSA, a lifted pole or a new target" (oddities: Oddities) {
+test "no point spans a bad GGA, a bad GSA, a lifted pole or a new target" (oddities: Oddities) {
   ratio = each(1, 2, 5)
   all = script(oddities, ratio)
   for point in points_in(play(all, ratio * 200)) {
@@ -326,6 +330,7 @@ test "no point spans a float, a bad GSA, a lifted pole or a new target" (odditie
     expect not spanned[1..].any(sent => sent.odd.has(:new_target))
     for sent in spanned.filter(sent => sent.has("RMC")) {
       expect sent.instant.quality == 4 and not sent.has("flat_GSA")
+      expect not sent.odd.has(:coarse)
       expect (sent.instant.up_mm - spanned[0].instant.up_mm).abs() <= 30
     }
 
@@ -354,12 +359,13 @@ fn expected_story(all: [Sent], gst_interval_ms: Int?) -> Text {
       }
     )
 
-    // The first four bar a fix from beginning the next run.
+    // The first five bar a fix from beginning the next run.
     step_ms = instant.ms - (run.last()?.ms else instant.ms)
     faults = [
       (not is_fix and not is_position_only, "incomplete"),
       (instant.quality == 5, "low_quality"),
       (sent.odd.has(:flat_gsa), "few_satellites"),
+      (instant.is_coarse, "coarse_position"),
       (follows_stray or sent.odd.has(:stray_gsa), "doubtful_satellites"),
       (run.size > 0 and is_new, "new_target"),
       (is_fix and 2 * step_ms > 3 * (gst_interval_ms else 200), "gap"),
@@ -373,7 +379,7 @@ fn expected_story(all: [Sent], gst_interval_ms: Int?) -> Text {
       run.clear()
     }
 
-    if not is_fix or faults[..4].any(fault => fault.0) { continue }
+    if not is_fix or faults[..5].any(fault => fault.0) { continue }
     run.push(instant)
     first_ms = run[0].ms
     if run.first_where(fix => fix.ms - first_ms >= short_hold_ms) == instant {
