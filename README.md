@@ -64,8 +64,21 @@ Angles are in nanodegrees, lengths in millimeters, and times in milliseconds sin
 | `limits.min_quality` | RTK fixed | |
 | `limits.min_satellites` | 5 | They also have to give a 3D fix |
 | `limits.max_pdop` | 400 | In hundredths |
-| `limits.max_horizontal_error_mm`, `max_vertical_error_mm` | 20, 30 | The receiver's own estimates |
+| `limits.max_horizontal_error_mm`, `max_vertical_error_mm` | 20, 30 | The receiver's own estimates. They also set how many decimals a GGA needs, as below |
 | `limits.max_horizontal_move_mm`, `max_vertical_move_mm` | 20, 30 | From the run's first fix |
+
+## How many decimals a GGA needs
+
+**With the defaults, have the receiver print at least two decimals of meters in its altitude, and five of minutes in its latitude and longitude.** Many print fewer unless they're told to, and `1602.0` could hide a cut of 45 mm.
+
+A GGA is *coarse* if one unit in the last printed place of its altitude is over `max_vertical_error_mm`, or that of its latitude or longitude is over `max_horizontal_error_mm`. A minute counts as 1,852 m for both angles, and trailing zeros count as places.
+
+| Decimals | 0 | 1 | 2 | 3 | 4 | 5 | 6 | 7 |
+|-|-|-|-|-|-|-|-|-|
+| The least vertical limit that takes such an altitude, in mm | 1,000 | 100 | 10 | 1 | 1 | 1 | 1 | 1 |
+| The least horizontal limit that takes such an angle, in mm | 1,852,000 | 185,200 | 18,520 | 1,852 | 186 | 19 | 2 | 1 |
+
+An instant with a coarse GGA is outside the limits of precision, whether it's a fix or position-only (see below). It gives its usual `fix` or `incomplete`, and its guide isn't usable. The restart's reason is `coarse_position`, which goes after `large_error` and the reasons before that, and before `doubtful_satellites`.
 
 ## A receiver that sends GST less often than GGA
 
@@ -165,6 +178,8 @@ A GSA that can't be placed gets into no fix, and is ignored if it's good. It's *
 - **A leap second can misplace a GSA.** If GSA comes last, and all the timed sentences of a leap second are lost but its GSA isn't, the fix before gets that GSA. A receiver that sends GSA between two timed sentences needs no opener, and is safe.
 - **So can a wrong or repeated opener.** If GSA comes first, every fix gets the next instant's. If the opener is repeated after a GSA and its first copy is lost, the fix before gets that GSA. A misplaced GSA never affects the position, quality rating or accuracy.
 - **The checksums decide.** If a loss joins the start of one GGA to the end of a later one, and the checksum happens to match, the fix has the later quality rating. A sentence inside a damaged block is read, since it can't be told from one behind a false header, and so is one inside a block that's over `max_payload_bytes`.
+- **Decimals are judged by the limits on error, and not by a target's tolerances.** An altitude with two decimals passes the defaults, but can hide more than a vertical tolerance of 3 mm. For such work, have the receiver print more.
+- **A receiver that pads with zeros can't be caught.** If it works to 0.1 m but prints `1602.000`, that's taken as good to the millimeter.
 - **The pole is taken as plumb.** If it leans, the tip isn't where the figures say.
 - **The plans must use the receiver's datum,** for elevations as well as for latitude and longitude. Nothing is converted.
 - **Bytes still waiting in the port count as later** than a change of target, though the receiver sent them sooner. So push all that has arrived before you change it.

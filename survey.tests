@@ -1,7 +1,9 @@
 import ./src/wire { block, sentence }
 
 fn gga(time: Str, quality: Int = 4) -> List<u8> {
-  sentence("GNGGA,{time},3944.35210,N,10459.41870,W,{quality},12,0.62,1609.340,M,-21.5,M,1.0,0000")
+  sentence(
+    "GNGGA,{time},3944.352100,N,10459.418700,W,{quality},12,0.62,1609.340,M,-21.5,M,1.0,0000"
+  )
 }
 
 fn gsa() -> List<u8> {
@@ -185,7 +187,7 @@ test second_fix_at {
 // The second fix is 18.5 mm north of the first and 25 mm above it, and completes a one-second hold.
 fn verdict_under(limits: Limits) -> Text {
   shifted =
-    sentence("GNGGA,000001,3944.35211,N,10459.41870,W,4,12,0.62,1609.365,M,-21.5,M,1.0,0000")
+    sentence("GNGGA,000001,3944.352110,N,10459.418700,W,4,12,0.62,1609.365,M,-21.5,M,1.0,0000")
   stream = concat([burst("000000"), shifted, gsa(), gst("000001")])
   describe(events_of(stream, Settings { limits: Limits { ..limits, hold_ms: 1000 } }).last_items(1))
 }

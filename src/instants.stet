@@ -11,7 +11,8 @@ import ./daytime { Interval, TimeOfDay, is_surely_next }
 import ./nmea { Sentence, Stamped, Timed }
 import ./origin { Stretch, accuracies_in, agreed, bears, is_fenced, is_made_of, is_unborrowed }
 import ./origin { has_bad_report, is_worst_of, opens_next, positions_in, satellites_in }
-import ./reports { Accuracy, Dilution, Fix, Position, Satellites }
+import ./origin { blurs_in, is_worst_blur_of }
+import ./reports { Accuracy, Blur, Dilution, Fix, Position, Satellites }
 import ./staking { Accepted }
 
 // What an instant lacks to be a fix. A report is lacking if it was lost, blank or impossible, or if
@@ -33,6 +34,7 @@ pub data PositionOnly { time_ms: TimeOfDay, position: Position, satellites: Slot
 pub data Ended {
   outcome: Outcome,
   position_only: PositionOnly? = none,
+  blur: Blur = Blur {},  // The worst of its GGAs'.
   is_in_doubt: Bool = false,
   aim: Aim = Aim {},
 }
@@ -69,11 +71,13 @@ type Instant {
   follows_bad_stray: Bool,
   aim: Aim,
   position: Slot<Position> = :empty,
+  blur: Blur = Blur {},
   accuracy: Slot<Accuracy> = :empty,
   satellites: Slot<Satellites> = :empty,
   sentences: ProofOnly<List<Sentence>> = proof_only([]),
 }
   claim @position.holds(positions_in(@sentences))
+  claim is_worst_blur_of(@blur, blurs_in(@sentences))
   claim @accuracy.holds(accuracies_in(@sentences))
   claim sums_up(@satellites, satellites_in(@sentences))
 
@@ -82,7 +86,11 @@ fn Instant.add(edit self, stamped: Stamped) {
 
   @sentences = proof_only(@sentences + [Sentence.stamped(stamped)])
   match stamped.content {
-    :position(position) => @position.fill(position)
+    :position(report) => {
+      @position.fill(report?.position)
+      if report is some(gga) { @blur = worst_blur(@blur, gga.blur) }
+    }
+
     :accuracy(accuracy) => @accuracy.fill(accuracy)
     :time_only => {}
   }
@@ -125,6 +133,7 @@ fn Instant.outcome(self) -> Outcome {
 spec fn is_account_of(ended: Ended, time: TimeOfDay?, sentences: [Sentence]) -> Bool {
   position = agreed(positions_in(sentences))
   is_outcome_of(ended.outcome, time, sentences)
+    and is_worst_blur_of(ended.blur, blurs_in(sentences))
     and (ended.position_only is not none)
       == (time is not none and position is not none and accuracies_in(sentences).size == 0)
     and if ended.position_only is some(only) {
@@ -145,8 +154,17 @@ fn Instant.end(self, precedes_bad_stray: Bool) -> Ended {
   Ended {
     outcome: @outcome(),
     position_only: @position_only(),
+    blur: @blur,
     is_in_doubt: @follows_bad_stray or precedes_bad_stray,
     aim: @aim,
+  }
+}
+
+// A GGA's blur isn't made up for by a better copy of it.
+fn worst_blur(first: Blur, second: Blur) -> Blur {
+  Blur {
+    horizontal_step_mm: max(first.horizontal_step_mm, second.horizontal_step_mm),
+    vertical_step_mm: max(first.vertical_step_mm, second.vertical_step_mm),
   }
 }
 

@@ -1,4 +1,4 @@
-import ./nmea { Content }
+import ./nmea { Content, Gga }
 import ./reports { Place }
 
 // Every report is marked with the number of its instant, so a borrowed one shows. The instants are
@@ -21,7 +21,8 @@ fn stamped(kind: Timed, number: Int, content: Content) -> Sentence {
   :stamped(Stamped { kind, time: time_of(number), content })
 }
 
-fn gga(number: Int) -> Sentence { stamped(:gga, number, :position(fix_of(number).position)) }
+fn gga_of(number: Int) -> Gga { Gga { position: fix_of(number).position } }
+fn gga(number: Int) -> Sentence { stamped(:gga, number, :position(gga_of(number))) }
 fn gst(number: Int) -> Sentence { stamped(:gst, number, :accuracy(fix_of(number).accuracy)) }
 fn rmc(number: Int) -> Sentence { stamped(:rmc, number, :time_only) }
 fn gsa(number: Int) -> Sentence { :satellites(fix_of(number).satellites) }
@@ -67,7 +68,7 @@ test "a report may be repeated, but not contradicted" {
   complete = burst("GGA GSA GST", 1)
   expect outcomes(complete + complete) == [:fix(fix_of(1))]
 
-  other_position = stamped(:gga, 1, :position(each(none, some(fix_of(2).position))))
+  other_position = stamped(:gga, 1, :position(each(none, some(gga_of(2)))))
   expect outcomes(complete + [other_position] + complete) == [:incomplete(:position)]
   expect outcomes([other_position] + complete) == [:incomplete(:position)]
 
@@ -129,7 +130,7 @@ test "an instant with a position and no accuracy report keeps what it was told" 
 test "no other instant is position-only" {
   expect position_only_of(burst(each("GGA GSA GST", "GGA GST", "GST", "RMC"), 1)) is none
   expect position_only_of([gga(1), stamped(:gst, 1, :accuracy(none))]) is none
-  expect position_only_of([gga(1), stamped(:gga, 1, :position(fix_of(2).position))]) is none
+  expect position_only_of([gga(1), stamped(:gga, 1, :position(gga_of(2)))]) is none
   expect position_only_of([stamped(:gga, 1, :position(none))]) is none
   expect position_only_of([:clockless]) is none
 }

@@ -3,7 +3,9 @@
 must not panic
 
 import ./ground
-import ./reports { Dilution, Fix, Millimeters, Place, Position, Quality, Satellites }
+import ./reports {
+  Accuracy, Blur, Dilution, Fix, Millimeters, Place, Position, Quality, Satellites,
+}
 
 // Fixes carry no date, so a run has to be well under a day long for its times to be clear.
 pub const max_hold_ms = 12 * 3_600_000
@@ -20,6 +22,7 @@ pub data Limits {
   max_pdop: Dilution = 400,
 
   // Limits on the receiver's own estimates. The horizontal one is for north and east combined.
+  // They also limit one unit in the last printed place of a GGA's angles, and of its altitude.
   max_horizontal_error_mm: Millimeters = 20,
   max_vertical_error_mm: Millimeters = 30,
 
@@ -39,13 +42,22 @@ pub type Reason =
   | moved
   | doubtful_satellites  // A bad GSA came next to the instant, and may have been its own.
   | new_target           // The target was set or cleared.
+  | coarse_position      // The GGA has too few decimals for the limits on error.
 
 pub spec fn is_precise(fix: Fix, limits: Limits) -> Bool {
-  (north, east) = (fix.accuracy.north_mm, fix.accuracy.east_mm)
+  is_strong(fix.position, fix.satellites, limits) and is_accurate(fix.accuracy, limits)
+}
+
+spec fn is_accurate(accuracy: Accuracy, limits: Limits) -> Bool {
+  (north, east) = (accuracy.north_mm, accuracy.east_mm)
   radius = limits.max_horizontal_error_mm
-  is_strong(fix.position, fix.satellites, limits)
-    and north * north + east * east <= radius * radius
-    and fix.accuracy.up_mm <= limits.max_vertical_error_mm
+  north * north + east * east <= radius * radius and accuracy.up_mm <= limits.max_vertical_error_mm
+}
+
+// Whether a GGA has enough decimals.
+pub spec fn is_sharp(blur: Blur, limits: Limits) -> Bool {
+  blur.horizontal_step_mm <= limits.max_horizontal_error_mm
+    and blur.vertical_step_mm <= limits.max_vertical_error_mm
 }
 
 // Whether a position, and its satellites if they're known, are within the limits of precision.
@@ -64,25 +76,24 @@ pub spec fn is_strong(position: Position, satellites: Satellites?, limits: Limit
 }
 
 // Returns the first way in which the fix isn't precise enough, if there is one.
-pub fn Limits.imprecision(self, fix: Fix) -> Reason? {
-  claim (result is none) == is_precise(fix, self)
+pub fn Limits.imprecision(self, fix: Fix, blur: Blur) -> Reason? {
+  claim (result is none) == (is_precise(fix, self) and is_sharp(blur, self))
 
-  if @weakness(fix.position, fix.satellites) is some(reason) { return reason }
-
-  accuracy = fix.accuracy
-  if accuracy.up_mm > @max_vertical_error_mm { return :large_error }
-
-  horizontal_squared = accuracy.north_mm * accuracy.north_mm + accuracy.east_mm * accuracy.east_mm
-  if horizontal_squared > @max_horizontal_error_mm * @max_horizontal_error_mm {
-    :large_error
-  } else {
-    none
-  }
+  @weakness(fix.position, blur, fix.satellites, fix.accuracy)
 }
 
-// The same, by just the limits that need no accuracy report, and the satellites if they're known.
-pub fn Limits.weakness(self, position: Position, satellites: Satellites?) -> Reason? {
-  claim (result is none) == is_strong(position, satellites, self)
+// The same, for an instant whose satellites or accuracy may not be known.
+pub fn Limits.weakness(
+  self,
+  position: Position,
+  blur: Blur,
+  satellites: Satellites? = none,
+  accuracy: Accuracy? = none,
+) -> Reason? {
+  claim (result is none)
+    == (is_strong(position, satellites, self)
+      and is_sharp(blur, self)
+      and if accuracy is some(errors) { is_accurate(errors, self) })
 
   if position.quality is :unmeasured or Int(position.quality) < Int(@min_quality) {
     return :low_quality
@@ -90,9 +101,23 @@ pub fn Limits.weakness(self, position: Position, satellites: Satellites?) -> Rea
 
   if position.satellites_used < @min_satellites { return :few_satellites }
 
-  sky = try satellites
-  if not sky.is_3d { return :few_satellites }
-  if sky.pdop > @max_pdop { :poor_geometry } else { none }
+  if satellites is some(sky) {
+    if not sky.is_3d { return :few_satellites }
+    if sky.pdop > @max_pdop { return :poor_geometry }
+  }
+
+  if accuracy is some(errors) {
+    if errors.up_mm > @max_vertical_error_mm { return :large_error }
+
+    horizontal_squared = errors.north_mm * errors.north_mm + errors.east_mm * errors.east_mm
+    if horizontal_squared > @max_horizontal_error_mm * @max_horizontal_error_mm {
+      return :large_error
+    }
+  }
+
+  is_coarse = blur.horizontal_step_mm > @max_horizontal_error_mm
+    or blur.vertical_step_mm > @max_vertical_error_mm
+  if is_coarse { :coarse_position } else { none }
 }
 
 // This takes `ground.offset` on trust, since the prover can't follow its sines. Tests check it.

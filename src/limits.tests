@@ -1,4 +1,3 @@
-import ./reports { Accuracy }
 import ./samples { good_fix, place }
 
 fn fix_at_the_limits() -> Fix {
@@ -9,11 +8,13 @@ fn fix_at_the_limits() -> Fix {
   fix
 }
 
-expect Limits {}.imprecision(fix_at_the_limits()) is none
+const blur_at_the_limits = Blur { horizontal_step_mm: 20, vertical_step_mm: 30 }
+
+expect Limits {}.imprecision(fix_at_the_limits(), blur_at_the_limits) is none
 
 test "a fix that's just past any one limit is imprecise" {
-  var fix = fix_at_the_limits()
-  reason: Reason = match each(0..7) {
+  var fix = fix_at_the_limits(), blur = blur_at_the_limits
+  reason: Reason = match each(0..9) {
     0 => {
       fix.position.quality = :rtk_float
       :low_quality
@@ -38,27 +39,35 @@ test "a fix that's just past any one limit is imprecise" {
       fix.accuracy.east_mm += 1
       :large_error
     }
-    else => {
+    6 => {
       fix.accuracy.up_mm += 1
       :large_error
     }
+    7 => {
+      blur.horizontal_step_mm += 1
+      :coarse_position
+    }
+    else => {
+      blur.vertical_step_mm += 1
+      :coarse_position
+    }
   }
 
-  expect Limits {}.imprecision(fix) == reason
+  expect Limits {}.imprecision(fix, blur) == reason
 }
 
 test "a position with no satellite report is judged by its own figures" {
   position = fix_at_the_limits().position
-  expect Limits { max_pdop: 1 }.weakness(position, none) is none
-  expect Limits {}.weakness(Position { ..position, quality: :rtk_float }, none) == :low_quality
-  expect Limits { min_satellites: 6 }.weakness(position, none) == :few_satellites
+  expect Limits { max_pdop: 1 }.weakness(position, Blur {}) is none
+  expect Limits {}.weakness(Position { ..position, quality: :rtk_float }, Blur {}) == :low_quality
+  expect Limits { min_satellites: 6 }.weakness(position, Blur {}) == :few_satellites
 }
 
 fn accepted_qualities(min_quality: Quality) -> List<Quality> {
   Quality.all.filter(quality => {
     var fix = good_fix(0)
     fix.position.quality = quality
-    Limits { min_quality }.imprecision(fix) is none
+    Limits { min_quality }.imprecision(fix, Blur {}) is none
   })
 }
 

@@ -3,16 +3,18 @@
 must not panic
 
 import ./daytime { TimeOfDay }
-import ./reports { Accuracy, Altitude, Dilution, Latitude, Longitude, Millimeters, Place }
-import ./reports { Position, Quality, Satellites, degree }
+import ./reports { Accuracy, Altitude, Blur, Dilution, Latitude, Longitude, Millimeters }
+import ./reports { Place, Position, Quality, Satellites, degree }
 
 // The sentences that carry the time of a fix. ZDA isn't one, since some receivers put the time of
 // sending in it.
 pub type Timed = gga | gst | rmc | gll | gns
 
+pub data Gga { position: Position, blur: Blur = Blur {} }
+
 // What a timed sentence adds to its instant. It's none if the receiver left it blank, or wrote
 // something impossible.
-pub type Content = position(Position?) | accuracy(Accuracy?) | time_only
+pub type Content = position(Gga?) | accuracy(Accuracy?) | time_only
 
 pub data Stamped { kind: Timed, time: TimeOfDay, content: Content }
 
@@ -61,7 +63,7 @@ pub fn read(body: [u8]) -> Sentence? {
   if address.size != 5 or address[0] == 'P' { return none }
 
   match try address[2..].utf8() {
-    "GGA" => stamp(:gga, fields.get(1), :position(read_position(fields)))
+    "GGA" => stamp(:gga, fields.get(1), :position(read_gga(fields)))
     "GST" => stamp(:gst, fields.get(1), :accuracy(read_accuracy(fields)))
     "RMC" => stamp(:rmc, fields.get(1), :time_only)
     "GLL" => stamp(:gll, fields.get(5), :time_only)
@@ -89,7 +91,7 @@ fn read_time(field: [u8]) -> TimeOfDay? {
 
 // The XOR checksum misses one error in 256, and the loss of a pair of commas. So this and the other
 // reports have to have just the right number of fields.
-fn read_position(fields: [[u8]]) -> Position? {
+fn read_gga(fields: [[u8]]) -> Gga? {
   if fields.size != 15 or fields[10] != "M" { return none }
 
   place = Place {
@@ -98,11 +100,30 @@ fn read_position(fields: [[u8]]) -> Position? {
     altitude_mm: try read_altitude(fields[9]),
   }
 
-  Position {
+  position = Position {
     place,
     quality: try quality_of(try fields[6].parse_digits(10)),
     satellites_used: try u8.of(try fields[7].parse_digits(10)),
   }
+
+  blur = Blur {
+    horizontal_step_mm: max(step_mm(fields[2], minute_mm), step_mm(fields[4], minute_mm)),
+    vertical_step_mm: step_mm(fields[9], meter_mm),
+  }
+
+  Gga { position, blur }
+}
+
+// A minute of longitude is shorter away from the equator, but counts as this too.
+const minute_mm = 1_852_000
+const meter_mm = 1000
+
+// One unit in a number's last printed place, if a whole one is `whole_mm`. It's rounded up, so it's
+// over a limit in millimeters just when the exact length is.
+fn step_mm(field: [u8], whole_mm: Size) -> Size {
+  var step = whole_mm
+  for _ in field.find_or_end('.') + 1..field.size { step = step.ceil_div(10) }
+  step
 }
 
 // Code 0 says that there's no position. The codes aren't in order of quality.

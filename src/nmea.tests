@@ -20,8 +20,8 @@ test "GGA gives a time and a position" {
   }
 
   position = Position { place, quality: :rtk_fixed, satellites_used: 12 }
-  expect read(gga)
-    == :stamped(Stamped { kind: :gga, time: 45_319_200, content: :position(position) })
+  report = Gga { position, blur: Blur { horizontal_step_mm: 1, vertical_step_mm: 1 } }
+  expect read(gga) == :stamped(Stamped { kind: :gga, time: 45_319_200, content: :position(report) })
 }
 
 test "a blank or impossible field leaves GGA with its time, but no position" {
@@ -154,6 +154,20 @@ test read_altitude {
   "1.00049" => some(1000)
   "-1.0005" => some(-1001)
   "--1"     => none
+}
+
+test step_mm {
+  "1602", meter_mm                           => 1000
+  "1602.", meter_mm                          => 1000
+  "-.5", meter_mm                            => 100
+  "1602.00", meter_mm                        => 10
+  "1602.0000", meter_mm                      => 1
+  "3942", minute_mm                          => 1_852_000
+  "3942.000", minute_mm                      => 1852
+  "3942.0000", minute_mm                     => 186
+  "3942.00000", minute_mm                    => 19
+  "3942.000000", minute_mm                   => 2
+  "3942.000000000000000000000000", minute_mm => 1
 }
 
 test read_billionths {

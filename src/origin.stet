@@ -2,7 +2,7 @@
 
 import ./daytime { Interval, TimeOfDay, elapsed_ms }
 import ./nmea { Sentence, Stamped, Timed }
-import ./reports { Accuracy, Dilution, Fix, Position, Satellites }
+import ./reports { Accuracy, Blur, Dilution, Fix, Position, Satellites }
 
 // The sentences from `start` up to, but not including, `end`.
 pub spec data Stretch { start: Int, end: Int }
@@ -60,7 +60,17 @@ pub spec fn is_made_of(fix: Fix, sentences: [Sentence]) -> Bool {
 pub spec fn positions_in(sentences: [Sentence]) -> [Position?] {
   sentences.flat_map(sentence => {
     if sentence is :stamped(stamped) and stamped.content is :position(report) {
-      [report]
+      [report?.position]
+    } else {
+      []
+    }
+  })
+}
+
+pub spec fn blurs_in(sentences: [Sentence]) -> [Blur] {
+  sentences.flat_map(sentence => {
+    if sentence is :stamped(stamped) and stamped.content is :position(some(gga)) {
+      [gga.blur]
     } else {
       []
     }
@@ -105,6 +115,16 @@ pub spec fn is_worst_of(figures: Satellites, reports: [Satellites?]) -> Bool {
     and (any report in reports { report?.hdop == figures.hdop })
     and (any report in reports { report?.vdop == figures.vdop })
     and (any report in reports { report?.is_3d == figures.is_3d })
+}
+
+// Whether each figure is the worst that any of the GGAs gave, or 0 if there were none.
+pub spec fn is_worst_blur_of(worst: Blur, blurs: [Blur]) -> Bool {
+  is_largest(worst.horizontal_step_mm, blurs.map(blur => blur.horizontal_step_mm))
+    and is_largest(worst.vertical_step_mm, blurs.map(blur => blur.vertical_step_mm))
+}
+
+spec fn is_largest(largest: Size, figures: [Size]) -> Bool {
+  (every figure in figures { figure <= largest }) and (largest == 0 or figures.has(largest))
 }
 
 // Whether any of the satellite reports isn't 3D, has a PDOP over the limit, or can't be read.

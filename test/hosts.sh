@@ -80,6 +80,13 @@ expect_stake "north 20 east 0 distance 20 mm, on_target" -s 39.70000018,-105 -p 
 expect_stake "north 20 east 0 distance 21 mm, off_position" -s 39.700000181,-105 -p 2000
 expect_stake "too far, off_position" -s -39.7,75,1599.975 -p 2000
 
+# An altitude in tenths of a meter gives no stake. Losing two zeros leaves the checksum right.
+sed 's/,1602.000,/,1602.0,/' hosts/c/still.nmea |
+  dist/stakeout -s $spot,1599.975 -p 2000 > dist/coarse.out
+sed -e '/^POINT/d' -e '/^STAKE/d' -e 's/usable$/not usable/' \
+  -e '/^guide/a restart: the position has too few decimals' hosts/c/still.expected |
+  diff - dist/coarse.out
+
 # The sample's first fix is RTK float.
 dist/stakeout -s 0,0 -p 0 < hosts/c/sample.nmea > dist/far.out
 test "$(sed -n 2p dist/far.out)" = "guide 1: too far, not usable"

@@ -42,6 +42,7 @@ static const char *const reason_names[] = {
   [survey_Reason_moved] = "the pole moved",
   [survey_Reason_doubtful_satellites] = "a bad satellite report may be this instant's",
   [survey_Reason_new_target] = "the target was set or cleared",
+  [survey_Reason_coarse_position] = "the position has too few decimals",
 };
 
 static const char *const verdict_names[] = {

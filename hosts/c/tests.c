@@ -14,7 +14,7 @@ _Static_assert(survey_Reason_incomplete == 0 && survey_Reason_low_quality == 1 &
                survey_Reason_few_satellites == 2 && survey_Reason_poor_geometry == 3 &&
                survey_Reason_large_error == 4 && survey_Reason_gap == 5 &&
                survey_Reason_moved == 6 && survey_Reason_doubtful_satellites == 7 &&
-               survey_Reason_new_target == 8,
+               survey_Reason_new_target == 8 && survey_Reason_coarse_position == 9,
                "a reason's number has changed");
 _Static_assert(survey_Event_fix == 0 && survey_Event_incomplete == 1 && survey_Event_restart == 2 &&
                survey_Event_point == 3 && survey_Event_guide == 4 && survey_Event_stake == 5,
