@@ -13,6 +13,7 @@ data Instant {
   latitude: Text = "3942.0000000",
   longitude: Text = "10500.0000000",
   quality: Int = 4,
+  hdop: Text = "0.62",
   altitude: Text = "1602.000",
   up_error: Text = "0.012",
 }
@@ -20,7 +21,7 @@ data Instant {
 fn Instant.bytes(self) -> List<u8> {
   time = "1200{(@ms / 1000).zero_pad(2)}.{(@ms % 1000).zero_pad(3)}"
   @names.words().list().flat_map(name => sentence(match name {
-    "GGA" => "GNGGA,{time},{@latitude},N,{@longitude},W,{@quality},12,0.62,{@altitude},M,,M,,"
+    "GGA" => "GNGGA,{time},{@latitude},N,{@longitude},W,{@quality},12,{@hdop},{@altitude},M,,M,,"
     "GSA" => "GNGSA,A,3,02,05,12,15,18,25,29,,,,,,1.15,0.62,0.97"
     "flat_GSA" => "GNGSA,A,2,02,05,12,15,18,25,29,,,,,,1.15,0.62,0.97"
     "GST" => "GNGST,{time},9.1,,,,0.008,0.008,{@up_error}"
@@ -197,4 +198,31 @@ test "an instant is coarse exactly when a last place is over its limit" (
   limits = Limits { max_horizontal_error_mm: across_mm, max_vertical_error_mm: up_mm }
   expect story(events_of(sent, Settings { limits }))
     == if is_coarse { late_after("2 coarse_position") } else { "{early} 6 7 8 9" }
+}
+
+test "a lone GGA restarts the run if its HDOP is over the PDOP limit" {
+  expect with_lone_gga(Instant { hdop: "4.01" }) == "poor_geometry [6 from 3 to 8]"
+  expect with_lone_gga(Instant { hdop: each<Text>("4.00", "0.0", "") }) == "[6 from 0 to 5]"
+}
+
+test "so does a fix's GGA, though the fix keeps its GSA's figures" {
+  events = events_of(third_like(Instant { hdop: "25.0" }))
+  expect story(events) == late_after("2 poor_geometry")
+  expect events[2] == events_of(third_like(Instant {}))[2]
+}
+
+test "such a fix's guide isn't usable" {
+  expect story(events_of(all_like(Instant { hdop: "25.0" }), aim: target))
+    == six_with("unusable poor_geometry")
+}
+
+test "an HDOP that can't be read leaves its instant with no position" {
+  expect story(events_of(third_like(Instant { hdop: "x" }))) == late_after("no position incomplete")
+}
+
+test "a high HDOP goes after too few satellites, and before a large error or too few decimals" {
+  poor = Instant { ..coarse, hdop: "25.0", up_error: "0.031" }
+  expect story(events_of(third_like(poor))) == late_after("2 poor_geometry")
+  expect story(events_of(third_like(Instant { ..poor, names: "GGA flat_GSA GST" })))
+    == late_after("2 few_satellites")
 }
