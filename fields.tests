@@ -226,3 +226,23 @@ test "a high HDOP goes after too few satellites, and before a large error or too
   expect story(events_of(third_like(Instant { ..poor, names: "GGA flat_GSA GST" })))
     == late_after("2 few_satellites")
 }
+
+// An HDOP in thousandths, which is a few more or less than a limit in hundredths.
+type Excess = Int where -20 <= it <= 20
+type PdopLimit = Int where 115 <= it <= 9999
+
+test "a run goes on exactly when no GGA's HDOP is over the PDOP limit" (
+  max_pdop: PdopLimit,
+  excess: Excess,
+) {
+  thousandths = max_pdop * 10 + excess
+  var sent = third_like(Instant { hdop: "{thousandths / 1000}.{(thousandths % 1000).zero_pad(3)}" })
+
+  // A copy of its GGA with a low HDOP, or none, doesn't make up for it.
+  if each(none, some(2), some(3)) is some(at) {
+    sent.insert(at, Instant { ms: 2000, names: "GGA", hdop: each<Text>("0.62", "0", "") })
+  }
+
+  expect story(events_of(sent, Settings { limits: Limits { max_pdop } }))
+    == if excess > 0 { late_after("2 poor_geometry") } else { "{early} 6 7 8 9" }
+}

@@ -17,6 +17,7 @@ data Instant {
   names: Text,
   quality: Int = 4,
   used: Int = 12,
+  hdop: Text = "0.6",
   north_ndeg: Int = 0,
   up_mm: Int = 0,
   is_coarse: Bool = false,
@@ -34,7 +35,8 @@ fn Instant.bytes(self) -> List<u8> {
   (latitude, altitude) = ("3942.{(@north_ndeg * 60).zero_pad(9)}", "1602.{@up_mm.zero_pad(3)}")
   longitude = if @is_coarse { "10500.0000" } else { "10500.00000" }
   @names.words().list().flat_map(name => sentence(match name {
-    "GGA" => "GNGGA,{@time()},{latitude},N,{longitude},W,{@quality},{@used},0.6,{altitude},M,,M,,"
+    "GGA" =>
+      "GNGGA,{@time()},{latitude},N,{longitude},W,{@quality},{@used},{@hdop},{altitude},M,,M,,"
     "RMC" => "GNRMC,{@time()},A"
     "GST" => "GNGST,{@time()},9,,,,0.008,0.008,0.012"
     "blank_GST" => "GNGST,{@time()},9,,,,,,"
@@ -267,6 +269,7 @@ type Oddity =
   | blank_gst
   | float
   | coarse
+  | high_hdop
   | flat_gsa
   | stray_gsa
   | nudged
@@ -300,8 +303,9 @@ fn script(oddities: Oddities, ratio: Int) -> List<Sent> {
 
     up_mm = if odd.has(:lifted) { 31 } else if odd.has(:nudged) { 30 } else { 0 }
     quality = if odd.has(:float) { 5 } else { 4 }
+    hdop = if odd.has(:high_hdop) { "4.01" } else { "4.00" }
     is_coarse = odd.has(:coarse)
-    Sent { instant: Instant { ms: number * 200, names, quality, up_mm, is_coarse }, odd }
+    Sent { instant: Instant { ms: number * 200, names, quality, hdop, up_mm, is_coarse }, odd }
   })
 }
 
@@ -330,7 +334,7 @@ test "no point spans a bad GGA, a bad GSA, a lifted pole or a new target" (oddit
     expect not spanned[1..].any(sent => sent.odd.has(:new_target))
     for sent in spanned.filter(sent => sent.has("RMC")) {
       expect sent.instant.quality == 4 and not sent.has("flat_GSA")
-      expect not sent.odd.has(:coarse)
+      expect not sent.odd.has(:coarse) and not sent.odd.has(:high_hdop)
       expect (sent.instant.up_mm - spanned[0].instant.up_mm).abs() <= 30
     }
 
@@ -359,12 +363,13 @@ fn expected_story(all: [Sent], gst_interval_ms: Int?) -> Text {
       }
     )
 
-    // The first five bar a fix from beginning the next run.
+    // The first six bar a fix from beginning the next run.
     step_ms = instant.ms - (run.last()?.ms else instant.ms)
     faults = [
       (not is_fix and not is_position_only, "incomplete"),
       (instant.quality == 5, "low_quality"),
       (sent.odd.has(:flat_gsa), "few_satellites"),
+      (sent.odd.has(:high_hdop), "poor_geometry"),
       (instant.is_coarse, "coarse_position"),
       (follows_stray or sent.odd.has(:stray_gsa), "doubtful_satellites"),
       (run.size > 0 and is_new, "new_target"),
@@ -379,7 +384,7 @@ fn expected_story(all: [Sent], gst_interval_ms: Int?) -> Text {
       run.clear()
     }
 
-    if not is_fix or faults[..5].any(fault => fault.0) { continue }
+    if not is_fix or faults[..6].any(fault => fault.0) { continue }
     run.push(instant)
     first_ms = run[0].ms
     if run.first_where(fix => fix.ms - first_ms >= short_hold_ms) == instant {
