@@ -18,7 +18,7 @@
 11. **No target, no change.** If I never set or clear a target, I get no guide, no stake and no restart for `new_target`.
 12. **Fewer GSTs.** With the GST interval set, a still pole and good reports, a receiver that sends GST less often than GGA gives me a point as soon as its fixes span the hold time.
 13. **No GST interval, no change.** If I leave it unset, every incomplete instant restarts the run, and gaps are judged by the interval.
-14. **Enough decimals.** No point or stake includes an instant whose GGA is coarse.
+14. **No weak GGA.** No point or stake includes an instant whose GGA is coarse, or states an HDOP over my PDOP limit.
 
 ## Other rules
 - The format is NMEA 0183 mixed with u-blox UBX blocks, and the caller chooses the hold time and the limits. README.md gives the format and the defaults.
@@ -30,7 +30,8 @@
 - A receiver that's faster than `interval_ms` says isn't refused, and its gaps are judged by the setting.
 - A GGA with quality code 0, or a GGA or GST with a blank or impossible field that we need, makes its instant incomplete. So does a GST error of zero, which means that the receiver has no estimate.
 - An error, a dilution or an altitude may leave out the zero before its point, as in `.008` or `-.5`, but needs at least one digit. Times and angles keep their fixed form.
-- An instant may repeat its GGA or GST. If the two disagree, it gives no fix. Two GGAs that give the same place in more or fewer decimals agree, and the instant is coarse if either is.
+- An instant may repeat its GGA or GST. If the two disagree, it gives no fix. Two GGAs that differ only in their HDOP, or in how many decimals they give the same place, agree, and the worse of each counts.
+- A GGA's HDOP of a million or more can't be read.
 - If an instant has several GSAs, the worst figures count, and one that lists satellites but can't be read makes it incomplete. One that lists none is ignored.
 - An opener only vouches for the GSA before it if it comes more than three quarters of an interval, and at most one and a half, after that instant.
 - A timed sentence with no readable time is an incomplete instant of its own. So a bad GSA beside it puts it in doubt, and not the instant on its far side.

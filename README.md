@@ -63,7 +63,7 @@ Angles are in nanodegrees, lengths in millimeters, and times in milliseconds sin
 | `limits.hold_ms` | 5000 | From a run's first fix to its last, up to 12 hours |
 | `limits.min_quality` | RTK fixed | |
 | `limits.min_satellites` | 5 | They also have to give a 3D fix |
-| `limits.max_pdop` | 400 | In hundredths |
+| `limits.max_pdop` | 400 | In hundredths. It also limits a GGA's own HDOP. See [the format](#the-format) |
 | `limits.max_horizontal_error_mm`, `max_vertical_error_mm` | 20, 30 | The receiver's own estimates. They also set how many decimals a GGA needs, as below |
 | `limits.max_horizontal_move_mm`, `max_vertical_move_mm` | 20, 30 | From the run's first fix |
 
@@ -152,6 +152,8 @@ Every accepted set or clear ends the run, so set the same target again to shoot 
 - **Sentences** are NMEA 0183, from any talker: `$`, up to 250 printable characters, `*` and a checksum. A fix needs a **GGA** (position and quality rating), a **GST** (accuracy) and a **GSA** (satellites), so have the receiver send all three for every instant, or set the GST interval. RMC, GLL and GNS are read only for their time, and the rest are ignored.
 - **Binary blocks** are u-blox UBX, with a payload of up to `max_payload_bytes`. They're skipped whole.
 - **Anything else is noise,** including a block's header that states a larger payload.
+
+PDOP is never less than HDOP. So an instant whose GGA has an HDOP that, rounded up, is over `max_pdop` is outside the limits of precision, for `poor_geometry`. A fix's satellite figures still come from its GSAs. A blank or zero HDOP says nothing, and any other that can't be read leaves the instant with no position. An instant with two GGAs joins no run if either is coarse or over this limit.
 
 Set `max_payload_bytes` to the largest payload that your receiver sends, or to 0 if it sends no blocks. A payload is 8 bytes less than its whole block.
 - **A large value risks a delay.** A damaged header that's within it holds back all events until the size that it states has gone by. With the default, that's up to 8,200 bytes, or 42 seconds at 195 bytes a second. The point is still right, but the crew may have moved on. With 100, it's about half a second's bytes.

@@ -165,6 +165,7 @@ fn worst_blur(first: Blur, second: Blur) -> Blur {
   Blur {
     horizontal_step_mm: max(first.horizontal_step_mm, second.horizontal_step_mm),
     vertical_step_mm: max(first.vertical_step_mm, second.vertical_step_mm),
+    hdop: max(first.hdop, second.hdop),
   }
 }
 

@@ -19,6 +19,8 @@ pub data Limits {
   // A fix that's `unmeasured` is never good enough, even if it's named here.
   min_quality: Quality = :rtk_fixed,
   min_satellites: u8 = 5,
+
+  // This also limits a GGA's own HDOP, since PDOP is never less than that.
   max_pdop: Dilution = 400,
 
   // Limits on the receiver's own estimates. The horizontal one is for north and east combined.
@@ -36,7 +38,7 @@ pub type Reason =
   | incomplete  // An instant lacked a report, so its precision is unknown.
   | low_quality
   | few_satellites  // They're under the limit, or too few to give a height.
-  | poor_geometry   // The PDOP is over the limit.
+  | poor_geometry   // The PDOP, or the GGA's HDOP, is over the limit.
   | large_error
   | gap  // An instant went missing, or the time went back.
   | moved
@@ -54,10 +56,11 @@ spec fn is_accurate(accuracy: Accuracy, limits: Limits) -> Bool {
   north * north + east * east <= radius * radius and accuracy.up_mm <= limits.max_vertical_error_mm
 }
 
-// Whether a GGA has enough decimals.
+// Whether a GGA has enough decimals, and states no HDOP that's over the PDOP limit.
 pub spec fn is_sharp(blur: Blur, limits: Limits) -> Bool {
   blur.horizontal_step_mm <= limits.max_horizontal_error_mm
     and blur.vertical_step_mm <= limits.max_vertical_error_mm
+    and blur.hdop <= limits.max_pdop
 }
 
 // Whether a position, and its satellites if they're known, are within the limits of precision.
@@ -105,6 +108,8 @@ pub fn Limits.weakness(
     if not sky.is_3d { return :few_satellites }
     if sky.pdop > @max_pdop { return :poor_geometry }
   }
+
+  if blur.hdop > @max_pdop { return :poor_geometry }
 
   if accuracy is some(errors) {
     if errors.up_mm > @max_vertical_error_mm { return :large_error }

@@ -8,13 +8,13 @@ fn fix_at_the_limits() -> Fix {
   fix
 }
 
-const blur_at_the_limits = Blur { horizontal_step_mm: 20, vertical_step_mm: 30 }
+const blur_at_the_limits = Blur { horizontal_step_mm: 20, vertical_step_mm: 30, hdop: 400 }
 
 expect Limits {}.imprecision(fix_at_the_limits(), blur_at_the_limits) is none
 
 test "a fix that's just past any one limit is imprecise" {
   var fix = fix_at_the_limits(), blur = blur_at_the_limits
-  reason: Reason = match each(0..9) {
+  reason: Reason = match each(0..10) {
     0 => {
       fix.position.quality = :rtk_float
       :low_quality
@@ -46,6 +46,10 @@ test "a fix that's just past any one limit is imprecise" {
     7 => {
       blur.horizontal_step_mm += 1
       :coarse_position
+    }
+    8 => {
+      blur.hdop += 1
+      :poor_geometry
     }
     else => {
       blur.vertical_step_mm += 1

@@ -109,6 +109,7 @@ fn read_gga(fields: [[u8]]) -> Gga? {
   blur = Blur {
     horizontal_step_mm: max(step_mm(fields[2], minute_mm), step_mm(fields[4], minute_mm)),
     vertical_step_mm: step_mm(fields[9], meter_mm),
+    hdop: if fields[8].is_empty() { 0 } else { try read_rounded_up(fields[8], hundredth) },
   }
 
   Gga { position, blur }
@@ -187,11 +188,10 @@ fn read_satellites(fields: [[u8]]) -> Satellites? {
   }
 }
 
-fn read_dilution(field: [u8]) -> Dilution? {
-  Dilution.of(try read_rounded_up(field, billion / 100))
-}
+fn read_dilution(field: [u8]) -> Dilution? { Dilution.of(try read_rounded_up(field, hundredth)) }
 
 const billion = 1_000_000_000
+const hundredth = billion / 100
 const thousandth = billion / 1000
 
 const place_values: [Int; 9] = [

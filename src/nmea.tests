@@ -20,7 +20,7 @@ test "GGA gives a time and a position" {
   }
 
   position = Position { place, quality: :rtk_fixed, satellites_used: 12 }
-  report = Gga { position, blur: Blur { horizontal_step_mm: 1, vertical_step_mm: 1 } }
+  report = Gga { position, blur: Blur { horizontal_step_mm: 1, vertical_step_mm: 1, hdop: 90 } }
   expect read(gga) == :stamped(Stamped { kind: :gga, time: 45_319_200, content: :position(report) })
 }
 
@@ -40,6 +40,10 @@ test "a blank or impossible field leaves GGA with its time, but no position" {
     (6, "10"),
     (7, ""),
     (7, "256"),
+    (8, "x"),
+    (8, "."),
+    (8, "-0.9"),
+    (8, "1000000"),
     (9, ""),
     (9, "nan"),
     (9, "1e3"),
@@ -49,6 +53,21 @@ test "a blank or impossible field leaves GGA with its time, but no position" {
   )
 
   expect content_of(with_field(gga, index, value)) == :position(none)
+}
+
+fn hdop_of(field: Str) -> Int? {
+  :position(report) = try content_of(with_field(gga, 8, field)) else return none
+  try report?.blur.hdop
+}
+
+test hdop_of {
+  ""                => some(0)
+  "0"               => some(0)
+  "00.000"          => some(0)
+  ".7"              => some(70)
+  "4.00"            => some(400)
+  "4.0000000000001" => some(401)
+  "999999"          => some(99_999_900)
 }
 
 test "GST gives a time, and errors that are rounded up" {

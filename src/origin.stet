@@ -121,6 +121,7 @@ pub spec fn is_worst_of(figures: Satellites, reports: [Satellites?]) -> Bool {
 pub spec fn is_worst_blur_of(worst: Blur, blurs: [Blur]) -> Bool {
   is_largest(worst.horizontal_step_mm, blurs.map(blur => blur.horizontal_step_mm))
     and is_largest(worst.vertical_step_mm, blurs.map(blur => blur.vertical_step_mm))
+    and is_largest(worst.hdop, blurs.map(blur => blur.hdop))
 }
 
 spec fn is_largest(largest: Size, figures: [Size]) -> Bool {

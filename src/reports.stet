@@ -40,6 +40,9 @@ pub data Blur {
   // One unit in the last printed place of its coarser angle, and of its altitude, rounded up.
   horizontal_step_mm: Size = 0,
   vertical_step_mm: Size = 0,
+
+  // In hundredths, rounded up. It's 0 if the GGA doesn't say.
+  hdop: Size = 0,
 }
 
 // What a GST sentence reports: the standard deviation of the position's error in each direction.
