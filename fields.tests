@@ -6,6 +6,8 @@ import ./src/staking { Target }
 import ./src/wire { sentence }
 import ./survey { Assembler, Event, Receiver, Settings }
 
+const good_gsa = "GNGSA,A,3,02,05,12,15,18,25,29,,,,,,1.15,0.62,0.97"
+
 // What the receiver sends for the instant that's `ms` after noon.
 data Instant {
   ms: Int = 0,
@@ -15,6 +17,7 @@ data Instant {
   quality: Int = 4,
   hdop: Text = "0.62",
   altitude: Text = "1602.000",
+  gsa: Text = good_gsa,
   up_error: Text = "0.012",
 }
 
@@ -22,7 +25,7 @@ fn Instant.bytes(self) -> List<u8> {
   time = "1200{(@ms / 1000).zero_pad(2)}.{(@ms % 1000).zero_pad(3)}"
   @names.words().list().flat_map(name => sentence(match name {
     "GGA" => "GNGGA,{time},{@latitude},N,{@longitude},W,{@quality},12,{@hdop},{@altitude},M,,M,,"
-    "GSA" => "GNGSA,A,3,02,05,12,15,18,25,29,,,,,,1.15,0.62,0.97"
+    "GSA" => @gsa
     "flat_GSA" => "GNGSA,A,2,02,05,12,15,18,25,29,,,,,,1.15,0.62,0.97"
     "GST" => "GNGST,{time},9.1,,,,0.008,0.008,{@up_error}"
     else => panic("no such sentence")
@@ -245,4 +248,14 @@ test "a run goes on exactly when no GGA's HDOP is over the PDOP limit" (
 
   expect story(events_of(sent, Settings { limits: Limits { max_pdop } }))
     == if excess > 0 { late_after("2 poor_geometry") } else { "{early} 6 7 8 9" }
+}
+
+test "a GSA with 13 satellites can't be read" {
+  gsa = "GNGSA,A,3,01,02,05,12,15,18,25,29,30,31,32,04,03,9.9,9.0,4.0"
+  expect story(events_of(third_like(Instant { gsa }))) == late_after("no satellites incomplete")
+}
+
+test "one with twelve places may end with a blank, or its constellation" {
+  gsa = good_gsa + each("", ",", ",F", ",01")
+  expect story(events_of(third_like(Instant { gsa }))) == "{early} 6 7 8 9"
 }
