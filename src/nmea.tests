@@ -121,6 +121,36 @@ test "a report with too few fields or too many is never read" {
   expect read(each(gsa.replace(",2.1", ""), gsa + ",1,1")) == :satellites(none)
 }
 
+type SatellitePlaces = Int where 1 <= it <= 20
+type Tenths = Int where 1 <= it <= 999
+
+test "a GSA gives its own figures if it has twelve places, and none otherwise" (
+  places: SatellitePlaces,
+  figures: [Tenths; 3],
+) {
+  ending = each("", ",", ",1", ",0F")
+
+  // This one passes for a standard GSA whose VDOP is 1, as README.md says under Limits.
+  if places == 11 and ending == ",1" { return }
+
+  listed = List.filled_by(places, at => (at + 1).zero_pad(2)).join(",")
+  dilutions = figures.map(tenths => "{tenths / 10}.{tenths % 10}").join(",")
+  [pdop, hdop, vdop] = figures
+  own = Satellites { is_3d: true, pdop: pdop * 10, hdop: hdop * 10, vdop: vdop * 10 }
+  expect read("GNGSA,A,3,{listed},{dilutions}{ending}")
+    == :satellites(if places == 12 { own } else { none })
+}
+
+test "a field after the VDOP is blank, or one or two hexadecimal digits" {
+  var last = ""
+  for _ in 0..each(0..=3) {
+    last.add(each("0", "9", "A", "F", "a", "f", "G", "x", ".", "+", "-", " "))
+  }
+
+  is_allowed = last.size <= 2 and last.bytes.all(byte => "0123456789ABCDEFabcdef".has(byte))
+  expect read("{gsa},{last}") == if is_allowed { read(gsa) } else { some(:satellites(none)) }
+}
+
 test "RMC, GLL and GNS give only their time" {
   (kind, body) = each(
     (Timed.rmc, "GPRMC,000001,A,4807.038,N,01131.000,E,022.4,084.4,230394,003.1,W"),
