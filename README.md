@@ -150,6 +150,7 @@ Every accepted set or clear ends the run, so set the same target again to shoot 
 ## The format
 
 - **Sentences** are NMEA 0183, from any talker: `$`, up to 250 printable characters, `*` and a checksum. A fix needs a **GGA** (position and quality rating), a **GST** (accuracy) and a **GSA** (satellites), so have the receiver send all three for every instant, or set the GST interval. RMC, GLL and GNS are read only for their time, and the rest are ignored.
+- **A GSA needs exactly twelve places for satellites,** of which any may be blank. If it has a field after its VDOP, that has to be blank, or one or two hexadecimal digits. Otherwise it can't be read.
 - **Binary blocks** are u-blox UBX, with a payload of up to `max_payload_bytes`. They're skipped whole.
 - **Anything else is noise,** including a block's header that states a larger payload.
 
@@ -173,6 +174,7 @@ A GSA that can't be placed gets into no fix, and is ignored if it's good. It's *
 
 - **A lost report restarts the run,** so a bad cable can keep a long run from finishing. So can a receiver that always sends a GSA that can't be read, or an RMC, GLL or GNS with no time.
 - **A bad GSA that's lost can't be seen.** If its instant also has a good one, the run goes on.
+- **A GSA without exactly twelve places can't always be caught.** One with 13 and a VDOP of `4`, or with 11 and a constellation's number, looks like a standard one, and its figures are read from the wrong fields.
 - **Moves count from the run's first fix.** Two fixes on opposite sides of it can be up to twice the limit apart.
 - **A gap of exactly whole days can't be seen,** since sentences carry no date. Call `finish` when you lose the port.
 - **An interval that's set too long hides lost instants.** At 5 Hz with the default, six in a row can go missing without a restart. With `opener` set and GSA last, that receiver's instants lack their GSA, and a loss of about one whole `interval_ms` can give a fix a later instant's.

@@ -177,8 +177,10 @@ fn lists_a_satellite(fields: [[u8]]) -> Bool {
 }
 
 fn read_satellites(fields: [[u8]]) -> Satellites? {
-  // NMEA 4.10 adds a last field, which names the constellation.
+  // NMEA 4.10 adds a last field, which names the constellation. Anything else there is likely the
+  // VDOP of a report with 13 satellites, whose last would pass for the PDOP.
   if fields.size is not 18 | 19 { return none }
+  if fields.get(18) is some(last) and not is_constellation(last) { return none }
 
   Satellites {
     is_3d: fields[2] == "3",
@@ -186,6 +188,10 @@ fn read_satellites(fields: [[u8]]) -> Satellites? {
     hdop: try read_dilution(fields[16]),
     vdop: try read_dilution(fields[17]),
   }
+}
+
+fn is_constellation(field: [u8]) -> Bool {
+  field.size <= 2 and field.all(byte => byte.to_digit(16) is not none)
 }
 
 fn read_dilution(field: [u8]) -> Dilution? { Dilution.of(try read_rounded_up(field, hundredth)) }
