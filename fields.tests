@@ -259,3 +259,21 @@ test "one with twelve places may end with a blank, or its constellation" {
   gsa = good_gsa + each("", ",", ",F", ",01")
   expect story(events_of(third_like(Instant { gsa }))) == "{early} 6 7 8 9"
 }
+
+test "an angle that's short of digits, or has too many, leaves its instant with no position" {
+  odd = each(
+    Instant { longitude: "105.0000000" },
+    Instant { longitude: "010500.0000000" },
+    Instant { latitude: "942.0000000" },
+    Instant { latitude: "03942.0000000" },
+  )
+
+  expect story(events_of(third_like(odd))) == late_after("no position incomplete")
+}
+
+test "a small angle keeps its leading zeros" {
+  events = events_of(all_like(Instant { latitude: "0942.0000000", longitude: "00105.0000000" }))
+  expect story(events) == early
+  expect events.last() is some(:point(point))
+    and (point.place.latitude_ndeg, point.place.longitude_ndeg) == (9_700_000_000, -1_083_333_333)
+}
