@@ -43,6 +43,13 @@ spec fn bears_on_a_fix(fields: [[u8]]) -> Bool {
     or (is_named(address, "GSA") and any at in 3..min(15, fields.size) { fields[at].size > 0 })
 }
 
+// Whether the field has just this many digits before its point, or before its end if it has none.
+spec fn has_width(field: [u8], width: Size) -> Bool {
+  field.size >= width
+    and (every at in 0..width { '0' <= field[at] <= '9' })
+    and (field.size == width or field[width] == '.')
+}
+
 // Returns none for a sentence that says nothing about a fix.
 pub fn read(body: [u8]) -> Sentence? {
   // A report that can't be read may be bad news, so it's never passed over.
@@ -54,6 +61,13 @@ pub fn read(body: [u8]) -> Sentence? {
     is_named(body, name_of(stamped.kind))
       and (stamped.content is :position(_)) == (stamped.kind is :gga)
       and (stamped.content is :accuracy(_)) == (stamped.kind is :gst)
+  }
+
+  // **Whole angles.** Losing two equal digits leaves the checksum right, but never gives a place.
+  claim if result is some(:stamped(stamped)) and stamped.content is :position(some(_)) {
+    body.split(',').list() is [_, _, latitude, _, longitude, ..]
+      and has_width(latitude, 4)
+      and has_width(longitude, 5)
   }
 
   fields = body.split(',').list()

@@ -70,6 +70,24 @@ test hdop_of {
   "999999"          => some(99_999_900)
 }
 
+test "an angle that loses or gains digits before its point gives no position" (
+  latitude: Latitude,
+  longitude: Longitude,
+) {
+  (index, angle, width) = each((2, Int(latitude), 4), (4, Int(longitude), 5))
+  whole = (angle.abs() / degree * 100 + angle.abs() % degree * 60 / degree).zero_pad(width)
+  fraction = each("", ".", ".0000000")
+  expect content_of(with_field(gga, index, whole + fraction)) is some(:position(some(_)))
+
+  for start in 0..width {
+    for end in start + 1..=width {
+      for damaged in [whole[..start] + whole[end..], whole[..end] + whole[start..]] {
+        expect content_of(with_field(gga, index, damaged + fraction)) == :position(none)
+      }
+    }
+  }
+}
+
 test "GST gives a time, and errors that are rounded up" {
   accuracy = Accuracy { north_mm: 11, east_mm: 13, up_mm: 1500 }
   expect read(gst)
