@@ -19,6 +19,7 @@
 12. **Fewer GSTs.** With the GST interval set, a still pole and good reports, a receiver that sends GST less often than GGA gives me a point as soon as its fixes span the hold time.
 13. **No GST interval, no change.** If I leave it unset, every incomplete instant restarts the run, and gaps are judged by the interval.
 14. **No weak GGA.** No point or stake includes an instant whose GGA is coarse, or states an HDOP over my PDOP limit.
+15. **Whole angles.** No fix has a place from an angle of the wrong width.
 
 ## Other rules
 - The format is NMEA 0183 mixed with u-blox UBX blocks, and the caller chooses the hold time and the limits. README.md gives the format and the defaults.

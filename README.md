@@ -150,6 +150,7 @@ Every accepted set or clear ends the run, so set the same target again to shoot 
 ## The format
 
 - **Sentences** are NMEA 0183, from any talker: `$`, up to 250 printable characters, `*` and a checksum. A fix needs a **GGA** (position and quality rating), a **GST** (accuracy) and a **GSA** (satellites), so have the receiver send all three for every instant, or set the GST interval. RMC, GLL and GNS are read only for their time, and the rest are ignored.
+- **A GGA's latitude has exactly four digits before its point, and its longitude five.** Otherwise the instant has no position.
 - **A GSA needs exactly twelve places for satellites,** of which any may be blank. If it has a field after its VDOP, that has to be blank, or one or two hexadecimal digits. Otherwise it can't be read.
 - **Binary blocks** are u-blox UBX, with a payload of up to `max_payload_bytes`. They're skipped whole.
 - **Anything else is noise,** including a block's header that states a larger payload.

@@ -44,10 +44,14 @@ spec fn bears_on_a_fix(fields: [[u8]]) -> Bool {
 }
 
 // Whether the field has just this many digits before its point, or before its end if it has none.
-spec fn has_width(field: [u8], width: Size) -> Bool {
-  field.size >= width
+spec fn has_width(field: [u8], width: Int) -> Bool {
+  0 <= width <= field.size
     and (every at in 0..width { '0' <= field[at] <= '9' })
     and (field.size == width or field[width] == '.')
+}
+
+spec fn has_whole_angles(gga: [[u8]]) -> Bool {
+  gga is [_, _, latitude, _, longitude, ..] and has_width(latitude, 4) and has_width(longitude, 5)
 }
 
 // Returns none for a sentence that says nothing about a fix.
@@ -65,9 +69,7 @@ pub fn read(body: [u8]) -> Sentence? {
 
   // **Whole angles.** Losing two equal digits leaves the checksum right, but never gives a place.
   claim if result is some(:stamped(stamped)) and stamped.content is :position(some(_)) {
-    body.split(',').list() is [_, _, latitude, _, longitude, ..]
-      and has_width(latitude, 4)
-      and has_width(longitude, 5)
+    has_whole_angles(body.split(',').list())
   }
 
   fields = body.split(',').list()
@@ -106,11 +108,13 @@ fn read_time(field: [u8]) -> TimeOfDay? {
 // The XOR checksum misses one error in 256, and the loss of a pair of commas. So this and the other
 // reports have to have just the right number of fields.
 fn read_gga(fields: [[u8]]) -> Gga? {
+  claim if result is not none { has_whole_angles(fields) }
+
   if fields.size != 15 or fields[10] != "M" { return none }
 
   place = Place {
-    latitude_ndeg: try Latitude.of(try read_angle(fields[2], fields[3], "N", "S")),
-    longitude_ndeg: try Longitude.of(try read_angle(fields[4], fields[5], "E", "W")),
+    latitude_ndeg: try Latitude.of(try read_angle(fields[2], 2, fields[3], "N", "S")),
+    longitude_ndeg: try Longitude.of(try read_angle(fields[4], 3, fields[5], "E", "W")),
     altitude_mm: try read_altitude(fields[9]),
   }
 
@@ -151,12 +155,20 @@ table quality_of(code: Int) -> Quality? {
   else   => none
 }
 
-// Reads degrees followed by two digits of whole minutes, as in 4807.038, to the nearest nanodegree.
-fn read_angle(field: [u8], hemisphere: [u8], positive: [u8], negative: [u8]) -> Int? {
-  minutes_at = field.find_or_end('.') - 2
-  if minutes_at < 1 { return none }
-  degrees = try field[..minutes_at].parse_digits_max(10, 180)
-  nanominutes = try read_billionths(field[minutes_at..])
+// Reads this many digits of degrees and then two of whole minutes, as in 4807.038, to the nearest
+// nanodegree.
+fn read_angle(
+  field: [u8],
+  degree_digits: Size,
+  hemisphere: [u8],
+  positive: [u8],
+  negative: [u8],
+) -> Int? {
+  claim if result is not none { has_width(field, degree_digits + 2) }
+
+  if field.find_or_end('.') != degree_digits + 2 { return none }
+  degrees = try field[..degree_digits].parse_digits_max(10, 180)
+  nanominutes = try read_billionths(field[degree_digits..])
   if nanominutes >= 60 * billion { return none }
 
   angle = degrees * degree + (nanominutes + 30) / 60

@@ -206,13 +206,13 @@ test read_time {
 }
 
 test read_angle {
-  "9000.0", "S", "N", "S"           => some(-90_000_000_000)
-  "18000", "E", "E", "W"            => some(180_000_000_000)
-  "0030.0", "S", "N", "S"           => some(-500_000_000)
-  "0059.99999999999", "N", "N", "S" => some(1_000_000_000)
-  "0000.000000029", "N", "N", "S"   => some(0)
-  "0000.000000030", "N", "N", "S"   => some(1)
-  "30.0", "N", "N", "S"             => none
+  "9000.0", 2, "S", "N", "S"           => some(-90_000_000_000)
+  "18000", 3, "E", "E", "W"            => some(180_000_000_000)
+  "0030.0", 2, "S", "N", "S"           => some(-500_000_000)
+  "0059.99999999999", 2, "N", "N", "S" => some(1_000_000_000)
+  "0000.000000029", 2, "N", "N", "S"   => some(0)
+  "0000.000000030", 2, "N", "N", "S"   => some(1)
+  "30.0", 2, "N", "N", "S"             => none
 }
 
 test read_altitude {
@@ -261,7 +261,7 @@ test "any latitude that's written to eight places reads back" (latitude: Latitud
   minutes = latitude.abs() % degree * 6
   degrees = (latitude.abs() / degree).zero_pad(2)
   field = "{degrees}{(minutes / 100_000_000).zero_pad(2)}.{(minutes % 100_000_000).zero_pad(8)}"
-  expect read_angle(field, if latitude < 0 { "S" } else { "N" }, "N", "S") == latitude
+  expect read_angle(field, 2, if latitude < 0 { "S" } else { "N" }, "N", "S") == latitude
 }
 
 // Each way of writing a number of ten-thousandths, with more or fewer zeros at either end.
@@ -302,5 +302,5 @@ test "a number needs a digit, and has at most one point" {
 
 test "a time or an angle needs all of its digits before the point" {
   expect read_time("000000.5"[each(1..=6)..]) is none
-  expect read_angle("000.5"[each(1..=3)..], "N", "N", "S") is none
+  expect read_angle("0000.5"[each(1..=4)..], 2, "N", "N", "S") is none
 }
