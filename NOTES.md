@@ -27,7 +27,7 @@
 - Movement is measured from the run's first fix, so that slow creep adds up.
 - If the pole stays put after its point, there is no second point until the run restarts.
 - An opener vouches for a GSA across midnight too. We risk a wrong GSA at a leap second sooner than restart at every midnight.
-- A receiver mustn't repeat its opener after a GSA. One that does needs `opener` unset.
+- A receiver mustn't send its opener after a GSA of the same instant. One that does needs `opener` unset.
 - A receiver that's faster than `interval_ms` says isn't refused, and its gaps are judged by the setting.
 - A GGA with quality code 0, or a GGA or GST with a blank or impossible field that we need, makes its instant incomplete. So does a GST error of zero, which means that the receiver has no estimate.
 - An error, a dilution or an altitude may leave out the zero before its point, as in `.008` or `-.5`, but needs at least one digit. Times and angles keep their fixed form.

@@ -58,7 +58,7 @@ Angles are in nanodegrees, lengths in millimeters, and times in milliseconds sin
 |-|-|-|
 | `receiver.interval_ms` | 1000 | The time between the receiver's instants. If it's set too long, lost ones can go unnoticed |
 | `receiver.gst_interval_ms` | none | The time between its instants that have a GST, from 1 to 60,000, if the others have none. See below |
-| `receiver.opener` | none | The sentence that it begins each instant with |
+| `receiver.opener` | none | The sentence that it begins the next instant with, after one that ends with a GSA. See below for how to choose it |
 | `receiver.max_payload_bytes` | 8192 | The largest payload of its binary blocks, from 0 to 8,192. See below for how to choose it |
 | `limits.hold_ms` | 5000 | From a run's first fix to its last, up to 12 hours |
 | `limits.min_quality` | RTK fixed | |
@@ -101,6 +101,8 @@ With the GST interval set, an instant is *position-only* if it has a readable ti
 - **It isn't a fix.** It gives its `incomplete`, for lack of accuracy. It has no guide, never begins a run or gives a point, and isn't averaged or counted. It adds nothing to the time held until the next fix comes.
 - **The run carries on through it, unless it shows something wrong.** It restarts a run if its GGA or GSA is outside the limits of precision, its GSA can't be read, it's in doubt (see below), it's the first under a new target, or it's too far from the run's first fix. The reason is the usual one for that. If there's no run, it gives no restart.
 - **Gaps are judged between fixes.** One that comes more than one and a half GST intervals after the run's last restarts it for `gap`. So a position-only instant that's lost whole costs nothing, unless its opener was needed to place the GSA before it.
+
+**If GSA comes last, set `opener` to GGA, even if another sentence begins the instants that have a GST.** Say that a receiver sends RMC, GGA, GST, GSA once a second, and a GGA alone in between. It needs `-i 200 -g 1000 -o GGA`. A last GSA is only placed if the next timed sentence is the opener, one interval later, and here that's always a lone GGA. With `-o RMC`, no GSA is placed, so there are no fixes and no points. GGA is safe to name as long as it comes before its own instant's GSAs.
 
 ## Stake out a design point
 
@@ -166,7 +168,8 @@ The receiver has to send all of one instant's sentences before any of the next o
 | The receiver's order | What to set |
 |-|-|
 | GSA is between two timed sentences, as in GGA, GSA, GST | Nothing |
-| GSA comes last, as in GGA, GST, GSA | `opener`. It has to name the very first sentence, which mustn't be repeated after a GSA, or a fix could get another instant's GSA. `interval_ms` has to be right too, or instants will lack their GSA |
+| GSA comes last, as in GGA, GST, GSA | `opener`. It has to name the very first sentence of the instant that follows the GSA. That sentence must never come after a GSA of its own instant, or a fix could get another instant's GSA. `interval_ms` has to be right too, or instants will lack their GSA |
+| GSA comes last, with a GGA alone in between, as in RMC, GGA, GST, GSA and then GGA | `opener` as GGA, and the GST interval. [See why](#a-receiver-that-sends-gst-less-often-than-gga) |
 | GSA comes first | This gives no fixes. Turn on a timed sentence that comes before it, such as RMC. Don't set `opener` instead, or each fix gets the next instant's GSA |
 
 A GSA that can't be placed gets into no fix, and is ignored if it's good. It's *bad* if it lists satellites, but isn't 3D, has a PDOP over the limit or can't be read. Then the instant heard just before it and the one heard just after it are *in doubt*. Each gives its usual `fix` or `incomplete` and then a `restart`, and neither gives a point nor begins a run. The reason is `doubtful_satellites`, even after a gap or a move, unless the instant is itself incomplete or outside the limits of precision. A position-only instant doesn't count as incomplete for that, and only gives the restart if there's a run.

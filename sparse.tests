@@ -122,6 +122,13 @@ test "the opener of a position-only instant places the GSA before it" {
   expect points_in(events) == points_in(events_of(until(5000)))
 }
 
+test "so the opener is GGA, even if an RMC comes first in the instants that have a GST" {
+  sent = instants(0, 5200, is_whole_second, "RMC GGA GST GSA")
+  expect story(events_of(sent, new_assembler(opener: :gga))) == "{six_fixes} ."
+  expect story(events_of(sent, new_assembler(opener: :rmc)))
+    == "{List.filled(6, "no satellites incomplete").join(" .... ")} ."
+}
+
 test "position-only instants aren't averaged or counted, across midnight too" {
   var sent = instants(noon_ms - 2000, noon_ms + 3000, is_whole_second)
   for edit instant in sent {

@@ -22,8 +22,9 @@ pub data Receiver {
   // `gst_interval_ms` is set.
   interval_ms: Interval = 1000,
 
-  // The sentence that it begins each instant with. This is only needed if its GSA comes after the
-  // instant's last timed sentence. The receiver mustn't repeat it after that instant's first GSA.
+  // This is only needed if its GSA comes after an instant's last timed sentence. It's the sentence
+  // that the next instant then begins with, so it's GGA if that instant is a GGA alone. The
+  // receiver must never send it after a GSA of its own instant.
   opener: Timed? = none,
 
   // The largest payload of any binary block that it sends. A damaged header can hold back about

@@ -191,7 +191,7 @@ fn worst_of(earlier: Slot<Satellites>, later: Slot<Satellites>) -> Slot<Satellit
 pub type Grouper {
   pub readonly interval_ms: Interval,
 
-  // The sentence that the receiver begins each instant with, if that's known.
+  // The sentence that begins the next instant after a last satellite report, if that's known.
   pub readonly opener: Timed?,
   pub readonly max_pdop: Dilution,
   open: Instant? = none,
