@@ -1,8 +1,7 @@
 # Notes
 
 ## Open questions about the spec
-- **Should a position-only instant ever restart the run?** The ticket for the GST interval says that no restart follows one. But one can show RTK float, a bad GSA or a move, or be the first under a new target, and rules 3, 7 and 9 don't let a run go on through those. We keep the rules, and restart for just those.
-- **May a lost position-only instant cost the fix before it?** That ticket says that it costs nothing. But if GSA comes last, its opener is all that shows whose that GSA is. We keep rule 1, so the instant before lacks its GSA, and restarts the run.
+None.
 
 ## Rules that must always hold
 1. **No borrowing.** A fix's position, quality rating, accuracy and satellite report all come from one instant, whichever sentences were lost on the line. The only exceptions are under Limits in README.md: an unheard day or leap second, a wrong or repeated opener, an interval that's set too long, a checksum that matches by chance, and a sentence inside a damaged or oversized block.
@@ -47,6 +46,7 @@
 - Sentences behind a damaged block are held back until the size in its header has gone by. If that size is over the largest payload, which the caller sets from 0 to 8,192 bytes, the header is noise at once.
 - `finish` drops a run that hasn't given its point. A GSA that no timed sentence follows can't be placed.
 - The GST interval needn't be a multiple of the interval, or longer than it. An opener still goes by the interval.
+- A position-only instant restarts a run only if it shows something wrong, as README.md lists. If one is lost, and its opener was needed to place the GSA before it, the instant before lacks its GSA and restarts the run.
 - A position-only instant that restarts a run gives the reason that a fix would, or `incomplete` if its GSA can't be read. The next usable fix begins the new run, with no second restart.
 - An instant belongs to the target that was set when the `$` of its first sound timed sentence was pushed. So one that's sent twice in a row belongs to the target of its first copy.
 - Clearing the target ends the run even if none was set. A run that has given its point is still a run, so it restarts too.

@@ -12,7 +12,7 @@ That prints each fix and restart in the sample, and this point:
 
     POINT 39.739202669 -104.990312169 1609.341 m, 6 fixes from 23:59:58.000 to 00:00:03.000, spread N 2.1 E 2.0 U 3.9 mm
 
-stakeout takes the hold time as `-t MS`, the receiver's interval as `-i MS`, its GST interval as `-g MS`, its opener (see below) as in `-o GGA`, and its largest block payload as `-b BYTES`. It refuses a serial port that isn't raw, so run `stty raw -echo < PORT` first, and do the same for your own program.
+stakeout takes the hold time as `-t MS`, the receiver's interval as `-i MS`, its GST interval as `-g MS`, its opener (see below) as in `-o GGA`, and its largest block payload as `-b BYTES`. It refuses a serial port that isn't raw, so run `stty raw -echo < PORT` first, and do the same for your own program. It doesn't notice `iuclc`, which that command also clears.
 
 ## Call it
 
@@ -177,15 +177,21 @@ A GSA that can't be placed gets into no fix, and is ignored if it's good. It's *
 ## Limits
 
 - **A lost report restarts the run,** so a bad cable can keep a long run from finishing. So can a receiver that always sends a GSA that can't be read, or an RMC, GLL or GNS with no time.
+- **Some receivers never give a point,** though each loss is reported. A fix's GSA has to be in the same instant as its GST, every instant needs a GGA with all of its fields, and two talkers' GGAs have to agree.
+- **One lost report can record a spot twice.** If it ends a run that has given its point, a still pole gives another.
+- **The last instant waits for the next,** or for `finish`. So stopping stakeout with Ctrl-C can lose a point, and a receiver whose clock sticks gives no events.
+- **Some bad news isn't read.** Old corrections, a change of base station, an RMC that says void and a GSA that lists no satellite restart nothing.
 - **A bad GSA that's lost can't be seen.** If its instant also has a good one, the run goes on.
 - **A GSA without exactly twelve places can't always be caught.** One with 13 and a VDOP of `4`, or with 11 and a constellation's number, looks like a standard one, and its figures are read from the wrong fields.
 - **Moves count from the run's first fix.** Two fixes on opposite sides of it can be up to twice the limit apart.
 - **A gap of exactly whole days can't be seen,** since sentences carry no date. Call `finish` when you lose the port.
 - **An interval that's set too long hides lost instants.** At 5 Hz with the default, six in a row can go missing without a restart. With `opener` set and GSA last, that receiver's instants lack their GSA, and a loss of about one whole `interval_ms` can give a fix a later instant's.
 - **A GST interval that's set too long hides lost GSTs.** Their instants pass for position-only ones. If it's 2000 and the receiver sends one a second, two in a row can go missing without a restart.
+- **Silence between fixes counts as holding still,** for up to one and a half GST intervals. The pole could have been lifted and put back.
+- **If GSTs stop, there's no restart for that until they resume.** With the GST interval set, there are only `incomplete` events meanwhile. After exactly a whole day of them, the old run goes on.
 - **A leap second can misplace a GSA.** If GSA comes last, and all the timed sentences of a leap second are lost but its GSA isn't, the fix before gets that GSA. A receiver that sends GSA between two timed sentences needs no opener, and is safe.
 - **So can a wrong or repeated opener.** If GSA comes first, every fix gets the next instant's. If the opener is repeated after a GSA and its first copy is lost, the fix before gets that GSA. A misplaced GSA never affects the position, quality rating or accuracy.
-- **The checksums decide.** If a loss joins the start of one GGA to the end of a later one, and the checksum happens to match, the fix has the later quality rating. A sentence inside a damaged block is read, since it can't be told from one behind a false header, and so is one inside a block that's over `max_payload_bytes`.
+- **The checksums decide.** If a loss joins the start of one GGA to the end of a later one, and the checksum happens to match, the fix has the later quality rating. Losing two equal characters never changes a checksum, so an error of `11.012` m can be read as 12 mm. A sentence inside a damaged block is read, since it can't be told from one behind a false header, and so is one inside a block that's over `max_payload_bytes`.
 - **Decimals are judged by the limits on error, and not by a target's tolerances.** An altitude with two decimals passes the defaults, but can hide more than a vertical tolerance of 3 mm. For such work, have the receiver print more.
 - **A receiver that pads with zeros can't be caught.** If it works to 0.1 m but prints `1602.000`, that's taken as good to the millimeter.
 - **The pole is taken as plumb.** If it leans, the tip isn't where the figures say.
