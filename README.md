@@ -202,7 +202,7 @@ A GSA that can't be placed gets into no fix, and is ignored if it's good. It's *
 
 These rules hold for any settings and any stream. The proofs leave out three jobs, which are only tested. A mistake in one could still give a wrong fix, point or stake:
 
-- **Reading the sentences.** One proof finds each sentence's text, and the others begin once its time, position, quality rating and other fields have been read and passed on.
+- **Reading the sentences.** One proof finds each sentence's text, and one checks the width of its angles. The others begin once its time, position, quality rating and other fields have been read and passed on.
 - **Matching instants to targets.** It isn't proved that a set or a clear reaches the right instant, or that it's noticed there as a change. So where a rule speaks of an instant's target, or of a change of target, it goes by what the library has recorded for that instant.
 - **Turning angles into lengths.** The proofs take on trust how far the pole has moved horizontally, and how far it is from the target.
 
@@ -210,6 +210,7 @@ The rules:
 
 - **Your settings.** Every stage works by the settings that you gave, and they never change.
 - **Only sound sentences count.** The library finds exactly the sentences that have the form above and a right checksum, and aren't inside a sound block that's within `max_payload_bytes`. It finds them in order, however the bytes are split. None is read as another kind, and no report is passed over because it can't be read. Damage that leaves a checksum right can't be seen.
+- **Whole angles.** A GGA is only read as having a position if its latitude has just four digits before the point, and its longitude five. That good ones are read is only tested.
 - **No needless stall.** When `push` returns, a sound sentence is only still held back if it's behind a header that's within `max_payload_bytes`, and whose stated size hasn't gone by yet. Fewer than 8,200 bytes are ever held back.
 - **No borrowing.** A fix is made from one unbroken stretch of sentences, and every timestamp in that stretch is the fix's time. Its position, quality rating and accuracy are what those sentences agree on, and its satellite figures are the worst of the stretch's GSAs. Those GSAs really are from the fix's own instant, whichever sentences were lost, provided that:
   - the receiver sends its instants in order, more than three quarters of `interval_ms` apart
@@ -222,6 +223,7 @@ The rules:
 
   A position-only instant is the exception. It restarts exactly when there's a run and it shows something wrong, as [listed above](#a-receiver-that-sends-gst-less-often-than-gga).
 - **No doubtful point.** An instant is in doubt exactly when a bad GSA that couldn't be placed came just before it or just after it. No point has such an instant from its first fix to its last, and that GSA's figures are in no fix.
+- **No weak GGA.** An instant is judged by the fewest decimals and the highest HDOP of its GGAs. No point or stake has an instant that's coarse, or whose HDOP is over the limit, from its first fix to its last. Reading the HDOP, and turning decimals into millimeters, are only tested.
 - **Long enough.** A fix is followed by a `point` exactly when its run first reaches the hold time. Until then, `held_ms` is the time from the run's first fix to its latest. That's so across midnight too. A leap second is counted if one of the run's instants falls in it.
 - **Exact count.** A point is the mean, to the nearest unit, of the last `fix_count` fixes that you were given, and those are all the fixes of its run. Its times and duration are theirs. Any instant between them was position-only, and showed nothing wrong.
 - **Your target.** A target is refused exactly when a value is out of range, and then nothing changes. The latest target outlasts `push` and `finish`. A set or a clear applies to bytes that are pushed later, and not to those held back, but it's only proved to be recorded at the right byte.
@@ -234,7 +236,7 @@ The claims are on the calls in survey.stet and on the stages under them. src/for
 
 ## What's only tested
 
-- Reading the fields of a sentence, including its time, its quality code and rounding. So is passing each sentence that's found to the reader, and on to be grouped, and that `finish` ends the last instant.
+- Reading the fields of a sentence, including its time, its quality code, its HDOP, how many decimals it has, a GSA's number of places and rounding. So is passing each sentence that's found to the reader, and on to be grouped, and that `finish` ends the last instant.
 - The horizontal distance between two places, which is compared with published lengths and with straight lines through the Earth.
 - Putting the sentences and the changes of target in order, by where each `$` was, and passing those changes on to be grouped. A plain model tries changes at any byte of streams that are split and held back.
 - That a caller who never sets or clears a target gets the same events as before there were targets, and that one who leaves the GST interval unset gets the same as before there was one.

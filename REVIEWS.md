@@ -1,5 +1,5 @@
 # Reviews
-The bug below and gaps 1, 13, 14 and 15 have since been mended, apart from the end of 14. The owner accepted the rest as limits, and README.md has them.
+The bug below, gaps 1, 13 and 15, and the HDOP in gap 14 have since been mended. The owner accepted the rest as limits, and README.md has them.
 
 ## 2027-01-09, at 7a35d23
 One minor bug. Nothing gave a wrong point or stake, apart from the gaps below.
