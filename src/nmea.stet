@@ -10,6 +10,7 @@ import ./reports { Place, Position, Quality, Satellites, degree }
 // sending in it.
 pub type Timed = gga | gst | rmc | gll | gns
 
+// What's read from a GGA, apart from its time.
 pub data Gga { position: Position, blur: Blur = Blur {} }
 
 // What a timed sentence adds to its instant. It's none if the receiver left it blank, or wrote
@@ -67,7 +68,7 @@ pub fn read(body: [u8]) -> Sentence? {
       and (stamped.content is :accuracy(_)) == (stamped.kind is :gst)
   }
 
-  // **Whole angles.** Losing two equal digits leaves the checksum right, but never gives a place.
+  // **Whole angles.** One that has lost whole digits is another place, and may pass the checksum.
   claim if result is some(:stamped(stamped)) and stamped.content is :position(some(_)) {
     has_whole_angles(body.split(',').list())
   }
