@@ -1,11 +1,13 @@
 // Changes the target at any byte of a stream that's split and held back, and checks which target
 // each instant belongs to.
 
+import ./src/crew { Crew, figures_in, story }
+import ./src/fake_receiver { Burst, Gsa, altitude_at, noon_ms }
 import ./src/limits { Limits }
 import ./src/samples { target_7 }
 import ./src/staking { Target }
-import ./src/wire { block, sentence, size_of_block }
-import ./survey { Assembler, Event, Settings }
+import ./src/wire { block, size_of_block }
+import ./survey { Event, Settings }
 
 // What can happen in one second. A `stalled` one comes behind a false header, and a `late` one
 // begins with things that don't begin an instant.
@@ -20,57 +22,54 @@ data Step { second: Second, calls: Calls }
 type Calls = List<(When, Call)> where it.size <= 2
 type Steps = List<Step> where it.size <= 12
 
-// `start` is the position of the `$` that begins the instant.
-data Instant { start: Int, second: Int, altitude: Int, fault: Text? }
+// An instant that was sent. `start` is the position of the `$` that begins it.
+data Sent { start: Int, second: Int, up_mm: Int, happening: Second }
 
 // A call that's made once this many bytes have been pushed. The target is none for a clear.
 data Made { position: Int, target: Target?, is_accepted: Bool }
 
-data Script { stream: List<u8> = [], instants: List<Instant> = [], calls: List<Made> = [] }
+data Script { stream: List<u8> = [], sent: List<Sent> = [], calls: List<Made> = [] }
 
-fn gsa() -> List<u8> { sentence("GNGSA,A,3,02,05,,,,,,,,,,,1.1,0.6,0.9") }
-
-fn bytes_of(happening: Second, second: Int, altitude: Int) -> List<u8> {
-  (time, quality) = (second.zero_pad(6), if happening is :float { 5 } else { 4 })
-  gga = sentence("GNGGA,{time},3942.00000,N,10500.00000,W,{quality},12,0.6,{altitude}.00,M,,M,,")
-  whole = concat([gga, gsa(), sentence("GNGST,{time},9,,,,0.008,0.008,0.012")])
-  match happening {
-    :calm | :stalled(_) | :late | :float | :moved => whole
-    :repeated => whole + whole
-    :lost_gst => gga + gsa()
-    :clockless => sentence("GNRMC,,V")
-    :silent => []
-  }
+table names_of(happening: Second) -> Str {
+  :calm or :stalled(_) or :late or :float or :moved => "GGA GSA GST"
+  :repeated  => "GGA GSA GST GGA GSA GST"
+  :lost_gst  => "GGA GSA"
+  :clockless => "clockless_RMC"
+  :silent    => ""
 }
 
-table fault_of(happening: Second) -> Str? {
-  :float                  => "low_quality"
-  :lost_gst or :clockless => "incomplete"
-  else                    => none
+fn Sent.bytes(self) -> List<u8> {
+  burst = Burst {
+    ms: @second * 1000,
+    names: names_of(@happening),
+    quality: if @happening is :float { 5 } else { 4 },
+    altitude: altitude_at(@up_mm),
+  }
+
+  burst.bytes()
 }
 
 // Each step is followed by `calm_count` quiet seconds, so that runs often reach their end.
 fn script_of(steps: [Step], calm_count: Int) -> Script {
-  var script = Script {}, altitude = 1602, number = 0, headers = List<Int>()
+  var script = Script {}, up_mm = 0, number = 0, headers = List<Int>()
   quiet = List.filled(calm_count, Step { second: :calm, calls: [] })
   for second, step in steps.flat_map(step => [step].list() + quiet) {
     first = script.stream.size
-    if step.second is :moved { altitude += 1 }
+    if step.second is :moved { up_mm += 1000 }
     if step.second is :stalled(size) {
       headers.push(first)
       script.stream.append([0xB5, 0x62, 0, 0, size, size % 4])
     }
 
     if step.second is :late {
-      script.stream.append(concat([gsa(), block(sentence("GNRMC,,V")), "$GNRMC,,V*00$"]))
+      hidden = block(Burst { names: "clockless_RMC" }.bytes())
+      script.stream.append(concat([Gsa {}.bytes(), hidden, "$GNRMC,,V*00$"]))
     }
 
     start = script.stream.size
-    script.stream.append(bytes_of(step.second, second, altitude))
-    if step.second is not :silent {
-      fault: Text? = fault_of(step.second)
-      script.instants.push(Instant { start, second, altitude, fault })
-    }
+    sent = Sent { start, second, up_mm, happening: step.second }
+    script.stream.append(sent.bytes())
+    if step.second is not :silent { script.sent.push(sent) }
 
     for (when, call) in step.calls {
       position = match when {
@@ -98,23 +97,20 @@ fn script_of(steps: [Step], calm_count: Int) -> Script {
   script
 }
 
-fn play(edit assembler: Assembler, script: Script, chunk_size: Int) -> List<Event> {
-  var events = List<Event>(), pushed = 0
+fn play(edit crew: Crew, script: Script, chunk_size: Int) -> List<Event> {
+  var pushed = 0
   for call in script.calls {
-    for chunk in script.stream[pushed..call.position].chunks(chunk_size) {
-      events.append(assembler.push(chunk))
-    }
-
+    crew.push(script.stream[pushed..call.position], chunk_size)
     pushed = call.position
     match call.target {
-      none => assembler.clear_target()
-      some(target) if call.is_accepted => assembler.set_target(target)
-      some(target) => expect assembler.set_target(target) fails :pole
+      none => crew.clear()
+      some(target) if call.is_accepted => crew.set(target)
+      some(target) => expect crew.set(target) fails :pole
     }
   }
 
-  for chunk in script.stream[pushed..].chunks(chunk_size) { events.append(assembler.push(chunk)) }
-  events + assembler.finish()
+  crew.push(script.stream[pushed..], chunk_size)
+  crew.finish()
 }
 
 // The accepted calls that were made before the byte at this position was pushed.
@@ -126,72 +122,71 @@ fn Script.target_at(self, position: Int, first: Target?) -> Target? {
   if @calls_before(position).last() is some(call) { call.target } else { first }
 }
 
-// The events that are due with a hold of two seconds, if the stream begins under `first`.
-fn expected_events(script: Script, first: Target?) -> List<Text> {
-  var events = List<Text>(), run = List<Instant>()
-  for instant in script.instants {
-    target = script.target_at(instant.start, first)
-    cut = target.map(set => instant.altitude * 1000 - set.pole_mm - 1_599_975) else 0
-    is_fix = instant.fault != "incomplete"
-    events.push(if is_fix { "fix {instant.second}" } else { "lack" })
-    if is_fix and target is some(set) {
-      events.push("guide {set.number} {instant.fault is none} {cut}")
+// The story that's due with a hold of two seconds if the stream begins under `first`, and the cut
+// of each guide and stake. Every cut is over a meter, so every stake is off grade.
+fn expected_story(script: Script, first: Target?) -> (Text, List<Int?>) {
+  var told = List<Text>(), cuts = List<Int?>(), run = List<Sent>()
+  for sent in script.sent {
+    if sent.happening is :lost_gst | :clockless {
+      told.push(if sent.happening is :lost_gst { "no_accuracy" } else { "no_time" })
+      told.push("incomplete")
+      run.clear()
+      continue
     }
 
-    if instant.fault is some(reason) {
-      events.push(reason)
+    target = script.target_at(sent.start, first)
+    cut = target.map(set => 1_602_000 + sent.up_mm - set.pole_mm - 1_599_975)
+    is_float = sent.happening is :float
+    told.push(if is_float { "{sent.second}(rtk_float)" } else { "{sent.second}" })
+    if target is some(set) {
+      told.push(if is_float { "#{set.number}?" } else { "#{set.number}" })
+      cuts.push(cut)
+    }
+
+    if is_float {
+      told.push("low_quality")
       run.clear()
       continue
     }
 
     if run.last() is some(last) {
       breaks = [
-        (
-          script.calls_before(instant.start).size > script.calls_before(last.start).size,
-          "new_target",
-        ),
-        (instant.second != last.second + 1, "gap"),
-        (instant.altitude != last.altitude, "moved"),
+        (script.calls_before(sent.start).size > script.calls_before(last.start).size, "new_target"),
+        (sent.second != last.second + 1, "gap"),
+        (sent.up_mm != last.up_mm, "moved"),
       ]
 
       if breaks.first_where(one => one.0) is some((_, reason)) {
-        events.push(reason)
+        told.push(reason)
         run.clear()
       }
     }
 
-    run.push(instant)
-    if run.size == 3 { events.push("point") }
-    if run.size == 3 and target is some(set) { events.push("stake {set.number} {cut}") }
+    run.push(sent)
+    if run.size != 3 { continue }
+    told.push("[3 from {run[0].second} to {sent.second}]")
+    if target is some(set) {
+      told.push("[#{set.number} off_grade]")
+      cuts.push(cut)
+    }
   }
 
-  events
+  (told.join(" "), cuts)
 }
 
-fn describe(event: Event) -> Text {
-  match event {
-    :fix(fix) => "fix {fix.time_ms / 1000}"
-    :incomplete(_) => "lack"
-    :restart(reason) => reason.name
-    :point(_) => "point"
-    :guide(guide) => "guide {guide.target_number} {guide.is_usable} {guide.figures?.cut_mm else 0}"
-    :stake(stake) => "stake {stake.target_number} {stake.figures?.cut_mm else 0}"
-  }
-}
-
-fn new_assembler() -> Assembler { Assembler.new(Settings { limits: Limits { hold_ms: 2000 } }) }
+const short_hold = Settings { limits: Limits { hold_ms: 2000 } }
 
 // This goes by the positions of the calls alone, and knows nothing of runs or restarts.
 test "no stake spans a set or a clear, or names another target" (steps: Steps, split: u8) {
   script = script_of(steps, each(0, 2))
-  var assembler = new_assembler()
-  events = play(edit assembler, script, Int(split) + 1)
+  var crew = Crew.new(short_hold)
+  events = play(edit crew, script, Int(split) + 1)
   for at, event in events {
     :stake(stake) = event else continue
     :point(point) = events[at - 1] else panic("a stake follows its point")
-    used = script.instants.filter(one => point.start_ms <= one.second * 1000 <= point.end_ms)
+    used = script.sent.filter(one => point.start_ms <= noon_ms + one.second * 1000 <= point.end_ms)
     calls = script.calls_before(used[0].start)
-    expect used.all(instant => script.calls_before(instant.start) == calls)
+    expect used.all(one => script.calls_before(one.start) == calls)
     expect calls.last()?.target?.number == stake.target_number
   }
 }
@@ -201,11 +196,11 @@ test "the events of one stream after another agree with a plain model" (
   next: Steps,
   split: u8,
 ) {
-  var assembler = new_assembler(), target: Target? = none
+  var crew = Crew.new(short_hold), target: Target? = none
   for script in [script_of(first, each(0, 2)), script_of(next, 1)] {
-    expect play(edit assembler, script, Int(split) + 1).map(describe)
-      == expected_events(script, target)
-
+    events = play(edit crew, script, Int(split) + 1)
+    cuts = figures_in(events).map(figures => figures?.cut_mm)
+    expect (story(events), cuts) == expected_story(script, target)
     target = script.target_at(script.stream.size, target)
   }
 }

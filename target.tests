@@ -1,10 +1,11 @@
 // Sets, replaces and clears a target while the receiver's bytes are being pushed.
 
+import ./src/crew { Crew, events_of, figures_in, six_with, story }
+import ./src/fake_receiver { Burst, altitude_at, flat_gsa, latitude_at, second, seconds }
 import ./src/reports { Tip, degree }
 import ./src/samples { target_7 }
 import ./src/staking { Figures, Target }
-import ./src/wire { sentence }
-import ./survey { Assembler, Event, Settings }
+import ./survey { Event }
 
 const target_8 = Target {
   ..target_7,
@@ -13,72 +14,27 @@ const target_8 = Target {
   longitude_ndeg: -105 * degree,
 }
 
-// What the receiver sends for one second after noon. It's at 39.7, -105 and 1602 m, unless it has
-// been moved.
-data Second { number: Int, quality: Int = 4, north_ndeg: Int = 0, up_mm: Int = 0 }
-
-fn Second.time(self) -> Text { "1200{@number.zero_pad(2)}.00" }
-
-fn Second.gga(self) -> List<u8> {
-  (latitude, altitude) = ("3942.{(@north_ndeg * 60).zero_pad(9)}", "1602.{@up_mm.zero_pad(3)}")
-  sentence("GNGGA,{@time()},{latitude},N,10500.00000,W,{@quality},12,0.6,{altitude},M,,M,,")
-}
-
-fn gsa(mode: Int = 3) -> List<u8> { sentence("GNGSA,A,{mode},02,05,12,15,18,,,,,,,,1.1,0.6,0.9") }
-
-fn Second.bytes(self) -> List<u8> {
-  @gga() + gsa() + sentence("GNGST,{@time()},9,,,,0.008,0.008,0.012")
-}
-
-fn seconds(first: Int, last: Int) -> List<u8> {
-  var stream = List<u8>()
-  for number in first..=last { stream.append(Second { number }.bytes()) }
-  stream
-}
-
-// An assembler, and the events that it has given in this stream.
-type Crew { assembler: Assembler = Assembler.new(Settings {}), events: List<Event> = [] }
-
-fn Crew.set(edit self, target: Target) { @assembler.set_target(target) }
-fn Crew.clear(edit self) { @assembler.clear_target() }
-fn Crew.push(edit self, bytes: [u8]) { @events.append(@assembler.push(bytes)) }
-fn Crew.finish(edit self) -> List<Event> { replace(edit @events, []) + @assembler.finish() }
-
-// Tells events briefly, with each fix as its second, and each guide as its target's number.
-fn story(events: [Event]) -> Text {
-  events
-    .map(event => match event {
-      :fix(fix) => "{fix.time_ms / 1000 % 60}"
-      :incomplete(lack) => "no {lack.name}"
-      :restart(reason) => reason.name
-      :point(point) => "[{point.fix_count} from {point.start_ms / 1000 % 60}]"
-      :guide(guide) => "#{guide.target_number}{if guide.is_usable { "" } else { "?" }}"
-      :stake(stake) => "#{stake.target_number} {stake.verdict.name}"
-    })
-    .join(" ")
-}
-
 test "clearing the target restarts the run once, even if there was none" {
-  var crew = Crew {}
+  var crew = Crew.new()
   crew.push(seconds(0, 2))
   for _ in 0..each(1, 3) { crew.clear() }
   crew.push(seconds(3, 8))
-  expect story(crew.finish()) == "0 1 2 3 new_target 4 5 6 7 8 [6 from 3]"
+  expect story(crew.finish()) == "0 1 2 3 new_target 4 5 6 7 8 [6 from 3 to 8]"
 }
 
 test "with no run, there's no restart" {
-  var crew = Crew {}
+  var crew = Crew.new()
   crew.clear()
-  crew.push(Second { number: 0 }.bytes() + Second { number: 1, quality: 5 }.bytes())
+  crew.push(second(0) + second(1, Burst { quality: 5 }))
   crew.clear()
   crew.push(seconds(2, 3))
-  expect story(crew.finish()) == "0 1 low_quality 2 3"
+  expect story(crew.finish()) == "0 1(rtk_float) low_quality 2 3"
 }
 
 // What happens when the target is cleared between second 0 and these bytes.
 fn after_clearing(bytes: [u8]) -> Text {
-  var crew = Crew {}
-  crew.push(seconds(0, 0))
+  var crew = Crew.new()
+  crew.push(second(0))
   crew.clear()
   crew.push(bytes)
   story(crew.finish())
@@ -86,12 +42,13 @@ fn after_clearing(bytes: [u8]) -> Text {
 
 test "a new target goes before a gap or a move, and after every other reason" {
   expect after_clearing(seconds(2, 3)) == "0 2 new_target 3"
-  expect after_clearing(Second { number: 1, up_mm: 99 }.bytes()) == "0 1 new_target"
-  expect after_clearing(Second { number: 1, quality: 5 }.bytes() + seconds(2, 2))
-    == "0 1 low_quality 2"
+  expect after_clearing(second(1, Burst { altitude: altitude_at(99) })) == "0 1 new_target"
+  expect after_clearing(second(1, Burst { quality: 5 }) + second(2))
+    == "0 1(rtk_float) low_quality 2"
 
-  expect after_clearing(seconds(1, 1) + gsa(mode: 2)) == "0 1 doubtful_satellites"
-  expect after_clearing(sentence("GNRMC,,V") + seconds(1, 2)) == "0 no time incomplete 1 2"
+  expect after_clearing(second(1) + flat_gsa.bytes()) == "0 1 doubtful_satellites"
+  expect after_clearing(Burst { names: "clockless_RMC" }.bytes() + seconds(1, 2))
+    == "0 no_time incomplete 1 2"
 }
 
 test "an instant that's sent twice belongs to the setting of its first copy" {
@@ -99,45 +56,31 @@ test "an instant that's sent twice belongs to the setting of its first copy" {
 }
 
 test "the time held goes by the events given so far" {
-  var crew = Crew {}
+  var crew = Crew.new()
   crew.push(seconds(0, 2))
   crew.set(target_8)
   expect crew.assembler.held_ms() == 1000
 
-  crew.push(seconds(3, 3))
+  crew.push(second(3))
   expect crew.assembler.held_ms() == 2000
 
-  crew.push(seconds(4, 4))
+  crew.push(second(4))
   expect crew.assembler.held_ms() == 0
 }
 
 fn events_under(target: Target, stream: [u8] = seconds(0, 5)) -> List<Event> {
-  var crew = Crew {}
-  crew.set(target)
-  crew.push(stream)
-  crew.finish()
-}
-
-// The figures of each guide and stake.
-fn figures_in(events: [Event]) -> List<Figures?> {
-  var all = List<Figures?>()
-  for event in events {
-    if event is :guide(guide) { all.push(guide.figures) }
-    if event is :stake(stake) { all.push(stake.figures) }
-  }
-
-  all
+  events_of(stream, target: target)
 }
 
 fn figures(north_mm: Int, east_mm: Int, distance_mm: Int, cut_mm: Int?) -> Figures? {
   Figures { north_mm, east_mm, distance_mm, cut_mm }
 }
 
-const six_under_7 = "0 #7 1 #7 2 #7 3 #7 4 #7 5 #7 [6 from 0] #7"
+const six_under_7 = "{six_with("#7")} [6 from 0 to 5]"
 
 test "each fix has a guide, and the point has a stake that gives its tip" {
   events = events_under(target_7)
-  expect story(events) == "{six_under_7} on_target"
+  expect story(events) == "{six_under_7} [#7 on_target]"
   expect figures_in(events) == List.filled(7, figures(10, -15, 19, 25))
   expect events[12] is :point(point) and point.place.altitude_mm == 1_602_000
   expect events[13] is :stake(stake)
@@ -155,18 +98,20 @@ test "a fill is negative, and with no design elevation there's no cut" {
   )
 
   events = events_under(target)
-  expect story(events) == "{six_under_7} {verdict}"
+  expect story(events) == "{six_under_7} [#7 {verdict}]"
   expect figures_in(events) == List.filled(7, figures(10, -15, 19, cut_mm))
 }
 
 test "a float fix's guide isn't usable, and a stake goes by the average and not the last fix" {
-  var stream = Second { number: 0, quality: 5 }.bytes()
+  var stream = second(0, Burst { quality: 5 })
   for step in 0..=5 {
-    stream.append(Second { number: 1 + step, north_ndeg: 30 * step, up_mm: 2 * step }.bytes())
+    drifted = Burst { latitude: latitude_at(30 * step), altitude: altitude_at(2 * step) }
+    stream.append(second(1 + step, drifted))
   }
 
   events = events_under(target_7, stream)
-  expect story(events) == "0 #7? low_quality 1 #7 2 #7 3 #7 4 #7 5 #7 6 #7 [6 from 1] #7 on_target"
+  expect story(events)
+    == "0(rtk_float) #7? low_quality 1 #7 2 #7 3 #7 4 #7 5 #7 6 #7 [6 from 1 to 6] [#7 on_target]"
 
   all = figures_in(events)
   expect all[0] == figures(10, -15, 19, 25)
@@ -180,8 +125,8 @@ test "a float fix's guide isn't usable, and a stake goes by the average and not 
 }
 
 test "a guide isn't usable if its fix is in doubt, but is after a gap or a move" {
-  moved = Second { number: 5, up_mm: 99 }.bytes()
-  stream = concat([seconds(0, 0), gsa(mode: 2), seconds(1, 2), seconds(4, 4), moved])
+  moved = second(5, Burst { altitude: altitude_at(99) })
+  stream = concat([second(0), flat_gsa.bytes(), seconds(1, 2), second(4), moved])
   expect story(events_under(target_7, stream))
     == "0 #7? doubtful_satellites 1 #7? doubtful_satellites 2 #7 4 #7 gap 5 #7 moved"
 }
@@ -194,12 +139,12 @@ test "a distant target has figures up to 10 km, and none beyond" {
   )
 
   events = events_under(Target { ..target_7, latitude_ndeg, longitude_ndeg })
-  expect story(events) == "{six_under_7} off_position"
+  expect story(events) == "{six_under_7} [#7 off_position]"
   expect figures_in(events) == List.filled(7, expected)
 }
 
 test "a crew can replace the target, shoot it again without moving, and clear it" {
-  var crew = Crew {}
+  var crew = Crew.new()
   crew.set(target_7)
   crew.push(seconds(0, 2))
   crew.set(target_8)
@@ -213,9 +158,9 @@ test "a crew can replace the target, shoot it again without moving, and clear it
   expect story(events)
     == [
       "0 #7 1 #7 2 #7",
-      "3 #8 new_target 4 #8 5 #8 6 #8 7 #8 8 #8 [6 from 3] #8 on_target",
-      "9 #8 new_target 10 #8 11 #8 12 #8 13 #8 14 #8 [6 from 9] #8 on_target",
-      "15 new_target 16 17 18 19 20 [6 from 15]",
+      "3 #8 new_target 4 #8 5 #8 6 #8 7 #8 8 #8 [6 from 3 to 8] [#8 on_target]",
+      "9 #8 new_target 10 #8 11 #8 12 #8 13 #8 14 #8 [6 from 9 to 14] [#8 on_target]",
+      "15 new_target 16 17 18 19 20 [6 from 15 to 20]",
     ].join(" ")
 
   expect figures_in(events)[3..] == List.filled(14, figures(0, 0, 0, 25))
@@ -223,9 +168,9 @@ test "a crew can replace the target, shoot it again without moving, and clear it
 
 // Twelve seconds that are held back to the end. Target 8 is set this many bytes into second 5.
 fn set_into_second_5(count: Int) -> List<Event> {
-  var crew = Crew {}
+  var crew = Crew.new()
   crew.set(target_7)
-  crew.push(concat([seconds(0, 0), [0xB5, 0x62, 0x01, 0x07, 0x00, 0x20], seconds(1, 4)]))
+  crew.push(concat([second(0), [0xB5, 0x62, 0x01, 0x07, 0x00, 0x20], seconds(1, 4)]))
   crew.push(seconds(5, 11)[..count])
   crew.set(target_8)
   crew.push(seconds(5, 11)[count..])
@@ -236,35 +181,37 @@ fn set_into_second_5(count: Int) -> List<Event> {
 test "an instant belongs to the target of its first byte, however long it's held back" {
   events = set_into_second_5(1)
   expect events[..14] == events_under(target_7)
-  expect story(events[14..]) == "6 #8 new_target 7 #8 8 #8 9 #8 10 #8 11 #8 [6 from 6] #8 on_target"
+  expect story(events[14..])
+    == "6 #8 new_target 7 #8 8 #8 9 #8 10 #8 11 #8 [6 from 6 to 11] [#8 on_target]"
   expect story(set_into_second_5(0))
     == [
       "0 #7 1 #7 2 #7 3 #7 4 #7",
-      "5 #8 new_target 6 #8 7 #8 8 #8 9 #8 10 #8 [6 from 5] #8 on_target 11 #8",
+      "5 #8 new_target 6 #8 7 #8 8 #8 9 #8 10 #8 [6 from 5 to 10] [#8 on_target] 11 #8",
     ].join(" ")
 }
 
 test "an incomplete instant takes the restart, and the target outlasts the stream" {
-  var crew = Crew {}
+  var crew = Crew.new()
   crew.set(target_7)
   crew.push(seconds(0, 2))
   crew.clear()
   crew.set(target_8)
-  crew.push(Second { number: 3 }.gga() + gsa() + seconds(4, 9))
+  crew.push(second(3, Burst { names: "GGA GSA" }) + seconds(4, 9))
   expect story(crew.finish())
     == [
-      "0 #7 1 #7 2 #7 no accuracy incomplete",
-      "4 #8 5 #8 6 #8 7 #8 8 #8 9 #8 [6 from 4] #8 on_target",
+      "0 #7 1 #7 2 #7 no_accuracy incomplete",
+      "4 #8 5 #8 6 #8 7 #8 8 #8 9 #8 [6 from 4 to 9] [#8 on_target]",
     ].join(" ")
 
   crew.push(seconds(10, 15))
-  expect story(crew.finish()) == "10 #8 11 #8 12 #8 13 #8 14 #8 15 #8 [6 from 10] #8 on_target"
+  expect story(crew.finish())
+    == "10 #8 11 #8 12 #8 13 #8 14 #8 15 #8 [6 from 10 to 15] [#8 on_target]"
 }
 
 test "so does one that's set behind bytes that are still held back" {
-  var crew = Crew {}
+  var crew = Crew.new()
   crew.set(target_7)
-  crew.push(concat([[0xB5, 0x62, 0x01, 0x07, 0x00, 0x20], seconds(0, 0)]))
+  crew.push(concat([[0xB5, 0x62, 0x01, 0x07, 0x00, 0x20], second(0)]))
   crew.set(target_8)
   expect story(crew.finish()) == "0 #7"
 
@@ -273,7 +220,7 @@ test "so does one that's set behind bytes that are still held back" {
 }
 
 test "a target that's refused changes nothing" {
-  var crew = Crew {}
+  var crew = Crew.new()
   crew.set(target_7)
   crew.push(seconds(0, 2))
   expect crew.set(Target { ..target_8, pole_mm: 10_001 }) fails :pole
