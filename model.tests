@@ -1,8 +1,10 @@
 // Compares the whole library, from bytes to points, with a plain model of the spec.
 
+import ./src/crew { events_of, fixes_in, points_in }
+import ./src/fake_receiver { Burst, noon_ms, thousandths }
 import ./src/limits { Limits }
 import ./src/wire { block, sentence, size_of_block }
-import ./survey { Assembler, Event, Settings }
+import ./survey { Settings }
 
 // What can happen in one second. Calm is listed most, so that runs often reach their end.
 type Second = calm(i8) | calm_with_junk(i8, u8) | calm_for_a_while(i8) | trouble(Trouble)
@@ -41,35 +43,36 @@ fn script(seconds: [Second], lead: Int) -> List<Sent> {
   sent
 }
 
-const spot = "3944.35000,N,10459.41000,W"
-const clockless = "GNGGA,,,,,,0,00,,,,,,,"
+const clockless = Burst { names: "clockless_GGA" }.bytes()
 
 fn junk(byte: u8) -> List<u8> {
-  concat([block(sentence(clockless)), [0xB5, 0x62, 1, 1, byte, 0, byte], "$GN"])
+  concat([block(clockless), [0xB5, 0x62, 1, 1, byte, 0, byte], "$GN"])
 }
 
 // The second's three reports, each with the trouble that loses it.
 fn reports_of(sent: Sent) -> List<(Trouble, Text)> {
-  clock = [sent.second / 3600, sent.second / 60 % 60, sent.second % 60]
-  time = clock.map(part => part.zero_pad(2)).join("")
-  altitude = "{sent.altitude_mm / 1000}.{(sent.altitude_mm % 1000).zero_pad(3)}"
-  quality = if sent.trouble == :float { 5 } else { 4 }
-  error = if sent.trouble == :vague { "0.031" } else { "0.030" }
+  burst = Burst {
+    ms: sent.second * 1000 - noon_ms,
+    quality: if sent.trouble == :float { 5 } else { 4 },
+    altitude: thousandths(sent.altitude_mm),
+    errors: if sent.trouble == :vague { "0.008,0.008,0.031" } else { "0.008,0.008,0.030" },
+  }
+
   [
-    (Trouble.lost_gga, "GNGGA,{time},{spot},{quality},12,0.6,{altitude},M,,M,,"),
-    (Trouble.lost_gsa, "GNGSA,A,3,02,05,12,15,18,,,,,,,,1.1,0.6,0.9"),
-    (Trouble.lost_gst, "GNGST,{time},9,,,,0.008,0.008,{error}"),
+    (Trouble.lost_gga, burst.body("GGA")),
+    (Trouble.lost_gsa, burst.body("GSA")),
+    (Trouble.lost_gst, burst.body("GST")),
   ]
 }
 
-fn bytes_of(sent: Sent) -> List<u8> {
-  if sent.trouble == :silent { return [] }
+fn Sent.bytes(self) -> List<u8> {
+  if @trouble == :silent { return [] }
 
   var bytes = List<u8>()
-  for (loss, body) in reports_of(sent) {
+  for (loss, body) in reports_of(self) {
     line = sentence(body)
-    bytes.extend(if sent.trouble == loss { line[..20] } else { line[..] })
-    bytes.extend(concat(["\n", sent.junk]))
+    bytes.extend(if @trouble == loss { line[..20] } else { line[..] })
+    bytes.extend(concat(["\n", @junk]))
   }
 
   bytes
@@ -87,11 +90,11 @@ fn without_blocks(take stream: List<u8>) -> List<u8> {
 
 // Such a block may hide a report, or hide a real block's header and so bare the sentence in it.
 fn as_heard(all_sent: [Sent]) -> List<Sent> {
-  stream = without_blocks(all_sent.flat_map(bytes_of))
+  stream = without_blocks(all_sent.flat_map(sent => sent.bytes()))
   var heard = List<Sent>(), start = 0
   for sent in all_sent {
-    end = start + bytes_of(sent).size
-    (unbroken, rest) = stream[start..end].cut_bytes(sentence(clockless).trim_end())
+    end = start + sent.bytes().size
+    (unbroken, rest) = stream[start..end].cut_bytes(clockless.trim_end())
     is_whole = reports_of(sent).all(((_, body)) => unbroken.contains(sentence(body).trim_end()))
     lost = Sent { ..sent, trouble: :silent }
     heard.push(if is_whole { sent } else { lost })
@@ -131,27 +134,22 @@ test "the fixes and points agree with a plain model" (seconds: Seconds, lead: u8
 
 test "they do when the junk's false header is a block by chance, and hides the last GGA" {
   sent = script(
-    [:calm_with_junk(0, 0), :calm_with_junk(0, 109), :trouble(:silent), :trouble(:raised)],
-    2753,
+    [:calm_with_junk(0, 0), :calm_with_junk(0, 99), :trouble(:silent), :trouble(:raised)],
+    247,
   )
   expect as_heard(sent)[3].trouble == :silent
   expect_agreement(sent, 1)
 }
 
 fn expect_agreement(sent: [Sent], chunk_size: Int) {
-  var assembler = Assembler.new(Settings { limits: Limits { hold_ms: hold_seconds * 1000 } })
-  var events = List<Event>()
-  for chunk in sent.flat_map(bytes_of).chunks(chunk_size) { events.append(assembler.push(chunk)) }
-
-  events.append(assembler.finish())
-
-  fixes = events.filter_map(event => if event is :fix(fix) { some(fix) } else { none })
+  settings = Settings { limits: Limits { hold_ms: hold_seconds * 1000 } }
+  events = events_of(sent.flat_map(one => one.bytes()), settings, chunk_size: chunk_size)
   heard = as_heard(sent)
   complete = heard.filter(one => one.trouble is none | some(:raised | :float | :vague))
-  expect fixes.map(fix => (Int(fix.time_ms), Int(fix.position.place.altitude_mm)))
+  expect fixes_in(events).map(fix => (Int(fix.time_ms), Int(fix.position.place.altitude_mm)))
     == complete.map(one => (one.second * 1000, one.altitude_mm))
 
-  points = events.filter_map(event => if event is :point(point) { some(point) } else { none })
+  points = points_in(events)
   expected = expected_points(heard)
   expect points.map(point => (point.fix_count, Int(point.start_ms), Int(point.end_ms)))
     == expected.map(point => (point.fix_count, point.start_ms, point.end_ms))
