@@ -6,6 +6,7 @@ import ./src/fake_receiver { Burst, Gsa, second, seconds, sparse_with, third_lik
 import ./src/limits { Limits }
 import ./src/samples { target_7 }
 import ./src/staking { Target }
+import ./src/wire { sentence }
 import ./survey { Settings }
 
 // This is right under the pole.
@@ -200,4 +201,21 @@ test "a small angle keeps its leading zeros" {
   expect story(events) == early_point
   expect events.last() is some(:point(point))
     and (point.place.latitude_ndeg, point.place.longitude_ndeg) == (9_700_000_000, -1_083_333_333)
+}
+
+test "a receiver may print fewer decimals of time, and leave out what isn't needed" {
+  (usual, other) = each(
+    ("01.000,", "01,"),
+    ("01.000,", "01.0,"),
+    ("01.000,", "01.00,"),
+    (",M,-21.5,M,1.0,0000", ",M,,M,,"),
+    (",9.1,", ",9,"),
+    (",A,3942.00000000,N,10500.0000000,W,0.0,,090127,,,R", ",A"),
+  )
+
+  bodies = ["RMC", "GGA", "GSA", "GST"].map(name => Burst { ms: 1000 }.body(name))
+  expect bodies.any(body => body.contains(usual))
+
+  respelled = bodies.flat_map(body => sentence(body.replace(usual, other)))
+  expect events_of(second(0) + respelled + seconds(2, 5)) == events_of(seconds(0, 5))
 }

@@ -1,128 +1,95 @@
+import ./src/crew { Crew, early_point, events_of, fixes_in, story }
+import ./src/fake_receiver { Burst, Gsa, altitude_at, bytes_of, second, seconds }
 import ./src/wire { block, sentence }
 
-fn gga(time: Str, quality: Int = 4) -> List<u8> {
-  sentence(
-    "GNGGA,{time},3944.352100,N,10459.418700,W,{quality},12,0.62,1609.340,M,-21.5,M,1.0,0000"
-  )
-}
+const float = Burst { quality: 5 }
+const lone_gga = Burst { names: "GGA" }
+const gsa_last = Burst { names: "GGA GST GSA" }
+const one_second_hold = Settings { limits: Limits { hold_ms: 1000 } }
 
-fn gsa() -> List<u8> {
-  sentence("GNGSA,A,3,02,05,12,15,18,25,29,,,,,,1.15,0.62,0.97,1")
-}
-
-fn gst(time: Str) -> List<u8> { sentence("GNGST,{time},9.1,,,,0.008,0.008,0.012") }
-fn burst(time: Str, quality: Int = 4) -> List<u8> { gga(time, quality) + gsa() + gst(time) }
-
-fn describe(events: [Event]) -> Text { events.map(describe_one).join(", ") }
-
-fn describe_one(event: Event) -> Text {
-  match event {
-    :fix(fix) => "{fix.position.quality.name} at {fix.time_ms}"
-    :incomplete(lack) => "no {lack.name}"
-    :restart(reason) => reason.name
-    :point(point) => "point of {point.fix_count}"
-    :guide(_) | :stake(_) => panic("no target was set")
-  }
-}
-
-fn events_of(stream: [u8], settings: Settings = Settings {}, chunk_size: Int = 7) -> List<Event> {
-  var assembler = Assembler.new(settings), events = List<Event>()
-  for chunk in stream.chunks(chunk_size) { events.append(assembler.push(chunk)) }
-  events + assembler.finish()
+fn with_opener(opener: Timed, interval_ms: Interval = 1000) -> Settings {
+  Settings { receiver: Receiver { interval_ms, opener } }
 }
 
 test "an instant's fix comes when the next instant begins, or the stream ends" {
   var assembler = Assembler.new(default_settings())
-  expect assembler.push(burst("000001")).is_empty()
-  expect describe(assembler.push(gga("000002"))) == "rtk_fixed at 1000"
-  expect describe(assembler.finish()) == "no accuracy, incomplete"
+  expect assembler.push(second(1)).is_empty()
+  expect story(assembler.push(second(2, lone_gga))) == "1"
+  expect story(assembler.finish()) == "no_accuracy incomplete"
   expect assembler.finish().is_empty()
 }
 
 test "blocks and noise between sentences change nothing" {
-  junk = concat([block(gga("000001", 5)), [0xB5, 0x62, 1, 1, 0, 9, 0xFF], "$GNGGA,0000"])
-  stream = concat([junk, gga("000001"), junk, gsa(), junk, gst("000001"), junk, burst("000002")])
-  expect describe(events_of(stream, chunk_size: each(1, 7, 9999)))
-    == "rtk_fixed at 1000, rtk_fixed at 2000"
+  hidden = second(1, Burst { names: "GGA", quality: 5 })
+  junk = concat([block(hidden), [0xB5, 0x62, 1, 1, 0, 9, 0xFF], "$GNGGA,1200"])
+  first = ["GGA", "GSA", "GST"].flat_map(name => junk + second(1, Burst { names: name }))
+  expect story(events_of(first + junk + second(2), chunk_size: each(1, 7))) == "1 2"
 }
 
 test "a damaged GGA isn't replaced by the one before it" {
-  stream = concat([burst("000001"), burst("000002", 5)[1..]])
-  expect describe(events_of(stream)) == "rtk_fixed at 1000, no position, incomplete"
+  expect story(events_of(concat([second(1), second(2, float)[1..]]))) == "1 no_position incomplete"
 }
 
 test "a receiver that loses its clock restarts the run, and the GSA before that isn't placed" {
-  clockless = sentence("GNGGA,,,,,,0,00,99.99,,,,,,")
-  stream = concat([gga("000001"), gst("000001"), gsa(), clockless, burst("000002")])
-  expect describe(events_of(stream, Settings { receiver: Receiver { opener: :gga } }))
-    == "no satellites, incomplete, no time, incomplete, rtk_fixed at 2000"
+  stream = second(1, Burst { names: "GGA GST GSA clockless_GGA" }) + second(2)
+  expect story(events_of(stream, with_opener(:gga)))
+    == "no_satellites incomplete no_time incomplete 2"
 }
 
 test "the opener setting places a GSA that ends its instant" {
-  stream = concat([gga("000001"), gst("000001"), gsa(), gga("000002")])
-  settings = Settings { receiver: Receiver { opener: :gga } }
-  expect describe(events_of(stream, settings)) == "rtk_fixed at 1000, no accuracy, incomplete"
-  expect describe(events_of(stream)) == "no satellites, incomplete, no accuracy, incomplete"
-}
-
-fn timed(kind: Timed, time: Str) -> List<u8> {
-  match kind {
-    :gga => gga(time)
-    :gst => gst(time)
-    :rmc => sentence("GNRMC,{time},A,3944.3521,N,10459.4187,W,0.0,,090127,,,R")
-    :gll => sentence("GNGLL,3944.3521,N,10459.4187,W,{time},A,R")
-    :gns => sentence("GNGNS,{time},3944.3521,N,10459.4187,W,RR,12,0.62,1609.340,-21.5,,")
-  }
+  stream = second(1, gsa_last) + second(2, lone_gga)
+  expect story(events_of(stream, with_opener(:gga))) == "1 no_accuracy incomplete"
+  expect story(events_of(stream)) == "no_satellites incomplete no_accuracy incomplete"
 }
 
 test "only the opener vouches for a GSA, since one before another sentence may be that one's" {
   (opener, next) = (each(Timed.all), each(Timed.all))
-  stream = concat([gga("000001"), gst("000001"), gsa(), timed(next, "000002")])
-  expect describe_one(events_of(stream, Settings { receiver: Receiver { opener } })[0])
-    == if next == opener { "rtk_fixed at 1000" } else { "no satellites" }
+  stream = second(1, gsa_last) + second(2, Burst { names: next.name.upper_ascii() })
+  expect story(events_of(stream, with_opener(opener))[..1])
+    == if next == opener { "1" } else { "no_satellites" }
 }
 
 test "a drop to float restarts the run, and so does the end of the stream" {
   var assembler = Assembler.new(Settings {})
-  _ = assembler.push(burst("000001") + burst("000002") + burst("000003", 5))
+  _ = assembler.push(seconds(1, 2) + second(3, float))
   expect assembler.held_ms() == 1000
-  expect describe(assembler.push(burst("000004"))) == "rtk_float at 3000, low_quality"
+  expect story(assembler.push(second(4))) == "3(rtk_float) low_quality"
   expect assembler.held_ms() == 0
 
-  _ = assembler.push(burst("000005") + burst("000006"))
+  _ = assembler.push(seconds(5, 6))
   expect assembler.held_ms() == 1000
   _ = assembler.finish()
   expect assembler.held_ms() == 0
 }
 
 test "a GSA that has lost its height restarts the run, even with no VDOP and beside a good one" {
-  flat = sentence("GNGSA,A,2,65,66,72,,,,,,,,,,9.9,9.9,,2")
-  stream = concat([burst("000001"), gga("000002"), gsa(), flat, gst("000002")])
-  expect describe(events_of(stream, Settings { limits: Limits { hold_ms: 1000 } }))
-    == "rtk_fixed at 1000, no satellites, incomplete"
+  flat = Gsa { mode: 2, vdop: "" }.bytes()
+  stream = concat([
+    second(1),
+    second(2, Burst { names: "GGA GSA" }),
+    flat,
+    second(2, Burst { names: "GST" }),
+  ])
+  expect story(events_of(stream, one_second_hold)) == "1 no_satellites incomplete"
 }
 
 test "an instant that's sent twice counts once, and doesn't restart the run" {
-  stream = concat([burst("000001"), burst("000001"), burst("000002")])
-  expect describe(events_of(stream, Settings { limits: Limits { hold_ms: 1000 } }))
-    == "rtk_fixed at 1000, rtk_fixed at 2000, point of 2"
+  expect story(events_of(second(1) + seconds(1, 2), one_second_hold)) == "1 2 [2 from 1 to 2]"
 }
 
 test "wherever a stream is cut by `finish`, the rest is read as a new assembler would read it" {
-  stream = concat([burst("000001"), block("binary"), burst("000002"), burst("000003")])
-  settings = Settings { limits: Limits { hold_ms: 1000 } }
+  stream = second(1) + block("binary") + seconds(2, 3)
   for cut in 0..stream.size {
-    var assembler = Assembler.new(settings)
-    _ = assembler.push(stream[..cut])
-    _ = assembler.finish()
-    events = assembler.push(stream[cut..])
-    expect events + assembler.finish() == events_of(stream[cut..], settings)
+    var crew = Crew.new(one_second_hold)
+    crew.push(stream[..cut])
+    _ = crew.finish()
+    crew.push(stream[cut..])
+    expect crew.finish() == events_of(stream[cut..], one_second_hold)
   }
 }
 
 test "a false header whose checksum matches by chance hides an instant, which restarts the run" {
-  stream = concat([burst("000001"), block(burst("000002")), burst("000003")])
-  expect describe(events_of(stream)) == "rtk_fixed at 1000, rtk_fixed at 3000, gap"
+  expect story(events_of(second(1) + block(second(2)) + second(3))) == "1 3 gap"
 }
 
 test "the defaults are those in the README" {
@@ -146,92 +113,82 @@ test "the defaults are those in the README" {
   }
 }
 
-// Describes what became of an instant at midnight whose GSA comes last, just before this GGA.
-fn gsa_before(time: Str, interval_ms: Interval) -> Text {
-  stream = concat([gga("000000"), gst("000000"), gsa(), gga(time)])
-  describe_one(events_of(stream, Settings { receiver: Receiver { interval_ms, opener: :gga } })[0])
+// What becomes of the instant at noon, if its GSA comes last and the next GGA is this much later.
+fn last_gsa_before_gga_at(ms: Int, interval_ms: Interval) -> Text {
+  stream = bytes_of([gsa_last, Burst { ..lone_gga, ms }])
+  story(events_of(stream, with_opener(:gga, interval_ms))[..1])
 }
 
-test gsa_before {
-  "000000.2", 200    => "rtk_fixed at 0"
-  "000000.4", 200    => "no satellites"
-  "000005", 5000     => "rtk_fixed at 0"
-  "000010", 5000     => "no satellites"
-  "000000.75", 1000  => "no satellites"
-  "000000.751", 1000 => "rtk_fixed at 0"
-  "000001.5", 1000   => "rtk_fixed at 0"
-  "000001.501", 1000 => "no satellites"
-  "000000.02", 25    => "rtk_fixed at 0"  // At 40 Hz, with times in hundredths.
+test last_gsa_before_gga_at {
+  200, 200     => "0"
+  400, 200     => "no_satellites"
+  5000, 5000   => "0"
+  10_000, 5000 => "no_satellites"
+  750, 1000    => "no_satellites"
+  751, 1000    => "0"
+  1500, 1000   => "0"
+  1501, 1000   => "no_satellites"
+  20, 25       => "0"  // At 40 Hz, with times in hundredths.
 }
 
 test "a receiver that's faster than `interval_ms` says doesn't get a later instant's GSA" {
   // It reports five times a second. All from the first GSA to the second was lost.
-  stream = concat([gga("000000.0"), gst("000000.0"), gsa(), gga("000000.4")])
-  events = events_of(stream, Settings { receiver: Receiver { opener: :gga } })
-  expect describe_one(events[0]) == "no satellites"
+  stream = bytes_of([gsa_last, Burst { ..lone_gga, ms: 400 }])
+  expect story(events_of(stream, with_opener(:gga))[..1]) == "no_satellites"
 }
 
-// Describes the last event of a fix at midnight and one at this time.
-fn second_fix_at(time: Str, interval_ms: Interval) -> Text {
-  events = events_of(burst("000000") + burst(time), Settings { receiver: Receiver { interval_ms } })
-  describe(events.last_items(1))
+// The story of a fix at noon and one that's this much later.
+fn second_fix_at(ms: Int, interval_ms: Interval) -> Text {
+  story(events_of(bytes_of([Burst {}, Burst { ms }]), Settings {
+    receiver: Receiver { interval_ms },
+  }))
 }
 
 test second_fix_at {
-  "000000.2", 200 => "rtk_fixed at 200"
-  "000000.4", 200 => "gap"
-  "000005", 5000  => "point of 2"
-  "000010", 5000  => "gap"
+  200, 200     => "0 0.2"
+  400, 200     => "0 0.4 gap"
+  5000, 5000   => "0 5 [2 from 0 to 5]"
+  10_000, 5000 => "0 10 gap"
 }
 
 // The second fix is 18.5 mm north of the first and 25 mm above it, and completes a one-second hold.
-fn verdict_under(limits: Limits) -> Text {
-  shifted =
-    sentence("GNGGA,000001,3944.352110,N,10459.418700,W,4,12,0.62,1609.365,M,-21.5,M,1.0,0000")
-  stream = concat([burst("000000"), shifted, gsa(), gst("000001")])
-  describe(events_of(stream, Settings { limits: Limits { ..limits, hold_ms: 1000 } }).last_items(1))
+fn last_event_under(limits: Limits) -> Text {
+  stream = second(0) + second(1, Burst { latitude: "3942.0000100", altitude: altitude_at(25) })
+  story(events_of(stream, Settings { limits: Limits { ..limits, hold_ms: 1000 } }).last_items(1))
 }
 
-test verdict_under {
-  Limits { min_satellites: 12 }          => "point of 2"
+test last_event_under {
+  Limits { min_satellites: 12 }          => "[2 from 0 to 1]"
   Limits { min_satellites: 13 }          => "few_satellites"
-  Limits { max_pdop: 115 }               => "point of 2"
+  Limits { max_pdop: 115 }               => "[2 from 0 to 1]"
   Limits { max_pdop: 114 }               => "poor_geometry"
-  Limits { max_horizontal_error_mm: 12 } => "point of 2"
+  Limits { max_horizontal_error_mm: 12 } => "[2 from 0 to 1]"
   Limits { max_horizontal_error_mm: 11 } => "large_error"
-  Limits { max_vertical_error_mm: 12 }   => "point of 2"
+  Limits { max_vertical_error_mm: 12 }   => "[2 from 0 to 1]"
   Limits { max_vertical_error_mm: 11 }   => "large_error"
-  Limits { max_horizontal_move_mm: 19 }  => "point of 2"
+  Limits { max_horizontal_move_mm: 19 }  => "[2 from 0 to 1]"
   Limits { max_horizontal_move_mm: 18 }  => "moved"
-  Limits { max_vertical_move_mm: 25 }    => "point of 2"
+  Limits { max_vertical_move_mm: 25 }    => "[2 from 0 to 1]"
   Limits { max_vertical_move_mm: 24 }    => "moved"
 }
 
 test "a caller who accepts RTK float gets a point from it, after `finish` too" {
-  limits = Limits { hold_ms: 1000, min_quality: :rtk_float }
-  var assembler = Assembler.new(Settings { limits })
+  var crew = Crew.new(Settings { limits: Limits { hold_ms: 1000, min_quality: :rtk_float } })
   for _ in 0..2 {
-    events = assembler.push(burst("000001", 5) + burst("000002", 5))
-    expect describe(events + assembler.finish())
-      == "rtk_float at 1000, rtk_float at 2000, point of 2"
+    crew.push(seconds(1, 2, float))
+    expect story(crew.finish()) == "1(rtk_float) 2(rtk_float) [2 from 1 to 2]"
   }
 }
 
-const good_reports: List<Text> = [
-  "GNGGA,000001,3944.35210,N,10459.41870,W,4,12,0.62,1609.340,M,-21.5,M,1.0,0000",
-  "GNGSA,A,3,02,05,12,15,18,25,29,,,,,,1.15,0.62,0.97,1",
-  "GNGST,000001,9.1,,,,0.008,0.008,0.012",
-]
-
-// Whether an instant with these reports completes a one-second hold.
+// Whether second 1 completes a one-second hold, if it has these reports.
 fn gives_a_point(reports: [Text]) -> Bool {
-  fence = timed(:rmc, "000001")
-  stream = concat([burst("000000"), fence, reports.flat_map(body => sentence(body)), fence])
-  events = events_of(stream, Settings { limits: Limits { hold_ms: 1000 } })
-  events.any(event => event is :point(_))
+  fence = second(1, Burst { names: "RMC" })
+  stream = concat([second(0), fence, reports.flat_map(body => sentence(body)), fence])
+  events_of(stream, one_second_hold).any(event => event is :point(_))
 }
 
 test "a report that would restart the run isn't covered up by a good copy of it" {
+  good_reports = ["GGA", "GSA", "GST"].map(name => Burst { ms: 1000 }.body(name))
   expect gives_a_point(good_reports + good_reports)
 
   for at, good in good_reports {
@@ -247,90 +204,56 @@ test "a report that would restart the run isn't covered up by a good copy of it"
   }
 }
 
-const noon_ms = 12 * 3_600_000
-
-fn noon_plus(second: Int) -> Text { "1200{second.zero_pad(2)}.00" }
-
-// Tells events briefly, with each fix as its second after noon.
-fn story(events: [Event]) -> Text {
-  events
-    .map(event => match event {
-      :fix(fix) => "{(fix.time_ms - noon_ms) / 1000}"
-      :incomplete(_) | :restart(_) | :guide(_) | :stake(_) => describe_one(event)
-      :point(point) => {
-        (start, end) = ((point.start_ms - noon_ms) / 1000, (point.end_ms - noon_ms) / 1000)
-        "[{point.fix_count} from {start} to {end}]"
-      }
-    })
-    .join(" ")
-}
-
-fn fixes_among(events: [Event]) -> List<Fix> {
-  events.filter_map(event => if event is :fix(fix) { some(fix) } else { none })
-}
-
 // Good seconds, each sent as GGA, GSA, GST, GSA.
 fn with_last_gsas(first: Int, last: Int) -> List<u8> {
-  var stream = List<u8>()
-  for second in first..=last { stream.append(burst(noon_plus(second)) + gsa()) }
-  stream
+  seconds(first, last, Burst { names: "GGA GSA GST GSA" })
 }
 
-fn flat_gsa(vdop: Str = "1.00") -> List<u8> {
-  sentence("GNGSA,A,2,65,66,67,,,,,,,,,,9.90,9.80,{vdop},2")
-}
+// Its figures are unlike a good GSA's, so they would show in a fix.
+const bad_gsa = Gsa { mode: 2, pdop: "9.90", hdop: "9.80", vdop: "1.00" }
 
 test "a bad GSA that can't be placed restarts the run on both sides, and gets into no fix" {
-  bad = flat_gsa(each("1.00", ""))
-  events = events_of(with_last_gsas(0, 1) + burst(noon_plus(2)) + bad + with_last_gsas(3, 10))
+  bad = each(bad_gsa, Gsa { ..bad_gsa, vdop: "" }).bytes()
+  events = events_of(with_last_gsas(0, 1) + second(2) + bad + with_last_gsas(3, 10))
   expect story(events)
     == "0 1 2 doubtful_satellites 3 doubtful_satellites 4 5 6 7 8 9 [6 from 4 to 9] 10"
 
-  expect fixes_among(events) == fixes_among(events_of(with_last_gsas(0, 10)))
+  expect fixes_in(events) == fixes_in(events_of(with_last_gsas(0, 10)))
 }
 
 test "one that the opener places costs only its own instant" {
-  stream = with_last_gsas(0, 1) + burst(noon_plus(2)) + flat_gsa() + with_last_gsas(3, 10)
+  stream = with_last_gsas(0, 1) + second(2) + bad_gsa.bytes() + with_last_gsas(3, 10)
   expect story(events_of(stream, Settings { receiver: Receiver { opener: :gga } }))
     == "0 1 2 few_satellites 3 4 5 6 7 8 [6 from 3 to 8] 9 10"
 }
 
 test "a last GSA that's over the PDOP limit costs the point, and nothing after `finish`" {
   (pdop, ending) = each(("4.00", "[6 from 0 to 5]"), ("4.01", "doubtful_satellites"))
-  last = sentence("GNGSA,A,3,65,66,67,,,,,,,,,,{pdop},0.62,0.97,2")
-  var assembler = Assembler.new(Settings {})
-  events = assembler.push(with_last_gsas(0, 4) + burst(noon_plus(5)) + last)
-  expect story(events + assembler.finish()) == "0 1 2 3 4 5 {ending}"
+  var crew = Crew.new()
+  crew.push(with_last_gsas(0, 4) + second(5) + Gsa { pdop }.bytes())
+  expect story(crew.finish()) == "0 1 2 3 4 5 {ending}"
 
-  later = assembler.push(with_last_gsas(6, 11))
-  expect story(later + assembler.finish()) == "6 7 8 9 10 11 [6 from 6 to 11]"
+  crew.push(with_last_gsas(6, 11))
+  expect story(crew.finish()) == "6 7 8 9 10 11 [6 from 6 to 11]"
 }
 
 test "an instant's own fault goes before a doubt, and a doubt before a gap" {
-  stream = with_last_gsas(0, 1) + burst(noon_plus(2), 5) + flat_gsa() + with_last_gsas(4, 10)
+  stream = with_last_gsas(0, 1) + second(2, float) + bad_gsa.bytes() + with_last_gsas(4, 10)
   expect story(events_of(stream))
-    == "0 1 2 low_quality 4 doubtful_satellites 5 6 7 8 9 10 [6 from 5 to 10]"
+    == "0 1 2(rtk_float) low_quality 4 doubtful_satellites 5 6 7 8 9 10 [6 from 5 to 10]"
 }
 
 // Seconds 0 to 5 from a receiver that writes no zero before a point. Second 5 has this up error.
 fn without_zeros(last_up: Str) -> List<Event> {
-  var stream = List<u8>()
-  for second in 0..=5 {
-    (time, up) = (noon_plus(second), if second == 5 { last_up } else { ".012" })
-    stream.append(
-      sentence("GNGGA,{time},3944.35210,N,10459.41870,W,4,12,.7,-.50,M,-21.5,M,1.0,0000")
-    )
-    stream.append(sentence("GNGSA,A,3,02,05,12,15,18,25,29,,,,,,1.15,.7,.97,1"))
-    stream.append(sentence("GNGST,{time},9.1,,,,.008,.008,{up}"))
-  }
-
-  events_of(stream)
+  gsa = Gsa { hdop: ".7", vdop: ".97" }
+  like = Burst { hdop: ".7", altitude: "-.50", gsa, errors: ".008,.008,.012" }
+  events_of(seconds(0, 4, like) + second(5, Burst { ..like, errors: ".008,.008,{last_up}" }))
 }
 
 test "numbers with no zero before the point give fixes, and a point" {
   events = without_zeros(".012")
-  expect story(events) == "0 1 2 3 4 5 [6 from 0 to 5]"
-  for fix in fixes_among(events) {
+  expect story(events) == early_point
+  for fix in fixes_in(events) {
     expect (fix.position.place.altitude_mm, fix.satellites.hdop) == (-500, 70)
     expect (fix.accuracy.north_mm, fix.accuracy.east_mm, fix.accuracy.up_mm) == (8, 8, 12)
   }
@@ -338,8 +261,8 @@ test "numbers with no zero before the point give fixes, and a point" {
 
 test "such an error is still rounded up, and still needs a digit that isn't zero" {
   events = without_zeros(".0301")
-  expect story(events) == "0 1 2 3 4 5 large_error" and fixes_among(events)[5].accuracy.up_mm == 31
-  expect story(without_zeros(each(".", ".000"))) == "0 1 2 3 4 no accuracy incomplete"
+  expect story(events) == "0 1 2 3 4 5 large_error" and fixes_in(events)[5].accuracy.up_mm == 31
+  expect story(without_zeros(each(".", ".000"))) == "0 1 2 3 4 no_accuracy incomplete"
 }
 
 fn with_largest_payload(max_payload_bytes: PayloadSize) -> Settings {
@@ -349,9 +272,9 @@ fn with_largest_payload(max_payload_bytes: PayloadSize) -> Settings {
 // What each push returns, and then `finish`, when a damaged header comes before second 1.
 fn behind_a_damaged_header(settings: Settings) -> List<List<Event>> {
   var assembler = Assembler.new(settings), returned = List<List<Event>>()
-  for second in 0..=6 {
-    header: List<u8> = if second == 1 { [0xB5, 0x62, 0x01, 0x07, 0x00, 0x20] } else { [] }
-    returned.push(assembler.push(header + burst(noon_plus(second))))
+  for number in 0..=6 {
+    header: List<u8> = if number == 1 { [0xB5, 0x62, 0x01, 0x07, 0x00, 0x20] } else { [] }
+    returned.push(assembler.push(header + second(number)))
   }
 
   returned + [assembler.finish()]
@@ -370,17 +293,12 @@ test "a damaged header delays the point only if it's within the largest payload"
 // The story of six seconds, with a block of this size after second 2 that holds an RMC with no
 // time.
 fn with_block_of(size: Int) -> Text {
-  var payload = sentence("GNRMC,,V,,,,,,,,,,N"), stream = List<u8>()
+  var payload = Burst { names: "clockless_RMC" }.bytes()
   payload.grow_to(size, 0)
-  for second in 0..=5 {
-    stream.append(burst(noon_plus(second)))
-    if second == 2 { stream.append(block(payload)) }
-  }
-
-  story(events_of(stream, with_largest_payload(100)))
+  story(events_of(seconds(0, 2) + block(payload) + seconds(3, 5), with_largest_payload(100)))
 }
 
 test with_block_of {
   100 => "0 1 2 3 4 5 [6 from 0 to 5]"
-  101 => "0 1 2 no time incomplete 3 4 5"
+  101 => "0 1 2 no_time incomplete 3 4 5"
 }
