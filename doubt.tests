@@ -1,11 +1,53 @@
-// Sends good and bad GSAs in every position, over a line that loses sentences, and checks what
-// they do to the run.
+// Sends bad GSAs that can't be placed, which put the instants beside them in doubt. The plain cases
+// come first, and then a model.
 
-import ./src/crew { Crew, fixes_in, points_in, story }
-import ./src/fake_receiver { Burst, Gsa, altitude_at, noon_ms }
+import ./src/crew { Crew, events_of, fixes_in, points_in, story }
+import ./src/fake_receiver { Burst, Gsa, altitude_at, noon_ms, second, seconds }
 import ./src/limits { Limits }
 import ./src/nmea { Timed }
 import ./survey { Event, Receiver, Settings }
+
+// Good seconds, each sent as GGA, GSA, GST, GSA.
+fn with_last_gsas(first: Int, last: Int) -> List<u8> {
+  seconds(first, last, Burst { names: "GGA GSA GST GSA" })
+}
+
+// Its figures are unlike a good GSA's, so they would show in a fix.
+const bad_gsa = Gsa { mode: 2, pdop: "9.90", hdop: "9.80", vdop: "1.00" }
+
+test "a bad GSA that can't be placed restarts the run on both sides, and gets into no fix" {
+  bad = each(bad_gsa, Gsa { ..bad_gsa, vdop: "" }).bytes()
+  events = events_of(with_last_gsas(0, 1) + second(2) + bad + with_last_gsas(3, 10))
+  expect story(events)
+    == "0 1 2 doubtful_satellites 3 doubtful_satellites 4 5 6 7 8 9 [6 from 4 to 9] 10"
+
+  expect fixes_in(events) == fixes_in(events_of(with_last_gsas(0, 10)))
+}
+
+test "one that the opener places costs only its own instant" {
+  stream = with_last_gsas(0, 1) + second(2) + bad_gsa.bytes() + with_last_gsas(3, 10)
+  expect story(events_of(stream, Settings { receiver: Receiver { opener: :gga } }))
+    == "0 1 2 few_satellites 3 4 5 6 7 8 [6 from 3 to 8] 9 10"
+}
+
+test "a last GSA that's over the PDOP limit costs the point, and nothing after `finish`" {
+  (pdop, ending) = each(("4.00", "[6 from 0 to 5]"), ("4.01", "doubtful_satellites"))
+  var crew = Crew.new()
+  crew.push(with_last_gsas(0, 4) + second(5) + Gsa { pdop }.bytes())
+  expect story(crew.finish()) == "0 1 2 3 4 5 {ending}"
+
+  crew.push(with_last_gsas(6, 11))
+  expect story(crew.finish()) == "6 7 8 9 10 11 [6 from 6 to 11]"
+}
+
+test "an instant's own fault goes before a doubt, and a doubt before a gap" {
+  stream =
+    with_last_gsas(0, 1) + second(2, Burst { quality: 5 }) + bad_gsa.bytes() + with_last_gsas(4, 10)
+  expect story(events_of(stream))
+    == "0 1 2(rtk_float) low_quality 4 doubtful_satellites 5 6 7 8 9 10 [6 from 5 to 10]"
+}
+
+// ---- The model, which sends good and bad GSAs in every position, and loses sentences ----
 
 const max_pdop = 250
 

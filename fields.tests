@@ -1,13 +1,13 @@
 // Takes a receiver whose sentences are sound, but have fields that can't be taken at face value.
 
-import ./src/crew { early_point, events_of, figures_in, late_point_after, six_with }
-import ./src/crew { sparse_receiver, story, upshot }
+import ./src/crew { early_point, events_of, figures_in, fixes_in, late_point_after }
+import ./src/crew { one_second_hold, six_with, sparse_receiver, story, upshot }
 import ./src/fake_receiver { Burst, Gsa, second, seconds, sparse_with, third_like, thousandths }
 import ./src/limits { Limits }
 import ./src/samples { target_7 }
 import ./src/staking { Target }
 import ./src/wire { sentence }
-import ./survey { Settings }
+import ./survey { Event, Settings }
 
 // This is right under the pole.
 const target = Target {
@@ -28,6 +28,8 @@ fn third_with_copy(odd: Burst, better: Burst) -> List<u8> {
   (own, other) = (second(2, odd), second(2, Burst { ..better, names: "GGA" }))
   seconds(0, 1) + each(own, other + own, own + other) + seconds(3, 9)
 }
+
+// ---- How many decimals a GGA has ----
 
 const coarse = Burst { altitude: "1602.0" }
 
@@ -131,6 +133,8 @@ test "an instant is coarse exactly when a last place is over its limit" (
     == if is_coarse { late_point_after("2 coarse_position") } else { "{early_point} 6 7 8 9" }
 }
 
+// ---- A GGA's own HDOP ----
+
 test "a lone GGA restarts the run if its HDOP is over the PDOP limit" {
   expect with_lone_gga(Burst { hdop: "4.01" }) == "poor_geometry [6 from 3 to 8]"
   expect with_lone_gga(Burst { hdop: each<Text>("4.00", "0.0", "") }) == "[6 from 0 to 5]"
@@ -174,6 +178,8 @@ test "a run goes on exactly when no GGA's HDOP is over the PDOP limit" (
     == if excess > 0 { late_point_after("2 poor_geometry") } else { "{early_point} 6 7 8 9" }
 }
 
+// ---- Fields of the wrong number or width ----
+
 test "a GSA with 13 satellites can't be read" {
   satellites = "01,02,05,12,15,18,25,29,30,31,32,04,03"
   gsa = Gsa { satellites, pdop: "9.9", hdop: "9.0", vdop: "4.0", ending: "" }
@@ -203,6 +209,30 @@ test "a small angle keeps its leading zeros" {
     and (point.place.latitude_ndeg, point.place.longitude_ndeg) == (9_700_000_000, -1_083_333_333)
 }
 
+// ---- Other ways to write the same thing ----
+
+// Seconds 0 to 5 from a receiver that writes no zero before a point. Second 5 has this up error.
+fn without_zeros(last_up: Str) -> List<Event> {
+  gsa = Gsa { hdop: ".7", vdop: ".97" }
+  like = Burst { hdop: ".7", altitude: "-.50", gsa, errors: ".008,.008,.012" }
+  events_of(seconds(0, 4, like) + second(5, Burst { ..like, errors: ".008,.008,{last_up}" }))
+}
+
+test "numbers with no zero before the point give fixes, and a point" {
+  events = without_zeros(".012")
+  expect story(events) == early_point
+  for fix in fixes_in(events) {
+    expect (fix.position.place.altitude_mm, fix.satellites.hdop) == (-500, 70)
+    expect (fix.accuracy.north_mm, fix.accuracy.east_mm, fix.accuracy.up_mm) == (8, 8, 12)
+  }
+}
+
+test "such an error is still rounded up, and still needs a digit that isn't zero" {
+  events = without_zeros(".0301")
+  expect story(events) == "0 1 2 3 4 5 large_error" and fixes_in(events)[5].accuracy.up_mm == 31
+  expect story(without_zeros(each(".", ".000"))) == "0 1 2 3 4 no_accuracy incomplete"
+}
+
 test "a receiver may print fewer decimals of time, and leave out what isn't needed" {
   (usual, other) = each(
     ("01.000,", "01,"),
@@ -218,4 +248,41 @@ test "a receiver may print fewer decimals of time, and leave out what isn't need
 
   respelled = bodies.flat_map(body => sentence(body.replace(usual, other)))
   expect events_of(second(0) + respelled + seconds(2, 5)) == events_of(seconds(0, 5))
+}
+
+// ---- A bad report beside a good one ----
+
+test "a GSA that has lost its height restarts the run, even with no VDOP and beside a good one" {
+  flat = Gsa { mode: 2, vdop: "" }.bytes()
+  stream = concat([
+    second(1),
+    second(2, Burst { names: "GGA GSA" }),
+    flat,
+    second(2, Burst { names: "GST" }),
+  ])
+  expect story(events_of(stream, one_second_hold)) == "1 no_satellites incomplete"
+}
+
+// Whether second 1 completes a one-second hold, if it has these reports.
+fn gives_a_point(reports: [Text]) -> Bool {
+  fence = second(1, Burst { names: "RMC" })
+  stream = concat([second(0), fence, reports.flat_map(body => sentence(body)), fence])
+  events_of(stream, one_second_hold).any(event => event is :point(_))
+}
+
+test "a report that would restart the run isn't covered up by a good copy of it" {
+  good_reports = ["GGA", "GSA", "GST"].map(name => Burst { ms: 1000 }.body(name))
+  expect gives_a_point(good_reports + good_reports)
+
+  for at, good in good_reports {
+    for field in 2..good.split(',').count() {
+      for value in ["", "0", "1", "2", "99.9", "99999", "-1", "x", "1,1,1"] {
+        var fields: List<Str> = good.split(',').list(), reports = good_reports
+        fields[field] = value
+        reports[at] = fields.join(",")
+        if gives_a_point(reports) { continue }
+        expect not gives_a_point(reports + [good]) and not gives_a_point([good] + reports)
+      }
+    }
+  }
 }

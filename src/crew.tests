@@ -2,6 +2,7 @@
 
 import ../survey { Assembler, Event, Receiver, Settings }
 import ./fake_receiver { clock_of, noon_ms }
+import ./limits { Limits }
 import ./reports { Fix }
 import ./staking { Figures, Target }
 import ./steady { Point }
@@ -44,6 +45,8 @@ pub fn events_of(
   expect split.finish() == events
   events
 }
+
+pub const one_second_hold = Settings { limits: Limits { hold_ms: 1000 } }
 
 // For a receiver that sends GGA five times a second, and GST once.
 pub const sparse_receiver = Receiver { interval_ms: 200, gst_interval_ms: 1000 }
