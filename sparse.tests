@@ -1,4 +1,5 @@
-// Takes a receiver that sends GGA five times a second, but GST less often.
+// Takes a receiver that sends GGA five times a second, but GST less often. The plain cases come
+// first, and then a model.
 
 import ./src/crew { Crew, events_of, points_in, sparse_receiver, story, upshot }
 import ./src/fake_receiver { Burst, Gsa, altitude_at, bytes_of, five_a_second, is_whole_second }
@@ -193,6 +194,18 @@ test "a target that's set between two fixes restarts the run once, at the next i
   expect upshot(events) == "new_target [6 from 1 to 6]"
 }
 
+fn in_seconds(ms: Int) -> F64 { F64(ms) / 1000.0 }
+
+test "a still pole gives its point at the first fix that spans the hold" (rate: u8, hold: u16) {
+  (every_ms, hold_ms) = (200 * (Int(rate) % 10 + 1), Int(hold) % 6000 + 1)
+  sent = five_a_second(0, 8000, ms => ms % every_ms == 0)
+  events = sparse_events(sent, Settings { ..settings(every_ms), limits: Limits { hold_ms } })
+  end_ms = hold_ms.round_up(every_ms)
+  expect upshot(events) == "[{end_ms / every_ms + 1} from 0 to {in_seconds(end_ms)}]"
+}
+
+// ---- The model, which puts odd instants among the fixes and between them ----
+
 // What can be odd about an instant, whether or not it was due a GST.
 type Oddity =
   | silent
@@ -280,8 +293,6 @@ test "no point spans a bad GGA, a bad GSA, a lifted pole or a new target" (oddit
   }
 }
 
-fn in_seconds(ms: Int) -> F64 { F64(ms) / 1000.0 }
-
 // The story that's due, without its guides and stakes.
 fn expected_story(all: [Sent], gst_interval_ms: Int?) -> Text {
   var told = List<Text>(), run = List<Sent>(), is_new = false, follows_stray = false
@@ -334,12 +345,4 @@ test "the events agree with a plain model, with the GST interval set or not" (od
   (all, gst_interval_ms) = (script(oddities, ratio), each(none, some(ratio * 200)))
   events = play(all, gst_interval_ms).filter(event => event is not :guide(_) | :stake(_))
   expect story(events) == expected_story(all, gst_interval_ms)
-}
-
-test "a still pole gives its point at the first fix that spans the hold" (rate: u8, hold: u16) {
-  (every_ms, hold_ms) = (200 * (Int(rate) % 10 + 1), Int(hold) % 6000 + 1)
-  sent = five_a_second(0, 8000, ms => ms % every_ms == 0)
-  events = sparse_events(sent, Settings { ..settings(every_ms), limits: Limits { hold_ms } })
-  end_ms = hold_ms.round_up(every_ms)
-  expect upshot(events) == "[{end_ms / every_ms + 1} from 0 to {in_seconds(end_ms)}]"
 }

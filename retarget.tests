@@ -1,13 +1,166 @@
-// Changes the target at any byte of a stream that's split and held back, and checks which target
-// each instant belongs to.
+// Replaces and clears the target while the receiver's bytes are being pushed, and checks which
+// target each instant belongs to. The plain cases come first, and then a model. target.tests has
+// the guides and stakes under a target that stays.
 
-import ./src/crew { Crew, figures_in, story }
-import ./src/fake_receiver { Burst, Gsa, altitude_at, noon_ms }
+import ./src/crew { Crew, events_of, figures_in, story }
+import ./src/fake_receiver { Burst, Gsa, altitude_at, flat_gsa, noon_ms, second, seconds }
 import ./src/limits { Limits }
+import ./src/reports { degree }
 import ./src/samples { target_7 }
-import ./src/staking { Target }
+import ./src/staking { Figures, Target }
 import ./src/wire { block, size_of_block }
 import ./survey { Event, Settings }
+
+const target_8 = Target {
+  ..target_7,
+  number: 8,
+  latitude_ndeg: 39_700_000_000,
+  longitude_ndeg: -105 * degree,
+}
+
+test "a crew can replace the target, shoot it again without moving, and clear it" {
+  var crew = Crew.new()
+  crew.set(target_7)
+  crew.push(seconds(0, 2))
+  crew.set(target_8)
+  crew.push(seconds(3, 8))
+  crew.set(target_8)
+  crew.push(seconds(9, 14))
+  crew.clear()
+  crew.push(seconds(15, 20))
+
+  events = crew.finish()
+  expect story(events)
+    == [
+      "0 #7 1 #7 2 #7",
+      "3 #8 new_target 4 #8 5 #8 6 #8 7 #8 8 #8 [6 from 3 to 8] [#8 on_target]",
+      "9 #8 new_target 10 #8 11 #8 12 #8 13 #8 14 #8 [6 from 9 to 14] [#8 on_target]",
+      "15 new_target 16 17 18 19 20 [6 from 15 to 20]",
+    ].join(" ")
+
+  right_on: Figures? = Figures { north_mm: 0, east_mm: 0, distance_mm: 0, cut_mm: 25 }
+  expect figures_in(events)[3..] == List.filled(14, right_on)
+}
+
+test "clearing the target restarts the run once, even if there was none" {
+  var crew = Crew.new()
+  crew.push(seconds(0, 2))
+  for _ in 0..each(1, 3) { crew.clear() }
+  crew.push(seconds(3, 8))
+  expect story(crew.finish()) == "0 1 2 3 new_target 4 5 6 7 8 [6 from 3 to 8]"
+}
+
+test "with no run, there's no restart" {
+  var crew = Crew.new()
+  crew.clear()
+  crew.push(second(0) + second(1, Burst { quality: 5 }))
+  crew.clear()
+  crew.push(seconds(2, 3))
+  expect story(crew.finish()) == "0 1(rtk_float) low_quality 2 3"
+}
+
+test "the time held goes by the events given so far" {
+  var crew = Crew.new()
+  crew.push(seconds(0, 2))
+  crew.set(target_8)
+  expect crew.assembler.held_ms() == 1000
+
+  crew.push(second(3))
+  expect crew.assembler.held_ms() == 2000
+
+  crew.push(second(4))
+  expect crew.assembler.held_ms() == 0
+}
+
+test "a target that's refused changes nothing" {
+  var crew = Crew.new()
+  crew.set(target_7)
+  crew.push(seconds(0, 2))
+  expect crew.set(Target { ..target_8, pole_mm: 10_001 }) fails :pole
+  expect crew.set(Target { ..target_8, horizontal_tolerance_mm: 0 }) fails :horizontal_tolerance
+  expect crew.set(Target { ..target_8, latitude_ndeg: 90 * degree + 1 }) fails :latitude
+  crew.push(seconds(3, 5))
+  expect crew.finish() == events_of(seconds(0, 5), target: target_7)
+}
+
+// What happens when the target is cleared between second 0 and these bytes.
+fn after_clearing(bytes: [u8]) -> Text {
+  var crew = Crew.new()
+  crew.push(second(0))
+  crew.clear()
+  crew.push(bytes)
+  story(crew.finish())
+}
+
+test "a new target goes before a gap or a move, and after every other reason" {
+  expect after_clearing(seconds(2, 3)) == "0 2 new_target 3"
+  expect after_clearing(second(1, Burst { altitude: altitude_at(99) })) == "0 1 new_target"
+  expect after_clearing(second(1, Burst { quality: 5 }) + second(2))
+    == "0 1(rtk_float) low_quality 2"
+
+  expect after_clearing(second(1) + flat_gsa.bytes()) == "0 1 doubtful_satellites"
+  expect after_clearing(Burst { names: "clockless_RMC" }.bytes() + seconds(1, 2))
+    == "0 no_time incomplete 1 2"
+}
+
+test "an instant that's sent twice belongs to the setting of its first copy" {
+  expect after_clearing(seconds(0, 1)) == "0 1 new_target"
+}
+
+// Twelve seconds that are held back to the end. Target 8 is set this many bytes into second 5.
+fn set_into_second_5(count: Int) -> List<Event> {
+  var crew = Crew.new()
+  crew.set(target_7)
+  crew.push(concat([second(0), [0xB5, 0x62, 0x01, 0x07, 0x00, 0x20], seconds(1, 4)]))
+  crew.push(seconds(5, 11)[..count])
+  crew.set(target_8)
+  crew.push(seconds(5, 11)[count..])
+  expect crew.events.is_empty()
+  crew.finish()
+}
+
+test "an instant belongs to the target of its first byte, however long it's held back" {
+  events = set_into_second_5(1)
+  expect events[..14] == events_of(seconds(0, 5), target: target_7)
+  expect story(events[14..])
+    == "6 #8 new_target 7 #8 8 #8 9 #8 10 #8 11 #8 [6 from 6 to 11] [#8 on_target]"
+  expect story(set_into_second_5(0))
+    == [
+      "0 #7 1 #7 2 #7 3 #7 4 #7",
+      "5 #8 new_target 6 #8 7 #8 8 #8 9 #8 10 #8 [6 from 5 to 10] [#8 on_target] 11 #8",
+    ].join(" ")
+}
+
+test "an incomplete instant takes the restart, and the target outlasts the stream" {
+  var crew = Crew.new()
+  crew.set(target_7)
+  crew.push(seconds(0, 2))
+  crew.clear()
+  crew.set(target_8)
+  crew.push(second(3, Burst { names: "GGA GSA" }) + seconds(4, 9))
+  expect story(crew.finish())
+    == [
+      "0 #7 1 #7 2 #7 no_accuracy incomplete",
+      "4 #8 5 #8 6 #8 7 #8 8 #8 9 #8 [6 from 4 to 9] [#8 on_target]",
+    ].join(" ")
+
+  crew.push(seconds(10, 15))
+  expect story(crew.finish())
+    == "10 #8 11 #8 12 #8 13 #8 14 #8 15 #8 [6 from 10 to 15] [#8 on_target]"
+}
+
+test "so does one that's set behind bytes that are still held back" {
+  var crew = Crew.new()
+  crew.set(target_7)
+  crew.push(concat([[0xB5, 0x62, 0x01, 0x07, 0x00, 0x20], second(0)]))
+  crew.set(target_8)
+  expect story(crew.finish()) == "0 #7"
+
+  crew.push(seconds(1, 3))
+  expect story(crew.finish()) == "1 #8 2 #8 3 #8"
+}
+
+// ---- The model, which changes the target at any byte of a stream that's split and held back ----
 
 // What can happen in one second. A `stalled` one comes behind a false header, and a `late` one
 // begins with things that don't begin an instant.
@@ -53,7 +206,7 @@ fn Sent.bytes(self) -> List<u8> {
 fn script_of(steps: [Step], calm_count: Int) -> Script {
   var script = Script {}, up_mm = 0, number = 0, headers = List<Int>()
   quiet = List.filled(calm_count, Step { second: :calm, calls: [] })
-  for second, step in steps.flat_map(step => [step].list() + quiet) {
+  for at, step in steps.flat_map(step => [step].list() + quiet) {
     first = script.stream.size
     if step.second is :moved { up_mm += 1000 }
     if step.second is :stalled(size) {
@@ -67,7 +220,7 @@ fn script_of(steps: [Step], calm_count: Int) -> Script {
     }
 
     start = script.stream.size
-    sent = Sent { start, second, up_mm, happening: step.second }
+    sent = Sent { start, second: at, up_mm, happening: step.second }
     script.stream.append(sent.bytes())
     if step.second is not :silent { script.sent.push(sent) }
 
