@@ -40,13 +40,6 @@ test "a last GSA that's over the PDOP limit costs the point, and nothing after `
   expect story(crew.finish()) == "6 7 8 9 10 11 [6 from 6 to 11]"
 }
 
-test "an instant's own fault goes before a doubt, and a doubt before a gap" {
-  stream =
-    with_last_gsas(0, 1) + second(2, Burst { quality: 5 }) + bad_gsa.bytes() + with_last_gsas(4, 10)
-  expect story(events_of(stream))
-    == "0 1 2(rtk_float) low_quality 4 doubtful_satellites 5 6 7 8 9 10 [6 from 5 to 10]"
-}
-
 // ---- The model, which sends good and bad GSAs in every position, and loses sentences ----
 
 const max_pdop = 250

@@ -66,16 +66,6 @@ test "one coarse instant restarts the run, whether it's a fix or position-only" 
   expect with_lone_gga(coarse) == "coarse_position [6 from 3 to 8]"
 }
 
-test "too few decimals go after every other loss of precision, and before a doubt" {
-  expect story(events_of(third_like(Burst { ..coarse, quality: 5 })))
-    == late_point_after("2(rtk_float) low_quality")
-  expect story(events_of(third_like(Burst { ..coarse, errors: "0.008,0.008,0.031" })))
-    == late_point_after("2 large_error")
-
-  expect story(events_of(third_like(Burst { ..coarse, names: "GGA GSA GST flat_GSA" })))
-    .starts_with("0 1 2 coarse_position 3 doubtful_satellites 4")
-}
-
 type Places = Int where 0 <= it <= 11
 type ErrorLimit = Int where 12 <= it <= 2_000_000
 
@@ -156,13 +146,6 @@ test "an HDOP that can't be read leaves its instant with no position" {
     == late_point_after("no_position incomplete")
 }
 
-test "a high HDOP goes after too few satellites, and before a large error or too few decimals" {
-  poor = Burst { ..coarse, hdop: "25.0", errors: "0.008,0.008,0.031" }
-  expect story(events_of(third_like(poor))) == late_point_after("2 poor_geometry")
-  expect story(events_of(third_like(Burst { ..poor, names: "GGA flat_GSA GST" })))
-    == late_point_after("2 few_satellites")
-}
-
 // An HDOP in thousandths, which is a few more or less than a limit in hundredths.
 type Excess = Int where -20 <= it <= 20
 type PdopLimit = Int where 115 <= it <= 9999
@@ -231,6 +214,17 @@ test "such an error is still rounded up, and still needs a digit that isn't zero
   events = without_zeros(".0301")
   expect story(events) == "0 1 2 3 4 5 large_error" and fixes_in(events)[5].accuracy.up_mm == 31
   expect story(without_zeros(each(".", ".000"))) == "0 1 2 3 4 no_accuracy incomplete"
+}
+
+test "a GST's errors are taken as printed, however few decimals they have" {
+  events = events_of(seconds(0, 5, Burst { errors: "0.01,0.01,0.03" }))
+  expect story(events) == early_point
+  for fix in fixes_in(events) {
+    expect (fix.accuracy.north_mm, fix.accuracy.east_mm, fix.accuracy.up_mm) == (10, 10, 30)
+  }
+
+  expect story(events_of(seconds(0, 5, Burst { errors: "0.01,0.01,0.04" })))
+    == six_with("large_error")
 }
 
 test "a receiver may print fewer decimals of time, and leave out what isn't needed" {

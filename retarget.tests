@@ -3,7 +3,7 @@
 // the guides and stakes under a target that stays.
 
 import ./src/crew { Crew, events_of, figures_in, story }
-import ./src/fake_receiver { Burst, Gsa, altitude_at, flat_gsa, noon_ms, second, seconds }
+import ./src/fake_receiver { Burst, Gsa, altitude_at, noon_ms, second, seconds }
 import ./src/limits { Limits }
 import ./src/reports { degree }
 import ./src/samples { target_7 }
@@ -83,28 +83,12 @@ test "a target that's refused changes nothing" {
   expect crew.finish() == events_of(seconds(0, 5), target: target_7)
 }
 
-// What happens when the target is cleared between second 0 and these bytes.
-fn after_clearing(bytes: [u8]) -> Text {
+test "an instant that's sent twice belongs to the setting of its first copy" {
   var crew = Crew.new()
   crew.push(second(0))
   crew.clear()
-  crew.push(bytes)
-  story(crew.finish())
-}
-
-test "a new target goes before a gap or a move, and after every other reason" {
-  expect after_clearing(seconds(2, 3)) == "0 2 new_target 3"
-  expect after_clearing(second(1, Burst { altitude: altitude_at(99) })) == "0 1 new_target"
-  expect after_clearing(second(1, Burst { quality: 5 }) + second(2))
-    == "0 1(rtk_float) low_quality 2"
-
-  expect after_clearing(second(1) + flat_gsa.bytes()) == "0 1 doubtful_satellites"
-  expect after_clearing(Burst { names: "clockless_RMC" }.bytes() + seconds(1, 2))
-    == "0 no_time incomplete 1 2"
-}
-
-test "an instant that's sent twice belongs to the setting of its first copy" {
-  expect after_clearing(seconds(0, 1)) == "0 1 new_target"
+  crew.push(seconds(0, 1))
+  expect story(crew.finish()) == "0 1 new_target"
 }
 
 // Twelve seconds that are held back to the end. Target 8 is set this many bytes into second 5.

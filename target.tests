@@ -1,7 +1,7 @@
 // Sets one target before the stream begins, and checks its guides and stakes. retarget.tests
 // changes the target along the way.
 
-import ./src/crew { events_of, figures_in, six_with, story }
+import ./src/crew { Crew, events_of, figures_in, six_with, story }
 import ./src/fake_receiver { Burst, altitude_at, flat_gsa, latitude_at, second, seconds }
 import ./src/reports { Tip, degree }
 import ./src/samples { target_7 }
@@ -81,4 +81,31 @@ test "a distant target has figures up to 10 km, and none beyond" {
   events = events_under(Target { ..target_7, latitude_ndeg, longitude_ndeg })
   expect story(events) == "{six_under_7} [#7 off_position]"
   expect figures_in(events) == List.filled(7, expected)
+}
+
+test "a target is refused for the first of its values that's out of range" {
+  var crew = Crew.new()
+  var target = Target {
+    number: -1,
+    latitude_ndeg: 91 * degree,
+    longitude_ndeg: 181 * degree,
+    elevation_mm: 100_000_001,
+    pole_mm: -1,
+    horizontal_tolerance_mm: 0,
+    vertical_tolerance_mm: 0,
+  }
+
+  expect crew.set(target) fails :number
+  target.number = 7
+  expect crew.set(target) fails :latitude
+  target.latitude_ndeg = 39 * degree
+  expect crew.set(target) fails :longitude
+  target.longitude_ndeg = -105 * degree
+  expect crew.set(target) fails :elevation
+  target.elevation_mm = 1_600_000
+  expect crew.set(target) fails :pole
+  target.pole_mm = 2000
+  expect crew.set(target) fails :horizontal_tolerance
+  target.horizontal_tolerance_mm = 20
+  expect crew.set(target) fails :vertical_tolerance
 }
