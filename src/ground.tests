@@ -1,6 +1,4 @@
-fn place(latitude_ndeg: Int, longitude_ndeg: Int, altitude_mm: Int = 0) -> Place {
-  Place { latitude_ndeg, longitude_ndeg, altitude_mm }
-}
+import ./samples { place }
 
 // The published lengths of a degree in meters are also those of a thousandth of one in millimeters.
 test "a degree has its published length" {

@@ -3,7 +3,8 @@
 import ./reports { Accuracy, Fix, Place, Position, Satellites }
 import ./staking { Target }
 
-// A place near where the equator meets the prime meridian. There, 9 nanodegrees are about 1 mm.
+// A place that's this far from where the equator meets the prime meridian. Near there,
+// 9 nanodegrees are about 1 mm.
 pub fn place(north_ndeg: Int = 0, east_ndeg: Int = 0, altitude_mm: Int = 0) -> Place {
   Place { latitude_ndeg: north_ndeg, longitude_ndeg: east_ndeg, altitude_mm }
 }
