@@ -24,13 +24,13 @@ test "a bad GSA that can't be placed restarts the run on both sides, and gets in
   expect fixes_in(events) == fixes_in(events_of(with_last_gsas(0, 10)))
 }
 
-test "one that the opener places costs only its own instant" {
+test "a bad GSA that the opener places costs only its own instant" {
   stream = with_last_gsas(0, 1) + second(2) + bad_gsa.bytes() + with_last_gsas(3, 10)
   expect story(events_of(stream, Settings { receiver: Receiver { opener: :gga } }))
     == "0 1 2 few_satellites 3 4 5 6 7 8 [6 from 3 to 8] 9 10"
 }
 
-test "a last GSA that's over the PDOP limit costs the point, and nothing after `finish`" {
+test "a last GSA that's over the PDOP limit costs the point, but not the next stream's" {
   (pdop, ending) = each(("4.00", "[6 from 0 to 5]"), ("4.01", "doubtful_satellites"))
   var crew = Crew.new()
   crew.push(with_last_gsas(0, 4) + second(5) + Gsa { pdop }.bytes())
@@ -221,7 +221,7 @@ test "no point includes a second from which a bad GSA got through" (seconds: Sec
   }
 }
 
-test "the events of one stream after another agree with a plain model" (
+test "streams with bad GSAs and lost sentences agree with a plain model" (
   first: Seconds,
   next: Seconds,
 ) {

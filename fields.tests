@@ -51,7 +51,7 @@ fn with_horizontal_limit(like: Burst, max_horizontal_error_mm: Int) -> Text {
   story(events_of(seconds(0, 5, like), Settings { limits: Limits { max_horizontal_error_mm } }))
 }
 
-test "so may an angle's be as large as the limit on horizontal error" {
+test "an angle's last place may be as large as the limit on horizontal error" {
   four = each(Burst { latitude: "3942.0000" }, Burst { longitude: "10500.0000" })
   expect with_horizontal_limit(four, each(20, 185)) == six_with("coarse_position")
   expect with_horizontal_limit(four, 186) == early_point
@@ -130,13 +130,13 @@ test "a lone GGA restarts the run if its HDOP is over the PDOP limit" {
   expect with_lone_gga(Burst { hdop: each<Text>("4.00", "0.0", "") }) == "[6 from 0 to 5]"
 }
 
-test "so does a fix's GGA, though the fix keeps its GSA's figures" {
+test "a fix whose GGA has a high HDOP restarts the run, but keeps its GSA's figures" {
   events = events_of(third_like(Burst { hdop: "25.0" }))
   expect story(events) == late_point_after("2 poor_geometry")
   expect events[2] == events_of(third_like(Burst {}))[2]
 }
 
-test "such a fix's guide isn't usable" {
+test "a guide isn't usable if its fix's GGA has a high HDOP" {
   expect story(events_of(seconds(0, 5, Burst { hdop: "25.0" }), target: target))
     == six_with("#7? poor_geometry")
 }
@@ -169,7 +169,7 @@ test "a GSA with 13 satellites can't be read" {
   expect story(events_of(third_like(Burst { gsa }))) == late_point_after("no_satellites incomplete")
 }
 
-test "one with twelve places may end with a blank, or its constellation" {
+test "a GSA with twelve places may end with a blank, or its constellation" {
   gsa = Gsa { ending: each<Text>("", ",", ",F", ",01") }
   expect story(events_of(third_like(Burst { gsa }))) == "{early_point} 6 7 8 9"
 }
@@ -210,7 +210,7 @@ test "numbers with no zero before the point give fixes, and a point" {
   }
 }
 
-test "such an error is still rounded up, and still needs a digit that isn't zero" {
+test "an error with no zero before the point is rounded up, and needs a digit that isn't zero" {
   events = without_zeros(".0301")
   expect story(events) == "0 1 2 3 4 5 large_error" and fixes_in(events)[5].accuracy.up_mm == 31
   expect story(without_zeros(each(".", ".000"))) == "0 1 2 3 4 no_accuracy incomplete"

@@ -132,7 +132,7 @@ test "the fixes and points agree with a plain model" (seconds: Seconds, lead: u8
   expect_agreement(script(seconds, Int(lead) % 16), Int(split) + 1)
 }
 
-test "they do when the junk's false header is a block by chance, and hides the last GGA" {
+test "the plain model agrees when a false header is a block by chance, and hides the last GGA" {
   sent = script(
     [:calm_with_junk(0, 0), :calm_with_junk(0, 99), :trouble(:silent), :trouble(:raised)],
     247,

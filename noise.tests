@@ -49,13 +49,13 @@ test "a damaged header delays the point only if it's within the largest payload"
 
 // The story of six seconds, with a block of this size after second 2 that holds an RMC with no
 // time.
-fn with_block_of(size: Int) -> Text {
+fn story_with_block_of(size: Int) -> Text {
   var payload = Burst { names: "clockless_RMC" }.bytes()
   payload.grow_to(size, 0)
   story(events_of(seconds(0, 2) + block(payload) + seconds(3, 5), with_largest_payload(100)))
 }
 
-test with_block_of {
+test story_with_block_of {
   100 => "0 1 2 3 4 5 [6 from 0 to 5]"
   101 => "0 1 2 no_time incomplete 3 4 5"
 }

@@ -7,7 +7,7 @@ import ./survey { Settings }
 
 const coarse = Burst { altitude: "1602.0" }
 
-test "the reason is the first of quality, satellites, geometry, error and decimals" {
+test "a restart's reason is the first of quality, satellites, geometry, error and decimals" {
   vague = Burst { ..coarse, errors: "0.008,0.008,0.031" }
   poor = Burst { ..vague, gsa: Gsa { pdop: "4.01" } }
   few = Burst { ..poor, used: 4 }

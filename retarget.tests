@@ -50,7 +50,7 @@ test "clearing the target restarts the run once, even if there was none" {
   expect story(crew.finish()) == "0 1 2 3 new_target 4 5 6 7 8 [6 from 3 to 8]"
 }
 
-test "with no run, there's no restart" {
+test "clearing the target gives no restart if there's no run" {
   var crew = Crew.new()
   crew.clear()
   crew.push(second(0) + second(1, Burst { quality: 5 }))
@@ -59,7 +59,7 @@ test "with no run, there's no restart" {
   expect story(crew.finish()) == "0 1(rtk_float) low_quality 2 3"
 }
 
-test "the time held goes by the events given so far" {
+test "after a new target, the time held only drops once its restart has been given" {
   var crew = Crew.new()
   crew.push(seconds(0, 2))
   crew.set(target_8)
@@ -115,7 +115,7 @@ test "an instant belongs to the target of its first byte, however long it's held
     ].join(" ")
 }
 
-test "an incomplete instant takes the restart, and the target outlasts the stream" {
+test "an incomplete instant takes a new target's restart, and the target outlasts the stream" {
   var crew = Crew.new()
   crew.set(target_7)
   crew.push(seconds(0, 2))
@@ -133,7 +133,7 @@ test "an incomplete instant takes the restart, and the target outlasts the strea
     == "10 #8 11 #8 12 #8 13 #8 14 #8 15 #8 [6 from 10 to 15] [#8 on_target]"
 }
 
-test "so does one that's set behind bytes that are still held back" {
+test "a target that's set behind bytes that are still held back outlasts the stream" {
   var crew = Crew.new()
   crew.set(target_7)
   crew.push(concat([[0xB5, 0x62, 0x01, 0x07, 0x00, 0x20], second(0)]))
@@ -328,7 +328,7 @@ test "no stake spans a set or a clear, or names another target" (steps: Steps, s
   }
 }
 
-test "the events of one stream after another agree with a plain model" (
+test "streams with changes of target agree with a plain model" (
   first: Steps,
   next: Steps,
   split: u8,

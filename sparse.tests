@@ -41,7 +41,7 @@ test "the opener of a position-only instant places the GSA before it" {
   expect points_in(events) == points_in(sparse_events(until(5000)))
 }
 
-test "so the opener is GGA, even if an RMC comes first in the instants that have a GST" {
+test "with lone GGAs the opener is GGA, even if an RMC begins the instants that have a GST" {
   sent = five_a_second(0, 5200, is_whole_second, "RMC GGA GST GSA")
   expect story(sparse_events(sent, settings(opener: :gga))) == "{six_fixes} {lone(1)}"
   expect story(sparse_events(sent, settings(opener: :rmc)))
@@ -105,7 +105,7 @@ test "position-only instants that are lost cost nothing, but a lost GST is a gap
     == "gap [6 from 3 to 8]"
 }
 
-test "a last GSA still isn't placed if the very next opener is lost, since it may be that one's" {
+test "a last GSA isn't placed if the lone GGA after it is lost, since it may be that one's" {
   var sent = five_a_second(0, 1200, is_whole_second, "GGA GST GSA")
   _ = sent.remove(1)
   expect story(sparse_events(sent, settings(opener: :gga)))
@@ -340,7 +340,7 @@ fn expected_story(all: [Sent], gst_interval_ms: Int?) -> Text {
   told.join(" ")
 }
 
-test "the events agree with a plain model, with the GST interval set or not" (oddities: Oddities) {
+test "odd instants agree with a plain model, with or without a GST interval" (oddities: Oddities) {
   ratio = each(1, 2, 5)
   (all, gst_interval_ms) = (script(oddities, ratio), each(none, some(ratio * 200)))
   events = play(all, gst_interval_ms).filter(event => event is not :guide(_) | :stake(_))

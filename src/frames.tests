@@ -140,7 +140,11 @@ test "every sound sentence is found, however the stream is split" (pieces: List<
   expect bodies_in(stream, Int(split) + 1) == bodies
 }
 
-test "so it is with a small largest payload" (pieces: List<Piece>, split: u8, largest: u8) {
+test "every sound sentence is found with a small largest payload" (
+  pieces: List<Piece>,
+  split: u8,
+  largest: u8,
+) {
   (stream, bodies) = stream_of(pieces, largest)
   expect bodies_in(stream, Int(split) + 1, largest) == bodies
 }
@@ -179,7 +183,7 @@ test "a sentence's offset is that of its own `$`, however long it was held back"
   expect starts_in(stream, each(1..=stream.size)) == [0, 15, 21]
 }
 
-test "so it is in any stream" (pieces: List<Piece>, split: u8) {
+test "a sentence's offset is that of its own `$` in any stream" (pieces: List<Piece>, split: u8) {
   (stream, bodies) = stream_of(pieces)
   starts = starts_in(stream, Int(split) + 1)
   expect starts.size == bodies.size and starts == starts_in(stream, stream.size + 1)

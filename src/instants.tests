@@ -127,7 +127,7 @@ test "an instant with a position and no accuracy report keeps what it was told" 
     == PositionOnly { ..only, satellites: :spoiled }
 }
 
-test "no other instant is position-only" {
+test "an instant with an accuracy report, or with no time or position, isn't position-only" {
   expect position_only_of(burst(each("GGA GSA GST", "GGA GST", "GST", "RMC"), 1)) is none
   expect position_only_of([gga(1), stamped(:gst, 1, :accuracy(none))]) is none
   expect position_only_of([gga(1), stamped(:gga, 1, :position(gga_of(2)))]) is none
@@ -157,7 +157,7 @@ test "whichever sentences of three instants are lost, no fix borrows a report" {
   expect_no_borrowing(order, each(none, some(opener)))
 }
 
-test "nor does it when instants begin with an untimed sentence" {
+test "no fix borrows a report when instants begin with an untimed sentence" {
   expect_no_borrowing(each("GSA GGA GST", "GSA GGA GSA GST"), none)
 }
 

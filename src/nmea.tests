@@ -118,7 +118,7 @@ test "a GSA with no satellites is passed over, however short it is" {
   expect read("GNGSA,A,1,,,,,,,,,,,,,,,"[..each(5..=24)]) is none
 }
 
-test "one that lists satellites but lacks a figure, or a pair of commas, is unreadable" {
+test "a GSA that lists satellites but lacks a figure, or a pair of commas, is unreadable" {
   expect read(with_field(gsa, each(15..18), "")) == :satellites(none)
   expect read(gsa.replace(",,,,,", ",,,")) == :satellites(none)
 }
@@ -179,7 +179,7 @@ test "RMC, GLL and GNS give only their time" {
   expect read(body) == :stamped(Stamped { kind, time: 1000, content: :time_only })
 }
 
-test "a name has to be just five letters" {
+test "a sentence's name has to be just five letters" {
   expect read(each("GNGGAX", "XGNGGA", "NGGA", "GGA") + gga[5..]) is none
 }
 
@@ -187,7 +187,7 @@ test "a timed sentence with no time is clockless" {
   expect read(each("GNGGA,,,,,,0,00,99.99,,,,,,", "GNGST", "GNRMC,250000,V")) == :clockless
 }
 
-test "other sentences are passed over" {
+test "a sentence that says nothing about a fix is passed over" {
   expect read(each("", "PGRMC,123519", "GNZDA,123519.45,08,01,2027,,", "GPGSV,1,1,00")) is none
 }
 

@@ -11,7 +11,7 @@ test "a change is due at the first byte that was pushed after it, and only once"
   expect schedule.take_due(6) is none
 }
 
-test "the last of those that are due counts, and later ones keep their places" {
+test "the last change that's due counts, and later ones keep their places" {
   var schedule = Schedule.new()
   for change in [set_at(1, 1), Change { at: 2, target: none }, set_at(9, 3)] {
     schedule.add(change)

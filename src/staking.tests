@@ -61,7 +61,7 @@ test verdict_under {
 }
 
 // On the equator at sea level, 10 km is 89,831,537.6 nanodegrees in a straight line.
-test "the line itself may be up to 10 km long, though its level part is 3 mm shorter" {
+test "the line to a target may be up to 10 km long, though its level part is 3 mm shorter" {
   target = Target { ..target_7, latitude_ndeg: 0, longitude_ndeg: 0, pole_mm: 0 }
   expect stake(target, place(0, 89_831_537)).figures?.distance_mm == 9_999_997
   expect stake(target, place(0, 89_831_538)).figures is none

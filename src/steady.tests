@@ -18,7 +18,7 @@ test "an incomplete instant restarts the run from the next fix" {
   expect watcher.see(4000) == :steady and watcher.held_ms() == 0
 }
 
-test "so does an imprecise fix" {
+test "an imprecise fix restarts the run from the next fix" {
   var watcher = held_two_seconds(), float = good_fix(3000)
   float.position.quality = :rtk_float
   expect watcher.add(Ended { outcome: :fix(float) }) == :restart(:low_quality)
