@@ -6,7 +6,7 @@ must not panic
 
 import ./src/daytime { Interval }
 import ./src/frames { Framer, PayloadSize }
-import ./src/history { follows_the_rules, is_sound_history, outcomes_in, run_of }
+import ./src/history { event_for, follows_the_rules, is_sound_history, outcomes_in, run_of }
 import ./src/instants { Aim, Ended, Grouper, Lack }
 import ./src/limits { Limits, Reason }
 import ./src/nmea { Sentence, Timed }
@@ -104,7 +104,10 @@ spec fn Assembler.ended_since(self, earlier: Assembler) -> [Ended] {
 // Whether the events report each of those instants, once and in order.
 spec fn Assembler.reports_all_since(self, earlier: Assembler, events: [Event]) -> Bool {
   earlier.grouper.given.is_prefix_of(@grouper.given)
-    and outcomes_in(events) == @ended_since(earlier).map(instant => instant.outcome)
+    and identical(
+      outcomes_in(events),
+      @ended_since(earlier).map(instant => event_for(instant.outcome)),
+    )
 }
 
 // Whether nothing from an earlier stream can get into a fix or a point.
@@ -294,7 +297,7 @@ fn Assembler.assemble(edit self, inputs: [Input]) -> List<Event> {
 
 fn Assembler.report(edit self, instant: Ended, edit events: List<Event>) {
   claim (old events).is_prefix_of(events)
-  claim outcomes_in(events) == outcomes_in(old events) + [instant.outcome]
+  claim identical(outcomes_in(events), outcomes_in(old events) + [event_for(instant.outcome)])
   claim every event in events[(old events).size..] {
     if event is :fix(fix) { instant.outcome == :fix(fix) }
   }
@@ -304,6 +307,7 @@ fn Assembler.report(edit self, instant: Ended, edit events: List<Event>) {
 
   match instant.outcome {
     :fix(fix) => events.push(:fix(fix))
+    :position_only(_) => events.push(:incomplete(:accuracy))
     :incomplete(lack) => events.push(:incomplete(lack))
   }
 

@@ -48,7 +48,7 @@ pub spec fn are_due(own: [Event], run: [Ended], instant: Ended, settings: Settin
   verdict = if own.size > next { verdict_in(own[next]) } else { Verdict.steady }
   is_staked = verdict is :point(_) and target is not none
   own.size == next + (if is_staked { 2 } else if verdict is :steady { 0 } else { 1 })
-    and outcome_in(own[0]) == instant.outcome
+    and identical(own[0], event_for(instant.outcome))
     and is_due(verdict, run, instant, rules_of(settings))
     and (if instant.outcome is :fix(fix) and target is some(set) {
       own[1] is :guide(guide)
@@ -75,16 +75,18 @@ pub spec fn run_of(instants: [Ended], settings: Settings) -> [Ended] {
   run_after(run, last, rules_of(settings))
 }
 
-pub spec fn outcome_in(event: Event) -> Outcome? {
-  match event {
+// The event that tells the caller what became of an instant.
+pub spec fn event_for(outcome: Outcome) -> Event {
+  match outcome {
     :fix(fix) => :fix(fix)
+    :position_only(_) => :incomplete(:accuracy)
     :incomplete(lack) => :incomplete(lack)
-    :restart(_) | :point(_) | :guide(_) | :stake(_) => none
   }
 }
 
-pub spec fn outcomes_in(events: [Event]) -> [Outcome] {
-  events.flat_map(event => if outcome_in(event) is some(outcome) { [outcome] } else { [] })
+// The events that tell what became of an instant.
+pub spec fn outcomes_in(events: [Event]) -> [Event] {
+  events.flat_map(event => if event is :fix(_) | :incomplete(_) { [event] } else { [] })
 }
 
 pub spec fn verdict_in(event: Event) -> Verdict {
@@ -184,7 +186,7 @@ pub proof fn the_rules_give_true_points(events: [Event], instants: [Ended], sett
   if events[last] is :point(point) {
     prove is_point_of(point, run_of(instants, settings))
     prove fixes_in(events[..last]) == fixes_in(events)
-    prove outcomes_in(events[..last]) == outcomes_in(events)
+    prove identical(outcomes_in(events[..last]), outcomes_in(events))
   }
 }
 
@@ -220,6 +222,6 @@ proof fn only_the_first_is_an_outcome(
 ) {
   require are_due(own, run, instant, settings)
 
-  claim outcomes_in(own) == [instant.outcome]
+  claim identical(outcomes_in(own), [event_for(instant.outcome)])
   claim fixes_in(own) == if instant.outcome is :fix(fix) { [fix] } else { [] }
 }

@@ -19,21 +19,20 @@ import ./staking { Accepted }
 // the instant had two that disagree.
 pub type Lack = time | position | accuracy | satellites
 
-// What became of an instant.
-pub type Outcome = fix(Fix) | incomplete(Lack)
+// What became of an instant. The caller is told that a position-only one lacks its accuracy.
+pub type Outcome = fix(Fix) | position_only(PositionOnly) | incomplete(Lack)
+
+// What's known of an instant that has a readable time and position, but no accuracy report at all.
+pub data PositionOnly { time_ms: TimeOfDay, position: Position, satellites: Slot<Satellites> }
 
 // The target that an instant began under. It's new if there was a set or a clear since the instant
 // before it began.
 pub data Aim { target: Accepted? = none, is_new: Bool = false }
 
-// What's known of an instant that has a readable time and position, but no accuracy report at all.
-pub data PositionOnly { time_ms: TimeOfDay, position: Position, satellites: Slot<Satellites> }
-
 // An instant that's over. It's in doubt if a bad satellite report that couldn't be placed came just
 // before it or just after it.
 pub data Ended {
   outcome: Outcome,
-  position_only: PositionOnly? = none,
   blur: Blur = Blur {},  // The worst of its GGAs'.
   is_in_doubt: Bool = false,
   aim: Aim = Aim {},
@@ -106,13 +105,19 @@ fn Instant.add_satellites(edit self, worst: Slot<Satellites>, untimed: ProofOnly
   @satellites = worst_of(@satellites, worst)
 }
 
-// Whether the outcome is the fix that these sentences make, or names a report that they do lack.
+// Whether the outcome is just what these sentences make. If it's incomplete, it names a report that
+// they do lack, and they don't make a position-only instant.
 spec fn is_outcome_of(outcome: Outcome, time: TimeOfDay?, sentences: [Sentence]) -> Bool {
-  match outcome {
+  (position, accuracies) = (agreed(positions_in(sentences)), accuracies_in(sentences))
+  is_position_only = time is not none and position is not none and accuracies.size == 0
+  (outcome is :position_only(_)) == is_position_only and match outcome {
     :fix(fix) => time == fix.time_ms and is_made_of(fix, sentences)
+    :position_only(only) => time == only.time_ms
+      and position == only.position
+      and sums_up(only.satellites, satellites_in(sentences))
     :incomplete(:time) => time is none
-    :incomplete(:position) => agreed(positions_in(sentences)) is none
-    :incomplete(:accuracy) => agreed(accuracies_in(sentences)) is none
+    :incomplete(:position) => position is none
+    :incomplete(:accuracy) => agreed(accuracies) is none
     :incomplete(:satellites) => satellites_in(sentences).size == 0
       or any report in satellites_in(sentences) { report is none }
   }
@@ -123,37 +128,24 @@ fn Instant.outcome(self) -> Outcome {
 
   time_ms = @time else return :incomplete(:time)
   :filled(position) = @position else return :incomplete(:position)
+  if @accuracy is :empty {
+    return :position_only(PositionOnly { time_ms, position, satellites: @satellites })
+  }
+
   :filled(accuracy) = @accuracy else return :incomplete(:accuracy)
   :filled(satellites) = @satellites else return :incomplete(:satellites)
   :fix(Fix { time_ms, position, accuracy, satellites })
 }
 
-// Whether the instant has that outcome, and is position-only just when it has a time and a position
-// but no accuracy report. It then hides nothing that these sentences said.
+// Whether the instant hides nothing that these sentences said.
 spec fn is_account_of(ended: Ended, time: TimeOfDay?, sentences: [Sentence]) -> Bool {
-  position = agreed(positions_in(sentences))
   is_outcome_of(ended.outcome, time, sentences)
     and is_worst_blur_of(ended.blur, blurs_in(sentences))
-    and (ended.position_only is not none)
-      == (time is not none and position is not none and accuracies_in(sentences).size == 0)
-    and if ended.position_only is some(only) {
-      ended.outcome == :incomplete(:accuracy)
-        and time == only.time_ms
-        and position == only.position
-        and sums_up(only.satellites, satellites_in(sentences))
-    }
-}
-
-fn Instant.position_only(self) -> PositionOnly? {
-  :empty = @accuracy else return none
-  :filled(position) = @position else return none
-  PositionOnly { time_ms: try @time, position, satellites: @satellites }
 }
 
 fn Instant.end(self, precedes_bad_stray: Bool) -> Ended {
   Ended {
     outcome: @outcome(),
-    position_only: @position_only(),
     blur: @blur,
     is_in_doubt: @follows_bad_stray or precedes_bad_stray,
     aim: @aim,

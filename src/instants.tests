@@ -17,6 +17,11 @@ fn fix_of(number: Int) -> Fix {
   }
 }
 
+fn position_only(number: Int, satellites: Slot<Satellites> = :empty) -> Outcome {
+  fix = fix_of(number)
+  :position_only(PositionOnly { time_ms: fix.time_ms, position: fix.position, satellites })
+}
+
 fn stamped(kind: Timed, number: Int, content: Content) -> Sentence {
   :stamped(Stamped { kind, time: time_of(number), content })
 }
@@ -61,7 +66,7 @@ test "an instant doesn't get the next one's satellite report when the sentences 
 
 test "a position doesn't get another instant's accuracy" {
   expect outcomes(burst("GGA GSA GST", 1) + burst("GGA GSA RMC", 2) + [gst(3)])
-    == [:fix(fix_of(1)), :incomplete(:accuracy), :incomplete(:position)]
+    == [:fix(fix_of(1)), position_only(2, :filled(fix_of(2).satellites)), :incomplete(:position)]
 }
 
 test "a report may be repeated, but not contradicted" {
@@ -108,31 +113,23 @@ test "an unreadable satellite report spoils its own instant, and no other" {
 
 test "a clockless sentence ends the instant, and vouches for nothing" {
   expect outcomes([gga(1), gst(1), gsa(1), :clockless, gsa(1), :clockless, gga(2)], :gga)
-    == [:incomplete(:satellites), :incomplete(:time), :incomplete(:time), :incomplete(:accuracy)]
-}
-
-fn position_only_of(sentences: [Sentence]) -> PositionOnly? {
-  var grouper = Grouper.new(1000, none, 400)
-  for sentence in sentences { expect grouper.add(sentence) is none }
-  try grouper.finish()?.position_only
+    == [:incomplete(:satellites), :incomplete(:time), :incomplete(:time), position_only(2)]
 }
 
 test "an instant with a position and no accuracy report keeps what it was told" {
-  only = PositionOnly { time_ms: time_of(1), position: fix_of(1).position, satellites: :empty }
-  expect position_only_of(burst(each("GGA", "RMC GGA GGA", "GGA GSA"), 1)) == only
-  expect position_only_of(burst("RMC GSA GGA", 1))
-    == PositionOnly { ..only, satellites: :filled(fix_of(1).satellites) }
-
-  expect position_only_of([rmc(1), :satellites(none), gga(1)])
-    == PositionOnly { ..only, satellites: :spoiled }
+  expect outcomes(burst(each("GGA", "RMC GGA GGA", "GGA GSA"), 1)) == [position_only(1)]
+  expect outcomes(burst("RMC GSA GGA", 1)) == [position_only(1, :filled(fix_of(1).satellites))]
+  expect outcomes([rmc(1), :satellites(none), gga(1)]) == [position_only(1, :spoiled)]
 }
 
 test "an instant with an accuracy report, or with no time or position, isn't position-only" {
-  expect position_only_of(burst(each("GGA GSA GST", "GGA GST", "GST", "RMC"), 1)) is none
-  expect position_only_of([gga(1), stamped(:gst, 1, :accuracy(none))]) is none
-  expect position_only_of([gga(1), stamped(:gga, 1, :position(gga_of(2)))]) is none
-  expect position_only_of([stamped(:gga, 1, :position(none))]) is none
-  expect position_only_of([:clockless]) is none
+  expect outcomes(burst("GGA GSA GST", 1)) == [:fix(fix_of(1))]
+  expect outcomes(burst("GGA GST", 1)) == [:incomplete(:satellites)]
+  expect outcomes(burst(each("GST", "RMC"), 1)) == [:incomplete(:position)]
+  expect outcomes([gga(1), stamped(:gst, 1, :accuracy(none))]) == [:incomplete(:accuracy)]
+  expect outcomes([gga(1), stamped(:gga, 1, :position(gga_of(2)))]) == [:incomplete(:position)]
+  expect outcomes([stamped(:gga, 1, :position(none))]) == [:incomplete(:position)]
+  expect outcomes([:clockless]) == [:incomplete(:time)]
 }
 
 // These are streams that the proof of no borrowing leaves out. Each is, sentence for sentence,
@@ -170,6 +167,6 @@ fn expect_no_borrowing(order: Str, opener: Timed?) {
       if (losses >> at) % 2 == 0 { heard.push(sentence) }
     }
 
-    expect outcomes(heard, opener).all(outcome => outcome is :incomplete(_) or truths.has(outcome))
+    expect outcomes(heard, opener).all(outcome => outcome is not :fix(_) or truths.has(outcome))
   }
 }

@@ -55,7 +55,7 @@ pub spec fn fixes_of(instants: [Ended]) -> [Fix] {
 spec fn places_of(fixes: [Fix]) -> [Place] { fixes.map(fix => fix.position.place) }
 
 spec fn is_position_only_in_leap_second(instant: Ended) -> Bool {
-  instant.position_only is some(only) and only.time_ms >= day_ms
+  instant.outcome is :position_only(only) and only.time_ms >= day_ms
 }
 
 // Whether an instant since the last fix was in a leap second.
@@ -90,7 +90,7 @@ fn Run.new(first: Fix, instant: ProofOnly<Ended>) -> Run {
 
 // Carries on through a position-only instant at this time.
 fn Run.pass(edit self, time_ms: TimeOfDay, hold_ms: Hold, instant: ProofOnly<Ended>) {
-  proved require instant.outcome is :incomplete(_) and instant.position_only?.time_ms == time_ms
+  proved require instant.outcome is :position_only(only) and only.time_ms == time_ms
 
   if time_ms >= day_ms { @is_leap_day = true }
   @seen = proof_only(@seen + [instant])
@@ -167,7 +167,7 @@ pub spec fn is_steady(run: [Ended], rules: Rules) -> Bool {
     and every instant in run {
       instant.outcome is :fix(_)
         or (is_passable(instant, rules)
-          and instant.position_only is some(only)
+          and instant.outcome is :position_only(only)
           and is_near(first.position.place, only.position.place, rules.limits))
     }
 }
@@ -192,9 +192,8 @@ pub spec fn is_usable(instant: Ended, limits: Limits) -> Bool {
 // Whether the GST interval is set, and the instant is position-only, shows no loss of precision and
 // is in no doubt.
 spec fn is_passable(instant: Ended, rules: Rules) -> Bool {
-  only = instant.position_only else return false
-  instant.outcome is :incomplete(_)
-    and rules.gst_interval_ms is not none
+  :position_only(only) = instant.outcome else return false
+  rules.gst_interval_ms is not none
     and not instant.is_in_doubt
     and is_sharp(instant.blur, rules.limits)
     and match only.satellites {
@@ -218,7 +217,7 @@ pub spec fn goes_on(run: [Ended], instant: Ended, rules: Rules) -> Bool {
   }
 
   rules.gst_interval_ms is not none
-    and instant.position_only is some(only)
+    and instant.outcome is :position_only(only)
     and if fixes.size > 0 {
       is_passable(instant, rules)
         and not instant.aim.is_new
@@ -304,13 +303,13 @@ pub fn Watcher.add(edit self, instant: Ended) -> Verdict {
 }
 
 fn Watcher.add_incomplete(edit self, instant: Ended) -> Verdict {
-  proved require instant.outcome is :incomplete(_)
+  proved require instant.outcome is not :fix(_)
   claim @rules() == (old self).rules()
   claim @seen() == run_after((old self).seen(), instant, @rules())
   claim is_due(result, (old self).seen(), instant, @rules())
 
   if @gst_interval_ms is none { return @abandon_run(:incomplete) }
-  only = instant.position_only else return @abandon_run(:incomplete)
+  :position_only(only) = instant.outcome else return @abandon_run(:incomplete)
   if @objection(only, instant) is some(reason) { return @abandon_run(reason) }
   if edit @run is some(run) { run.pass(only.time_ms, @limits.hold_ms, proof_only(instant)) }
   :steady
