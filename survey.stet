@@ -312,7 +312,7 @@ fn Assembler.report(edit self, instant: Ended, edit events: List<Event>) {
   }
 
   if instant.outcome is :fix(fix) and instant.aim.target is some(target) {
-    is_usable = @watcher.limits.imprecision(fix, instant.blur) is none and not instant.is_in_doubt
+    is_usable = @watcher.limits.imprecision(instant) is none and not instant.is_in_doubt
     events.push(:guide(staking.guide(target, fix.position.place, is_usable)))
   }
 

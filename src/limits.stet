@@ -1,11 +1,10 @@
-// The caller's limits on a steady run, and the rules that judge one fix by them.
+// The caller's limits on a steady run, and the rules that judge one instant by them.
 
 must not panic
 
 import ./ground
-import ./reports {
-  Accuracy, Blur, Dilution, Fix, Millimeters, Place, Position, Quality, Satellites,
-}
+import ./instants { Ended, Slot }
+import ./reports { Accuracy, Blur, Dilution, Millimeters, Place, Position, Quality, Satellites }
 
 // Fixes carry no date, so a run has to be well under a day long for its times to be clear.
 pub const max_hold_ms = 12 * 3_600_000
@@ -46,25 +45,21 @@ pub type Reason =
   | new_target           // The target was set or cleared.
   | coarse_position      // The GGA has too few decimals for the limits on error.
 
-pub spec fn is_precise(fix: Fix, limits: Limits) -> Bool {
-  is_strong(fix.position, fix.satellites, limits) and is_accurate(fix.accuracy, limits)
+// Whether an instant is within all of the limits of precision. A position-only one is judged by the
+// reports that it has, and any other that lacks a report is outside them.
+pub spec fn is_precise(instant: Ended, limits: Limits) -> Bool {
+  match instant.outcome {
+    :fix(fix) => is_good_gga(fix.position, instant.blur, limits)
+      and is_good_gsa(fix.satellites, limits)
+      and is_good_gst(fix.accuracy, limits)
+    :position_only(only) => is_good_gga(only.position, instant.blur, limits)
+      and only.satellites is not :spoiled
+      and if only.satellites is :filled(satellites) { is_good_gsa(satellites, limits) }
+    :incomplete(_) => false
+  }
 }
 
-spec fn is_accurate(accuracy: Accuracy, limits: Limits) -> Bool {
-  (north, east) = (accuracy.north_mm, accuracy.east_mm)
-  radius = limits.max_horizontal_error_mm
-  north * north + east * east <= radius * radius and accuracy.up_mm <= limits.max_vertical_error_mm
-}
-
-// Whether a GGA has enough decimals, and states no HDOP that's over the PDOP limit.
-pub spec fn is_sharp(blur: Blur, limits: Limits) -> Bool {
-  blur.horizontal_step_mm <= limits.max_horizontal_error_mm
-    and blur.vertical_step_mm <= limits.max_vertical_error_mm
-    and blur.hdop <= limits.max_pdop
-}
-
-// Whether a position, and its satellites if they're known, are within the limits of precision.
-pub spec fn is_strong(position: Position, satellites: Satellites?, limits: Limits) -> Bool {
+spec fn is_good_gga(position: Position, blur: Blur, limits: Limits) -> Bool {
   is_rated_enough = match position.quality {
     :rtk_fixed => true
     :rtk_float => limits.min_quality is not :rtk_fixed
@@ -75,28 +70,32 @@ pub spec fn is_strong(position: Position, satellites: Satellites?, limits: Limit
 
   is_rated_enough
     and position.satellites_used >= limits.min_satellites
-    and if satellites is some(sky) { sky.is_3d and sky.pdop <= limits.max_pdop }
+    and blur.horizontal_step_mm <= limits.max_horizontal_error_mm
+    and blur.vertical_step_mm <= limits.max_vertical_error_mm
+    and blur.hdop <= limits.max_pdop
 }
 
-// Returns the first way in which the fix isn't precise enough, if there is one.
-pub fn Limits.imprecision(self, fix: Fix, blur: Blur) -> Reason? {
-  claim (result is none) == (is_precise(fix, self) and is_sharp(blur, self))
-
-  @weakness(fix.position, blur, fix.satellites, fix.accuracy)
+spec fn is_good_gsa(satellites: Satellites, limits: Limits) -> Bool {
+  satellites.is_3d and satellites.pdop <= limits.max_pdop
 }
 
-// The same, for an instant whose satellites or accuracy may not be known.
-pub fn Limits.weakness(
-  self,
-  position: Position,
-  blur: Blur,
-  satellites: Satellites? = none,
-  accuracy: Accuracy? = none,
-) -> Reason? {
-  claim (result is none)
-    == (is_strong(position, satellites, self)
-      and is_sharp(blur, self)
-      and if accuracy is some(errors) { is_accurate(errors, self) })
+spec fn is_good_gst(accuracy: Accuracy, limits: Limits) -> Bool {
+  (north, east) = (accuracy.north_mm, accuracy.east_mm)
+  radius = limits.max_horizontal_error_mm
+  north * north + east * east <= radius * radius and accuracy.up_mm <= limits.max_vertical_error_mm
+}
+
+// Returns the first way in which the instant is outside the limits of precision, if there is one.
+pub fn Limits.imprecision(self, instant: Ended) -> Reason? {
+  claim (result is none) == is_precise(instant, self)
+
+  (position, satellites) = match instant.outcome {
+    :fix(fix) => (fix.position, Slot.filled(fix.satellites))
+    :position_only(only) => (only.position, only.satellites)
+    :incomplete(_) => return :incomplete
+  }
+
+  if satellites is :spoiled { return :incomplete }
 
   if position.quality is :unmeasured or Int(position.quality) < Int(@min_quality) {
     return :low_quality
@@ -104,14 +103,15 @@ pub fn Limits.weakness(
 
   if position.satellites_used < @min_satellites { return :few_satellites }
 
-  if satellites is some(sky) {
+  if satellites is :filled(sky) {
     if not sky.is_3d { return :few_satellites }
     if sky.pdop > @max_pdop { return :poor_geometry }
   }
 
-  if blur.hdop > @max_pdop { return :poor_geometry }
+  if instant.blur.hdop > @max_pdop { return :poor_geometry }
 
-  if accuracy is some(errors) {
+  if instant.outcome is :fix(fix) {
+    errors = fix.accuracy
     if errors.up_mm > @max_vertical_error_mm { return :large_error }
 
     horizontal_squared = errors.north_mm * errors.north_mm + errors.east_mm * errors.east_mm
@@ -120,8 +120,8 @@ pub fn Limits.weakness(
     }
   }
 
-  is_coarse = blur.horizontal_step_mm > @max_horizontal_error_mm
-    or blur.vertical_step_mm > @max_vertical_error_mm
+  is_coarse = instant.blur.horizontal_step_mm > @max_horizontal_error_mm
+    or instant.blur.vertical_step_mm > @max_vertical_error_mm
   if is_coarse { :coarse_position } else { none }
 }
 

@@ -1,3 +1,5 @@
+import ./instants { PositionOnly }
+import ./reports { Fix }
 import ./samples { good_fix, place }
 
 fn fix_at_the_limits() -> Fix {
@@ -10,7 +12,8 @@ fn fix_at_the_limits() -> Fix {
 
 const blur_at_the_limits = Blur { horizontal_step_mm: 20, vertical_step_mm: 30, hdop: 400 }
 
-expect Limits {}.imprecision(fix_at_the_limits(), blur_at_the_limits) is none
+expect Limits {}.imprecision(Ended { outcome: :fix(fix_at_the_limits()), blur: blur_at_the_limits })
+  is none
 
 test "a fix that's just past any one limit is imprecise" {
   var fix = fix_at_the_limits(), blur = blur_at_the_limits
@@ -57,21 +60,25 @@ test "a fix that's just past any one limit is imprecise" {
     }
   }
 
-  expect Limits {}.imprecision(fix, blur) == reason
+  expect Limits {}.imprecision(Ended { outcome: :fix(fix), blur }) == reason
+}
+
+fn lone(position: Position) -> Ended {
+  Ended { outcome: :position_only(PositionOnly { time_ms: 0, position, satellites: :empty }) }
 }
 
 test "a position with no satellite report is judged by its own figures" {
   position = fix_at_the_limits().position
-  expect Limits { max_pdop: 1 }.weakness(position, Blur {}) is none
-  expect Limits {}.weakness(Position { ..position, quality: :rtk_float }, Blur {}) == :low_quality
-  expect Limits { min_satellites: 6 }.weakness(position, Blur {}) == :few_satellites
+  expect Limits { max_pdop: 1 }.imprecision(lone(position)) is none
+  expect Limits {}.imprecision(lone(Position { ..position, quality: :rtk_float })) == :low_quality
+  expect Limits { min_satellites: 6 }.imprecision(lone(position)) == :few_satellites
 }
 
 fn accepted_qualities(min_quality: Quality) -> List<Quality> {
   Quality.all.filter(quality => {
     var fix = good_fix(0)
     fix.position.quality = quality
-    Limits { min_quality }.imprecision(fix, Blur {}) is none
+    Limits { min_quality }.imprecision(Ended { outcome: :fix(fix) }) is none
   })
 }
 

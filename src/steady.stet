@@ -6,7 +6,7 @@ must not panic
 import ./average { Average, Spread, is_mean_of }
 import ./daytime { Interval, TimeOfDay, day_ms, elapsed_ms, is_next }
 import ./instants { Aim, Ended, PositionOnly }
-import ./limits { Hold, Limits, Reason, is_near, is_precise, is_sharp, is_strong }
+import ./limits { Hold, Limits, Reason, is_near, is_precise }
 import ./reports { Fix, Place }
 
 // The average of a steady run.
@@ -153,13 +153,12 @@ pub spec fn Watcher.rules(self) -> Rules {
   Rules { limits: @limits, interval_ms: @interval_ms, gst_interval_ms: @gst_interval_ms }
 }
 
-// Whether every instant is sharp, the fixes are all precise, all near the first, and come one after
-// another, and any other instant is position-only and shows no loss of precision and no move.
+// Whether every instant is precise, the fixes are all near the first and come one after another,
+// and any other instant is position-only and shows no move.
 pub spec fn is_steady(run: [Ended], rules: Rules) -> Bool {
   fixes = fixes_of(run)
   first = fixes.first() else return run.size == 0
-  (every instant in run { is_sharp(instant.blur, rules.limits) })
-    and (every fix in fixes { is_precise(fix, rules.limits) })
+  (every instant in run { is_precise(instant, rules.limits) })
     and (every at in 1..fixes.size {
       is_next(fixes[at - 1].time_ms, fixes[at].time_ms, rules.fix_interval_ms())
         and is_near(first.position.place, fixes[at].position.place, rules.limits)
@@ -183,24 +182,16 @@ pub spec fn Watcher.seen(self) -> [Ended] {
 }
 
 pub spec fn is_usable(instant: Ended, limits: Limits) -> Bool {
-  instant.outcome is :fix(fix)
-    and is_precise(fix, limits)
-    and is_sharp(instant.blur, limits)
-    and not instant.is_in_doubt
+  instant.outcome is :fix(_) and is_precise(instant, limits) and not instant.is_in_doubt
 }
 
 // Whether the GST interval is set, and the instant is position-only, shows no loss of precision and
 // is in no doubt.
 spec fn is_passable(instant: Ended, rules: Rules) -> Bool {
-  :position_only(only) = instant.outcome else return false
   rules.gst_interval_ms is not none
+    and instant.outcome is :position_only(_)
+    and is_precise(instant, rules.limits)
     and not instant.is_in_doubt
-    and is_sharp(instant.blur, rules.limits)
-    and match only.satellites {
-      :empty => is_strong(only.position, none, rules.limits)
-      :filled(satellites) => is_strong(only.position, satellites, rules.limits)
-      :spoiled => false
-    }
 }
 
 // Whether an instant lets a run go on, or needs no restart if it's empty.
@@ -281,7 +272,7 @@ pub fn Watcher.add(edit self, instant: Ended) -> Verdict {
   claim is_due(result, (old self).seen(), instant, @rules())
 
   :fix(fix) = instant.outcome else return @add_incomplete(instant)
-  if @limits.imprecision(fix, instant.blur) is some(reason) { return @abandon_run(reason) }
+  if @limits.imprecision(instant) is some(reason) { return @abandon_run(reason) }
   if instant.is_in_doubt { return @abandon_run(:doubtful_satellites) }
 
   // A precise fix that doesn't belong to the old run is the first of the new one.
@@ -319,13 +310,7 @@ fn Watcher.add_incomplete(edit self, instant: Ended) -> Verdict {
 // can't. Such an instant is no proof that the pole was steady, but it can show that it wasn't.
 fn Watcher.objection(self, only: PositionOnly, instant: Ended) -> Reason? {
   run = try @run
-  weakness = match only.satellites {
-    :empty => @limits.weakness(only.position, instant.blur)
-    :filled(satellites) => @limits.weakness(only.position, instant.blur, satellites)
-    :spoiled => return :incomplete
-  }
-
-  if weakness is some(reason) { return reason }
+  if @limits.imprecision(instant) is some(reason) { return reason }
   if instant.is_in_doubt { return :doubtful_satellites }
   if instant.aim.is_new { return :new_target }
   if @limits.allows_move(run.average.first, only.position.place) { none } else { :moved }
