@@ -9,10 +9,10 @@ must not panic
 
 import ./daytime { Interval, TimeOfDay, is_surely_next }
 import ./nmea { Sentence, Stamped, Timed }
-import ./origin { Stretch, accuracies_in, agreed, bears, is_fenced, is_made_of, is_unborrowed }
-import ./origin { has_bad_report, is_worst_of, opens_next, positions_in, satellites_in }
-import ./origin { blurs_in, is_worst_blur_of }
-import ./reports { Accuracy, Blur, Dilution, Fix, Position, Satellites }
+import ./origin { Stretch, accuracies_in, agreed, are_worst_of_ggas, bears, ggas_in }
+import ./origin { has_bad_report, is_fenced, is_made_of, is_unborrowed, is_worst_of_gsas }
+import ./origin { opens_next, positions_in, satellites_in }
+import ./reports { Accuracy, Dilution, Fix, Position, PrintedResolution, Satellites }
 import ./staking { Accepted }
 
 // What an instant lacks to be a fix. A report is lacking if it was lost, blank or impossible, or if
@@ -33,9 +33,12 @@ pub data Aim { target: Accepted? = none, is_new: Bool = false }
 // before it or just after it.
 pub data Ended {
   outcome: Outcome,
-  blur: Blur = Blur {},  // The worst of its GGAs'.
   is_in_doubt: Bool = false,
   aim: Aim = Aim {},
+
+  // The worst that any of its GGAs had, since a better copy doesn't make up for one.
+  resolution: PrintedResolution = PrintedResolution {},
+  gga_hdop: Size = 0,
 }
 
 // What an instant has been told of one kind of report.
@@ -60,7 +63,7 @@ spec fn Slot.holds<T: Plain + Equal>(self, reports: [T?]) -> Bool {
 spec fn sums_up(slot: Slot<Satellites>, reports: [Satellites?]) -> Bool {
   match slot {
     :empty => reports.size == 0
-    :filled(figures) => is_worst_of(figures, reports)
+    :filled(figures) => is_worst_of_gsas(figures, reports)
     :spoiled => any report in reports { report is none }
   }
 }
@@ -70,13 +73,14 @@ type Instant {
   follows_bad_stray: Bool,
   aim: Aim,
   position: Slot<Position> = :empty,
-  blur: Blur = Blur {},
+  resolution: PrintedResolution = PrintedResolution {},
+  gga_hdop: Size = 0,
   accuracy: Slot<Accuracy> = :empty,
   satellites: Slot<Satellites> = :empty,
   sentences: ProofOnly<List<Sentence>> = proof_only([]),
 }
   claim @position.holds(positions_in(@sentences))
-  claim is_worst_blur_of(@blur, blurs_in(@sentences))
+  claim are_worst_of_ggas(@resolution, @gga_hdop, ggas_in(@sentences))
   claim @accuracy.holds(accuracies_in(@sentences))
   claim sums_up(@satellites, satellites_in(@sentences))
 
@@ -87,7 +91,10 @@ fn Instant.add(edit self, stamped: Stamped) {
   match stamped.content {
     :position(report) => {
       @position.fill(report?.position)
-      if report is some(gga) { @blur = worst_blur(@blur, gga.blur) }
+      if report is some(gga) {
+        @resolution = worst_resolution(@resolution, gga.resolution)
+        @gga_hdop = max(@gga_hdop, gga.hdop)
+      }
     }
 
     :accuracy(accuracy) => @accuracy.fill(accuracy)
@@ -102,7 +109,7 @@ fn Instant.add_satellites(edit self, worst: Slot<Satellites>, untimed: ProofOnly
   claim @time == old @time and @sentences == old @sentences + untimed
 
   @sentences = proof_only(@sentences + untimed)
-  @satellites = worst_of(@satellites, worst)
+  @satellites = worst_satellites(@satellites, worst)
 }
 
 // Whether the outcome is just what these sentences make. If it's incomplete, it names a report that
@@ -140,30 +147,29 @@ fn Instant.outcome(self) -> Outcome {
 // Whether the instant hides nothing that these sentences said.
 spec fn is_account_of(ended: Ended, time: TimeOfDay?, sentences: [Sentence]) -> Bool {
   is_outcome_of(ended.outcome, time, sentences)
-    and is_worst_blur_of(ended.blur, blurs_in(sentences))
+    and are_worst_of_ggas(ended.resolution, ended.gga_hdop, ggas_in(sentences))
 }
 
 fn Instant.end(self, precedes_bad_stray: Bool) -> Ended {
   Ended {
     outcome: @outcome(),
-    blur: @blur,
     is_in_doubt: @follows_bad_stray or precedes_bad_stray,
     aim: @aim,
+    resolution: @resolution,
+    gga_hdop: @gga_hdop,
   }
 }
 
-// A GGA's blur isn't made up for by a better copy of it.
-fn worst_blur(first: Blur, second: Blur) -> Blur {
-  Blur {
-    horizontal_step_mm: max(first.horizontal_step_mm, second.horizontal_step_mm),
-    vertical_step_mm: max(first.vertical_step_mm, second.vertical_step_mm),
-    hdop: max(first.hdop, second.hdop),
+fn worst_resolution(first: PrintedResolution, second: PrintedResolution) -> PrintedResolution {
+  PrintedResolution {
+    horizontal_mm: max(first.horizontal_mm, second.horizontal_mm),
+    vertical_mm: max(first.vertical_mm, second.vertical_mm),
   }
 }
 
 // A receiver sends a satellite report for each constellation. They should have the same figures,
 // and if they don't, the worst count. One that can't be read is worst of all.
-fn worst_of(earlier: Slot<Satellites>, later: Slot<Satellites>) -> Slot<Satellites> {
+fn worst_satellites(earlier: Slot<Satellites>, later: Slot<Satellites>) -> Slot<Satellites> {
   claim if earlier is :filled(first) and later is :filled(second) {
     sums_up(result, [first, second])
   }
@@ -264,8 +270,10 @@ pub fn Grouper.add(edit self, sentence: Sentence) -> Ended? {
     :stamped(stamped) => @add_stamped(stamped)
     :satellites(satellites) => {
       @heard = proof_only(@heard + [sentence])
-      @waiting =
-        worst_of(@waiting, if satellites is some(report) { :filled(report) } else { :spoiled })
+      @waiting = worst_satellites(
+        @waiting,
+        if satellites is some(report) { :filled(report) } else { :spoiled },
+      )
       none
     }
 

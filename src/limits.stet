@@ -4,7 +4,7 @@ must not panic
 
 import ./ground
 import ./instants { Ended, Slot }
-import ./reports { Accuracy, Blur, Dilution, Millimeters, Place, Position, Quality, Satellites }
+import ./reports { Accuracy, Dilution, Millimeters, Place, Position, Quality, Satellites }
 
 // Fixes carry no date, so a run has to be well under a day long for its times to be clear.
 pub const max_hold_ms = 12 * 3_600_000
@@ -49,17 +49,17 @@ pub type Reason =
 // reports that it has, and any other that lacks a report is outside them.
 pub spec fn is_precise(instant: Ended, limits: Limits) -> Bool {
   match instant.outcome {
-    :fix(fix) => is_good_gga(fix.position, instant.blur, limits)
+    :fix(fix) => is_good_gga(fix.position, instant, limits)
       and is_good_gsa(fix.satellites, limits)
       and is_good_gst(fix.accuracy, limits)
-    :position_only(only) => is_good_gga(only.position, instant.blur, limits)
+    :position_only(only) => is_good_gga(only.position, instant, limits)
       and only.satellites is not :spoiled
       and if only.satellites is :filled(satellites) { is_good_gsa(satellites, limits) }
     :incomplete(_) => false
   }
 }
 
-spec fn is_good_gga(position: Position, blur: Blur, limits: Limits) -> Bool {
+spec fn is_good_gga(position: Position, instant: Ended, limits: Limits) -> Bool {
   is_rated_enough = match position.quality {
     :rtk_fixed => true
     :rtk_float => limits.min_quality is not :rtk_fixed
@@ -70,9 +70,9 @@ spec fn is_good_gga(position: Position, blur: Blur, limits: Limits) -> Bool {
 
   is_rated_enough
     and position.satellites_used >= limits.min_satellites
-    and blur.horizontal_step_mm <= limits.max_horizontal_error_mm
-    and blur.vertical_step_mm <= limits.max_vertical_error_mm
-    and blur.hdop <= limits.max_pdop
+    and instant.resolution.horizontal_mm <= limits.max_horizontal_error_mm
+    and instant.resolution.vertical_mm <= limits.max_vertical_error_mm
+    and instant.gga_hdop <= limits.max_pdop
 }
 
 spec fn is_good_gsa(satellites: Satellites, limits: Limits) -> Bool {
@@ -108,7 +108,7 @@ pub fn Limits.imprecision(self, instant: Ended) -> Reason? {
     if sky.pdop > @max_pdop { return :poor_geometry }
   }
 
-  if instant.blur.hdop > @max_pdop { return :poor_geometry }
+  if instant.gga_hdop > @max_pdop { return :poor_geometry }
 
   if instant.outcome is :fix(fix) {
     errors = fix.accuracy
@@ -120,8 +120,8 @@ pub fn Limits.imprecision(self, instant: Ended) -> Reason? {
     }
   }
 
-  is_coarse = instant.blur.horizontal_step_mm > @max_horizontal_error_mm
-    or instant.blur.vertical_step_mm > @max_vertical_error_mm
+  is_coarse = instant.resolution.horizontal_mm > @max_horizontal_error_mm
+    or instant.resolution.vertical_mm > @max_vertical_error_mm
   if is_coarse { :coarse_position } else { none }
 }
 

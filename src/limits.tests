@@ -1,5 +1,5 @@
 import ./instants { PositionOnly }
-import ./reports { Fix }
+import ./reports { Fix, PrintedResolution }
 import ./samples { good_fix, place }
 
 fn fix_at_the_limits() -> Fix {
@@ -10,13 +10,16 @@ fn fix_at_the_limits() -> Fix {
   fix
 }
 
-const blur_at_the_limits = Blur { horizontal_step_mm: 20, vertical_step_mm: 30, hdop: 400 }
+const at_the_limits = Ended {
+  outcome: :fix(fix_at_the_limits()),
+  resolution: PrintedResolution { horizontal_mm: 20, vertical_mm: 30 },
+  gga_hdop: 400,
+}
 
-expect Limits {}.imprecision(Ended { outcome: :fix(fix_at_the_limits()), blur: blur_at_the_limits })
-  is none
+expect Limits {}.imprecision(at_the_limits) is none
 
 test "a fix that's just past any one limit is imprecise" {
-  var fix = fix_at_the_limits(), blur = blur_at_the_limits
+  var fix = fix_at_the_limits(), instant = at_the_limits
   reason: Reason = match each(0..10) {
     0 => {
       fix.position.quality = :rtk_float
@@ -47,20 +50,20 @@ test "a fix that's just past any one limit is imprecise" {
       :large_error
     }
     7 => {
-      blur.horizontal_step_mm += 1
+      instant.resolution.horizontal_mm += 1
       :coarse_position
     }
     8 => {
-      blur.hdop += 1
+      instant.gga_hdop += 1
       :poor_geometry
     }
     else => {
-      blur.vertical_step_mm += 1
+      instant.resolution.vertical_mm += 1
       :coarse_position
     }
   }
 
-  expect Limits {}.imprecision(Ended { outcome: :fix(fix), blur }) == reason
+  expect Limits {}.imprecision(Ended { ..instant, outcome: :fix(fix) }) == reason
 }
 
 fn lone(position: Position) -> Ended {

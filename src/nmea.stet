@@ -3,15 +3,20 @@
 must not panic
 
 import ./daytime { TimeOfDay }
-import ./reports { Accuracy, Altitude, Blur, Dilution, Latitude, Longitude, Millimeters }
-import ./reports { Place, Position, Quality, Satellites, degree }
+import ./reports { Accuracy, Altitude, Dilution, Latitude, Longitude, Millimeters }
+import ./reports { Place, Position, PrintedResolution, Quality, Satellites, degree }
 
 // The sentences that carry the time of a fix. ZDA isn't one, since some receivers put the time of
 // sending in it.
 pub type Timed = gga | gst | rmc | gll | gns
 
-// What's read from a GGA, apart from its time.
-pub data Gga { position: Position, blur: Blur = Blur {} }
+// What's read from a GGA, apart from its time. Two GGAs agree if their positions do, however they
+// differ in the rest.
+pub data Gga {
+  position: Position,
+  resolution: PrintedResolution = PrintedResolution {},
+  hdop: Size = 0,  // In hundredths, rounded up. It's 0 if the GGA doesn't say.
+}
 
 // What a timed sentence adds to its instant. It's none if the receiver left it blank, or wrote
 // something impossible.
@@ -125,13 +130,13 @@ fn read_gga(fields: [[u8]]) -> Gga? {
     satellites_used: try u8.of(try fields[7].parse_digits(10)),
   }
 
-  blur = Blur {
-    horizontal_step_mm: max(step_mm(fields[2], minute_mm), step_mm(fields[4], minute_mm)),
-    vertical_step_mm: step_mm(fields[9], meter_mm),
-    hdop: if fields[8].is_empty() { 0 } else { try read_rounded_up(fields[8], hundredth) },
+  resolution = PrintedResolution {
+    horizontal_mm: max(step_mm(fields[2], minute_mm), step_mm(fields[4], minute_mm)),
+    vertical_mm: step_mm(fields[9], meter_mm),
   }
 
-  Gga { position, blur }
+  hdop = if fields[8].is_empty() { 0 } else { try read_rounded_up(fields[8], hundredth) }
+  Gga { position, resolution, hdop }
 }
 
 // A minute of longitude is shorter away from the equator, but counts as this too.

@@ -20,7 +20,8 @@ test "GGA gives a time and a position" {
   }
 
   position = Position { place, quality: :rtk_fixed, satellites_used: 12 }
-  report = Gga { position, blur: Blur { horizontal_step_mm: 1, vertical_step_mm: 1, hdop: 90 } }
+  resolution = PrintedResolution { horizontal_mm: 1, vertical_mm: 1 }
+  report = Gga { position, resolution, hdop: 90 }
   expect read(gga) == :stamped(Stamped { kind: :gga, time: 45_319_200, content: :position(report) })
 }
 
@@ -57,7 +58,7 @@ test "a blank or impossible field leaves GGA with its time, but no position" {
 
 fn hdop_of(field: Str) -> Int? {
   :position(report) = try content_of(with_field(gga, 8, field)) else return none
-  try report?.blur.hdop
+  try report?.hdop
 }
 
 test hdop_of {

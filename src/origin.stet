@@ -1,8 +1,8 @@
 // Says, for the claims, which sentences a fix may be made from. Nothing here is built.
 
 import ./daytime { Interval, TimeOfDay, elapsed_ms }
-import ./nmea { Sentence, Stamped, Timed }
-import ./reports { Accuracy, Blur, Dilution, Fix, Position, Satellites }
+import ./nmea { Gga, Sentence, Stamped, Timed }
+import ./reports { Accuracy, Dilution, Fix, Position, PrintedResolution, Satellites }
 
 // The sentences from `start` up to, but not including, `end`.
 pub spec data Stretch { start: Int, end: Int }
@@ -54,7 +54,7 @@ pub spec fn opens_next(
 pub spec fn is_made_of(fix: Fix, sentences: [Sentence]) -> Bool {
   agreed(positions_in(sentences)) == fix.position
     and agreed(accuracies_in(sentences)) == fix.accuracy
-    and is_worst_of(fix.satellites, satellites_in(sentences))
+    and is_worst_of_gsas(fix.satellites, satellites_in(sentences))
 }
 
 pub spec fn positions_in(sentences: [Sentence]) -> [Position?] {
@@ -67,10 +67,10 @@ pub spec fn positions_in(sentences: [Sentence]) -> [Position?] {
   })
 }
 
-pub spec fn blurs_in(sentences: [Sentence]) -> [Blur] {
+pub spec fn ggas_in(sentences: [Sentence]) -> [Gga] {
   sentences.flat_map(sentence => {
     if sentence is :stamped(stamped) and stamped.content is :position(some(gga)) {
-      [gga.blur]
+      [gga]
     } else {
       []
     }
@@ -101,7 +101,7 @@ pub spec fn agreed<T: Exact + Equal>(reports: [T?]) -> T? {
 }
 
 // Whether each figure is the worst that any of the reports gave, and all could be read.
-pub spec fn is_worst_of(figures: Satellites, reports: [Satellites?]) -> Bool {
+pub spec fn is_worst_of_gsas(figures: Satellites, reports: [Satellites?]) -> Bool {
   hides_nothing = every heard in reports {
     heard is some(report)
       and report.pdop <= figures.pdop
@@ -118,10 +118,10 @@ pub spec fn is_worst_of(figures: Satellites, reports: [Satellites?]) -> Bool {
 }
 
 // Whether each figure is the worst that any of the GGAs gave, or 0 if there were none.
-pub spec fn is_worst_blur_of(worst: Blur, blurs: [Blur]) -> Bool {
-  is_largest(worst.horizontal_step_mm, blurs.map(blur => blur.horizontal_step_mm))
-    and is_largest(worst.vertical_step_mm, blurs.map(blur => blur.vertical_step_mm))
-    and is_largest(worst.hdop, blurs.map(blur => blur.hdop))
+pub spec fn are_worst_of_ggas(resolution: PrintedResolution, hdop: Size, ggas: [Gga]) -> Bool {
+  is_largest(resolution.horizontal_mm, ggas.map(gga => gga.resolution.horizontal_mm))
+    and is_largest(resolution.vertical_mm, ggas.map(gga => gga.resolution.vertical_mm))
+    and is_largest(hdop, ggas.map(gga => gga.hdop))
 }
 
 spec fn is_largest(largest: Size, figures: [Size]) -> Bool {

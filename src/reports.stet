@@ -34,16 +34,9 @@ pub type Quality = unmeasured | autonomous | differential | rtk_float | rtk_fixe
 // What a GGA sentence reports.
 pub data Position { place: Place, quality: Quality, satellites_used: u8 }
 
-// What else a GGA shows of its precision. Lower is better. It's no part of a Position, since two
-// GGAs can agree on that and differ in this.
-pub data Blur {
-  // One unit in the last printed place of its coarser angle, and of its altitude, rounded up.
-  horizontal_step_mm: Size = 0,
-  vertical_step_mm: Size = 0,
-
-  // In hundredths, rounded up. It's 0 if the GGA doesn't say.
-  hdop: Size = 0,
-}
+// How finely a GGA's decimals give its place: one unit in the last printed place of its coarser
+// angle, and of its altitude, rounded up.
+pub data PrintedResolution { horizontal_mm: Size = 0, vertical_mm: Size = 0 }
 
 // What a GST sentence reports: the standard deviation of the position's error in each direction.
 pub data Accuracy { north_mm: Millimeters, east_mm: Millimeters, up_mm: Millimeters }
