@@ -311,12 +311,12 @@ fn Assembler.report(edit self, instant: Ended, edit events: List<Event>) {
     :incomplete(lack) => events.push(:incomplete(lack))
   }
 
+  ruling = @watcher.add(instant)
   if instant.outcome is :fix(fix) and instant.aim.target is some(target) {
-    is_usable = @watcher.limits.imprecision(instant) is none and not instant.is_in_doubt
-    events.push(:guide(staking.guide(target, fix.position.place, is_usable)))
+    events.push(:guide(staking.guide(target, fix.position.place, ruling.is_usable)))
   }
 
-  match @watcher.add(instant) {
+  match ruling.verdict {
     :steady => {}
     :restart(reason) => events.push(:restart(reason))
     :point(point) => {

@@ -5,7 +5,7 @@ must not panic
 
 import ./average { Average, Spread, is_mean_of }
 import ./daytime { Interval, TimeOfDay, day_ms, elapsed_ms, is_next }
-import ./instants { Aim, Ended, PositionOnly }
+import ./instants { Ended }
 import ./limits { Hold, Limits, Reason, is_near, is_precise }
 import ./reports { Fix, Place }
 
@@ -25,6 +25,9 @@ pub data Point {
 
 // What an instant did to the run.
 pub type Verdict = steady | restart(Reason) | point(Point)
+
+// The verdict on an instant, and whether it's a fix that's precise and in no doubt.
+pub data Ruling { verdict: Verdict, is_usable: Bool }
 
 // Once a run has given its point, the average takes no more fixes.
 type Run {
@@ -76,9 +79,9 @@ pub spec fn span_ms(run: [Ended]) -> Int {
   span_ms(earlier) + elapsed_ms(before.time_ms, fix.time_ms, shows_leap_second(earlier))
 }
 
-fn Run.new(first: Fix, instant: ProofOnly<Ended>) -> Run {
-  proved require instant.outcome == :fix(first)
-
+// Only a fix can begin a run.
+fn run_from(instant: Ended) -> Run? {
+  :fix(first) = instant.outcome else return none
   Run {
     average: Average.new(first.position.place),
     start_ms: first.time_ms,
@@ -88,39 +91,35 @@ fn Run.new(first: Fix, instant: ProofOnly<Ended>) -> Run {
   }
 }
 
-// Carries on through a position-only instant at this time.
-fn Run.pass(edit self, time_ms: TimeOfDay, hold_ms: Hold, instant: ProofOnly<Ended>) {
-  proved require instant.outcome is :position_only(only) and only.time_ms == time_ms
+// Adds the next instant, which gives the point if it's a fix that completes the hold.
+fn Run.add(edit self, instant: Ended, hold_ms: Hold) -> Verdict {
+  proved require if instant.outcome is :fix(fix) { fix.time_ms != @last_ms }
+  proved require if @held_ms < hold_ms { @seen == @held }
 
-  if time_ms >= day_ms { @is_leap_day = true }
   @seen = proof_only(@seen + [instant])
   @held = proof_only(if @held_ms < hold_ms { @held + [instant] } else { @held })
-}
 
-// Adds the next fix, and returns the point if that fix completes the hold.
-fn Run.extend(edit self, fix: Fix, hold_ms: Hold, instant: ProofOnly<Ended>) -> Point? {
-  proved require instant.outcome == :fix(fix) and fix.time_ms != @last_ms
-  proved require if @held_ms < hold_ms { @seen == @held }
+  // A position-only instant isn't averaged, but it can show that there was a leap second.
+  if instant.outcome is :position_only(only) and only.time_ms >= day_ms { @is_leap_day = true }
+  :fix(fix) = instant.outcome else return :steady
 
   step_ms = elapsed_ms(@last_ms, fix.time_ms, @is_leap_day)
   @last_ms = fix.time_ms
   @is_leap_day = false
-  @seen = proof_only(@seen + [instant])
-  if @held_ms >= hold_ms { return none }
+  if @held_ms >= hold_ms { return :steady }
 
-  @held = proof_only(@held + [instant])
   @held_ms += step_ms
   @average.add(fix.position.place)
-  if @held_ms < hold_ms { return none }
+  if @held_ms < hold_ms { return :steady }
 
-  Point {
+  :point(Point {
     place: @average.mean(),
     spread: @average.spread(),
     fix_count: @average.count,
     start_ms: @start_ms,
     end_ms: @last_ms,
     duration_ms: @held_ms,
-  }
+  })
 }
 
 pub type Watcher {
@@ -266,66 +265,59 @@ pub fn Watcher.held_ms(self) -> Int {
 
 pub fn Watcher.reset(edit self) { @run = none }
 
-pub fn Watcher.add(edit self, instant: Ended) -> Verdict {
+pub fn Watcher.add(edit self, instant: Ended) -> Ruling {
   claim @rules() == (old self).rules()
   claim @seen() == run_after((old self).seen(), instant, @rules())
-  claim is_due(result, (old self).seen(), instant, @rules())
+  claim is_due(result.verdict, (old self).seen(), instant, @rules())
+  claim result.is_usable == is_usable(instant, @limits)
 
-  :fix(fix) = instant.outcome else return @add_incomplete(instant)
-  if @limits.imprecision(instant) is some(reason) { return @abandon_run(reason) }
-  if instant.is_in_doubt { return @abandon_run(:doubtful_satellites) }
+  // A position-only instant can only restart a run if there is one.
+  if instant.outcome is :position_only(_) and @gst_interval_ms is not none and @run is none {
+    return Ruling { verdict: :steady, is_usable: false }
+  }
 
-  // A precise fix that doesn't belong to the old run is the first of the new one.
-  if @discontinuity(fix, instant.aim) is some(reason) {
-    @run = Run.new(fix, proof_only(instant))
-    return :restart(reason)
+  if @flaw(instant) is some(reason) {
+    @run = none
+    return Ruling { verdict: :restart(reason), is_usable: false }
+  }
+
+  // A usable fix that doesn't belong to the old run is the first of the new one.
+  is_fix = instant.outcome is :fix(_)
+  if @discontinuity(instant) is some(reason) {
+    @run = run_from(instant)
+    return Ruling { verdict: :restart(reason), is_usable: is_fix }
   }
 
   edit run = @run else {
-    @run = Run.new(fix, proof_only(instant))
-    return :steady
+    @run = run_from(instant)
+    return Ruling { verdict: :steady, is_usable: is_fix }
   }
 
-  if run.extend(fix, @limits.hold_ms, proof_only(instant)) is some(point) {
-    :point(point)
-  } else {
-    :steady
-  }
+  Ruling { verdict: run.add(instant, @limits.hold_ms), is_usable: is_fix }
 }
 
-fn Watcher.add_incomplete(edit self, instant: Ended) -> Verdict {
-  proved require instant.outcome is not :fix(_)
-  claim @rules() == (old self).rules()
-  claim @seen() == run_after((old self).seen(), instant, @rules())
-  claim is_due(result, (old self).seen(), instant, @rules())
-
-  if @gst_interval_ms is none { return @abandon_run(:incomplete) }
-  :position_only(only) = instant.outcome else return @abandon_run(:incomplete)
-  if @objection(only, instant) is some(reason) { return @abandon_run(reason) }
-  if edit @run is some(run) { run.pass(only.time_ms, @limits.hold_ms, proof_only(instant)) }
-  :steady
-}
-
-// Returns why the run can't carry on through a position-only instant, if there is a run and it
-// can't. Such an instant is no proof that the pole was steady, but it can show that it wasn't.
-fn Watcher.objection(self, only: PositionOnly, instant: Ended) -> Reason? {
-  run = try @run
+// Returns why an instant can't be part of any run, if it can't.
+fn Watcher.flaw(self, instant: Ended) -> Reason? {
+  if instant.outcome is :position_only(_) and @gst_interval_ms is none { return :incomplete }
   if @limits.imprecision(instant) is some(reason) { return reason }
-  if instant.is_in_doubt { return :doubtful_satellites }
-  if instant.aim.is_new { return :new_target }
-  if @limits.allows_move(run.average.first, only.position.place) { none } else { :moved }
+  if instant.is_in_doubt { :doubtful_satellites } else { none }
 }
 
-fn Watcher.abandon_run(edit self, reason: Reason) -> Verdict {
-  @run = none
-  :restart(reason)
-}
+// Returns why an instant with no flaw can't be part of this run, if there is a run and it can't.
+fn Watcher.discontinuity(self, instant: Ended) -> Reason? {
+  proved require instant.outcome is not :incomplete(_)
 
-// Returns why a fix can't continue the run, if there is a run and it can't.
-fn Watcher.discontinuity(self, fix: Fix, aim: Aim) -> Reason? {
   run = try @run
-  if aim.is_new { return :new_target }
+  if instant.aim.is_new { return :new_target }
+
+  // Gaps are judged between fixes.
   interval_ms = @gst_interval_ms else @interval_ms
-  if not is_next(run.last_ms, fix.time_ms, interval_ms, run.is_leap_day) { return :gap }
-  if @limits.allows_move(run.average.first, fix.position.place) { none } else { :moved }
+  place = match instant.outcome {
+    :fix(fix) if not is_next(run.last_ms, fix.time_ms, interval_ms, run.is_leap_day) => return :gap
+    :fix(fix) => fix.position.place
+    :position_only(only) => only.position.place
+    :incomplete(_) => never
+  }
+
+  if @limits.allows_move(run.average.first, place) { none } else { :moved }
 }

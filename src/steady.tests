@@ -1,7 +1,7 @@
 import ./samples { good_fix, place }
 
 fn Watcher.see(edit self, time_ms: Int, at: Place = place()) -> Verdict {
-  @add(Ended { outcome: :fix(good_fix(time_ms, at)) })
+  @add(Ended { outcome: :fix(good_fix(time_ms, at)) }).verdict
 }
 
 // Returns a watcher whose run has fixes at 0, 1 and 2 seconds.
@@ -14,14 +14,14 @@ fn held_two_seconds() -> Watcher {
 
 test "an incomplete instant restarts the run from the next fix" {
   var watcher = held_two_seconds()
-  expect watcher.add(Ended { outcome: :incomplete(:accuracy) }) == :restart(:incomplete)
+  expect watcher.add(Ended { outcome: :incomplete(:accuracy) }).verdict == :restart(:incomplete)
   expect watcher.see(4000) == :steady and watcher.held_ms() == 0
 }
 
 test "an imprecise fix restarts the run from the next fix" {
   var watcher = held_two_seconds(), float = good_fix(3000)
   float.position.quality = :rtk_float
-  expect watcher.add(Ended { outcome: :fix(float) }) == :restart(:low_quality)
+  expect watcher.add(Ended { outcome: :fix(float) }).verdict == :restart(:low_quality)
   expect watcher.see(4000) == :steady and watcher.held_ms() == 0
 }
 
