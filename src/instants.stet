@@ -68,6 +68,33 @@ spec fn sums_up(slot: Slot<Satellites>, reports: [Satellites?]) -> Bool {
   }
 }
 
+// The satellite reports since the last timed sentence. Those that can't be placed are strays.
+type Waiting {
+  worst: Slot<Satellites> = :empty,
+  sentences: ProofOnly<List<Sentence>> = proof_only([]),
+}
+  claim every sentence in @sentences { sentence is :satellites(_) }
+  claim sums_up(@worst, satellites_in(@sentences))
+
+fn Waiting.add(edit self, report: Satellites?) {
+  claim @sentences == old @sentences + [Sentence.satellites(report)]
+
+  @sentences = proof_only(@sentences + [Sentence.satellites(report)])
+  @worst =
+    worst_satellites(@worst, if report is some(figures) { :filled(figures) } else { :spoiled })
+}
+
+// Whether any of them would be a loss of precision for the instant that it's about.
+fn Waiting.has_bad(self, max_pdop: Dilution) -> Bool {
+  claim result == has_bad_report(@sentences, max_pdop)
+
+  match @worst {
+    :empty => false
+    :filled(worst) => not worst.is_3d or worst.pdop > max_pdop
+    :spoiled => true
+  }
+}
+
 type Instant {
   time: TimeOfDay?,  // Each clockless sentence is an instant of its own, with no time.
   follows_bad_stray: Bool,
@@ -78,11 +105,25 @@ type Instant {
   accuracy: Slot<Accuracy> = :empty,
   satellites: Slot<Satellites> = :empty,
   sentences: ProofOnly<List<Sentence>> = proof_only([]),
+  strays: ProofOnly<List<Sentence>>,  // Those that came just before it.
 }
   claim @position.holds(positions_in(@sentences))
   claim are_worst_of_ggas(@resolution, @gga_hdop, ggas_in(@sentences))
   claim @accuracy.holds(accuracies_in(@sentences))
   claim sums_up(@satellites, satellites_in(@sentences))
+
+// Begins an instant with a sentence that's timed or clockless.
+fn Instant.new(first: Sentence, aim: Aim, strays: Waiting, max_pdop: Dilution) -> Instant {
+  var instant = Instant {
+    time: if first is :stamped(stamped) { stamped.time } else { none },
+    follows_bad_stray: strays.has_bad(max_pdop),
+    aim,
+    strays: strays.sentences,
+  }
+
+  if first is :stamped(stamped) { instant.add(stamped) }
+  instant
+}
 
 fn Instant.add(edit self, stamped: Stamped) {
   claim @time == old @time and @sentences == old @sentences + [Sentence.stamped(stamped)]
@@ -102,14 +143,11 @@ fn Instant.add(edit self, stamped: Stamped) {
   }
 }
 
-// `worst` sums up the satellite reports in `untimed`.
-fn Instant.add_satellites(edit self, worst: Slot<Satellites>, untimed: ProofOnly<List<Sentence>>) {
-  proved require every sentence in untimed { sentence is :satellites(_) }
-  proved require sums_up(worst, satellites_in(untimed))
-  claim @time == old @time and @sentences == old @sentences + untimed
+fn Instant.add_satellites(edit self, reports: Waiting) {
+  claim @time == old @time and @sentences == old @sentences + reports.sentences
 
-  @sentences = proof_only(@sentences + untimed)
-  @satellites = worst_satellites(@satellites, worst)
+  @sentences = proof_only(@sentences + reports.sentences)
+  @satellites = worst_satellites(@satellites, reports.worst)
 }
 
 // Whether the outcome is just what these sentences make. If it's incomplete, it names a report that
@@ -150,10 +188,10 @@ spec fn is_account_of(ended: Ended, time: TimeOfDay?, sentences: [Sentence]) -> 
     and are_worst_of_ggas(ended.resolution, ended.gga_hdop, ggas_in(sentences))
 }
 
-fn Instant.end(self, precedes_bad_stray: Bool) -> Ended {
+fn Instant.end(self, strays: Waiting, max_pdop: Dilution) -> Ended {
   Ended {
     outcome: @outcome(),
-    is_in_doubt: @follows_bad_stray or precedes_bad_stray,
+    is_in_doubt: @follows_bad_stray or strays.has_bad(max_pdop),
     aim: @aim,
     resolution: @resolution,
     gga_hdop: @gga_hdop,
@@ -193,27 +231,30 @@ pub type Grouper {
   pub readonly opener: Timed?,
   pub readonly max_pdop: Dilution,
   open: Instant? = none,
-  waiting: Slot<Satellites> = :empty,   // The satellite reports since the last timed sentence.
+  waiting: Waiting = Waiting {},
   pub readonly next_aim: Aim = Aim {},  // That of the next instant to begin.
   pub readonly heard: ProofOnly<List<Sentence>> = proof_only([]),
   pub readonly given: ProofOnly<List<Ended>> = proof_only([]),
-
-  // Where the open instant's sentences are in `heard`. The waiting reports follow them.
-  placed: ProofOnly<Stretch> = proof_only(Stretch { start: 0, end: 0 }),
-
-  // The satellite reports just before the open instant that couldn't be placed.
-  strays: ProofOnly<List<Sentence>> = proof_only([]),
 }
-  claim 0 <= @placed.start <= @placed.end <= @heard.size
-  claim every at in @placed.end..@heard.size { @heard[at] is :satellites(_) }
-  claim sums_up(@waiting, satellites_in(@heard[@placed.end..]))
-  claim if @open is some(instant) { instant.sentences == @heard[@placed.start..@placed.end] }
-  claim if @open?.time is some(time) { is_fenced(@placed, time, @heard, @interval_ms, none) }
+  claim @placed().start >= 0 and @waiting.sentences == @heard[@placed().end..]
+  claim if @open is some(instant) { instant.sentences == @heard[@placed().start..@placed().end] }
+  claim if @open?.time is some(time) { is_fenced(@placed(), time, @heard, @interval_ms, none) }
   claim if @open is some(instant) {
-    instant.follows_bad_stray == has_bad_report(@strays, @max_pdop)
+    instant.follows_bad_stray == has_bad_report(instant.strays, @max_pdop)
   }
 
-pub spec fn Grouper.is_idle(self) -> Bool { @open is none and @waiting is :empty }
+// Where the open instant's sentences are in `heard`. The waiting reports follow them.
+spec fn Grouper.placed(self) -> Stretch {
+  end = @heard.size - @waiting.sentences.size
+  Stretch { start: if @open is some(instant) { end - instant.sentences.size } else { end }, end }
+}
+
+// The satellite reports just before the open instant that couldn't be placed.
+spec fn Grouper.strays(self) -> [Sentence] {
+  if @open is some(instant) { instant.strays } else { [] }
+}
+
+pub spec fn Grouper.is_idle(self) -> Bool { @open is none and @waiting.worst is :empty }
 
 spec fn listed(ended: Ended?) -> [Ended] {
   if ended is some(one) { [one] } else { [] }
@@ -238,27 +279,28 @@ pub fn Grouper.add(edit self, sentence: Sentence) -> Ended? {
 
   // An instant takes in every sentence until one has another time, or none that can be read.
   spec time = (old @open)?.time
+  spec placed = (old self).placed()
   spec goes_on = sentence is :satellites(_) or (time is some(own) and bears(sentence, own))
   claim (result is none) == (goes_on or old @open is none)
   claim match sentence {
-    :satellites(_) => @placed == old @placed and @open == old @open
+    :satellites(_) => @placed() == placed and @open == old @open
     :stamped(stamped) => @open?.time == stamped.time
-      and @placed.start == (if goes_on { (old @placed).start } else { (old @heard).size })
-      and @placed.end == @heard.size
+      and @placed().start == (if goes_on { placed.start } else { (old @heard).size })
+      and @placed().end == @heard.size
     :clockless => @open is some(instant) and instant.time is none
   }
 
   // It then gives a fix unless a report really is lacking. The satellite reports after its last
   // timed sentence count just when the next instant's opener follows them.
   spec is_closed = time is some(own) and opens_next(sentence, own, old @interval_ms, old @opener)
-  spec end = if is_closed { (old @heard).size } else { (old @placed).end }
-  claim if result is some(ended) { is_account_of(ended, time, @heard[(old @placed).start..end]) }
+  spec end = if is_closed { (old @heard).size } else { placed.end }
+  claim if result is some(ended) { is_account_of(ended, time, @heard[placed.start..end]) }
 
   // Otherwise they're strays. An instant is in doubt just when a stray on either side is bad.
-  claim @strays == if goes_on { old @strays } else { (old @heard)[end..] }
+  claim @strays() == if goes_on { (old self).strays() } else { (old @heard)[end..] }
   claim if result is some(ended) {
     ended.is_in_doubt
-      == (has_bad_report(old @strays, @max_pdop) or has_bad_report(@strays, @max_pdop))
+      == (has_bad_report((old self).strays(), @max_pdop) or has_bad_report(@strays(), @max_pdop))
   }
 
   // **One setting.** An instant keeps the aim that it began with, and only one is told of a change.
@@ -266,33 +308,42 @@ pub fn Grouper.add(edit self, sentence: Sentence) -> Ended? {
   claim @next_aim == Aim { ..old @next_aim, is_new: goes_on and old @next_aim.is_new }
   claim if result is some(ended) { (old @open)?.aim == ended.aim }
 
-  match sentence {
-    :stamped(stamped) => @add_stamped(stamped)
-    :satellites(satellites) => {
-      @heard = proof_only(@heard + [sentence])
-      @waiting = worst_satellites(
-        @waiting,
-        if satellites is some(report) { :filled(report) } else { :spoiled },
-      )
-      none
+  @heard = proof_only(@heard + [sentence])
+  if sentence is :satellites(report) {
+    @waiting.add(report)
+    return none
+  }
+
+  if sentence is :stamped(stamped) and edit @open is some(instant) and instant.time is some(own) {
+    // The waiting reports are this instant's if the sentence is too, or if it's the very first
+    // sentence of the very next one.
+    is_own = stamped.time == own
+    if is_own or (@opener == stamped.kind and is_surely_next(own, stamped.time, @interval_ms)) {
+      instant.add_satellites(replace(edit @waiting, Waiting {}))
     }
 
-    :clockless => {
-      follows_bad_stray = @is_waiting_bad()
-      spec strays = @heard[@placed.end..]
-      ended = @finish()
-      @heard = proof_only(@heard + [sentence])
-      @placed = proof_only(Stretch { start: @heard.size, end: @heard.size })
-      @strays = proof_only(strays)
-      @open = Instant { time: none, follows_bad_stray, aim: take_aim(edit @next_aim) }
-      ended
+    if is_own {
+      instant.add(stamped)
+      return none
     }
   }
+
+  // The sentence begins the next instant, and any reports that are still waiting are strays.
+  strays = replace(edit @waiting, Waiting {})
+  ended = end_open(edit @open, strays, @max_pdop, edit @given)
+  @open = Instant.new(sentence, take_aim(edit @next_aim), strays, @max_pdop)
+
+  // This is the stretch that a fix is made from.
+  prove if ended?.outcome is some(:fix(fix)) {
+    is_fenced(Stretch { ..placed, end }, fix.time_ms, @heard, @interval_ms, @opener)
+  }
+
+  ended
 }
 
 // Ends the open instant. Nothing can now show whose the waiting reports are, so they're strays.
 pub fn Grouper.finish(edit self) -> Ended? {
-  spec placed = old @placed
+  spec placed = (old self).placed()
 
   claim @heard == old @heard and @given == old @given + listed(result) and @is_idle()
   claim if result?.outcome is some(:fix(fix)) { is_unborrowed(fix, @heard, @interval_ms, @opener) }
@@ -304,73 +355,21 @@ pub fn Grouper.finish(edit self) -> Ended? {
 
   claim if result is some(ended) {
     ended.is_in_doubt
-      == (has_bad_report(old @strays, @max_pdop) or has_bad_report(@heard[placed.end..], @max_pdop))
+      == (has_bad_report((old self).strays(), @max_pdop)
+        or has_bad_report(@heard[placed.end..], @max_pdop))
   }
 
-  has_bad_stray = @is_waiting_bad()
-  @placed = proof_only(Stretch { start: @heard.size, end: @heard.size })
-  @waiting = :empty
-  ended = (try @open.take()).end(has_bad_stray)
-  @given = proof_only(@given + [ended])
+  end_open(edit @open, replace(edit @waiting, Waiting {}), @max_pdop, edit @given)
+}
+
+// Ends the open instant, if there is one, with these strays just after it.
+fn end_open(
+  edit open: Instant?,
+  strays: Waiting,
+  max_pdop: Dilution,
+  edit given: ProofOnly<List<Ended>>,
+) -> Ended? {
+  ended = (try open.take()).end(strays, max_pdop)
+  given = proof_only(given + [ended])
   ended
-}
-
-fn Grouper.add_stamped(edit self, stamped: Stamped) -> Ended? {
-  claim if result?.outcome is some(:fix(fix)) { is_unborrowed(fix, @heard, @interval_ms, @opener) }
-
-  is_vouched_for = @vouches_for_waiting(stamped)
-  has_bad_stray = not is_vouched_for and @is_waiting_bad()
-  waiting = replace(edit @waiting, :empty)
-  spec untimed = @heard[@placed.end..]
-  @heard = proof_only(@heard + [Sentence.stamped(stamped)])
-  if edit @open is some(instant) {
-    if is_vouched_for { instant.add_satellites(waiting, proof_only(untimed)) }
-    if instant.time == stamped.time {
-      @placed = proof_only(Stretch { start: @placed.start, end: @heard.size })
-      instant.add(stamped)
-      return none
-    }
-  }
-
-  ended = @open.map(last => last.end(has_bad_stray))
-  spec stretch = Stretch {
-    ..@placed,
-    end: if is_vouched_for { @heard.size - 1 } else { @placed.end },
-  }
-
-  prove if ended?.outcome is some(:fix(fix)) {
-    is_fenced(stretch, fix.time_ms, @heard, @interval_ms, @opener)
-  }
-
-  var instant = Instant {
-    time: stamped.time,
-    follows_bad_stray: has_bad_stray,
-    aim: take_aim(edit @next_aim),
-  }
-
-  instant.add(stamped)
-  @placed = proof_only(Stretch { start: @heard.size - 1, end: @heard.size })
-  @strays = proof_only(if is_vouched_for { [] } else { untimed })
-  @given = proof_only(@given + listed(ended))
-  @open = instant
-  ended
-}
-
-// Whether any of the waiting reports would be a loss of precision for the instant that it's about.
-fn Grouper.is_waiting_bad(self) -> Bool {
-  claim result == has_bad_report(@heard[@placed.end..], @max_pdop)
-
-  match @waiting {
-    :empty => false
-    :filled(worst) => not worst.is_3d or worst.pdop > @max_pdop
-    :spoiled => true
-  }
-}
-
-// Whether this sentence shows that all that came just before it was about the open instant. It does
-// if it's about that instant too, or if it's the very first sentence of the very next one.
-fn Grouper.vouches_for_waiting(self, stamped: Stamped) -> Bool {
-  time = @open?.time else return false
-  stamped.time == time
-    or (@opener == stamped.kind and is_surely_next(time, stamped.time, @interval_ms))
 }
