@@ -41,7 +41,8 @@ spec fn name_of(kind: Timed) -> [u8] {
   }
 }
 
-// Whether a sentence is a timed one or a GSA that lists a satellite, whatever else is in it.
+// Whether a sentence is a timed one or a GSA that lists a satellite, whatever else is in it. A
+// GSA's twelve places for satellites are its fields 3 to 14.
 spec fn bears_on_a_fix(fields: [[u8]]) -> Bool {
   address = fields.first() else return false
   if address.size != 5 or address[0] == 'P' { return false }
@@ -59,6 +60,10 @@ spec fn has_width(field: [u8], width: Int) -> Bool {
 spec fn has_whole_angles(gga: [[u8]]) -> Bool {
   gga is [_, _, latitude, _, longitude, ..] and has_width(latitude, 4) and has_width(longitude, 5)
 }
+
+// The time comes right after the address, except in a GLL, which puts its place first.
+const time_field = 1
+const gll_time_field = 5
 
 // Returns none for a sentence that says nothing about a fix.
 pub fn read(body: [u8]) -> Sentence? {
@@ -85,18 +90,18 @@ pub fn read(body: [u8]) -> Sentence? {
   if address.size != 5 or address[0] == 'P' { return none }
 
   match try address[2..].utf8() {
-    "GGA" => stamp(:gga, fields.get(1), :position(read_gga(fields)))
-    "GST" => stamp(:gst, fields.get(1), :accuracy(read_accuracy(fields)))
-    "RMC" => stamp(:rmc, fields.get(1), :time_only)
-    "GLL" => stamp(:gll, fields.get(5), :time_only)
-    "GNS" => stamp(:gns, fields.get(1), :time_only)
-    "GSA" if lists_a_satellite(fields) => :satellites(read_satellites(fields))
+    "GGA" => stamp(:gga, fields.get(time_field), :position(read_gga(fields)))
+    "GST" => stamp(:gst, fields.get(time_field), :accuracy(read_gst(fields)))
+    "RMC" => stamp(:rmc, fields.get(time_field), :time_only)
+    "GLL" => stamp(:gll, fields.get(gll_time_field), :time_only)
+    "GNS" => stamp(:gns, fields.get(time_field), :time_only)
+    "GSA" if lists_a_satellite(fields) => :satellites(read_gsa(fields))
     else => none
   }
 }
 
-fn stamp(kind: Timed, time_field: [u8]?, content: Content) -> Sentence {
-  time = read_time(time_field else "") else return :clockless
+fn stamp(kind: Timed, field: [u8]?, content: Content) -> Sentence {
+  time = read_time(field else "") else return :clockless
   :stamped(Stamped { kind, time, content })
 }
 
@@ -116,27 +121,44 @@ fn read_time(field: [u8]) -> TimeOfDay? {
 fn read_gga(fields: [[u8]]) -> Gga? {
   claim if result is not none { has_whole_angles(fields) }
 
-  if fields.size != 15 or fields[10] != "M" { return none }
+  [
+    _address,
+    _time,
+    latitude,
+    north_south,
+    longitude,
+    east_west,
+    quality,
+    used,
+    hdop,
+    altitude,
+    altitude_unit,
+    _geoid,
+    _geoid_unit,
+    _corrections_age,
+    _base_station,
+  ] = fields else return none
+
+  if altitude_unit != "M" { return none }
 
   place = Place {
-    latitude_ndeg: try Latitude.of(try read_angle(fields[2], 2, fields[3], "N", "S")),
-    longitude_ndeg: try Longitude.of(try read_angle(fields[4], 3, fields[5], "E", "W")),
-    altitude_mm: try read_altitude(fields[9]),
+    latitude_ndeg: try Latitude.of(try read_angle(latitude, 2, north_south, "N", "S")),
+    longitude_ndeg: try Longitude.of(try read_angle(longitude, 3, east_west, "E", "W")),
+    altitude_mm: try read_altitude(altitude),
   }
 
-  position = Position {
-    place,
-    quality: try quality_of(try fields[6].parse_digits(10)),
-    satellites_used: try u8.of(try fields[7].parse_digits(10)),
+  Gga {
+    position: Position {
+      place,
+      quality: try quality_of(try quality.parse_digits(10)),
+      satellites_used: try u8.of(try used.parse_digits(10)),
+    },
+    resolution: PrintedResolution {
+      horizontal_mm: max(step_mm(latitude, minute_mm), step_mm(longitude, minute_mm)),
+      vertical_mm: step_mm(altitude, meter_mm),
+    },
+    hdop: if hdop.is_empty() { 0 } else { try read_rounded_up(hdop, hundredth) },
   }
-
-  resolution = PrintedResolution {
-    horizontal_mm: max(step_mm(fields[2], minute_mm), step_mm(fields[4], minute_mm)),
-    vertical_mm: step_mm(fields[9], meter_mm),
-  }
-
-  hdop = if fields[8].is_empty() { 0 } else { try read_rounded_up(fields[8], hundredth) }
-  Gga { position, resolution, hdop }
 }
 
 // A minute of longitude is shorter away from the equator, but counts as this too.
@@ -188,13 +210,13 @@ fn read_altitude(field: [u8]) -> Altitude? {
   Altitude.of(if is_negative { -millimeters } else { millimeters })
 }
 
-fn read_accuracy(fields: [[u8]]) -> Accuracy? {
-  if fields.size != 9 { return none }
+fn read_gst(fields: [[u8]]) -> Accuracy? {
+  [_address, _time, _rms, _major, _minor, _bearing, north, east, up] = fields else return none
 
   Accuracy {
-    north_mm: try read_error(fields[6]),
-    east_mm: try read_error(fields[7]),
-    up_mm: try read_error(fields[8]),
+    north_mm: try read_error(north),
+    east_mm: try read_error(east),
+    up_mm: try read_error(up),
   }
 }
 
@@ -203,22 +225,35 @@ fn read_error(field: [u8]) -> Millimeters? {
   Millimeters.of(try read_rounded_up(field, thousandth))
 }
 
+// A GSA has its address, two modes, twelve places for satellites, and then its dilutions.
+const gsa_mode_field = 2
+const gsa_satellites_start = 3
+const gsa_satellites_end = gsa_satellites_start + 12
+
 // Some receivers send an empty report, with filler figures, for a constellation that's unused.
 fn lists_a_satellite(fields: [[u8]]) -> Bool {
-  fields.size > 3 and fields[3..min(15, fields.size)].any(satellite => not satellite.is_empty())
+  end = min(gsa_satellites_end, fields.size)
+  end > gsa_satellites_start
+    and fields[gsa_satellites_start..end].any(satellite => not satellite.is_empty())
 }
 
-fn read_satellites(fields: [[u8]]) -> Satellites? {
+fn read_gsa(fields: [[u8]]) -> Satellites? {
+  figures = try fields.slice(gsa_satellites_end, fields.size)
+  [pdop, hdop, vdop, ..] = figures else return none
+
   // NMEA 4.10 adds a last field, which names the constellation. Anything else there is likely the
   // VDOP of a report with 13 satellites, whose last would pass for the PDOP.
-  if fields.size is not 18 | 19 { return none }
-  if fields.get(18) is some(last) and not is_constellation(last) { return none }
+  match figures {
+    [_, _, _] => {}
+    [_, _, _, last] if is_constellation(last) => {}
+    else => return none
+  }
 
   Satellites {
-    is_3d: fields[2] == "3",
-    pdop: try read_dilution(fields[15]),
-    hdop: try read_dilution(fields[16]),
-    vdop: try read_dilution(fields[17]),
+    is_3d: fields[gsa_mode_field] == "3",
+    pdop: try read_dilution(pdop),
+    hdop: try read_dilution(hdop),
+    vdop: try read_dilution(vdop),
   }
 }
 
