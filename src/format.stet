@@ -39,6 +39,10 @@ pub spec fn sum_of_sums(bytes: [u8]) -> Int {
   if bytes.size == 0 { 0 } else { sum_of_sums(bytes[..bytes.size - 1]) + bytes.sum() }
 }
 
+// The size of the longest sentence or block, whichever is longer. A sentence has `$`, `*` and two
+// digits around its body, and a block has a header of six bytes and a checksum of two.
+pub spec fn longest_frame(max_payload: Int) -> Int { max(250 + 4, max_payload + 8) }
+
 // Whether the bytes begin with a header that's within the largest payload, and end before its
 // block.
 pub spec fn awaits_block(bytes: [u8], max_payload: Int) -> Bool {

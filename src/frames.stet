@@ -2,7 +2,7 @@
 
 must not panic
 
-import ./format { Later, bodies_of, has_block, has_sentence, may_wait, xor_of }
+import ./format { Later, bodies_of, has_block, has_sentence, longest_frame, may_wait, xor_of }
 
 // NMEA 0183 allows 82 bytes in all, but receivers exceed that to print more decimal places.
 const max_body_size = 250
@@ -27,7 +27,7 @@ pub type Framer {
   // The bodies that have been visited so far.
   visited: Bodies = proof_only([]),
 }
-  claim @undecided.size < max(@max_payload + 8, 254)
+  claim @undecided.size < longest_frame(@max_payload)
 
   // **No needless stall.**
   claim may_wait(@undecided, @max_payload)
@@ -87,7 +87,7 @@ fn read_frames(
   claim if is_at_end {
     result == bytes.size
   } else {
-    bytes.size - result < max(max_payload + 8, 254)
+    bytes.size - result < longest_frame(max_payload)
   }
 
   claim may_wait(bytes[result..], max_payload)
@@ -153,7 +153,7 @@ fn first_frame(bytes: [u8], max_payload: PayloadSize) -> Frame {
   }
 
   // No wait is longer than the largest block or sentence.
-  claim if result is :undecided { bytes.size < max(max_payload + 8, 254) }
+  claim if result is :undecided { bytes.size < longest_frame(max_payload) }
   claim if result is :undecided { may_wait(bytes, max_payload) }
 
   if bytes[0] == '$' { return first_sentence(bytes) }

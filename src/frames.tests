@@ -2,10 +2,12 @@ import ./wire { block, sentence, size_of_block }
 
 // Pushes the bytes in chunks, and returns the bodies that were found without ending the stream.
 fn push_all(edit framer: Framer, bytes: [u8], chunk_size: Int) -> List<Text> {
+  // A sentence has 4 bytes around its body, and a block has 8 around its payload.
+  longest_frame_size = max(250 + 4, framer.max_payload + 8)
   var bodies = List<Text>()
   for chunk in bytes.chunks(chunk_size) {
     _ = framer.push(chunk, (body, _) => bodies.push(body.utf8_lossy()))
-    expect framer.undecided.size < max(framer.max_payload + 8, 254)
+    expect framer.undecided.size < longest_frame_size
   }
 
   bodies
