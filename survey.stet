@@ -181,10 +181,9 @@ export fn Assembler.push(edit self, bytes: [u8]) -> List<Event> {
   claim @reports_all_since(old self, result)
   claim @instants == old @instants + @ended_since(old self)
 
-  // **Restart, Long enough, Exact count, No doubtful point, One setting and True verdict,** of all
-  // the events so far.
+  // **Restart, Long enough, Exact count, One setting and True verdict,** of all the events so far.
   claim is_sound_history(@reported, @instants, @settings()) by {
-    history.the_rules_give_true_points(@reported, @instants, @settings())
+    history.the_rules_give_a_sound_history(@reported, @instants, @settings())
   }
 
   var inputs = List<Input>()
@@ -213,7 +212,7 @@ export fn Assembler.finish(edit self) -> List<Event> {
     old @instants + @ended_since(old self),
     @settings(),
   ) by {
-    history.the_rules_give_true_points(
+    history.the_rules_give_a_sound_history(
       old @reported + result,
       old @instants + @ended_since(old self),
       @settings(),

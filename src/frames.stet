@@ -29,7 +29,7 @@ pub type Framer {
 }
   claim @undecided.size < longest_frame(@max_payload)
 
-  // **No needless stall.**
+  // **Only sound sentences count,** and none is delayed unless it may be inside a block.
   claim may_wait(@undecided, @max_payload)
 
 type Bodies = ProofOnly<List<List<u8>>>

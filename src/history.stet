@@ -138,7 +138,7 @@ pub spec fn fixes_in(events: [Event]) -> [Fix] {
   events.flat_map(event => if event is :fix(fix) { [fix] } else { [] })
 }
 
-// **No doubtful point.** Whether none of the instants that a point spans was in doubt.
+// **Restart.** Whether none of the instants that a point spans was in doubt.
 pub spec fn has_no_doubtful_point(events: [Event], instants: [Ended]) -> Bool {
   every at, event in events {
     if event is :point(point) {
@@ -163,7 +163,11 @@ pub spec fn has_true_stakes(events: [Event], instants: [Ended]) -> Bool {
   }
 }
 
-pub proof fn the_rules_give_true_points(events: [Event], instants: [Ended], settings: Settings) {
+pub proof fn the_rules_give_a_sound_history(
+  events: [Event],
+  instants: [Ended],
+  settings: Settings,
+) {
   require follows_the_rules(events, instants, settings)
 
   claim has_true_points(events, instants, settings)
@@ -173,7 +177,7 @@ pub proof fn the_rules_give_true_points(events: [Event], instants: [Ended], sett
   // The earlier points are true by induction, and a new one is made from the run.
   if events.size == 0 { return }
   at = last_start(events)
-  the_rules_give_true_points(events[..at], instants[..instants.size - 1], settings)
+  the_rules_give_a_sound_history(events[..at], instants[..instants.size - 1], settings)
   the_run_is_the_latest_fixes(events, instants, settings)
 
   // Of the new events, only the last can be a point, unless its stake follows it.
