@@ -24,7 +24,7 @@ None.
 
 ### Instants
 - An instant that's sent twice in a row counts once, restarts nothing, and belongs to the target of its first copy.
-- Two GGAs of one instant that differ only in their HDOP, or in how many decimals they give the same place, agree.
+- An instant may repeat its GGA or GST, but gives no fix if the two disagree. Two GGAs that differ only in their HDOP, or in how many decimals they give the same place, agree.
 - A GSA that lists satellites but can't be read makes its instant incomplete, even beside a good one.
 - An opener only vouches for the GSA before it if it comes more than three quarters of an interval, and at most one and a half, after that instant. That's so across midnight too, since we risk a wrong GSA at a leap second sooner than restart at every midnight.
 - A timed sentence with no readable time is an incomplete instant of its own. So a bad GSA beside it puts it in doubt, and not the instant on its far side.

@@ -1,20 +1,32 @@
 # survey
 
-A library for a C field program. Push in the bytes from a satellite receiver's serial port, and it gives back complete position fixes. Once the pole has been held steadily for long enough, it also gives an averaged point with its spread. Give it a design point, and it says where to move and how much to cut or fill.
+This library is for highway crews who mark out construction points with a satellite receiver on a pole. Their field program, which is written in C, keeps the serial port and pushes the receiver's bytes into the library. It gets back complete position fixes, and an averaged point once the pole has been held steadily for long enough. If the program gives it a design point, the library also says where to move and how much to cut or fill.
 
-## Build it and try it
+## Try it
+
+stakeout is a small field program that comes with the library. These commands build both, and run stakeout on a sample of a receiver's bytes:
 
     stet release survey.stet --lib c -o out
     cc -O2 -Iout hosts/c/stakeout.c out/survey_rt.c out/survey_try.c out/libsurvey.a -pthread -lm -o out/stakeout
     out/stakeout < hosts/c/sample.nmea
 
-That prints each fix and restart in the sample, and this point:
+It prints a line for each event in the sample, including this point:
 
     POINT 39.739202669 -104.990312169 1609.341 m, 6 fixes from 23:59:58.000 to 00:00:03.000, spread N 2.1 E 2.0 U 3.9 mm
 
-stakeout takes the hold time as `-t MS`, the receiver's interval as `-i MS`, its GST interval as `-g MS`, its opener (see below) as in `-o GGA`, and its largest block payload as `-b BYTES`. It refuses a serial port that isn't raw, so run `stty raw -echo < PORT` first, and do the same for your own program. It doesn't notice `iuclc`, which that command also clears.
+## How it gets to a point
 
-## Call it
+An **instant** is one moment at which the receiver measures its position, usually once a second. The receiver describes it in several lines of text, called sentences. A **GGA** gives the position and its quality rating, a **GST** gives the estimated error, and a **GSA** says how well the satellites are spread, by a figure called PDOP. An instant that has all three gives a **fix**, and any other is **incomplete**.
+
+The **limits of precision** are your settings for how good a fix has to be. They cover its quality rating, its satellites, its PDOP, its estimated error and how many decimals its position has.
+
+A **run** is an unbroken series of fixes that are within those limits, and that stay close to the first of them. When a run has lasted for the hold time, it gives one **point**, which is the average of its fixes with their spread. Any loss of precision, gap or move causes a **restart**, which forgets the run so far.
+
+A design point is called a **target**. While one is set, each fix is followed by a **guide** that says where to move, and each point by a **stake** that judges it.
+
+## Call it from C
+
+This program prints each point. Build and run it as above, in place of hosts/c/stakeout.c.
 
 ```c
 #include <stdio.h>
@@ -50,26 +62,89 @@ int main(void) {
 }
 ```
 
-Each instant gives a `fix` event, or an `incomplete` one that says what it lacked. That may be followed by a `restart` with its reason, or by a `point`. They come when the next instant begins. `survey_Assembler_held_ms` tells how far the run has got. Use an assembler from one thread at a time. out/survey.h documents every field.
+Each instant gives a `fix` event, or an `incomplete` one that says what it lacked. That may be followed by a `restart` with its reason, or by a `point`. An instant's events come when the next instant begins. `survey_Assembler_held_ms` tells how long the run has lasted. `finish` ends the stream, and drops a run that hasn't given its point. Use an assembler from one thread at a time.
 
-Angles are in nanodegrees, lengths in millimeters, and times in milliseconds since midnight UTC. A place is the antenna's. Only guides and stakes, below, allow for the pole's height.
+Angles are in nanodegrees, lengths in millimeters, and times in milliseconds since midnight UTC. The place in a fix or a point is the antenna's. out/survey.h documents every field.
 
-| Setting | Default | |
-|-|-|-|
-| `receiver.interval_ms` | 1000 | The time between the receiver's instants. If it's set too long, lost ones can go unnoticed |
-| `receiver.gst_interval_ms` | none | The time between its instants that have a GST, from 1 to 60,000, if the others have none. See below |
-| `receiver.opener` | none | The sentence that it begins the next instant with, after one that ends with a GSA. See below for how to choose it |
-| `receiver.max_payload_bytes` | 8192 | The largest payload of its binary blocks, from 0 to 8,192. See below for how to choose it |
-| `limits.hold_ms` | 5000 | From a run's first fix to its last, up to 12 hours |
-| `limits.min_quality` | RTK fixed | |
-| `limits.min_satellites` | 5 | They also have to give a 3D fix |
-| `limits.max_pdop` | 400 | In hundredths. It also limits a GGA's own HDOP. See [the format](#the-format) |
-| `limits.max_horizontal_error_mm`, `max_vertical_error_mm` | 20, 30 | The receiver's own estimates. They also set how many decimals a GGA needs, as below |
-| `limits.max_horizontal_move_mm`, `max_vertical_move_mm` | 20, 30 | From the run's first fix |
+| Setting | stakeout's option | Default | Meaning |
+|-|-|-|-|
+| `receiver.interval_ms` | `-i MS` | 1000 | The time between instants |
+| `receiver.gst_interval_ms` | `-g MS` | none | The time [between GSTs](#if-it-sends-gst-less-often-than-gga), from 1 to 60,000 |
+| `receiver.opener` | `-o GGA` | none | The sentence that [follows a last GSA](#the-order-of-its-sentences) |
+| `receiver.max_payload_bytes` | `-b BYTES` | 8192 | The largest [binary payload](#its-binary-blocks), from 0 to 8,192 |
+| `limits.hold_ms` | `-t MS` | 5000 | The hold time, up to 12 hours |
+| `limits.min_quality` | | RTK fixed | The lowest quality rating |
+| `limits.min_satellites` | | 5 | The fewest satellites |
+| `limits.max_pdop` | | 400 | The highest PDOP, in hundredths |
+| `limits.max_horizontal_error_mm`, `max_vertical_error_mm` | | 20, 30 | The largest estimated errors |
+| `limits.max_horizontal_move_mm`, `max_vertical_move_mm` | | 20, 30 | The largest moves from the run's first fix |
 
-## How many decimals a GGA needs
+## What's proved
 
-**With the defaults, have the receiver print at least two decimals of meters in its altitude, and five of minutes in its latitude and longitude.** Many print fewer unless they're told to, and `1602.0` could hide a cut of 45 mm.
+The rules below are proved for any settings and any stream. The sections after these two give their details, and define the terms that are new here. The proofs leave out three jobs, so a mistake in one of those could still give a wrong fix, point or stake. They are the first three under [What's only tested](#whats-only-tested).
+
+- **Your settings hold.** Every stage works by the settings that you gave, and they never change.
+- **Only sound sentences count.** The library finds exactly the sentences that have the right form and checksum, and aren't inside a sound block that's within `max_payload_bytes`. It finds them in order, however the bytes are split. None is read as another kind, and no report is passed over because it can't be read.
+- **Nothing waits needlessly.** After a push, a sound sentence is only held back if it's behind a header that's within `max_payload_bytes`, and whose stated size hasn't gone by. Fewer than 8,200 bytes are ever held back.
+- **Angles are whole.** No position is read from an angle that has the wrong number of digits before its point.
+- **A fix borrows nothing.** It's made from one unbroken stretch of sentences, whose timestamps are all its own time. Its position, quality rating and accuracy are what they agree on, and its satellite figures are the worst of their GSAs. Those GSAs really are its own, whichever sentences were lost, on three conditions:
+  - The receiver sends its instants in order, more than three quarters of `interval_ms` apart.
+  - It never sends your opener after a GSA of the same instant.
+  - Its timestamps show the true time between one sentence and the next. They don't if a whole day goes unheard, or all the timed sentences of a leap second.
+- **No fix is withheld.** Each instant that ends is reported once, in order. It's `incomplete` only if the report that it names is missing, can't be read or can't be placed, or if two GGAs or GSTs disagree. It's position-only, or in doubt, exactly as [the finer rules](#the-finer-rules) say.
+- **Restarts come when they're due.** An instant is followed by a `restart` exactly when [one of the reasons](#restarts) applies. A restart forgets every earlier fix, and so does `finish`. No point spans an instant that's outside the limits of precision or in doubt. An instant is judged by the fewest decimals and the highest HDOP of its GGAs.
+- **The hold is long enough.** A fix is followed by a `point` exactly when its run first reaches the hold time. Until then, `held_ms` is the time from the run's first fix to its latest, across midnight too. A leap second is counted if any of the run's instants falls in it.
+- **The count is exact.** A point is the mean, to the nearest unit, of the last `fix_count` fixes that you were given, and those are all the fixes of its run. Its times and duration are theirs. Any instant between them was position-only, and showed nothing wrong.
+- **Your target is kept.** It's refused exactly when a value is out of range, and then nothing changes. The latest target outlasts `push` and `finish`, and each set or clear is recorded at the right byte.
+- **Guides and stakes are right.** A fix has a guide, and a point has a stake, exactly when its instant has a target. The tip, the rounding, the cut, the 10 km limit, whether a guide is usable, a stake's verdict and when the reason is `new_target` are all [as described below](#staking-out-a-target).
+- **A stake has one setting.** It judges its point by the target of the point's last instant, and the target wasn't set or cleared between the beginnings of its first instant and its last.
+- **Nothing crashes.** No bytes can make a call panic or loop forever. Running out of memory would still abort the program.
+
+The claims are in survey.stet and the modules under src/. That the settings are in range is checked at run time.
+
+## What's only tested
+
+- **Reading the sentences.** The proofs find each sentence's text and kind, and check the width of its angles. Reading its time, place, quality rating, HDOP, decimals and other fields is only tested, and so is passing it on to be grouped.
+- **Matching instants to targets.** It isn't proved that a set or a clear reaches the right instant, so the proofs go by the target that the library has recorded for each. The tests change the target at any byte of streams that are split and held back.
+- **Turning angles into lengths.** The proofs take on trust how far the pole has moved horizontally, and how far it is from the target. The tests compare those with published lengths and with straight lines through the Earth. The line to a target agrees with 50-digit answers to 0.00002 mm.
+- **Some smaller rules.** These are a point's spread, the default settings, which reason a restart gives apart from `new_target`, and that `finish` ends the last instant.
+- **The whole path from bytes to events.** It's compared with plain models, on streams with noise, lost sentences, bad GSAs and odd instants between fixes.
+- **The C interface and stakeout.** Their tests include a day of fixes at 20 Hz, heavy noise, a leap second, a serial port's settings and a full disk.
+
+All test data is synthetic, and none is from a real receiver. `stet prove` checks the proofs, and `stet test --scripts` runs the tests.
+
+## Setting up a receiver
+
+Have the receiver send GGA, GST and GSA for every instant, and set `interval_ms` to the time between its instants. Make the serial port raw, with `stty raw -echo < PORT`. stakeout refuses a port that isn't raw, though it doesn't notice `iuclc`, which that command also clears.
+
+### The format
+
+- **Sentences** are NMEA 0183, from any talker. Each is `$`, up to 250 printable characters, `*` and a checksum. RMC, GLL and GNS are read only for their time, so with GGA and GST they are the *timed* sentences. Other kinds are ignored.
+- **A GGA's latitude** has exactly four digits before its point, and its longitude five. Otherwise the instant has no position.
+- **A GSA** has exactly twelve places for satellites, of which any may be blank. If it has a field after its VDOP, that has to be blank, or one or two hexadecimal digits. Otherwise it can't be read.
+- **Binary blocks** are u-blox UBX, with a payload of up to `max_payload_bytes`. They're skipped whole.
+- **Anything else** is noise, including a block's header that states a larger payload.
+
+### The order of its sentences
+
+The receiver has to send all of one instant's sentences before any of the next one's. A GSA has no timestamp, so it's only *placed* in an instant when the sentences around it show whose it is.
+
+- **If GSA is between two timed sentences,** as in GGA, GSA, GST, there's nothing to set.
+- **If GSA comes last,** as in GGA, GST, GSA, set the *opener* to the very first sentence of the instant that follows. The GSA is placed if that sentence comes next, one interval later, so `interval_ms` has to be right too. Leave the opener unset if the receiver ever sends that sentence after a GSA of its own instant.
+- **If GSA comes last and the next instant is a GGA alone,** the opener is GGA. So a receiver that sends RMC, GGA, GST, GSA once a second, and lone GGAs in between, needs `-i 200 -g 1000 -o GGA`. With `-o RMC` it gives no fixes.
+- **If GSA comes first,** there are no fixes. Turn on a timed sentence that comes before it, such as RMC, and don't set an opener instead.
+
+### If it sends GST less often than GGA
+
+A common set-up sends GGA five times a second, but GST and GSA only once. It needs the *GST interval* as well as the interval, which is still the time between all of its instants:
+
+    out/stakeout -i 200 -g 1000 < hosts/c/sparse.nmea
+
+In C, set `gst_interval_ms.is_some` to true and `gst_interval_ms.value` to 1000. The run then carries on through the instants in between, as [the finer rules](#position-only-instants) say.
+
+### How many decimals it prints
+
+With the default limits, have the receiver print at least two decimals of meters in its altitude, and five of minutes in its latitude and longitude. Many print fewer unless they're told to, and `1602.0` could hide a cut of 45 mm.
 
 A GGA is *coarse* if one unit in the last printed place of its altitude is over `max_vertical_error_mm`, or that of its latitude or longitude is over `max_horizontal_error_mm`. A minute counts as 1,852 m for both angles, and trailing zeros count as places.
 
@@ -78,42 +153,61 @@ A GGA is *coarse* if one unit in the last printed place of its altitude is over 
 | The least vertical limit that takes such an altitude, in mm | 1,000 | 100 | 10 | 1 | 1 | 1 | 1 | 1 |
 | The least horizontal limit that takes such an angle, in mm | 1,852,000 | 185,200 | 18,520 | 1,852 | 186 | 19 | 2 | 1 |
 
-An instant with a coarse GGA is outside the limits of precision, whether it's a fix or position-only (see below). It gives its usual `fix` or `incomplete`, and its guide isn't usable. The restart's reason is `coarse_position`, which goes after `large_error` and the reasons before that, and before `doubtful_satellites`.
+### Its binary blocks
 
-## A receiver that sends GST less often than GGA
+Set `max_payload_bytes` to the largest payload that the receiver sends, or to 0 if it sends no blocks. A payload is 8 bytes less than its whole block.
 
-A common set-up sends GGA five times a second, but GST and GSA only once a second. It needs the *GST interval* as well as the interval, which is still the time between all of its instants:
+A large value risks a delay, since a damaged header that's within it holds back all events until the size that it states has gone by. With the default, that's up to 8,200 bytes, or 42 seconds at 195 bytes a second. The point is still right, but the crew may have moved on. A value that's too small lets the sentences inside a larger block count like any others.
 
-    out/stakeout -i 200 -g 1000 < hosts/c/sparse.nmea
+## The finer rules
 
-```c
-settings.receiver.interval_ms = 200;
-settings.receiver.gst_interval_ms.is_some = true;
-settings.receiver.gst_interval_ms.value = 1000;
-```
+NOTES.md has the rules that must always hold, and the smallest details.
 
-That gives six fixes, with four `incomplete` events between each and the next, and this point:
+### Restarts
 
-    POINT 39.700000000 -105.000000000 1602.000 m, 6 fixes from 12:00:00.000 to 12:00:05.000, spread N 0.0 E 0.0 U 0.0 mm
+An instant is followed by a `restart` if any of these reasons applies, and the restart gives the first that does. The five from `low_quality` to `coarse_position` are the limits of precision.
 
-With the GST interval set, an instant is *position-only* if it has a readable time and position, but no GST at all. Any other incomplete instant restarts the run as usual, including one whose GST can't be read.
+| Reason | When it applies |
+|-|-|
+| `incomplete` | The instant lacks a report, so its precision is unknown. |
+| `low_quality` | Its quality rating is under `min_quality`. |
+| `few_satellites` | Its GGA counts fewer than `min_satellites`, or its GSA isn't 3D. |
+| `poor_geometry` | Its GSA's PDOP, or its GGA's HDOP, is over `max_pdop`. |
+| `large_error` | An estimated error is over its limit. |
+| `coarse_position` | Its GGA is coarse. |
+| `doubtful_satellites` | It's in doubt. |
+| `new_target` | It's the first to begin since the target was set or cleared. |
+| `gap` | It's a fix that comes more than one and a half intervals after the run's last, or whose time goes back. |
+| `moved` | It's too far from the run's first fix. |
 
-- **It isn't a fix.** It gives its `incomplete`, for lack of accuracy. It has no guide, never begins a run or gives a point, and isn't averaged or counted. It adds nothing to the time held until the next fix comes.
-- **The run carries on through it, unless it shows something wrong.** It restarts a run if its GGA or GSA is outside the limits of precision, its GSA can't be read, it's in doubt (see below), it's the first under a new target, or it's too far from the run's first fix. The reason is the usual one for that. If there's no run, it gives no restart.
-- **Gaps are judged between fixes.** One that comes more than one and a half GST intervals after the run's last restarts it for `gap`. So a position-only instant that's lost whole costs nothing, unless its opener was needed to place the GSA before it.
+The last three only apply if there's a run, and a fix that restarts it for one of them is the first of the new run. A fix that has any of the others is still reported, but isn't *usable*, and joins no run.
 
-**If GSA comes last, set `opener` to GGA, even if another sentence begins the instants that have a GST.** Say that a receiver sends RMC, GGA, GST, GSA once a second, and a GGA alone in between. It needs `-i 200 -g 1000 -o GGA`. A last GSA is only placed if the next timed sentence is the opener, one interval later, and here that's always a lone GGA. With `-o RMC`, no GSA is placed, so there are no fixes and no points. GGA is safe to name as long as it comes before its own instant's GSAs.
+A GGA's HDOP counts because PDOP is never less than HDOP. A blank or zero HDOP says nothing, and any other that can't be read leaves the instant with no position. A fix's own satellite figures still come from its GSAs.
 
-## Stake out a design point
+A GSA that can't be placed is ignored if it's good. It's *bad* if it lists satellites, but isn't 3D, has a PDOP over the limit or can't be read. Then the instant heard just before it and the one heard just after it are *in doubt*.
+
+### Position-only instants
+
+An instant is *position-only* if it has a readable time and position, but no GST at all. It gives an `incomplete` event for lack of accuracy. It has no guide, never begins a run or gives a point, and isn't averaged or counted. It adds nothing to the time held until the next fix comes.
+
+Without the GST interval, it restarts the run like any incomplete instant. With the GST interval, the rules above change in three ways:
+
+- It's judged by the reports that it has, so its reason is only `incomplete` if its GSA can't be read.
+- It gives no restart if there's no run.
+- Gaps are judged between fixes, in GST intervals. So losing a position-only instant costs nothing, unless its opener was needed to place the GSA before it.
+
+## Staking out a target
+
+This sets a target that is 19 mm from a still pole:
 
     out/stakeout -s 39.700000090,-105.000000175,1599.975 -p 2000 < hosts/c/still.nmea
 
-That follows each fix with a guide, and the point with a stake:
+That prints lines like these:
 
     guide 1: north 10 east -15 distance 19 cut 25 mm, usable
     STAKE 1: tip 39.700000000 -105.000000000 1600.000 m, north 10 east -15 distance 19 cut 25 mm, on_target
 
-`-s LAT,LON[,ELEVATION]` is in degrees and meters, with up to nine and three decimals. It needs the pole's height, as `-p MM`. `-w MM,MM` gives the horizontal and vertical tolerances, which are otherwise 20 and 30. A value that's malformed or out of range gives a message and exit code 2, and so does `-s` without `-p`, or `-p` or `-w` without `-s`.
+`-s LAT,LON[,ELEVATION]` is in degrees and meters, with up to nine and three decimals. It needs the pole's height, as `-p MM`. `-w MM,MM` gives the horizontal and vertical tolerances, which are otherwise 20 and 30. stakeout gives a message and exits with 2 if a value is malformed or out of range, if `-s` lacks `-p`, or if `-p` or `-w` lacks `-s`.
 
 Your own program can set, replace or clear the target between any two pushes:
 
@@ -129,7 +223,7 @@ survey_Target target = {
 };
 survey_NothingOrRefusal set = survey_Assembler_set_target(&assembler, &target);
 if (set.kind == survey_NothingOrRefusal_failed) {
-  // set.failed names the value that's out of range. The old target and the run still stand.
+  // set.failed names the first value that's out of range. The old target and the run still stand.
 }
 
 // Push bytes, and handle survey_Event_guide and survey_Event_stake.
@@ -137,7 +231,7 @@ if (set.kind == survey_NothingOrRefusal_failed) {
 survey_Assembler_clear_target(&assembler);
 ```
 
-The *tip* is the antenna's place, less the pole's height. Under a target, each fix is followed by a `guide`, before any restart or point. It's *usable* if the fix is within the limits of precision and not in doubt. Each point is followed by a `stake`, which gives the point's tip. Both give the target's number and these figures:
+The *tip* is the antenna's place, less the pole's height. A guide comes right after its fix, before any restart or point, and says whether the fix is usable. A stake gives its point's tip. Both give the target's number and these figures:
 
 - **North** and **east** say how far to move, to the nearest millimeter. They're the parts, along the tip's north and east, of the straight line from the tip to the target's latitude and longitude at the tip's own elevation. Elevations are taken as heights above WGS 84 for this.
 - **Distance** is those two combined before rounding, and then rounded up.
@@ -145,34 +239,7 @@ The *tip* is the antenna's place, less the pole's height. Under a target, each f
 
 If that line is over 10 km, the target is *too far*, and there are no figures. A stake is `off_position` if it's too far or the distance is over the horizontal tolerance. Otherwise it's `off_grade` if the cut or fill is over the vertical tolerance, and otherwise `on_target`.
 
-An instant begins with the `$` of its first sound timed sentence, and belongs to the target that was set when that byte was pushed. So events for the old target can still come after you change it. The latest target outlasts `finish`.
-
-Every accepted set or clear ends the run, so set the same target again to shoot again without moving. If there's a run, the first instant to begin afterward restarts it, and a usable fix is the first of the new run. The reason is `new_target`, which goes before a gap or a move, and after every other reason. `held_ms` goes by the events so far, so it only drops once you've been given that restart.
-
-## The format
-
-- **Sentences** are NMEA 0183, from any talker: `$`, up to 250 printable characters, `*` and a checksum. A fix needs a **GGA** (position and quality rating), a **GST** (accuracy) and a **GSA** (satellites), so have the receiver send all three for every instant, or set the GST interval. RMC, GLL and GNS are read only for their time, and the rest are ignored.
-- **A GGA's latitude has exactly four digits before its point, and its longitude five.** Otherwise the instant has no position.
-- **A GSA needs exactly twelve places for satellites,** of which any may be blank. If it has a field after its VDOP, that has to be blank, or one or two hexadecimal digits. Otherwise it can't be read.
-- **Binary blocks** are u-blox UBX, with a payload of up to `max_payload_bytes`. They're skipped whole.
-- **Anything else is noise,** including a block's header that states a larger payload.
-
-PDOP is never less than HDOP. So an instant whose GGA has an HDOP that, rounded up, is over `max_pdop` is outside the limits of precision, for `poor_geometry`. A fix's satellite figures still come from its GSAs. A blank or zero HDOP says nothing, and any other that can't be read leaves the instant with no position. An instant with two GGAs joins no run if either is coarse or over this limit.
-
-Set `max_payload_bytes` to the largest payload that your receiver sends, or to 0 if it sends no blocks. A payload is 8 bytes less than its whole block.
-- **A large value risks a delay.** A damaged header that's within it holds back all events until the size that it states has gone by. With the default, that's up to 8,200 bytes, or 42 seconds at 195 bytes a second. The point is still right, but the crew may have moved on. With 100, it's about half a second's bytes.
-- **A small value lets blocks be read.** Sentences inside a block that's over it count like any others, and could restart the run or get into a fix.
-
-The receiver has to send all of one instant's sentences before any of the next one's. A GSA has no timestamp, so it's only used when the sentences around it show whose it is:
-
-| The receiver's order | What to set |
-|-|-|
-| GSA is between two timed sentences, as in GGA, GSA, GST | Nothing |
-| GSA comes last, as in GGA, GST, GSA | `opener`. It has to name the very first sentence of the instant that follows the GSA. That sentence must never come after a GSA of its own instant, or a fix could get another instant's GSA. `interval_ms` has to be right too, or instants will lack their GSA |
-| GSA comes last, with a GGA alone in between, as in RMC, GGA, GST, GSA and then GGA | `opener` as GGA, and the GST interval. [See why](#a-receiver-that-sends-gst-less-often-than-gga) |
-| GSA comes first | This gives no fixes. Turn on a timed sentence that comes before it, such as RMC. Don't set `opener` instead, or each fix gets the next instant's GSA |
-
-A GSA that can't be placed gets into no fix, and is ignored if it's good. It's *bad* if it lists satellites, but isn't 3D, has a PDOP over the limit or can't be read. Then the instant heard just before it and the one heard just after it are *in doubt*. Each gives its usual `fix` or `incomplete` and then a `restart`, and neither gives a point nor begins a run. The reason is `doubtful_satellites`, even after a gap or a move, unless the instant is itself incomplete or outside the limits of precision. A position-only instant doesn't count as incomplete for that, and only gives the restart if there's a run.
+An instant begins with the `$` of its first sound timed sentence, and belongs to the target that was set when that byte was pushed. So events for the old target can still come after you change it. Every accepted set or clear ends the run, so set the same target again to shoot again without moving. `held_ms` only drops once you've been given that restart.
 
 ## Limits
 
@@ -185,7 +252,7 @@ A GSA that can't be placed gets into no fix, and is ignored if it's good. It's *
 - **A GSA without exactly twelve places can't always be caught.** One with 13 and a VDOP of `4`, or with 11 and a constellation's number, looks like a standard one, and its figures are read from the wrong fields.
 - **Moves count from the run's first fix.** Two fixes on opposite sides of it can be up to twice the limit apart.
 - **A gap of exactly whole days can't be seen,** since sentences carry no date. Call `finish` when you lose the port.
-- **An interval that's set too long hides lost instants.** At 5 Hz with the default, six in a row can go missing without a restart. With `opener` set and GSA last, that receiver's instants lack their GSA, and a loss of about one whole `interval_ms` can give a fix a later instant's.
+- **An interval that's set too long hides lost instants.** At 5 Hz with the default, six in a row can go missing without a restart. With an opener set and GSA last, that receiver's instants lack their GSA, and a loss of about one whole `interval_ms` can give a fix a later instant's.
 - **A GST interval that's set too long hides lost GSTs.** Their instants pass for position-only ones. If it's 2000 and the receiver sends one a second, two in a row can go missing without a restart.
 - **Silence between fixes counts as holding still,** for up to one and a half GST intervals. The pole could have been lifted and put back.
 - **If GSTs stop, there's no restart for that until they resume.** With the GST interval set, there are only `incomplete` events meanwhile. After exactly a whole day of them, the old run goes on.
@@ -194,55 +261,8 @@ A GSA that can't be placed gets into no fix, and is ignored if it's good. It's *
 - **The checksums decide.** If a loss joins the start of one GGA to the end of a later one, and the checksum happens to match, the fix has the later quality rating. Losing two equal characters never changes a checksum, so an error of `11.012` m can be read as 12 mm. A sentence inside a damaged block is read, since it can't be told from one behind a false header, and so is one inside a block that's over `max_payload_bytes`.
 - **Decimals are judged by the limits on error, and not by a target's tolerances.** An altitude with two decimals passes the defaults, but can hide more than a vertical tolerance of 3 mm. For such work, have the receiver print more.
 - **A receiver that pads with zeros can't be caught.** If it works to 0.1 m but prints `1602.000`, that's taken as good to the millimeter.
+- **A GST's errors are taken as printed.** So `0.02` may stand for 24 mm, and passes as 20.
 - **The pole is taken as plumb.** If it leans, the tip isn't where the figures say.
 - **The plans must use the receiver's datum,** for elevations as well as for latitude and longitude. Nothing is converted.
 - **Bytes still waiting in the port count as later** than a change of target, though the receiver sent them sooner. So push all that has arrived before you change it.
-
-## What's proved
-
-These rules hold for any settings and any stream. The proofs leave out three jobs, which are only tested. A mistake in one could still give a wrong fix, point or stake:
-
-- **Reading the sentences.** One proof finds each sentence's text, and one checks the width of its angles. The others begin once its time, position, quality rating and other fields have been read and passed on.
-- **Matching instants to targets.** It isn't proved that a set or a clear reaches the right instant, or that it's noticed there as a change. So where a rule speaks of an instant's target, or of a change of target, it goes by what the library has recorded for that instant.
-- **Turning angles into lengths.** The proofs take on trust how far the pole has moved horizontally, and how far it is from the target.
-
-The rules:
-
-- **Your settings.** Every stage works by the settings that you gave, and they never change.
-- **Only sound sentences count.** The library finds exactly the sentences that have the form above and a right checksum, and aren't inside a sound block that's within `max_payload_bytes`. It finds them in order, however the bytes are split. None is read as another kind, and no report is passed over because it can't be read. Damage that leaves a checksum right can't be seen.
-- **Whole angles.** A GGA is only read as having a position if its latitude has just four digits before the point, and its longitude five. That good ones are read is only tested.
-- **No needless stall.** When `push` returns, a sound sentence is only still held back if it's behind a header that's within `max_payload_bytes`, and whose stated size hasn't gone by yet. Fewer than 8,200 bytes are ever held back.
-- **No borrowing.** A fix is made from one unbroken stretch of sentences, and every timestamp in that stretch is the fix's time. Its position, quality rating and accuracy are what those sentences agree on, and its satellite figures are the worst of the stretch's GSAs. Those GSAs really are from the fix's own instant, whichever sentences were lost, provided that:
-  - the receiver sends its instants in order, more than three quarters of `interval_ms` apart
-  - if you set an `opener`, the receiver never sends it after a GSA of the same instant
-  - the timestamps show the true time between one sentence and the next. They don't if a whole day goes unheard, or all the timed sentences of a leap second.
-- **No fix is withheld.** Each instant that ends is reported once, in order. It's `incomplete` only if the report that it names is missing or can't be read, or two GGAs or GSTs disagree. A GSA that can't be placed counts as missing. With the GST interval set, an instant is position-only exactly when it has a time and a position, but no GST.
-- **Restart.** A restart forgets every earlier fix, and so does `finish`. An instant is followed by a `restart` exactly when one of these applies:
-  - It's incomplete, outside the limits of precision or in doubt.
-  - There's a run, and the instant comes after a gap, is too far from the run's first fix, or is the first since a set or a clear.
-
-  A position-only instant is the exception. It restarts exactly when there's a run and it shows something wrong, as [listed above](#a-receiver-that-sends-gst-less-often-than-gga).
-- **No doubtful point.** An instant is in doubt exactly when a bad GSA that couldn't be placed came just before it or just after it. No point has such an instant from its first fix to its last, and that GSA's figures are in no fix.
-- **No weak GGA.** An instant is judged by the fewest decimals and the highest HDOP of its GGAs. No point or stake has an instant that's coarse, or whose HDOP is over the limit, from its first fix to its last. Reading the HDOP, and turning decimals into millimeters, are only tested.
-- **Long enough.** A fix is followed by a `point` exactly when its run first reaches the hold time. Until then, `held_ms` is the time from the run's first fix to its latest. That's so across midnight too. A leap second is counted if one of the run's instants falls in it.
-- **Exact count.** A point is the mean, to the nearest unit, of the last `fix_count` fixes that you were given, and those are all the fixes of its run. Its times and duration are theirs. Any instant between them was position-only, and showed nothing wrong.
-- **Your target.** A target is refused exactly when a value is out of range, and then nothing changes. The latest target outlasts `push` and `finish`. A set or a clear applies to bytes that are pushed later, and not to those held back, but it's only proved to be recorded at the right byte.
-- **Guides and stakes.** A fix has a guide, and a point has a stake, exactly when its instant has a target. The tip, the rounding, the cut, the 10 km limit and whether a guide is usable are as above. A restart's reason is `new_target` exactly when its instant is the first since a set or a clear, and shows no loss of precision and no doubt.
-- **One setting.** A stake judges its point by the target of the point's last instant, and the target wasn't set or cleared between the beginnings of its first instant and its last.
-- **True verdict.** A stake is `on_target` exactly when its point's tip isn't too far, and its distance and any cut or fill are within the tolerances. It's `off_position` exactly when it's too far or the distance is over.
-- **No crash.** No bytes can make a call panic or loop forever. Running out of memory would still abort the program.
-
-The claims are on the calls in survey.stet and on the stages under them. src/format.stet, src/origin.stet and src/history.stet define most of their terms.
-
-## What's only tested
-
-- Reading the fields of a sentence, including its time, its quality code, its HDOP, how many decimals it has, a GSA's number of places and rounding. So is passing each sentence that's found to the reader, and on to be grouped, and that `finish` ends the last instant.
-- The horizontal distance between two places, which is compared with published lengths and with straight lines through the Earth.
-- Putting the sentences and the changes of target in order, by where each `$` was, and passing those changes on to be grouped. A plain model tries changes at any byte of streams that are split and held back.
-- That a caller who never sets or clears a target gets the same events as before there were targets, and that one who leaves the GST interval unset gets the same as before there was one.
-- The straight line to a target. It's worked out in floating point, and agrees with 50-digit answers to 0.00002 mm.
-- A point's spread, the default settings, and which reason a restart gives, apart from `new_target`.
-- The whole library from bytes to points, which is compared with plain models. One of them tries bad GSAs in every position, and gives each restart's reason. Another does so for odd instants between fixes.
-- The C interface and stakeout, with a day of fixes at 20 Hz, a day with a GST once a minute, heavy noise, a change of target at every byte, a leap second, a serial port's settings and a full disk. All test data is synthetic, and none is from a real receiver.
-
-That the settings are in range is checked at run time. NOTES.md has the rules. hosts/c has the caller and the C tests, which test/hosts.sh runs.
+- **An assembler keeps the memory of its largest push** until it's dropped, even after `finish`.
