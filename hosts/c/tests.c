@@ -109,7 +109,7 @@ static void test_the_longest_hold_across_midnight(void) {
 }
 
 // The noise is the same everywhere, unlike rand()'s. That matters because one false header in
-// 65,536 has a matching checksum by chance, and is then a block. survey.tests has that case.
+// 65,536 has a matching checksum by chance, and is then a block. noise.tests has that case.
 static void test_heavy_noise_costs_no_fix(void) {
   // The second kind is the slowest to read, with a false header of the largest size every 6 bytes.
   static uint8_t random_bytes[1 << 20], false_headers[6 << 13];
