@@ -310,11 +310,14 @@ fn Watcher.discontinuity(self, instant: Ended) -> Reason? {
   run = try @run
   if instant.aim.is_new { return :new_target }
 
-  // Gaps are judged between fixes.
-  interval_ms = @gst_interval_ms else @interval_ms
   place = match instant.outcome {
-    :fix(fix) if not is_next(run.last_ms, fix.time_ms, interval_ms, run.is_leap_day) => return :gap
-    :fix(fix) => fix.position.place
+    :fix(fix) => {
+      // Gaps are only judged between fixes.
+      interval_ms = @gst_interval_ms else @interval_ms
+      if not is_next(run.last_ms, fix.time_ms, interval_ms, run.is_leap_day) { return :gap }
+      fix.position.place
+    }
+
     :position_only(only) => only.position.place
     :incomplete(_) => never
   }
